@@ -1,0 +1,69 @@
+// The things that he is remembered for. Each could have happened from one year to another, to
+// someone who was then within a range of ages. words/stories.stet puts them into words.
+import ./life { Need }
+
+pub table Deed  | need: Need     | from: Int | to: Int | youngest: Int | oldest: Int {
+  // Each of these belongs to one member of the family, in the order that they walk.
+  courtship     | :crewing       | 1963      | 1963    | 20            | 20
+  stolen_paddle | :boy           | 1950      | 1950    | 9             | 9
+  letters       | :in_abidjan    | 1968      | 1968    | 22            | 22
+  homecoming    | :own_canoe     | 1971      | 1971    | 6             | 6
+  seasick_son   | :own_canoe     | 1984      | 1984    | 12            | 12
+  lamp_on_beach | :storm         | 1988      | 1988    | 13            | 13
+  painted_name  | :own_canoe     | 1989      | 1989    | 11            | 11
+  suitor        | :own_canoe     | 1991      | 1991    | 28            | 28
+  first_soup    | :grown_at_home | 1999      | 1999    | 24            | 24
+  taken_in      | :grown_at_home | 1980      | 1980    | 7             | 7
+  graduation    | :retired       | 2016      | 2016    | 23            | 23
+  handed_canoe  | :own_canoe     | 2012      | 2012    | 17            | 17
+  voice_notes   | :retired       | 2021      | 2021    | 20            | 20
+  goalkeeper    | :retired       | 2014      | 2014    | 9             | 9
+  shell         | :retired       | 2024      | 2024    | 5             | 5
+  last_knot     | :retired       | 2026      | 2026    | 6             | 6
+
+  // The band shares one memory, and so do those whom he saved.
+  paid_in_fish  | :own_canoe     | 2009      | 2009    | 16            | 45
+  rescue        | :storm         | 1988      | 1988    | 17            | 40
+
+  // These are for his friends.
+  swimming      | :grown_at_home | 1971      | 2015    | 6             | 12
+  engine        | :own_engine    | 1979      | 2012    | 20            | 42
+  oranges       | :grown_at_home | 1985      | 2026    | 16            | 48
+  school_fees   | :grown_at_home | 1975      | 2020    | 11            | 17
+  hungry_year   | :own_canoe     | 1983      | 1983    | 5             | 40
+  net_mending   | :retired       | 2013      | 2026    | 8             | 25
+  stars         | :own_canoe     | 1971      | 2012    | 14            | 28
+  draughts      | :retired       | 2013      | 2026    | 35            | 75
+  fare          | :grown_at_home | 1980      | 2025    | 17            | 35
+  wedding_fish  | :own_canoe     | 1972      | 2012    | 21            | 34
+  dancing       | :crewing       | 1957      | 1962    | 18            | 22
+  shared_room   | :in_abidjan    | 1966      | 1970    | 18            | 28
+  lost_child    | :grown_at_home | 1975      | 2022    | 4             | 7
+  roof          | :grown_at_home | 1972      | 2005    | 24            | 38
+  first_basin   | :own_canoe     | 1972      | 2012    | 17            | 30
+  clinic        | :grown_at_home | 1971      | 2000    | 5             | 10
+  radio         | :grown_at_home | 1982      | 1982    | 8             | 40
+  toy_canoe     | :retired       | 2015      | 2026    | 5             | 9
+  quarrel       | :grown_at_home | 1990      | 2024    | 22            | 50
+  whale         | :retired       | 2013      | 2026    | 6             | 14
+  greeting      | :grown_at_home | 1995      | 2022    | 20            | 55
+  pushed_taxi   | :grown_at_home | 1985      | 2010    | 22            | 45
+  hauling_song  | :own_canoe     | 1971      | 2012    | 10            | 30
+  shirt         | :grown_at_home | 1980      | 2020    | 15            | 21
+  sitting_up    | :grown_at_home | 1985      | 2025    | 25            | 50
+  rain          | :retired       | 2013      | 2026    | 18            | 60
+  turtle        | :own_canoe     | 1975      | 2012    | 12            | 35
+  reading       | :retired       | 2013      | 2025    | 9             | 15
+  coconut       | :grown_at_home | 1975      | 2010    | 6             | 14
+  pepper        | :grown_at_home | 1990      | 2026    | 20            | 50
+
+  // Even a stranger, once told, finds that their paths had crossed.
+  wave          | :own_canoe     | 1980      | 2012    | 5             | 14
+  directions    | :grown_at_home | 1990      | 2026    | 16            | 40
+  seat          | :grown_at_home | 1995      | 2020    | 18            | 40
+  umbrella      | :grown_at_home | 2000      | 2026    | 8             | 35
+  tomatoes      | :grown_at_home | 2000      | 2024    | 14            | 35
+  laugh         | :retired       | 2013      | 2026    | 6             | 30
+  football      | :retired       | 2016      | 2026    | 6             | 12
+  best_fish     | :own_canoe     | 1990      | 2012    | 12            | 35
+}

@@ -1,0 +1,56 @@
+// Each person's one memory of him. Nothing is stored: a memory follows from the person's number, so
+// it can't change, whenever or however they hear.
+import ./deeds { Deed }
+import ./life
+import ./people { Person, choose }
+
+pub const oldest_mourner = 95
+
+// `age` is how old the person was at the time.
+pub data Memory { deed: Deed, year: Int, age: Int }
+
+pub fn Memory.age_today(self) -> Int { @age + life.funeral_year - @year }
+
+// The crew whom he saved in the storm. They now live far apart.
+const rescued: [Person; life.rescued_count] = [480, 3_600, 9_000, 15_600, 24_000]
+
+pub fn of(person: Person) -> Memory {
+  // Every memory fits the one life, so no two disagree about where he was or what he owned.
+  claim life.allows(result.deed.need, result.year)
+  claim result.deed.youngest <= result.age <= result.deed.oldest
+
+  // Nobody remembers him from outside his lifetime or from their own cradle, or is impossibly old.
+  claim life.born <= result.year <= life.died
+  claim result.age >= 4 and result.age + life.funeral_year - result.year <= oldest_mourner
+
+  // No more people remember being rescued than he rescued, and no fewer.
+  claim (result.deed == :rescue) == rescued.has(person)
+
+  deed = deed_of(person)
+  Memory {
+    deed,
+    year: deed.from + choose(person, :year, deed.to - deed.from + 1),
+    age: deed.youngest + choose(person, :age, deed.oldest - deed.youngest + 1),
+  }
+}
+
+// He had one widow, one eldest son, and so on.
+pub proof fn family_memories_are_their_own(relative: Person, other: Person) {
+  claim if relative < people.family_size and other != relative {
+    of(relative).deed != of(other).deed
+  }
+}
+
+fn deed_of(person: Person) -> Deed {
+  if rescued.has(person) { return :rescue }
+  match people.role(person) {
+    :family => Deed.all[person]
+    :band => :paid_in_fish
+    :friend => choose_between(person, :swimming, :pepper)
+    :stranger => choose_between(person, :wave, :best_fish)
+  }
+}
+
+fn choose_between(person: Person, first: Deed, last: Deed) -> Deed {
+  Deed.all[Int(first) + choose(person, :deed, Int(last) - Int(first) + 1)]
+}
