@@ -23,7 +23,7 @@ pub fn role(person: Person) -> Role {
 }
 
 // The things about a person that are left to chance.
-pub type Trait = sex | deed | year | age | given_name | surname | afterword
+pub type Trait = sex | deed | year | age | language | given_name | surname
 
 // One of `count` choices. It looks random, but is always the same for the same person and trait.
 pub fn choose(person: Person, about: Trait, count: Int) -> Int {
