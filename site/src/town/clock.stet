@@ -1,0 +1,7 @@
+// The town moves in ticks, which are all the same length.
+
+pub const ticks_per_second = 60
+pub const tick_seconds: F32 = 1 / F32(ticks_per_second)
+
+pub fn seconds(ticks: Int) -> F32 { F32(ticks) * tick_seconds }
+pub fn ticks(time: F32) -> Size { (time * F32(ticks_per_second)).to_int_clamped(0, 1 << 40) }

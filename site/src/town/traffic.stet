@@ -1,0 +1,120 @@
+// All the vehicles, and the ways in which they give the road up to people.
+import shading { random }
+import ../rules/road { Road }
+import ./clock { ticks_per_second }
+import ./roundabout { Cell, avenue_count, lane_count, sector_count, sectors_per_avenue }
+import ./vehicle { Vehicle }
+
+// The procession has its own way across the ring, five sectors wide, from the start until this
+// tick.
+pub const gate_closes = 56 * ticks_per_second
+
+// After that, the traffic gives up this many of its inner lanes to the net, one at a time.
+pub const lanes_for_net = 4
+
+const forever: Size = 1 << 50
+
+// A crossing lets people on for a little while, and then the traffic has a turn.
+const boarding_ticks = 3 * ticks_per_second
+const traffic_turn_ticks = 9 * ticks_per_second
+
+pub type Traffic {
+  pub readonly road: Road,
+  pub readonly vehicles: List<Vehicle> = [],
+  pub readonly lanes_yielded: Int = 0,
+  // For each crossing, whether people are waiting for the vehicles on it to leave.
+  is_wanted: List<Bool> = List.filled(avenue_count, false),
+  next_id: Int = 0,
+}
+
+// The procession's way is held before there are any vehicles, so none can be caught in it.
+pub fn Traffic.new() -> Traffic {
+  var traffic = Traffic { road: Road(roundabout.cell_count) }
+  for sector in -2..=2 {
+    _ = traffic.road.hold(roundabout.numbers_across(sector), gate_closes)
+  }
+
+  for cell in roundabout.all_cells() {
+    share: F32 = if cell is :ring(_, _) { 0.48 } else { 0.33 }
+    if crossing_under(cell) is none and random(cell.number()) < share { traffic.add_vehicle(cell) }
+  }
+
+  traffic
+}
+
+fn Traffic.add_vehicle(edit self, cell: Cell) {
+  if not @road.enter(cell.number()) { return }
+  @vehicles.push(Vehicle(@next_id, cell))
+  @next_id += 1
+}
+
+fn crossing_under(cell: Cell) -> Int? {
+  :ring(_, sector) = cell else return none
+  if sector % sectors_per_avenue == 0 { sector / sectors_per_avenue } else { none }
+}
+
+// Whether someone who needs this many ticks may step onto a crossing now. If not, they should keep
+// asking, and the traffic will stop for them.
+pub fn Traffic.ask_to_cross(edit self, crossing: Int, ticks: Size) -> Bool {
+  cells = roundabout.numbers_across(crossing * sectors_per_avenue)
+  if cells.all(cell => @road.held_until[cell] >= @road.now + ticks) { return true }
+  if @road.now < @road.held_until[cells[lane_count - 1]] + traffic_turn_ticks { return false }
+  is_granted = @road.hold(cells, @road.now + ticks + boarding_ticks)
+  @is_wanted[crossing] = not is_granted
+  is_granted
+}
+
+pub fn Traffic.step(edit self) {
+  @road.tick()
+  circling = @vehicles.count(vehicle => vehicle.last_cell() is :ring(_, _))
+  is_ring_full = circling * 100 > (lane_count - @inner_lane()) * sector_count * 42
+  for k in 0..@vehicles.size {
+    if @vehicles[k].needs_room() { @find_room(k, is_ring_full) }
+    if @vehicles[k].drive(clock.tick_seconds) is some(cell) { @road.leave(cell.number()) }
+    if @vehicles[k].has_left_town() { @road.leave(@vehicles[k].last_cell().number()) }
+  }
+
+  @vehicles.retain(vehicle => not vehicle.has_left_town())
+  @admit_from_out_of_town()
+  @yield_lane()
+}
+
+fn Traffic.find_room(edit self, k: Int, is_ring_full: Bool) {
+  from = @vehicles[k].last_cell()
+  if is_ring_full and from is :inbound(_, _, 0) { return }
+  to = @vehicles[k].choices(@inner_lane()).first_where(cell => @can_move(from, cell)) else return
+  @extend(k, to)
+  if beyond_crossing(to) is some(beyond) { @extend(k, beyond) }
+}
+
+fn Traffic.extend(edit self, k: Int, cell: Cell) {
+  if @road.enter(cell.number()) { @vehicles[k].cells.push(cell) }
+}
+
+// A vehicle takes a crossing together with the cell beyond it, so that it never stops on one.
+fn beyond_crossing(cell: Cell) -> Cell? {
+  :ring(lane, sector) = cell else return none
+  crossing_under(cell).map(_ => Cell.ring(lane, sector + 1))
+}
+
+fn Traffic.can_move(self, from: Cell, to: Cell) -> Bool {
+  if not @road.is_free(to.number()) { return false }
+  if crossing_under(to) is some(crossing) and @is_wanted[crossing] { return false }
+  @road.is_free((beyond_crossing(to) else to).number())
+}
+
+// The innermost lane that vehicles should be in. Any that are inside it work their way out.
+fn Traffic.inner_lane(self) -> Int {
+  if @road.now < gate_closes { 0 } else { min(@lanes_yielded + 1, lanes_for_net) }
+}
+
+fn Traffic.yield_lane(edit self) {
+  if @lanes_yielded == @inner_lane() { return }
+  if @road.hold(roundabout.numbers_along(@lanes_yielded), forever) { @lanes_yielded += 1 }
+}
+
+fn Traffic.admit_from_out_of_town(edit self) {
+  if @road.now % 24 != 0 { return }
+  way_in = (random(@road.now) * F32(avenue_count * 2)).to_int_clamped(0, avenue_count * 2 - 1)
+  @add_vehicle(:inbound(way_in / 2, way_in % 2, roundabout.avenue_length - 1))
+}
