@@ -1,0 +1,87 @@
+// Where the coffin is, and where each place in the net is. The coffin comes up Harbour Street,
+// crosses the ring and circles the island. The net trails behind it, and coils inward once it's a
+// lap long.
+import shading { Vec2, clamp, mix, smoothstep, vec2 }
+import ./roundabout { Pose, onward, outward }
+import ./traffic
+
+// The figure is laid out at the size that it has once the traffic has yielded all it will.
+pub const full_radius: F32 = radius_with(traffic.lanes_for_net)
+const coffin_radius: F32 = 50.5
+const pace: F32 = 3.6
+const turn_half_length: F32 = 14
+
+// Nobody comes nearer than this to the middle of the coffin.
+pub const coffin_clearance: F32 = 9
+
+// The places in a row are in every other column, and each row is offset from the last, as the knots
+// of a net are.
+pub const row_size = 8
+pub const column_count = 2 * row_size
+
+pub data Mesh { row: Int, column: Int }
+
+pub fn mesh_of(place: Int) -> Mesh {
+  row = place / row_size
+  Mesh { row, column: place % row_size * 2 + row % 2 }
+}
+
+// How far out the people's ground goes, when it includes this many lanes.
+pub fn radius_with(lanes: Int) -> F32 {
+  roundabout.island_radius + roundabout.lane_width * F32(lanes)
+}
+
+// The procession at one moment. Once it's across the ring, all of it is within `radius`.
+pub data Procession { time: F32 = 0, radius: F32 = roundabout.island_radius }
+
+// The coffin's place depends on nothing that could hold it up.
+pub fn Procession.coffin(self) -> Pose { @pose(0, 0) }
+
+// Where the person who has this part of the net walks.
+pub fn Procession.place(self, mesh: Mesh) -> Pose {
+  (behind, across) = (distance_behind(mesh), share_across(mesh))
+  looseness = smoothstep(15, 60, behind)
+  half_width = mix(7.5, 10.6 + (behind * 0.11 - @time * 0.5).sin() * 0.9, looseness)
+    * mix(1, 0.5, smoothstep(380, 440, behind))
+  sway = (behind * 0.07 - @time * 0.7).sin() * 1.2 * looseness
+  bow = (1 - across * across) * (1.2 + (behind * 0.09 - @time * 0.6).sin()) * looseness
+  @pose(behind + bow, across * half_width + sway)
+}
+
+// Where that person's knot is in the picture, measured from their feet. The net flies over their
+// heads, and the sea breeze sends swells along it.
+pub fn Procession.billow(self, mesh: Mesh) -> Vec2 {
+  (behind, across) = (distance_behind(mesh), share_across(mesh))
+  swell = (behind * 0.13 - @time * 1.1 + across * 1.3).sin()
+  gust = (behind * 0.043 + @time * 0.37).sin() * 0.5 + 0.5
+  belly = smoothstep(20, 55, behind) * (1 - across * across * 0.65) * (0.8 + gust)
+  vec2((behind * 0.1 - @time * 0.9).cos() * belly * 0.8, -3.9 - (1.1 + swell) * belly * 1.4)
+}
+
+// The family and the band have the first four rows, and more room.
+fn distance_behind(mesh: Mesh) -> F32 { 21 + F32(mesh.row) * 1.5 + F32(min(mesh.row, 4)) * 1.7 }
+
+// This goes from -1 at one edge of the net to 1 at the other.
+fn share_across(mesh: Mesh) -> F32 { F32(mesh.column) * 2 / F32(column_count - 1) - 1 }
+
+fn Procession.pose(self, behind: F32, aside: F32) -> Pose {
+  // A tighter coil has to sweep through more of the circle to be as long.
+  swept = behind + ramp(behind - 250, 30) + ramp(behind - 410, 25) * 3
+  coil = coffin_radius - smoothstep(210, 275, behind) * 25 - smoothstep(375, 430, behind) * 17.5
+
+  // Before the turn, a step goes toward the island. After it, a step goes round.
+  past_turn = @time * pace - 72 - swept
+  turned = clamp(past_turn / turn_half_length * 0.5 + 0.5, 0, 1)
+  bearing = ramp(past_turn, turn_half_length) / coffin_radius
+  (out, on) = (outward(bearing), onward(bearing))
+  heading = (on * turned - out * (1 - turned)).normalize_or_zero()
+  squeeze = mix(0.72, 1, smoothstep(0, 35, past_turn.abs()))
+  at = out * (coil + ramp(-past_turn, turn_half_length))
+    + heading.perpendicular() * (aside * squeeze)
+  Pose { at: at * (@radius / full_radius), heading }
+}
+
+// This is max(x, 0), with its corner rounded off from -ease to ease.
+fn ramp(x: F32, ease: F32) -> F32 {
+  if x.abs() >= ease { max(x, 0) } else { (x + ease) * (x + ease) / (4 * ease) }
+}
