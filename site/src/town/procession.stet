@@ -64,13 +64,22 @@ fn distance_behind(mesh: Mesh) -> F32 { 21 + F32(mesh.row) * 1.5 + F32(min(mesh.
 // This goes from -1 at one edge of the net to 1 at the other.
 fn share_across(mesh: Mesh) -> F32 { F32(mesh.column) * 2 / F32(column_count - 1) - 1 }
 
-fn Procession.pose(self, behind: F32, aside: F32) -> Pose {
+// How far a part of the procession has gone since it turned to circle the island.
+fn Procession.past_turn(self, behind: F32) -> F32 {
   // A tighter coil has to sweep through more of the circle to be as long.
   swept = behind + ramp(behind - 250, 30) + ramp(behind - 410, 25) * 3
+  @time * pace - 72 - swept
+}
+
+pub fn Procession.has_turned(self, mesh: Mesh) -> Bool {
+  @past_turn(distance_behind(mesh)) >= turn_half_length
+}
+
+fn Procession.pose(self, behind: F32, aside: F32) -> Pose {
   coil = coffin_radius - smoothstep(210, 275, behind) * 25 - smoothstep(375, 430, behind) * 17.5
 
   // Before the turn, a step goes toward the island. After it, a step goes round.
-  past_turn = @time * pace - 72 - swept
+  past_turn = @past_turn(behind)
   turned = clamp(past_turn / turn_half_length * 0.5 + 0.5, 0, 1)
   bearing = ramp(past_turn, turn_half_length) / coffin_radius
   (out, on) = (outward(bearing), onward(bearing))

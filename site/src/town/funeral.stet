@@ -1,0 +1,83 @@
+// The whole afternoon: the news, the mourners, the procession and the traffic. Nothing here draws.
+import shading { Vec2 }
+import ../rules/news { News }
+import ../rules/people { Person }
+import ./clock { tick_seconds }
+import ./crowd
+import ./gossip
+import ./mourner { Mourner }
+import ./procession { Procession }
+import ./traffic { Traffic }
+
+// How fast the procession spreads into a lane that has been yielded, in meters a second.
+const spreading_speed: F32 = 0.3
+
+// There's one mourner for each of the news's hearings, in the same order.
+pub type Funeral {
+  pub readonly news: News = News(),
+  pub readonly mourners: List<Mourner> = [],
+  pub readonly procession: Procession = Procession {},
+  pub readonly traffic: Traffic = Traffic(),
+  leaps_made: Size = 0,
+}
+
+pub fn Funeral.new() -> Funeral {
+  var funeral = Funeral {}
+  for person in 0..people.retinue_size {
+    // The widow told those who walk beside her, and each of the rest heard from the one in front.
+    _ = funeral.news.tell(max(person - procession.row_size, people.widow), person)
+    place = funeral.news.join(person) else panic("the retinue has heard")
+    funeral.mourners.push(Mourner.of_retinue(person, place))
+  }
+
+  funeral
+}
+
+pub fn Funeral.time(self) -> F32 { @procession.time }
+
+pub fn Funeral.step(edit self) {
+  @traffic.step()
+  yielded_radius = procession.radius_with(@traffic.lanes_yielded)
+  before = @time()
+  @procession = Procession {
+    time: clock.seconds(@traffic.road.now),
+    radius: min(@procession.radius + spreading_speed * tick_seconds, yielded_radius),
+  }
+
+  for edit mourner in @mourners { _ = mourner.step(@procession, edit @traffic, edit @news) }
+  @spread_along_streets(before)
+  @leap_between_streets()
+}
+
+fn Funeral.tell(edit self, teller: Person, listener: Person) {
+  if @news.tell(teller, listener) { @mourners.push(Mourner(listener, @time())) }
+}
+
+// Has the nearest person who knows call the news across to someone, however far away they are.
+pub fn Funeral.send_word(edit self, listener: Person) {
+  at = crowd.whereabouts(listener, @time())
+  @tell(@nearest_mourner(at), listener)
+}
+
+fn Funeral.nearest_mourner(self, at: Vec2) -> Person {
+  nearest = @mourners.min_by(mourner => (mourner.pose(@procession).at - at).length_squared())
+  nearest?.person else people.widow
+}
+
+fn Funeral.spread_along_streets(edit self, before: F32) {
+  for turn in reverse 0..@mourners.size {
+    (teller, heard_at) = (@mourners[turn].person, @mourners[turn].heard_at)
+    if heard_at + gossip.longest_delay < before { break }
+    for direction in [1, -1] {
+      if not (before < heard_at + gossip.delay(teller, direction) <= @time()) { continue }
+      if gossip.listener(@news, teller, direction) is some(listener) { @tell(teller, listener) }
+    }
+  }
+}
+
+fn Funeral.leap_between_streets(edit self) {
+  leap = gossip.leaps.get(@leaps_made) else return
+  if @time() < leap.time { return }
+  @leaps_made += 1
+  if gossip.first_unaware(@news, leap.street) is some(friend) { @send_word(friend) }
+}

@@ -1,0 +1,84 @@
+import ./clock { ticks_per_second }
+import ./roundabout
+import ./streets
+
+fn run_for(edit funeral: Funeral, seconds: Int) {
+  for _ in 0..seconds * ticks_per_second { funeral.step() }
+}
+
+// How far a place is from a vehicle's body, which is at most 4.8 meters long and 2 wide.
+fn gap_to_vehicle(at: Vec2, vehicle: roundabout.Pose) -> F32 {
+  offset = at - vehicle.at
+  max(offset.dot(vehicle.heading).abs() - 2.4, offset.cross(vehicle.heading).abs() - 1)
+}
+
+// This goes by where things are drawn, and knows nothing of the road's cells.
+fn expect_no_harm(funeral: Funeral) {
+  coffin = funeral.procession.coffin().at
+  vehicles =
+    funeral.traffic.vehicles.map(vehicle => vehicle.pose()).filter(pose => pose.at.length() < 95)
+  expect vehicles.all(vehicle => gap_to_vehicle(coffin, vehicle) > 7)
+  for mourner in funeral.mourners {
+    at = mourner.pose(funeral.procession).at
+    expect (at - coffin).length() > 8
+    expect at.length() < 90 or streets.distance_to_avenue(at) > roundabout.avenue_half_width
+    if 49 < at.length() < 92 {
+      expect vehicles.all(vehicle => gap_to_vehicle(at, vehicle) > 0.4)
+    }
+  }
+}
+
+test "left alone, the word reaches every friend and no stranger, and they all join unharmed" {
+  set_time_limit(300s)
+  var funeral = Funeral()
+  for _ in 0..220 {
+    run_for(edit funeral, 3)
+    expect_no_harm(funeral)
+  }
+
+  for person in 0..people.population {
+    expect funeral.news.has_reached(person) == (people.role(person) != :stranger)
+  }
+
+  expect funeral.mourners.all(mourner => mourner.stage is :in_net(_, _))
+  expect funeral.traffic.lanes_yielded == 4
+}
+
+test "when the whole town is told at once, nobody meets a vehicle or hinders the coffin" {
+  set_time_limit(300s)
+  var funeral = Funeral()
+  run_for(edit funeral, each(0, 12, 45))
+  for street in streets.all {
+    funeral.send_word((street.first_person + street.end_person) / 2)
+  }
+
+  for _ in 0..250 {
+    for _ in 0..20 { funeral.step() }
+    expect_no_harm(funeral)
+  }
+
+  expect funeral.news.knots.size > 1000
+}
+
+test "telling one stranger in a far lane brings out all his friends there, and none next door" {
+  var funeral = Funeral()
+  (lane, next_lane) = (33, 34)
+  stranger = streets.all[lane].first_person / 12 * 12 + 101
+  funeral.send_word(stranger)
+  expect funeral.news.has_reached(stranger) and gossip.first_unaware(funeral.news, lane) is not none
+
+  run_for(edit funeral, 25)
+  expect gossip.first_unaware(funeral.news, lane) is none
+  expect gossip.first_unaware(funeral.news, next_lane) is not none
+}
+
+test "the mourners are just those who have heard, each in the place that they were given" {
+  var funeral = Funeral()
+  run_for(edit funeral, 40)
+  expect funeral.mourners.map(mourner => mourner.person)
+    == funeral.news.hearings.map(hearing => hearing.person)
+  expect funeral.news.knots.size > 100
+  for mourner in funeral.mourners {
+    if mourner.stage is :in_net(place, _) { expect funeral.news.knots[place] == mourner.person }
+  }
+}

@@ -1,0 +1,170 @@
+// Someone who has heard the news, and their walk from where they heard it to their place in the
+// net.
+import shading { Vec2, random }
+import ../rules/news { News }
+import ../rules/people { Person }
+import ./clock { tick_seconds }
+import ./crowd
+import ./procession { Procession, coffin_clearance, mesh_of }
+import ./roundabout { Pose, kerb_radius, onward, outward }
+import ./streets
+import ./traffic { Traffic }
+
+// Speeds are in meters a second. Everyone hurries, since the town is large and the afternoon short.
+const crossing_speed: F32 = 6
+const catching_up_speed: F32 = 8
+
+// Nobody crosses the ring until the coffin has.
+const coffin_across_time: F32 = 21
+
+pub type Stage =
+  | taking_it_in
+  // The next waypoint is the last in the list.
+  | walking(waypoints: List<Vec2>)
+  | at_kerb
+  | crossing(to: Vec2)
+  | falling_in(place: Size)
+  | in_net(place: Size, since: F32)
+
+pub type Mourner {
+  pub readonly person: Person,
+  pub readonly heard_at: F32,
+  pub readonly stage: Stage,
+  own_pose: Pose,
+}
+
+pub fn Mourner.new(person: Person, time: F32) -> Mourner {
+  Mourner {
+    person,
+    heard_at: time,
+    stage: :taking_it_in,
+    own_pose: crowd.bystander(person).pose(time),
+  }
+}
+
+// One of those who have followed the coffin from the start.
+pub fn Mourner.of_retinue(person: Person, place: Size) -> Mourner {
+  own_pose = Procession {}.place(mesh_of(place))
+  Mourner { person, heard_at: -60, stage: :in_net(place, -60), own_pose }
+}
+
+pub fn Mourner.pose(self, procession: Procession) -> Pose {
+  if @stage is :in_net(place, _) { procession.place(mesh_of(place)) } else { @own_pose }
+}
+
+pub fn Mourner.step(edit self, procession: Procession, edit traffic: Traffic, edit news: News) {
+  match @stage {
+    :taking_it_in => if procession.time > @heard_at + 2 { @stage = :walking(@way_to_kerb()) }
+    :walking(_) | :at_kerb if @is_beside_tail(procession, news) => @fall_in(edit news)
+    :at_kerb | :crossing(_) if @own_pose.at.length() < procession.radius - 1 => @fall_in(edit news)
+    :walking(_) => @walk(procession)
+    :at_kerb => @wait_to_cross(procession, edit traffic)
+    :crossing(to) => _ = @move_toward(to, crossing_speed)
+    :falling_in(place) => @catch_up(procession, place)
+    :in_net(_, _) => {}
+  }
+}
+
+// Returns whether the mourner has arrived.
+fn Mourner.move_toward(edit self, goal: Vec2, speed: F32) -> Bool {
+  gap = goal - @own_pose.at
+  (distance, stride) = (gap.length(), speed * tick_seconds)
+  if distance <= stride {
+    @own_pose.at = goal
+    return true
+  }
+
+  heading = gap / distance
+  @own_pose = Pose { at: @own_pose.at + heading * stride, heading }
+  false
+}
+
+// ## From the street to the kerb
+
+fn Mourner.district(self) -> Int { streets.all[streets.street_of(@person)].district }
+
+// A point on this mourner's own line across their district's zebra crossing.
+fn Mourner.on_crossing(self, radius: F32) -> Vec2 {
+  bearing = roundabout.crossing_bearing(@district())
+  outward(bearing) * radius + onward(bearing) * ((random(@person) - 0.5) * radius * 0.07)
+}
+
+// The way leads back along each street to its start, keeping to the same side.
+fn Mourner.way_to_kerb(self) -> List<Vec2> {
+  var street = streets.all[streets.street_of(@person)]
+  if street.kind == :island { return [] }
+  bystander = crowd.bystander(@person)
+  side = bystander.aside / street.half_width * 0.8
+  var along = bystander.along - bystander.range, way = List<Vec2>()
+  loop {
+    way.push(street.arc.point(max(along, 0), side * street.half_width))
+    if along > 0 {
+      along -= 12
+      continue
+    }
+
+    junction = street.junction else break
+    (street, along) = (streets.all[junction.street], junction.along)
+  }
+
+  way.push(@on_crossing(kerb_radius + 1 + random(@person + 1) * 6))
+  way.reversed()
+}
+
+fn Mourner.walk(edit self, procession: Procession) {
+  :walking(waypoints) = @stage else return
+  goal = waypoints.last() else {
+    @stage = :at_kerb
+    return
+  }
+
+  has_arrived = @move_toward(goal, 5 + random(@person + 2) * 1.5)
+  if has_arrived and edit @stage is :walking(remaining) { _ = remaining.pop() }
+  @make_way(procession)
+}
+
+fn Mourner.wait_to_cross(edit self, procession: Procession, edit traffic: Traffic) {
+  @make_way(procession)
+  if procession.time < coffin_across_time { return }
+  far_side = @on_crossing(procession.radius - 1.5)
+  ticks = clock.ticks((far_side - @own_pose.at).length() / crossing_speed) + 5
+  if traffic.ask_to_cross(@district(), ticks) { @stage = :crossing(far_side) }
+}
+
+// ## Into the net
+
+// While the net is still coming up Harbour Street, people can step straight in behind it, as long
+// as their place will be across the ring before the traffic has it back.
+fn Mourner.is_beside_tail(self, now: Procession, news: News) -> Bool {
+  last_moment = Procession { time: clock.seconds(traffic.gate_closes) - 1 }
+  if now.time > last_moment.time { return false }
+  mesh = mesh_of(news.knots.size)
+  tail = now.place(mesh).at
+  tail.length() > kerb_radius + 16
+    and (tail - @own_pose.at).length() < 24
+    and last_moment.place(mesh).at.length() < last_moment.radius
+}
+
+fn Mourner.fall_in(edit self, edit news: News) {
+  @stage = :falling_in(news.join(@person) else panic("a mourner has heard, and joins only once"))
+}
+
+fn Mourner.catch_up(edit self, procession: Procession, place: Size) {
+  mesh = mesh_of(place)
+
+  // Someone who is already across waits for their place to come over the road and round the turn.
+  must_wait = @own_pose.at.length() < procession.radius and not procession.has_turned(mesh)
+  if not must_wait and @move_toward(procession.place(mesh).at, catching_up_speed) {
+    @stage = :in_net(place, procession.time)
+  } else {
+    @make_way(procession)
+  }
+}
+
+fn Mourner.make_way(edit self, procession: Procession) {
+  coffin = procession.coffin().at
+  away = @own_pose.at - coffin
+  if away.length() < coffin_clearance {
+    @own_pose.at = coffin + away.normalize_or_zero() * coffin_clearance
+  }
+}
