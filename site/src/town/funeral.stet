@@ -8,16 +8,20 @@ import ./gossip
 import ./mourner { Mourner }
 import ./procession { Procession }
 import ./traffic { Traffic }
+import ./weave { Weave }
 
 // How fast the procession spreads into a lane that has been yielded, in meters a second.
 const spreading_speed: F32 = 0.3
 
-// There's one mourner for each of the news's hearings, in the same order.
+// `mourners` and `woven_at` have an item for each of the news's hearings, in the same order. A
+// thread has no `woven_at` while it's still loose.
 pub type Funeral {
   pub readonly news: News = News(),
   pub readonly mourners: List<Mourner> = [],
   pub readonly procession: Procession = Procession {},
   pub readonly traffic: Traffic = Traffic(),
+  pub readonly weave: Weave = Weave(),
+  pub readonly woven_at: List<F32?> = [],
   leaps_made: Size = 0,
 }
 
@@ -27,9 +31,10 @@ pub fn Funeral.new() -> Funeral {
     // The widow told those who walk beside her, and each of the rest heard from the one in front.
     _ = funeral.news.tell(max(person - procession.row_size, people.widow), person)
     place = funeral.news.join(person) else panic("the retinue has heard")
-    funeral.mourners.push(Mourner.of_retinue(person, place))
+    funeral.add(Mourner.of_retinue(person, place))
   }
 
+  funeral.weave_threads()
   funeral
 }
 
@@ -47,10 +52,16 @@ pub fn Funeral.step(edit self) {
   for edit mourner in @mourners { _ = mourner.step(@procession, edit @traffic, edit @news) }
   @spread_along_streets(before)
   @leap_between_streets()
+  @weave_threads()
+}
+
+fn Funeral.add(edit self, mourner: Mourner) {
+  @mourners.push(mourner)
+  @woven_at.push(none)
 }
 
 fn Funeral.tell(edit self, teller: Person, listener: Person) {
-  if @news.tell(teller, listener) { @mourners.push(Mourner(listener, @time())) }
+  if @news.tell(teller, listener) { @add(Mourner(listener, @time())) }
 }
 
 // Has the nearest person who knows call the news across to someone, however far away they are.
@@ -80,4 +91,15 @@ fn Funeral.leap_between_streets(edit self) {
   if @time() < leap.time { return }
   @leaps_made += 1
   if gossip.first_unaware(@news, leap.street) is some(friend) { @send_word(friend) }
+}
+
+fn Funeral.weave_threads(edit self) {
+  for turn, hearing in @news.hearings {
+    if @woven_at[turn] is not none { continue }
+    :in_net(place, since) = @mourners[turn].stage else continue
+    :in_net(teller_place, teller_since) = @mourners[hearing.teller_turn].stage else continue
+    time = max(since, teller_since)
+    @weave.add_thread(procession.mesh_of(place), procession.mesh_of(teller_place), time)
+    @woven_at[turn] = time
+  }
 }

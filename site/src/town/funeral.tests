@@ -42,6 +42,10 @@ test "left alone, the word reaches every friend and no stranger, and they all jo
 
   expect funeral.mourners.all(mourner => mourner.stage is :in_net(_, _))
   expect funeral.traffic.lanes_yielded == 4
+
+  // A net with no holes would have 15 strands for each 8 knots.
+  expect funeral.woven_at.all(time => time is not none)
+  expect funeral.weave.strands.size * 8 > funeral.news.knots.size * 14
 }
 
 test "when the whole town is told at once, nobody meets a vehicle or hinders the coffin" {
