@@ -10,7 +10,7 @@ pub const avenue_count = 5
 pub const sectors_per_avenue = sector_count / avenue_count
 
 // Each avenue has two lanes each way, of this many cells.
-pub const avenue_length = 48
+pub const avenue_length = 68
 
 pub const lane_width: F32 = 3.6
 pub const island_radius: F32 = 50

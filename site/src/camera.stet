@@ -1,0 +1,71 @@
+// Which part of the town the window shows.
+import shading { Camera2d, Vec2, clamp, exp, mix, smoothstep, vec2 }
+import ./town/procession { Procession }
+
+// The window never shows anything beyond these corners.
+pub const town_top_left = vec2(-400, -320)
+pub const town_bottom_right = vec2(360, 320)
+pub const closest_span: F32 = 22
+
+// A tour comes down to meet the fish, and rises again as the net grows. A free camera stays where
+// the viewer puts it.
+pub type Shot = tour | fish | town | free
+
+// `span` is how many meters the window's shorter side shows, and `window` is its size in pixels.
+pub type Camera {
+  pub shot: Shot = :tour,
+  pub readonly span: F32 = 235,
+  center: Vec2 = vec2(-30, 0),
+  window: Vec2 = vec2(1, 1),
+}
+
+pub fn Camera.new() -> Camera { Camera {} }
+
+pub fn Camera.meters_per_pixel(self) -> F32 { @span / min(@window.x, @window.y) }
+
+pub fn Camera.rectangle(self) -> Camera2d {
+  size = @window * @meters_per_pixel()
+  Camera2d { top_left: @center - size / 2, size }
+}
+
+pub fn Camera.place_under(self, pixel: Vec2) -> Vec2 {
+  @rectangle().top_left + pixel * @meters_per_pixel()
+}
+
+pub fn Camera.pixel_of(self, at: Vec2) -> Vec2 {
+  (at - @rectangle().top_left) / @meters_per_pixel()
+}
+
+pub fn Camera.widest_span(self) -> F32 {
+  fit = (town_bottom_right - town_top_left) / @window
+  min(fit.x, fit.y) * min(@window.x, @window.y)
+}
+
+pub fn Camera.resize(edit self, window: Vec2) {
+  @window = window.max(vec2(1, 1))
+  @stay_in_town()
+}
+
+fn Camera.stay_in_town(edit self) {
+  @span = min(max(@span, closest_span), @widest_span())
+  half = @rectangle().size / 2
+  @center = @center.max(town_top_left + half).min(town_bottom_right - half)
+}
+
+pub fn Camera.glide(edit self, procession: Procession, seconds: F32) {
+  coffin = procession.coffin()
+  (center, span) = match @shot {
+    :tour => {
+      risen = smoothstep(14, 85, procession.time)
+      ((coffin.at - coffin.heading * 16) * (1 - risen), mix(85, 178, risen))
+    }
+    :fish => (coffin.at - coffin.heading * 4 - vec2(0, 5), F32(46))
+    :town => (vec2(-20, 0), @widest_span())
+    :free => return
+  }
+
+  eagerness: F32 = if @shot == :tour { smoothstep(2, 16, procession.time) * 1.2 } else { 2 }
+  share = 1 - exp(-seconds * eagerness)
+  (@center, @span) = (@center.mix(center, share), mix(@span, span, share))
+  @stay_in_town()
+}

@@ -1,0 +1,52 @@
+// Helpers for tests that look at the picture. Each keeps a world of its own in step with the
+// page's, to know where in the picture a thing should be.
+import shading { Vec2, vec2 }
+import test_tabs { BrowserTab, TestColor, css, open_blank_tab, wait }
+import ./world { World }
+
+pub data Visit { tab: BrowserTab, world: World }
+
+pub fn open(width: Int = 640, height: Int = 480) -> Visit {
+  tab = open_blank_tab()
+  tab.add_gpu()
+  tab.resize(width, height)
+  tab.set_frame_rate(4)
+  tab.visit("/")
+  tab.set_gpu_drawing(false)
+
+  // The page's first frame only starts its clock.
+  wait(260ms)
+  var world = World()
+  world.resize(vec2(F32(width), F32(height)))
+  Visit { tab, world }
+}
+
+// Lets time pass, and draws only the last two frames of it.
+pub fn Visit.watch(edit self, time: Duration) {
+  wait(time - 500ms)
+  @tab.set_gpu_drawing(true)
+  wait(500ms)
+  @tab.set_gpu_drawing(false)
+  for _ in 0..time.ms() / 250 { @world.advance(0.25) }
+}
+
+pub fn Visit.color_at(self, place: Vec2) -> TestColor {
+  pixel = @world.camera.pixel_of(place)
+  @tab.color_at(css("canvas"), F64(pixel.x.floor()), F64(pixel.y.floor()))
+}
+
+pub type Hue = dark | gray | white | red | sandy | gold | green | blue
+
+pub fn Visit.hue_at(self, place: Vec2) -> Hue {
+  TestColor { r, g, b, .. } = @color_at(place)
+  (most, least) = (max(r, max(g, b)), min(r, min(g, b)))
+  if most < 80 { return :dark }
+  if least * 4 > most * 3 {
+    return if most > 190 { :white } else { :gray }
+  }
+
+  if most == b { return :blue }
+  if most == g { return :green }
+  if g * 2 < r { return :red }
+  if b * 2 < r and r > 200 { :gold } else { :sandy }
+}

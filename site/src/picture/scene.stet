@@ -1,0 +1,22 @@
+// Draws the funeral. A Scene has what stays on the GPU, and can be made again if that's lost.
+import browser
+import gpu
+import graphics { Frame }
+import shading { Camera2d, black }
+import ../town/funeral { Funeral }
+import ./ground
+import ./light { View }
+
+pub type Scene { paved: gpu.Buffer<ground.Stretch> }
+
+pub fn Scene.new() -> Scene { Scene { paved: gpu.Buffer.of(ground.stretches()) } }
+
+pub fn Scene.draw(edit self, canvas: HTMLCanvasElement, funeral: Funeral, camera: Camera2d) {
+  frame = Frame(canvas)
+  view = View { camera, pixel: camera.size.y / F32(frame.height), time: funeral.time() }
+  frame.render_to_screen(black, (edit pass) => {
+    pass.camera = camera
+    ground.draw(edit pass, @paved, view)
+    pass.fill_with_alpha(:multiply, pixel => view.sunlight(pixel.position_2d()).opaque())
+  })
+}
