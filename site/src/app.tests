@@ -1,6 +1,10 @@
 import shading { vec2 }
 import test_tabs { css, open_tab, wait }
 import ./looking { open }
+import ./picture/looks
+import ./picture/palette
+import ./town/crowd
+import ./town/streets
 
 with test_tabs
 
@@ -18,6 +22,28 @@ test "the first screen has the island, the ring road, an avenue and the plaza" {
   expect visit.hue_at(vec2(0, -44)) == :blue
   expect visit.hue_at(vec2(-62, 8)) == :dark
   expect visit.hue_at(vec2(120, 0)) == :green
-  expect visit.hue_at(vec2(-79, 6)) == :sandy
+  expect visit.hue_at(vec2(-150, 0)) == :blue and visit.hue_at(vec2(-76.6, 12)) == :sandy
   expect visit.tab.browser_messages() == []
+}
+
+test "bystanders and the family are drawn where they stand" {
+  set_time_limit(300s)
+  var visit = open(1280, 640)
+  visit.watch(18s)
+  funeral = visit.world.funeral
+
+  // Those in red show best against the island's blue.
+  island = streets.all[streets.all.size - 1]
+  var seen = 0
+  for person in island.first_person..island.end_person {
+    look = looks.of(person)
+    if look.cloth.ground != palette.red or funeral.news.has_reached(person) { continue }
+    chest = visit.color_at(crowd.whereabouts(person, funeral.time()) - vec2(0, 1.2 * look.size))
+    expect chest.r > 150
+    seen += 1
+  }
+
+  expect seen >= 3
+  widow = funeral.mourners[0].pose(funeral.procession).at
+  expect visit.shows(:white, widow - vec2(0.1, 1), 0.3)
 }

@@ -14,8 +14,8 @@ pub fn open(width: Int = 640, height: Int = 480) -> Visit {
   tab.visit("/")
   tab.set_gpu_drawing(false)
 
-  // The page's first frame only starts its clock.
-  wait(260ms)
+  // From here on, each wait ends just after a frame.
+  wait(10ms)
   var world = World()
   world.resize(vec2(F32(width), F32(height)))
   Visit { tab, world }
@@ -49,4 +49,10 @@ pub fn Visit.hue_at(self, place: Vec2) -> Hue {
   if most == g { return :green }
   if g * 2 < r { return :red }
   if b * 2 < r and r > 200 { :gold } else { :sandy }
+}
+
+// Whether any of nine points, in a square that reaches this far from a place, has this hue.
+pub fn Visit.shows(self, hue: Hue, place: Vec2, reach: F32) -> Bool {
+  steps = [F32(0), -reach, reach]
+  steps.any(x => steps.any(y => @hue_at(place + vec2(x, y)) == hue))
 }

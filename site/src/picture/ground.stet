@@ -11,7 +11,7 @@ import ./paint { Paint, limb, scatter, stripes }
 import ./palette { gold, ink, ivory }
 
 const earth = srgb(0x9c5636)
-const paving = srgb(0xdcae78)
+const paving = srgb(0xc4925f)
 const asphalt = srgb(0x3b3548)
 const grass = srgb(0x4f7f3a)
 const sand = srgb(0xefd39c)
@@ -52,6 +52,7 @@ pub fn draw(edit pass: RenderPass, paved: gpu.Buffer<Stretch>, view: View) {
     var paint = Paint { pixel: view.pixel }
     if distance_from_sea(at) < 30 { paint_bay(edit paint, at, view.time) }
     if at.length() > island_radius - 1 { paint_roads(edit paint, at) }
+    if -330 < at.x < -kerb_radius - 0.5 and at.y.abs() < 11 { island.paint_river(edit paint, at) }
     if at.length() < island_radius + 1 { island.paint_on(edit paint, at) }
     paint.color
   })

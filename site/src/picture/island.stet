@@ -55,3 +55,12 @@ pub fn star(at: Vec2, radius: F32) -> F32 {
   folded = direction(stripes(at.x.atan2(-at.y), tau / 5)) * at.length()
   (folded - vec2(radius, 0)).dot(direction(tau / 5))
 }
+
+// The mosaic goes on down the middle of Harbour Street, toward the real sea.
+pub fn paint_river(edit paint: Paint, at: Vec2) {
+  bank = at.y.abs() - 9
+  scalloped = at.x + (at.y * 0.52).sin().abs() * 1.4
+  paint.lay(bank - 0.9, if stripes(at.x, 4) < 1 { red * 0.75 } else { gold * 0.75 })
+  paint.lay(bank, deep.mix(shallow, 0.3 + fract(scalloped / 4) * 0.3))
+  paint.line(stripes(scalloped, 4), 0.18, foam, paint.cover(bank) * 0.22)
+}

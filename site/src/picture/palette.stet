@@ -2,6 +2,7 @@
 import shading { Rgb, srgb }
 
 pub const gold = srgb(0xffc23c)
+pub const orange = srgb(0xf2711c)
 pub const red = srgb(0xd9262c)
 pub const green = srgb(0x11945a)
 pub const blue = srgb(0x1f62c9)
@@ -16,7 +17,7 @@ const brights: [Rgb; 10] = [
   red,
   ivory,
   green,
-  srgb(0xf2711c),
+  orange,
   turquoise,
   srgb(0xe0448f),
   srgb(0xf7e35a),

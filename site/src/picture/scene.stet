@@ -6,17 +6,23 @@ import shading { Camera2d, black }
 import ../town/funeral { Funeral }
 import ./ground
 import ./light { View }
+import ./throng { Throng }
 
-pub type Scene { paved: gpu.Buffer<ground.Stretch> }
+pub type Scene { paved: gpu.Buffer<ground.Stretch>, throng: Throng }
 
-pub fn Scene.new() -> Scene { Scene { paved: gpu.Buffer.of(ground.stretches()) } }
+pub fn Scene.new() -> Scene {
+  Scene { paved: gpu.Buffer.of(ground.stretches()), throng: Throng() }
+}
 
 pub fn Scene.draw(edit self, canvas: HTMLCanvasElement, funeral: Funeral, camera: Camera2d) {
   frame = Frame(canvas)
   view = View { camera, pixel: camera.size.y / F32(frame.height), time: funeral.time() }
+  @throng.follow(funeral, view)
   frame.render_to_screen(black, (edit pass) => {
     pass.camera = camera
     ground.draw(edit pass, @paved, view)
+    @throng.draw_shadows(edit pass, view)
+    @throng.draw(edit pass, view)
     pass.fill_with_alpha(:multiply, pixel => view.sunlight(pixel.position_2d()).opaque())
   })
 }

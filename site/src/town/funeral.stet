@@ -71,8 +71,13 @@ pub fn Funeral.send_word(edit self, listener: Person) {
 }
 
 fn Funeral.nearest_mourner(self, at: Vec2) -> Person {
-  nearest = @mourners.min_by(mourner => (mourner.pose(@procession).at - at).length_squared())
-  nearest?.person else people.widow
+  var nearest: Person = people.widow, least = F32.max_value()
+  for mourner in @mourners {
+    distance = (mourner.pose(@procession).at - at).length()
+    if distance < least { (nearest, least) = (mourner.person, distance) }
+  }
+
+  nearest
 }
 
 fn Funeral.spread_along_streets(edit self, before: F32) {

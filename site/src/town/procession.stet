@@ -40,12 +40,15 @@ pub fn Procession.coffin(self) -> Pose { @pose(0, 0) }
 // Where the person who has this part of the net walks.
 pub fn Procession.place(self, mesh: Mesh) -> Pose {
   (behind, across) = (distance_behind(mesh), share_across(mesh))
-  looseness = smoothstep(15, 60, behind)
-  half_width = mix(7.5, 10.6 + (behind * 0.11 - @time * 0.5).sin() * 0.9, looseness)
+  looseness = smoothstep(25, 65, behind)
+  half_width = mix(8.5, 10.6 + (behind * 0.11 - @time * 0.5).sin() * 0.9, looseness)
     * mix(1, 0.5, smoothstep(380, 440, behind))
   sway = (behind * 0.07 - @time * 0.7).sin() * 1.2 * looseness
   bow = (1 - across * across) * (1.2 + (behind * 0.09 - @time * 0.6).sin()) * looseness
-  @pose(behind + bow, across * half_width + sway)
+
+  // The family and the band walk in chevrons, so that one doesn't hide the next.
+  chevron = (across.abs() - 1) * 6 * (1 - looseness)
+  @pose(behind + bow + chevron, across * half_width + sway)
 }
 
 // Where that person's knot is in the picture, measured from their feet. The net flies over their
@@ -59,7 +62,7 @@ pub fn Procession.billow(self, mesh: Mesh) -> Vec2 {
 }
 
 // The family and the band have the first four rows, and more room.
-fn distance_behind(mesh: Mesh) -> F32 { 21 + F32(mesh.row) * 1.5 + F32(min(mesh.row, 4)) * 1.7 }
+fn distance_behind(mesh: Mesh) -> F32 { 24 + F32(mesh.row) * 1.5 + F32(min(mesh.row, 4)) * 2.2 }
 
 // This goes from -1 at one edge of the net to 1 at the other.
 fn share_across(mesh: Mesh) -> F32 { F32(mesh.column) * 2 / F32(column_count - 1) - 1 }

@@ -80,9 +80,8 @@ pub fn Traffic.step(edit self) {
 }
 
 fn Traffic.find_room(edit self, k: Int, is_ring_full: Bool) {
-  from = @vehicles[k].last_cell()
-  if is_ring_full and from is :inbound(_, _, 0) { return }
-  to = @vehicles[k].choices(@inner_lane()).first_where(cell => @can_move(from, cell)) else return
+  if is_ring_full and @vehicles[k].last_cell() is :inbound(_, _, 0) { return }
+  to = @vehicles[k].choices(@inner_lane()).first_where(cell => @can_enter(cell)) else return
   @extend(k, to)
   if beyond_crossing(to) is some(beyond) { @extend(k, beyond) }
 }
@@ -97,7 +96,7 @@ fn beyond_crossing(cell: Cell) -> Cell? {
   crossing_under(cell).map(_ => Cell.ring(lane, sector + 1))
 }
 
-fn Traffic.can_move(self, from: Cell, to: Cell) -> Bool {
+fn Traffic.can_enter(self, to: Cell) -> Bool {
   if not @road.is_free(to.number()) { return false }
   if crossing_under(to) is some(crossing) and @is_wanted[crossing] { return false }
   @road.is_free((beyond_crossing(to) else to).number())

@@ -1,0 +1,105 @@
+// Draws everyone in town. The GPU moves the bystanders, and the mourners come from the funeral.
+import gpu
+import graphics { RenderPass }
+import math { pi }
+import shading { Vec2, smoothstep }
+import ../rules/people { Person, population, retinue_size }
+import ../town/crowd { Bystander }
+import ../town/funeral { Funeral }
+import ../town/mourner { Mourner }
+import ./figure { Figure }
+import ./light { View }
+import ./looks { Look }
+import ./standing
+
+// `mourners` is in the order of hearing, and the other lists go by a person's number.
+pub type Throng {
+  bystanders: gpu.Buffer<Bystander>,
+  figures: gpu.Buffer<Figure>,
+  has_heard: List<u32>,
+  pub readonly mourners: List<Figure> = [],
+}
+
+pub fn Throng.new() -> Throng {
+  var bystanders = List<Bystander>(), figures = List<Figure>()
+  for person in 0..population {
+    bystanders.push(crowd.bystander(person))
+    figures.push(Figure { look: looks.of(person), at: Vec2.zero() })
+  }
+
+  Throng {
+    bystanders: gpu.Buffer.of(bystanders),
+    figures: gpu.Buffer.of(figures),
+    has_heard: List.filled(population, 0),
+  }
+}
+
+pub fn Throng.follow(edit self, funeral: Funeral, view: View) {
+  for mourner in funeral.mourners[@mourners.size..] {
+    @has_heard[mourner.person] = 1
+    @mourners.push(Figure { look: looks.in_procession(mourner.person), at: Vec2.zero() })
+  }
+
+  for turn, mourner in funeral.mourners {
+    pose_mourner(edit @mourners[turn], mourner, funeral, view)
+  }
+
+  has_heard = gpu.Buffer.of(@has_heard)
+  @figures.each((person, edit figure) => {
+    pose_bystander(edit figure, @bystanders.items()[person], view)
+
+    // Someone who has heard is drawn as a mourner from then on.
+    if has_heard.items()[person] == 1 { figure.look.size = 0 }
+  })
+}
+
+fn facing(heading: Vec2) -> F32 {
+  if heading.x < 0 { -1 } else { 1 }
+}
+
+fn pose_bystander(edit figure: Figure, bystander: Bystander, view: View) {
+  pose = bystander.pose(view.time)
+  (figure.at, figure.facing) = (pose.at, facing(pose.heading))
+  figure.stride = if bystander.is_walking() { (view.time * 5 + bystander.phase).sin() } else { 0 }
+}
+
+// Those in the net march in step with the band, and the rest hurry.
+fn pose_mourner(edit figure: Figure, mourner: Mourner, funeral: Funeral, view: View) {
+  pose = mourner.pose(funeral.procession)
+  (figure.at, figure.facing) = (pose.at, facing(pose.heading))
+  figure.raise = if figure.look.load == :nothing {
+    smoothstep(0, 0.8, view.time - mourner.heard_at)
+  } else {
+    0.55
+  }
+
+  figure.stride = match mourner.stage {
+    :taking_it_in | :at_kerb => 0
+    :in_net(_, _) => (view.beat() * pi).sin()
+    else => (view.time * 11 + F32(mourner.person % 97)).sin()
+  }
+}
+
+pub fn Throng.draw_shadows(self, edit pass: RenderPass, view: View) {
+  draw_shadows(edit pass, @figures, view)
+  draw_shadows(edit pass, gpu.Buffer.of(@mourners), view)
+}
+
+pub fn Throng.draw(self, edit pass: RenderPass, view: View) {
+  draw_figures(edit pass, @figures, view)
+  draw_figures(edit pass, gpu.Buffer.of(@mourners), view)
+}
+
+fn draw_shadows(edit pass: RenderPass, figures: gpu.Buffer<Figure>, view: View) {
+  standing.draw_shadows(edit pass, figures, figure => figure.shadow(view))
+}
+
+fn draw_figures(edit pass: RenderPass, figures: gpu.Buffer<Figure>, view: View) {
+  standing.draw(
+    edit pass,
+    figures,
+    view,
+    figure => figure.cutout(),
+    (figure, at) => figure.picture(at, view),
+  )
+}
