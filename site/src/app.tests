@@ -3,6 +3,7 @@ import test_tabs { css, open_tab, wait }
 import ./looking { open }
 import ./picture/looks
 import ./picture/palette
+import ./picture/vehicles
 import ./town/crowd
 import ./town/streets
 
@@ -21,7 +22,9 @@ test "the first screen has the island, the ring road, an avenue and the plaza" {
   expect visit.hue_at(vec2(0, 0)) == :dark and visit.hue_at(vec2(0, 4.5)) == :gold
   expect visit.hue_at(vec2(0, -44)) == :blue
   expect visit.hue_at(vec2(-62, 8)) == :dark
-  expect visit.hue_at(vec2(120, 0)) == :green
+
+  // No minibus can stand in front of the grass on this avenue, which runs south.
+  expect visit.hue_at(vec2(30.9, 95.1)) == :green
   expect visit.hue_at(vec2(-150, 0)) == :blue and visit.hue_at(vec2(-76.6, 12)) == :sandy
   expect visit.tab.browser_messages() == []
 }
@@ -46,4 +49,22 @@ test "bystanders and the family are drawn where they stand" {
   expect seen >= 3
   widow = funeral.mourners[0].pose(funeral.procession).at
   expect visit.shows(:white, widow - vec2(0.1, 1), 0.3)
+}
+
+test "taxis and minibuses are drawn where they drive, in their own colors" {
+  set_time_limit(300s)
+  var visit = open(960, 720)
+  visit.watch(3s)
+  cars = visit.world.funeral.traffic.vehicles.map(vehicles.car)
+    .filter(car => car.pose.at.length() < 74 and car.color == palette.green)
+  expect cars.any(car => car.is_taxi) and cars.any(car => not car.is_taxi)
+  for car in cars {
+    roof = if car.is_taxi {
+      car.pose.heading * -0.7 - vec2(0, 1.4)
+    } else {
+      car.pose.heading * 1.7 - vec2(0, 2)
+    }
+
+    expect visit.hue_at(car.pose.at + roof) == :green
+  }
 }

@@ -7,6 +7,7 @@ import ../town/funeral { Funeral }
 import ./ground
 import ./light { View }
 import ./throng { Throng }
+import ./vehicles
 
 pub type Scene { paved: gpu.Buffer<ground.Stretch>, throng: Throng }
 
@@ -18,10 +19,13 @@ pub fn Scene.draw(edit self, canvas: HTMLCanvasElement, funeral: Funeral, camera
   frame = Frame(canvas)
   view = View { camera, pixel: camera.size.y / F32(frame.height), time: funeral.time() }
   @throng.follow(funeral, view)
+  cars = gpu.Buffer.of(funeral.traffic.vehicles.map(vehicles.car))
   frame.render_to_screen(black, (edit pass) => {
     pass.camera = camera
     ground.draw(edit pass, @paved, view)
     @throng.draw_shadows(edit pass, view)
+    vehicles.draw_shadows(edit pass, cars, view)
+    vehicles.draw(edit pass, cars, view)
     @throng.draw(edit pass, view)
     pass.fill_with_alpha(:multiply, pixel => view.sunlight(pixel.position_2d()).opaque())
   })
