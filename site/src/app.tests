@@ -1,6 +1,7 @@
 import shading { vec2 }
 import test_tabs { css, open_tab, wait }
 import ./looking { open }
+import ./picture/coffin
 import ./picture/looks
 import ./picture/palette
 import ./picture/vehicles
@@ -66,5 +67,22 @@ test "taxis and minibuses are drawn where they drive, in their own colors" {
     }
 
     expect visit.hue_at(car.pose.at + roof) == :green
+  }
+}
+
+test "the red fish rides level on a golden pole, above six bearers in white" {
+  set_time_limit(300s)
+  var visit = open(960, 720)
+  visit.watch(12s)
+  bier = coffin.pose(visit.world.funeral.procession)
+  fish = bier.at - vec2(0, coffin.fish_height)
+  expect visit.shows(:red, fish - vec2(2, 1), 0.3) and visit.shows(:white, fish + vec2(0, 2.9), 0.2)
+  for along in [F32(-7), 7] {
+    pole = bier.at + vec2(along, coffin.pole_spacing - coffin.pole_height)
+    expect visit.hue_at(pole) == :gold
+  }
+
+  for bearer in coffin.bearers_of(bier, 0) {
+    expect visit.hue_at(bearer.at - vec2(0, 2.5)) == :white
   }
 }

@@ -3,7 +3,7 @@ import shading { Camera2d, Rgb, Vec2, noise, rgb, smoothstep, vec2 }
 import ../rules/bearers
 import ../town/clock
 
-pub const shadow_color = rgb(0.03, 0.012, 0.06)
+pub const shadow_color = rgb(0.008, 0.006, 0.03)
 
 // What every shader needs to know about this frame. `pixel` is the width of one in meters.
 pub data View { camera: Camera2d, pixel: F32, time: F32 }

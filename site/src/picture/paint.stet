@@ -11,6 +11,8 @@ pub fn Paint.lay(edit self, distance: F32, color: Rgb, opacity: F32 = 1) {
   @color = @color.mix(color.opaque(), @cover(distance) * opacity)
 }
 
+pub fn Paint.cover_with(edit self, top: Paint) { @color = top.color + @color * (1 - top.color.a) }
+
 // A line that's thinner than a pixel fades, so that it doesn't shimmer.
 pub fn Paint.line(edit self, distance: F32, width: F32, color: Rgb, opacity: F32 = 1) {
   @lay(distance.abs() - max(width, @pixel) / 2, color, opacity * min(width / @pixel, 1))

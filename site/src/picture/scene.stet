@@ -4,6 +4,7 @@ import gpu
 import graphics { Frame }
 import shading { Camera2d, black }
 import ../town/funeral { Funeral }
+import ./coffin
 import ./ground
 import ./light { View }
 import ./throng { Throng }
@@ -20,13 +21,16 @@ pub fn Scene.draw(edit self, canvas: HTMLCanvasElement, funeral: Funeral, camera
   view = View { camera, pixel: camera.size.y / F32(frame.height), time: funeral.time() }
   @throng.follow(funeral, view)
   cars = gpu.Buffer.of(funeral.traffic.vehicles.map(vehicles.car))
+  bier = coffin.pose(funeral.procession)
   frame.render_to_screen(black, (edit pass) => {
     pass.camera = camera
     ground.draw(edit pass, @paved, view)
     @throng.draw_shadows(edit pass, view)
     vehicles.draw_shadows(edit pass, cars, view)
+    coffin.draw_shadow(edit pass, bier, view)
     vehicles.draw(edit pass, cars, view)
     @throng.draw(edit pass, view)
+    coffin.draw(edit pass, bier, funeral.traffic.road.now, view)
     pass.fill_with_alpha(:multiply, pixel => view.sunlight(pixel.position_2d()).opaque())
   })
 }
