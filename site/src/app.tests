@@ -1,4 +1,4 @@
-import shading { vec2 }
+import shading { Vec2, vec2 }
 import test_tabs { css, open_tab, wait }
 import ./looking { open }
 import ./picture/coffin
@@ -6,6 +6,7 @@ import ./picture/looks
 import ./picture/palette
 import ./picture/vehicles
 import ./town/crowd
+import ./town/procession { Mesh, Procession }
 import ./town/streets
 
 with test_tabs
@@ -85,4 +86,34 @@ test "the red fish rides level on a golden pole, above six bearers in white" {
   for bearer in coffin.bearers_of(bier, 0) {
     expect visit.hue_at(bearer.at - vec2(0, 2.5)) == :white
   }
+}
+
+test "after a minute and a half, a golden net trails behind the fish" {
+  set_time_limit(300s)
+  var visit = open(1000, 1000)
+  visit.watch(90s)
+  funeral = visit.world.funeral
+  knot_at = funeral.knots()
+  var seen = 0
+  for turn, mourner in funeral.mourners {
+    if mourner.stage is not :in_net(200..=207, _) { continue }
+    knot = visit.color_at(knot_at[turn])
+    expect knot.r > 240 and knot.g > 190
+    seen += 1
+  }
+
+  expect seen == 8
+
+  // A strand is finer than a pixel, so it only tints the dark ground.
+  strands = funeral.weave.strands.filter(strand => strand.front.row == 30)
+  expect strands.size > 10
+  for strand in strands {
+    middle = (aloft(funeral.procession, strand.front) + aloft(funeral.procession, strand.back)) / 2
+    tinted = visit.color_at(middle)
+    expect tinted.r > 95 and tinted.g > 75
+  }
+}
+
+fn aloft(procession: Procession, mesh: Mesh) -> Vec2 {
+  procession.place(mesh).at + procession.billow(mesh)
 }

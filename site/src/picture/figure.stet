@@ -8,7 +8,7 @@ import ./palette { gold, ink, ivory, red }
 import ./standing { Cutout }
 
 // Where a hand is when it's held up, for a person of size 1.
-pub const raised_hand: Vec2 = vec2(0.42, 2.55)
+const raised_hand: Vec2 = vec2(0.42, 2.55)
 
 // `stride` swings from -1 to 1 as the person walks. `raise` lifts an arm as it goes from 0 to 1,
 // and `wave` puts a white handkerchief in that hand.
@@ -24,6 +24,8 @@ pub data Figure {
 pub fn Figure.cutout(self) -> Cutout {
   Cutout { foot: @at, half_width: 1.25 * @look.size, above: 3.25 * @look.size, below: 0.2 }
 }
+
+pub fn Figure.hand(self) -> Vec2 { @at + raised_hand * vec2(@facing, -1) * @look.size }
 
 pub fn Figure.shadow(self, view: View) -> Quad {
   half = view.shadow() * (1.15 * @look.size)

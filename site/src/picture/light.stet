@@ -25,7 +25,7 @@ pub fn facing(normal: Vec2) -> Rgb {
 // The light that falls on a place. It pools on the roundabout, to keep the eye there.
 pub fn View.sunlight(self, at: Vec2) -> Rgb {
   sun = rgb(1, 0.95, 0.84).mix(rgb(0.98, 0.7, 0.5), @lateness())
-  shade = rgb(0.8, 0.68, 0.68).mix(rgb(0.42, 0.27, 0.4), @lateness())
+  shade = rgb(0.76, 0.64, 0.66).mix(rgb(0.36, 0.24, 0.4), @lateness())
   cloud = smoothstep(0.45, 0.8, noise(at * 0.008 - vec2(0.012, 0.004) * @time))
-  sun.mix(shade, smoothstep(70, 190, at.length()) * (0.65 + cloud * 0.35))
+  sun.mix(shade, smoothstep(55, 150, at.length()) * (0.65 + cloud * 0.35))
 }

@@ -7,6 +7,7 @@ import ../town/funeral { Funeral }
 import ./coffin
 import ./ground
 import ./light { View }
+import ./net
 import ./throng { Throng }
 import ./vehicles
 
@@ -30,7 +31,10 @@ pub fn Scene.draw(edit self, canvas: HTMLCanvasElement, funeral: Funeral, camera
     coffin.draw_shadow(edit pass, bier, view)
     vehicles.draw(edit pass, cars, view)
     @throng.draw(edit pass, view)
-    coffin.draw(edit pass, bier, funeral.traffic.road.now, view)
     pass.fill_with_alpha(:multiply, pixel => view.sunlight(pixel.position_2d()).opaque())
+
+    // The net and the fish keep their full color as the light fades.
+    net.draw(edit pass, funeral, @throng.mourners.map(figure => figure.hand()), view)
+    coffin.draw(edit pass, bier, funeral.traffic.road.now, view)
   })
 }

@@ -40,6 +40,9 @@ pub fn Funeral.new() -> Funeral {
 
 pub fn Funeral.time(self) -> F32 { @procession.time }
 
+// Where each mourner's knot is in the picture.
+pub fn Funeral.knots(self) -> List<Vec2> { @mourners.map(mourner => mourner.knot(@procession)) }
+
 pub fn Funeral.step(edit self) {
   @traffic.step()
   yielded_radius = procession.radius_with(@traffic.lanes_yielded)
@@ -49,7 +52,7 @@ pub fn Funeral.step(edit self) {
     radius: min(@procession.radius + spreading_speed * tick_seconds, yielded_radius),
   }
 
-  for edit mourner in @mourners { _ = mourner.step(@procession, edit @traffic, edit @news) }
+  for edit mourner in @mourners { mourner.step(@procession, edit @traffic, edit @news) }
   @spread_along_streets(before)
   @leap_between_streets()
   @weave_threads()

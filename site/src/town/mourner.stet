@@ -1,6 +1,6 @@
 // Someone who has heard the news, and their walk from where they heard it to their place in the
 // net.
-import shading { Vec2, random }
+import shading { Vec2, random, smoothstep, vec2 }
 import ../rules/news { News }
 import ../rules/people { Person }
 import ./clock { tick_seconds }
@@ -50,6 +50,14 @@ pub fn Mourner.of_retinue(person: Person, place: Size) -> Mourner {
 
 pub fn Mourner.pose(self, procession: Procession) -> Pose {
   if @stage is :in_net(place, _) { procession.place(mesh_of(place)) } else { @own_pose }
+}
+
+// Where their end of the thread is in the picture. It rises from their hand once they're in place.
+pub fn Mourner.knot(self, procession: Procession) -> Vec2 {
+  in_hand = vec2(0, -2.6)
+  :in_net(place, since) = @stage else return @own_pose.at + in_hand
+  risen = smoothstep(0, 2, procession.time - since)
+  @pose(procession).at + in_hand.mix(procession.billow(mesh_of(place)), risen)
 }
 
 pub fn Mourner.step(edit self, procession: Procession, edit traffic: Traffic, edit news: News) {

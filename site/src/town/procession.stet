@@ -26,6 +26,8 @@ pub fn mesh_of(place: Int) -> Mesh {
   Mesh { row, column: place % row_size * 2 + row % 2 }
 }
 
+pub fn place_of(mesh: Mesh) -> Int { mesh.row * row_size + mesh.column / 2 }
+
 // How far out the people's ground goes, when it includes this many lanes.
 pub fn radius_with(lanes: Int) -> F32 {
   roundabout.island_radius + roundabout.lane_width * F32(lanes)
@@ -42,7 +44,7 @@ pub fn Procession.place(self, mesh: Mesh) -> Pose {
   (behind, across) = (distance_behind(mesh), share_across(mesh))
   looseness = smoothstep(25, 65, behind)
   half_width = mix(8.5, 10.6 + (behind * 0.11 - @time * 0.5).sin() * 0.9, looseness)
-    * mix(1, 0.5, smoothstep(380, 440, behind))
+    * mix(1, 0.5, smoothstep(395, 450, behind))
   sway = (behind * 0.07 - @time * 0.7).sin() * 1.2 * looseness
   bow = (1 - across * across) * (1.2 + (behind * 0.09 - @time * 0.6).sin()) * looseness
 
@@ -58,7 +60,13 @@ pub fn Procession.billow(self, mesh: Mesh) -> Vec2 {
   swell = (behind * 0.13 - @time * 1.1 + across * 1.3).sin()
   gust = (behind * 0.043 + @time * 0.37).sin() * 0.5 + 0.5
   belly = smoothstep(20, 55, behind) * (1 - across * across * 0.65) * (0.8 + gust)
-  vec2((behind * 0.1 - @time * 0.9).cos() * belly * 0.8, -3.9 - (1.1 + swell) * belly * 1.4)
+  lift = 3.9 + (1.1 + swell) * belly * 1.5
+
+  // Its outer edge fans out over the traffic.
+  fan = (across + 0.6) * smoothstep(35, 75, behind) * smoothstep(295, 230, behind)
+    * (2.6 + gust * 2.4)
+  sideways = @pose(behind, 0).heading.perpendicular()
+  sideways * fan + vec2((behind * 0.1 - @time * 0.9).cos() * belly * 1.2, -lift)
 }
 
 // The family and the band have the first four rows, and more room.
@@ -70,7 +78,7 @@ fn share_across(mesh: Mesh) -> F32 { F32(mesh.column) * 2 / F32(column_count - 1
 // How far a part of the procession has gone since it turned to circle the island.
 fn Procession.past_turn(self, behind: F32) -> F32 {
   // A tighter coil has to sweep through more of the circle to be as long.
-  swept = behind + ramp(behind - 250, 30) + ramp(behind - 410, 25) * 3
+  swept = behind + ramp(behind - 268, 30) + ramp(behind - 428, 25) * 3
   @time * pace - 72 - swept
 }
 
@@ -79,7 +87,7 @@ pub fn Procession.has_turned(self, mesh: Mesh) -> Bool {
 }
 
 fn Procession.pose(self, behind: F32, aside: F32) -> Pose {
-  coil = coffin_radius - smoothstep(210, 275, behind) * 25 - smoothstep(375, 430, behind) * 17.5
+  coil = coffin_radius - smoothstep(235, 288, behind) * 25 - smoothstep(395, 445, behind) * 17.5
 
   // Before the turn, a step goes toward the island. After it, a step goes round.
   past_turn = @past_turn(behind)

@@ -1,0 +1,90 @@
+// Draws the net, and the loose threads that are on their way to it.
+import graphics { RenderPass }
+import shading { Vec2, saturate, smoothstep, vec2 }
+import ../town/funeral { Funeral }
+import ../town/procession { mesh_of, place_of, row_size }
+import ../town/weave { strand_seconds }
+import ./coffin
+import ./light { View }
+import ./thread { Glint, Thread }
+
+// How long a thread takes to fly from a teller to a listener.
+const flight_seconds: F32 = 0.7
+
+pub fn draw(edit pass: RenderPass, funeral: Funeral, hands: [Vec2], view: View) {
+  knots = funeral.knots()
+  lattice = lattice_points(funeral, knots)
+  loose = loose_threads(funeral, knots)
+  thread.draw(edit pass, hand_lines(hands, knots), 1, view)
+  thread.draw(edit pass, strands(funeral, lattice), 1, view)
+  thread.draw(edit pass, bridle(funeral, lattice) + loose, 20, view)
+  thread.draw_glints(edit pass, glints(funeral, knots, view), view)
+}
+
+// Where each place's knot is. Threads may already pass through a place whose person hasn't come.
+fn lattice_points(funeral: Funeral, knots: [Vec2]) -> List<Vec2> {
+  var taken: List<Vec2?> = List.filled(funeral.news.knots.size + row_size, none)
+  for turn, mourner in funeral.mourners {
+    if mourner.stage is :in_net(place, _) { taken[place] = knots[turn] }
+  }
+
+  List.filled_by(taken.size, place => {
+    mesh = mesh_of(place)
+    taken[place] else (funeral.procession.place(mesh).at + funeral.procession.billow(mesh))
+  })
+}
+
+// Each mourner flies their knot from one hand, like a kite.
+fn hand_lines(hands: [Vec2], knots: [Vec2]) -> List<Thread> {
+  List.filled_by(knots.size, turn => Thread { from: hands[turn], to: knots[turn], weight: 0.14 })
+}
+
+// The net is finer over the family and the band, so that they can be seen through it.
+fn strands(funeral: Funeral, lattice: [Vec2]) -> List<Thread> {
+  funeral.weave.strands.map(strand => Thread {
+    from: lattice[place_of(strand.back)],
+    to: lattice[place_of(strand.front)],
+    weight: if strand.front.row < 4 { 0.55 } else { 1 },
+    paid_out: saturate((funeral.time() - strand.woven_at) / strand_seconds),
+  })
+}
+
+// The first row is tied to the fish's tail.
+fn bridle(funeral: Funeral, lattice: [Vec2]) -> List<Thread> {
+  bier = coffin.pose(funeral.procession)
+  tail = bier.at - bier.heading * 7.4 - vec2(0, coffin.fish_height)
+  lattice[..row_size].map(knot => Thread { from: tail, to: knot, weight: 1, slack: -0.6 })
+}
+
+// A thread is brightest when it's new, and its loose arch fades as it's drawn into the weave.
+pub fn loose_threads(funeral: Funeral, knots: [Vec2]) -> List<Thread> {
+  var threads = List<Thread>()
+  for turn, hearing in funeral.news.hearings {
+    looseness = smoothstep(2.5, 0, funeral.time() - (funeral.woven_at[turn] else funeral.time()))
+    if looseness == 0 { continue }
+    age = funeral.time() - funeral.mourners[turn].heard_at
+    threads.push(Thread {
+      from: knots[hearing.teller_turn],
+      to: knots[turn],
+      weight: (1.2 + smoothstep(5, 0, age) * 2.6) * looseness,
+      slack: looseness,
+      paid_out: saturate(age / flight_seconds),
+    })
+  }
+
+  threads
+}
+
+// Every knot glints, and a ring of light spreads from each person as they hear.
+fn glints(funeral: Funeral, knots: [Vec2], view: View) -> List<Glint> {
+  radius = 0.11 + view.pixel * 0.4
+  var all = knots.map(at => Glint { at, radius })
+  for turn, mourner in funeral.mourners {
+    spread = (funeral.time() - mourner.heard_at - flight_seconds) / 1.2
+    if 0 < spread < 1 {
+      all.push(Glint { at: knots[turn], radius, strength: 1 - spread, ring: spread * 2.6 })
+    }
+  }
+
+  all
+}
