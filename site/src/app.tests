@@ -2,8 +2,11 @@ import shading { Vec2, vec2 }
 import test_tabs { css, open_tab, wait }
 import ./looking { open }
 import ./picture/coffin
+import ./picture/houses
 import ./picture/looks
 import ./picture/palette
+import ./picture/plots { Land }
+import ./picture/props
 import ./picture/vehicles
 import ./town/crowd
 import ./town/procession { Mesh, Procession }
@@ -116,4 +119,23 @@ test "after a minute and a half, a golden net trails behind the fish" {
 
 fn aloft(procession: Procession, mesh: Mesh) -> Vec2 {
   procession.place(mesh).at + procession.billow(mesh)
+}
+
+test "houses, trees and umbrellas stand on their plots" {
+  set_time_limit(300s)
+  var visit = open(960, 720)
+  visit.watch(500ms)
+  land = Land()
+  scenery = props.arrange(land.trees).filter(prop => visit.can_see(prop.at))
+
+  // Some of each kind are hidden behind a tree or an umbrella, so most have to show.
+  blue_roofs = houses.build(land.houses)
+    .filter(house => visit.can_see(house.at) and house.roof.b > house.roof.g * 2)
+    .map(house => house.at - vec2(0, house.block.top) + house.block.heading.perpendicular())
+  expect visit.mostly_shows(:blue, blue_roofs)
+  neems = scenery.filter(prop => prop.kind == :neem and prop.variety > 0.1)
+  expect visit.mostly_shows(:green, neems.map(tree => tree.at - vec2(0, 5)))
+  blue_umbrellas =
+    scenery.filter(prop => prop.kind == :umbrella and palette.bright(prop.variety) == palette.blue)
+  expect visit.mostly_shows(:blue, blue_umbrellas.map(umbrella => umbrella.at - vec2(0.8, 3.7)))
 }

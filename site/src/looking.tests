@@ -56,3 +56,14 @@ pub fn Visit.shows(self, hue: Hue, place: Vec2, reach: F32) -> Bool {
   steps = [F32(0), -reach, reach]
   steps.any(x => steps.any(y => @hue_at(place + vec2(x, y)) == hue))
 }
+
+pub fn Visit.mostly_shows(self, hue: Hue, places: [Vec2]) -> Bool {
+  places.count(place => @hue_at(place) == hue) * 3 > places.size * 2
+}
+
+// Whether a place is well inside the window.
+pub fn Visit.can_see(self, place: Vec2) -> Bool {
+  window = @world.camera.rectangle()
+  outside = (place - window.top_left - window.size / 2).abs() - window.size / 2
+  max(outside.x, outside.y) < -10
+}

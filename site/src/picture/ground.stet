@@ -32,8 +32,10 @@ pub fn stretches() -> List<Stretch> {
   })
 }
 
+pub const bay_center = vec2(-540, 0)
+
 // How far inland a place is. Harbour Street ends at the beach.
-pub fn distance_from_sea(at: Vec2) -> F32 { (at - vec2(-540, 0)).length() - 190 }
+pub fn distance_from_sea(at: Vec2) -> F32 { (at - bay_center).length() - 190 }
 
 pub fn draw(edit pass: RenderPass, paved: gpu.Buffer<Stretch>, view: View) {
   pass.fill(pixel => earth * grain(pixel.position_2d()))
