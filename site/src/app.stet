@@ -1,13 +1,18 @@
-// The page: it moves the world on, and draws it on each frame.
+// The page: it passes input to the world, moves it on, and draws it on each frame.
 import browser
 import gpu
 import graphics
 import shading { vec2 }
+import extra/gestures { Motion, Pointers }
+import ./controls { Controls }
 import ./picture/scene { Scene }
-import ./world { World }
+import ./requests { send }
+import ./world { Status, World }
 
 var screen: HTMLCanvasElement? = none
 var has_gpu: Bool? = none
+var status = Status {}
+var pointers = Pointers()
 
 // A browser may take its GPU away, as after a long sleep, and then have none for a while.
 task find_gpu {
@@ -38,19 +43,43 @@ task play {
 
     graphics.resize_to_display(canvas)
     world.resize(vec2(F32(canvas.client_width), F32(canvas.client_height)))
+    for request in requests.take_all() { world.handle(request) }
     world.advance(seconds)
+    if world.status() != @status { @status = world.status() }
     if scene is none { scene = Scene() }
     if edit scene is some(ready) { ready.draw(canvas, world.funeral, world.camera.rectangle()) }
   }
 }
 
+fn follow(motion: Motion) {
+  to = vec2(F32(motion.x), F32(motion.y))
+  send(:drag(to - vec2(F32(motion.dx), F32(motion.dy)), to, F32(motion.scale)))
+}
+
+fn press_key(event: KeyEvent) {
+  canvas = @screen else return
+  follow(gestures.key(event, F64(canvas.client_width), F64(canvas.client_height)) else return)
+  event.prevent_default()
+}
+
 view Page() {
-  <main>
+  <main class="dark">
     <canvas
       role="img"
       aria-label="An Accra roundabout from above. Six bearers carry a coffin carved as a fish, and a golden net of mourners grows behind it."
+      tabindex="0"
       on.mount={@screen = element}
+      on.keydown={press_key(event)}
+      on.pointerdown={@pointers.press(event)}
+      on.pointermove={if @pointers.move(event) is some(motion) { follow(motion) }}
+      on.pointerup={@pointers.lift(event)}
+      on.pointercancel={@pointers.cancel(event)}
+      on.wheel.prevent={follow(gestures.wheel(event, always_zooms: true))}
     ></canvas>
-    if @has_gpu == false { <p role="alert">"This page needs a browser with WebGPU."</p> }
+    if @has_gpu == false {
+      <p class="no-gpu" role="alert">"This page needs a browser with WebGPU."</p>
+    } else {
+      <Controls status={@status}/>
+    }
   </main>
 }

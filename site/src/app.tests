@@ -139,3 +139,17 @@ test "houses, trees and umbrellas stand on their plots" {
     scenery.filter(prop => prop.kind == :umbrella and palette.bright(prop.variety) == palette.blue)
   expect visit.mostly_shows(:blue, blue_umbrellas.map(umbrella => umbrella.at - vec2(0.8, 3.7)))
 }
+
+test "dragging west comes to the bay and its canoes" {
+  set_time_limit(300s)
+  var visit = open(960, 720)
+  visit.tab.point_at(css("canvas"), 20.0, 400.0)
+  visit.tab.pointer_down()
+  visit.tab.point_at(css("canvas"), 900.0, 400.0)
+  visit.tab.pointer_up()
+  visit.world.handle(:drag(vec2(20, 400), vec2(900, 400), 1))
+  visit.watch(500ms)
+  expect visit.hue_at(vec2(-397, 0)) == :blue and visit.hue_at(vec2(-340, 0)) == :sandy
+  canoes = props.arrange([]).filter(prop => prop.kind == :canoe and visit.can_see(prop.at))
+  expect visit.mostly_shows(:red, canoes.map(canoe => canoe.at - vec2(1, 5.2)))
+}

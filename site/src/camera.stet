@@ -9,7 +9,7 @@ pub const closest_span: F32 = 22
 
 // A tour comes down to meet the fish, and rises again as the net grows. A free camera stays where
 // the viewer puts it.
-pub type Shot = tour | fish | town | free
+pub type Shot = tour | fish | visit(center: Vec2, span: F32) | free
 
 // `span` is how many meters the window's shorter side shows, and `window` is its size in pixels.
 pub type Camera {
@@ -47,9 +47,26 @@ pub fn Camera.resize(edit self, window: Vec2) {
 }
 
 fn Camera.stay_in_town(edit self) {
-  @span = min(max(@span, closest_span), @widest_span())
+  @span = @zoomed_span(1)
   half = @rectangle().size / 2
   @center = @center.max(town_top_left + half).min(town_bottom_right - half)
+}
+
+// Zooms by `scale`, and moves what was under one pixel to another.
+pub fn Camera.drag(edit self, from: Vec2, to: Vec2, scale: F32) {
+  held = @place_under(from)
+  @span = @zoomed_span(scale)
+  @center += held - @place_under(to)
+  @shot = :free
+  @stay_in_town()
+}
+
+// Zooms smoothly, about the middle of the window.
+pub fn Camera.zoom(edit self, scale: F32) { @shot = :visit(@center, @zoomed_span(scale)) }
+
+// A scale of 0 goes all the way out.
+fn Camera.zoomed_span(self, scale: F32) -> F32 {
+  min(max(@span / max(scale, 0.001), closest_span), @widest_span())
 }
 
 pub fn Camera.glide(edit self, procession: Procession, seconds: F32) {
@@ -60,7 +77,7 @@ pub fn Camera.glide(edit self, procession: Procession, seconds: F32) {
       ((coffin.at - coffin.heading * 16) * (1 - risen), mix(85, 178, risen))
     }
     :fish => (coffin.at - coffin.heading * 4 - vec2(0, 5), F32(46))
-    :town => (vec2(-20, 0), @widest_span())
+    :visit(wanted_center, wanted_span) => (wanted_center, wanted_span)
     :free => return
   }
 

@@ -1,0 +1,23 @@
+// The buttons that lie over the picture.
+import icons { Icon }
+import extra/zoomable/buttons
+import ./requests { send }
+import ./world { Status }
+
+pub view Controls(status: Status) {
+  <nav aria-label="Things to do">
+    <button aria-pressed={status.shot == :fish} on.click={send(:frame(:fish))}>
+      <Icon name={icons.fish}/>"Fish"
+    </button>
+    <button aria-pressed={status.shot == :tour} on.click={send(:frame(:tour))}>
+      <Icon name={icons.circle_dot}/>"Roundabout"
+    </button>
+  </nav>
+  <div class="zoom">
+    <buttons.Buttons
+      can_zoom_in={status.can_zoom_in}
+      can_zoom_out={status.can_zoom_out}
+      on.zoom={send(:zoom(F32(value)))}
+    />
+  </div>
+}
