@@ -13,6 +13,24 @@ html, body { margin: 0; height: 100%; overflow: hidden; background: #101430; }
 
 canvas { position: fixed; inset: 0; width: 100%; height: 100%; touch-action: none; cursor: pointer; outline-offset: -3px; }
 
+p, h1, h2 { margin: 0; }
+
+.panel { padding: 1.1rem 1.1rem 0.9rem; border-radius: 4px 4px 12px 12px; color: var(--ivory); background: var(--kente) top / 100% 5px no-repeat, var(--panel); box-shadow: 0 6px 24px rgb(10 4 24 / 0.4); }
+.panel p { font-size: 0.85rem; }
+
+header { position: fixed; left: 1rem; top: 1rem; pointer-events: none; }
+h1, h2 { font: 600 1.4rem/1.25 var(--font-heading); color: var(--gold); }
+.dates, .who, .date { opacity: 0.75; }
+.tally { margin-top: 0.35rem; font-variant-numeric: tabular-nums; }
+
+aside { position: fixed; right: 1rem; top: 1rem; }
+article { position: relative; box-sizing: border-box; width: 20rem; }
+article button { position: absolute; right: 0.4rem; top: 0.7rem; }
+.panel .story { margin: 0.7rem 0 0.4rem; font: 1.15rem/1.45 var(--font-heading); }
+.thread { margin-top: 0.7rem; padding-top: 0.6rem; border-top: 1px solid rgb(255 201 74 / 0.4); color: var(--gold); }
+.hint { padding: 0.6rem 0.9rem; border-radius: 12px; font-size: 0.9rem; color: var(--ivory); background: var(--panel); }
+aside:has(.hint) { pointer-events: none; }
+
 nav { position: fixed; left: 1rem; bottom: 1rem; display: flex; gap: 2px; padding: 4px; border-radius: 12px; background: var(--panel); }
 nav button { border: 0; background: none; box-shadow: none; color: var(--ivory); }
 nav button:hover { background: rgb(255 255 255 / 0.1); }
@@ -22,6 +40,14 @@ nav button[aria-pressed="true"] { background: rgb(255 201 74 / 0.16); color: var
 .no-gpu { position: fixed; inset: 45% 1rem auto; text-align: center; }
 
 @media (max-width: 760px) {
+  header { inset: 0.5rem 0.5rem auto; }
+  .panel { padding: 0.8rem 0.9rem 0.6rem; }
+  h1, h2 { font-size: 1.15rem; }
+  .tally { margin: 0; }
+  aside { inset: auto auto 4.5rem 0.5rem; z-index: 1; }
+  article { width: calc(100vw - 1rem); }
+  .panel .story { font-size: 1rem; }
+  .hint { font-size: 0.72rem; }
   nav { inset: auto 0.5rem 0.5rem; }
   nav button { flex: auto; flex-direction: column; gap: 2px; height: auto; padding: 6px 0; font-size: 0.68rem; }
   .zoom { right: 0; bottom: 4rem; }

@@ -4,6 +4,7 @@ import gpu
 import graphics
 import shading { vec2 }
 import extra/gestures { Motion, Pointers }
+import ./captions { Memory, Title }
 import ./controls { Controls }
 import ./picture/scene { Scene }
 import ./requests { send }
@@ -47,7 +48,9 @@ task play {
     world.advance(seconds)
     if world.status() != @status { @status = world.status() }
     if scene is none { scene = Scene() }
-    if edit scene is some(ready) { ready.draw(canvas, world.funeral, world.camera.rectangle()) }
+    if edit scene is some(ready) {
+      ready.draw(canvas, world.funeral, world.camera.rectangle(), world.lineage())
+    }
   }
 }
 
@@ -72,13 +75,15 @@ view Page() {
       on.keydown={press_key(event)}
       on.pointerdown={@pointers.press(event)}
       on.pointermove={if @pointers.move(event) is some(motion) { follow(motion) }}
-      on.pointerup={@pointers.lift(event)}
+      on.pointerup={if @pointers.lift(event) { send(:touch(vec2(F32(event.x), F32(event.y)))) }}
       on.pointercancel={@pointers.cancel(event)}
       on.wheel.prevent={follow(gestures.wheel(event, always_zooms: true))}
     ></canvas>
     if @has_gpu == false {
       <p class="no-gpu" role="alert">"This page needs a browser with WebGPU."</p>
     } else {
+      <Title status={@status}/>
+      <Memory card={@status.card}/>
       <Controls status={@status}/>
     }
   </main>

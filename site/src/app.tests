@@ -7,10 +7,13 @@ import ./picture/looks
 import ./picture/palette
 import ./picture/plots { Land }
 import ./picture/props
+import ./picture/thread { Thread }
 import ./picture/vehicles
 import ./town/crowd
 import ./town/procession { Mesh, Procession }
 import ./town/streets
+import ./words/names
+import ./words/stories
 
 with test_tabs
 
@@ -152,4 +155,73 @@ test "dragging west comes to the bay and its canoes" {
   expect visit.hue_at(vec2(-397, 0)) == :blue and visit.hue_at(vec2(-340, 0)) == :sandy
   canoes = props.arrange([]).filter(prop => prop.kind == :canoe and visit.can_see(prop.at))
   expect visit.mostly_shows(:red, canoes.map(canoe => canoe.at - vec2(1, 5.2)))
+}
+
+test "touching the widow's knot, and then the fish, tells their stories" {
+  set_time_limit(300s)
+  var visit = open(960, 720)
+  expect visit.tab.texts(css(".tally")) == ["32 in the net, 0 on their way"]
+  visit.touch(visit.world.funeral.knots()[0])
+  visit.pass(250ms)
+  expect visit.tab.texts(css("article h2, article p")) == [
+    "Naa Dedei",
+    "84, his widow",
+    "He left a red snapper at her mother's door every morning, until she came out to complain. That is why the coffin is a snapper.",
+    "1963, when she was 20",
+    "Every thread leads back to her.",
+  ]
+
+  visit.touch(visit.world.funeral.procession.coffin().at - vec2(0, 10))
+  visit.pass(250ms)
+  expect visit.tab.texts(css("h2, .date")) == ["Ataa Nii Okaija", "1938 to 2026"]
+  visit.tab.click("Close")
+  visit.pass(250ms)
+  expect visit.tab.count(css("article")) == 0 and visit.tab.count(css(".hint")) == 1
+}
+
+test "touching a bystander flies a thread to them, and marks them with a light" {
+  set_time_limit(300s)
+  var visit = open(960, 720)
+  person = streets.all[streets.all.size - 1].first_person + 3
+  visit.touch(crowd.whereabouts(person, 0) - vec2(0, 1.2))
+  visit.watch(1500ms)
+  expect visit.tab.texts(css("h2, .story")) == [names.of(person), stories.of(person)]
+  expect visit.tab.has_text(css(".who"), "from the island")
+
+  funeral = visit.world.funeral
+  (knots, teller_turn) = (funeral.knots(), funeral.news.hearings[32].teller_turn)
+  expect visit.tab.has_text(
+    css(".thread"),
+    "Told by {names.of(funeral.mourners[teller_turn].person)}",
+  )
+  expect visit.color_at(knots[32]).g > 200
+  flown = Thread { from: knots[teller_turn], to: knots[32], weight: 1, slack: 1 }
+  expect visit.hue_at(flown.point(0.8, funeral.time())) == :gold
+}
+
+test "the buttons give a memory, tell a far street and follow the fish" {
+  set_time_limit(300s)
+  var visit = open()
+  visit.tab.click("Tell a far street")
+  visit.pass(250ms)
+  expect visit.tab.texts(css(".tally")) == ["32 in the net, 1 on their way"]
+  expect visit.tab.has_text(css(".who"), "Lane")
+  visit.tab.click("A memory")
+  visit.tab.click("Fish")
+  visit.pass(250ms)
+  expect visit.tab.has_text(css(".who"), ", his ") or visit.tab.has_text(css(".who"), "Brass Band")
+  expect visit.tab.attribute("Fish", "aria-pressed") == "true"
+}
+
+test "the afternoon goes on from where it was when a lost GPU comes back" {
+  set_time_limit(300s)
+  var visit = open()
+  visit.pass(10s)
+  (tally, knots_before) = (visit.tab.texts(css(".tally")), visit.world.status().knots)
+  visit.tab.lose_gpu(1s)
+  wait(1500ms)
+  expect visit.tab.texts(css(".tally")) == tally
+  visit.watch(1500ms)
+  expect visit.tab.texts(css(".tally b"))[0].to_int() is some(knots) and knots > knots_before > 32
+  expect visit.shows(:blue, vec2(-40, -12), 1)
 }

@@ -12,6 +12,10 @@ pub view Controls(status: Status) {
     <button aria-pressed={status.shot == :tour} on.click={send(:frame(:tour))}>
       <Icon name={icons.circle_dot}/>"Roundabout"
     </button>
+    <button on.click={send(:hear_memory)}><Icon name={icons.sparkles}/>"A memory"</button>
+    <button on.click={send(:tell_far_street)}>
+      <Icon name={icons.megaphone}/>"Tell a far street"
+    </button>
   </nav>
   <div class="zoom">
     <buttons.Buttons

@@ -21,13 +21,26 @@ pub fn open(width: Int = 640, height: Int = 480) -> Visit {
   Visit { tab, world }
 }
 
-// Lets time pass, and draws only the last two frames of it.
-pub fn Visit.watch(edit self, time: Duration) {
-  wait(time - 500ms)
-  @tab.set_gpu_drawing(true)
-  wait(500ms)
-  @tab.set_gpu_drawing(false)
+// Lets time pass, without drawing unless that has been turned on.
+pub fn Visit.pass(edit self, time: Duration) {
+  wait(time)
   for _ in 0..time.ms() / 250 { @world.advance(0.25) }
+}
+
+// Lets time pass, and draws the last two frames of it.
+pub fn Visit.watch(edit self, time: Duration) {
+  @pass(time - 500ms)
+  @tab.set_gpu_drawing(true)
+  @pass(500ms)
+  @tab.set_gpu_drawing(false)
+}
+
+pub fn Visit.touch(edit self, place: Vec2) {
+  pixel = @world.camera.pixel_of(place).map(x => x.round())
+  @tab.point_at(css("canvas"), F64(pixel.x), F64(pixel.y))
+  @tab.pointer_down()
+  @tab.pointer_up()
+  @world.handle(:touch(pixel))
 }
 
 pub fn Visit.color_at(self, place: Vec2) -> TestColor {

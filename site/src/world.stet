@@ -1,21 +1,43 @@
 // The funeral as one viewer sees it.
-import shading { Vec2 }
+import shading { Vec2, random }
 import ./camera { Camera, Shot }
+import ./rules/people { Person }
+import ./touch { Subject }
 import ./town/clock { tick_seconds }
+import ./town/crowd
 import ./town/funeral { Funeral }
+import ./town/gossip
+import ./words/cards { Card }
 
 // A hidden tab gets no frames, and the afternoon waits for it.
 const longest_frame: F32 = 0.26
 
+const fingertip_pixels: F32 = 14
+
 // Points are in the window's pixels.
-pub type Request = drag(from: Vec2, to: Vec2, scale: F32) | zoom(scale: F32) | frame(Shot)
+pub type Request =
+  | drag(from: Vec2, to: Vec2, scale: F32)
+  | zoom(scale: F32)
+  | frame(Shot)
+  | touch(Vec2)
+  | look_away
+  | hear_memory
+  | tell_far_street
 
 // What the page shows around the picture.
-pub data Status { shot: Shot = :tour, can_zoom_in: Bool = true, can_zoom_out: Bool = true }
+pub data Status {
+  shot: Shot = :tour,
+  can_zoom_in: Bool = true,
+  can_zoom_out: Bool = true,
+  knots: Int = people.retinue_size,
+  on_their_way: Int = 0,
+  card: Card? = none,
+}
 
 pub type World {
   pub readonly funeral: Funeral = Funeral(),
   pub readonly camera: Camera = Camera(),
+  pub readonly subject: Subject? = none,
   unspent_seconds: F32 = tick_seconds / 2,
 }
 
@@ -37,7 +59,31 @@ pub fn World.handle(edit self, request: Request) {
     :drag(from, to, scale) => @camera.drag(from, to, scale)
     :zoom(scale) => @camera.zoom(scale)
     :frame(shot) => @camera.shot = shot
+    :touch(pixel) => @touch(pixel)
+    :look_away => @subject = none
+    :hear_memory => @hear_memory()
+    :tell_far_street => @tell_far_street()
   }
+}
+
+fn World.touch(edit self, pixel: Vec2) {
+  reach = max(fingertip_pixels * @camera.meters_per_pixel(), 1.4)
+  @subject = touch.subject_at(@funeral, @camera.place_under(pixel), reach)
+  if @subject is some(:person(person)) { @funeral.send_word(person) }
+}
+
+fn World.hear_memory(edit self) {
+  knots = @funeral.news.knots
+  place = (random(@funeral.traffic.road.now) * F32(knots.size)).to_int_clamped(0, knots.size - 1)
+  @subject = :person(knots[place])
+  @camera.shot = :tour
+}
+
+fn World.tell_far_street(edit self) {
+  person = gossip.farthest_unaware(@funeral.news) else return
+  @funeral.send_word(person)
+  @subject = :person(person)
+  @camera.shot = :visit(crowd.whereabouts(person, @funeral.time()), 95)
 }
 
 pub fn World.status(self) -> Status {
@@ -45,5 +91,21 @@ pub fn World.status(self) -> Status {
     shot: @camera.shot,
     can_zoom_in: @camera.span > camera.closest_span + 1,
     can_zoom_out: @camera.span < @camera.widest_span() - 1,
+    knots: @funeral.news.knots.size,
+    on_their_way: @funeral.news.hearings.size - @funeral.news.knots.size,
+    card: @card(),
   }
+}
+
+fn World.card(self) -> Card? {
+  match try @subject {
+    :fisherman => cards.of_fisherman()
+    :person(person) => cards.of_person(@funeral.news, person)
+  }
+}
+
+// The turns through which the news came to whoever was touched, starting with their own.
+pub fn World.lineage(self) -> List<Size> {
+  some(:person(person)) = @subject else return []
+  @funeral.news.lineage(@funeral.news.turns.get(person) else return [])
 }

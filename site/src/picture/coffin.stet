@@ -25,6 +25,12 @@ pub fn pose(procession: Procession) -> Pose {
   Pose { at, heading: (heading * vec2(1, 0.16)).normalize_or_zero() }
 }
 
+// Whether a point of the picture is on the fish or its bearers.
+pub fn covers(coffin: Pose, at: Vec2) -> Bool {
+  half = coffin.heading * 6
+  [3.5, fish_height].any(height => limb(at - coffin.at + vec2(0, height), -half, half, 3.8) < 0)
+}
+
 // Heights are in meters.
 pub data Bearer { at: Vec2, shoulder: F32, hands: F32 }
 

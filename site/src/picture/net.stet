@@ -88,3 +88,27 @@ fn glints(funeral: Funeral, knots: [Vec2], view: View) -> List<Glint> {
 
   all
 }
+
+// Lifts one person's thread out of the net, with their teller's and so on back to the widow.
+pub fn draw_lineage(edit pass: RenderPass, funeral: Funeral, lineage: [Size], view: View) {
+  knots = lineage.map(turn => funeral.mourners[turn].knot(funeral.procession))
+  chosen = knots.first() else return
+  threads = List.filled_by(knots.size - 1, k => Thread {
+    from: knots[k + 1],
+    to: knots[k],
+    weight: 6,
+    slack: 1,
+    paid_out: saturate((funeral.time() - funeral.mourners[lineage[k]].heard_at) / flight_seconds),
+  })
+
+  thread.draw(edit pass, threads, 20, view)
+
+  radius = 0.16 + view.pixel * 1.6
+  ring = Glint {
+    at: chosen,
+    radius: radius * 0.5,
+    ring: radius * (5 + (view.time * 3).sin() * 0.6),
+  }
+
+  thread.draw_glints(edit pass, knots.map(at => Glint { at, radius }) + [ring], view)
+}

@@ -32,7 +32,13 @@ pub fn Scene.new() -> Scene {
   }
 }
 
-pub fn Scene.draw(edit self, canvas: HTMLCanvasElement, funeral: Funeral, camera: Camera2d) {
+pub fn Scene.draw(
+  edit self,
+  canvas: HTMLCanvasElement,
+  funeral: Funeral,
+  camera: Camera2d,
+  lineage: [Size],
+) {
   frame = Frame(canvas)
   view = View { camera, pixel: camera.size.y / F32(frame.height), time: funeral.time() }
   @throng.follow(funeral, view)
@@ -44,6 +50,7 @@ pub fn Scene.draw(edit self, canvas: HTMLCanvasElement, funeral: Funeral, camera
     // The net and the fish keep their full color as the light fades.
     net.draw(edit pass, funeral, @throng.mourners.map(figure => figure.hand()), view)
     coffin.draw(edit pass, coffin.pose(funeral.procession), funeral.traffic.road.now, view)
+    net.draw_lineage(edit pass, funeral, lineage, view)
   })
 }
 

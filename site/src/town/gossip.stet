@@ -63,3 +63,20 @@ fn remoteness(number: Size) -> Int {
   at = arc.point(arc.length / 3, 0)
   (at.length() + (at - shading.vec2(-100, 0)).length()).to_int_clamped()
 }
+
+// Someone in the middle of the street where fewest have heard, and the farthest such street.
+pub fn farthest_unaware(news: News) -> Person? {
+  var heard = List.filled(streets.all.size, 0)
+  for hearing in news.hearings[people.retinue_size..] {
+    heard[streets.street_of(hearing.person)] += 1
+  }
+
+  for leap in leaps.reversed().sorted_by(leap => heard[leap.street]) {
+    street = streets.all[leap.street]
+    for person in (street.first_person + street.end_person) / 2..street.end_person {
+      if not news.has_reached(person) { return person }
+    }
+  }
+
+  none
+}
