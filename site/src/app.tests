@@ -2,6 +2,7 @@ import shading { Vec2, vec2 }
 import test_tabs { css, open_tab, wait }
 import ./looking { open }
 import ./picture/coffin
+import ./picture/figure { Figure }
 import ./picture/houses
 import ./picture/looks
 import ./picture/palette
@@ -224,4 +225,21 @@ test "the afternoon goes on from where it was when a lost GPU comes back" {
   visit.watch(1500ms)
   expect visit.tab.texts(css(".tally b"))[0].to_int() is some(knots) and knots > knots_before > 32
   expect visit.shows(:blue, vec2(-40, -12), 1)
+}
+
+test "a street that has just been told waves white handkerchiefs" {
+  set_time_limit(300s)
+  var visit = open(1280, 960)
+  island = streets.all[streets.all.size - 1]
+  visit.touch(crowd.whereabouts(island.first_person + 3, 0) - vec2(0, 1.2))
+  visit.watch(4s)
+  funeral = visit.world.funeral
+  var handkerchiefs = List<Vec2>()
+  for person in island.first_person..island.end_person {
+    pose = crowd.bystander(person).pose(funeral.time())
+    figure = Figure { look: looks.of(person), at: pose.at, facing: pose.heading.x.sign() }
+    if not funeral.news.has_reached(person) { handkerchiefs.push(figure.hand() - vec2(0, 0.26)) }
+  }
+
+  expect visit.mostly_shows(:white, handkerchiefs)
 }

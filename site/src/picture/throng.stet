@@ -4,7 +4,7 @@ import graphics { RenderPass }
 import math { pi }
 import shading { Vec2, smoothstep }
 import ../rules/people { Person, population, retinue_size }
-import ../town/crowd { Bystander }
+import ../town/crowd { Bystander, Stir }
 import ../town/funeral { Funeral }
 import ../town/mourner { Mourner }
 import ./figure { Figure }
@@ -44,9 +44,12 @@ pub fn Throng.follow(edit self, funeral: Funeral, view: View) {
     pose_mourner(edit @mourners[turn], mourner, funeral, view)
   }
 
-  has_heard = gpu.Buffer.of(@has_heard)
+  (has_heard, stirs) = (gpu.Buffer.of(@has_heard), gpu.Buffer.of(funeral.stirs))
+  coffin = funeral.procession.coffin().at
   @figures.each((person, edit figure) => {
-    pose_bystander(edit figure, @bystanders.items()[person], view)
+    bystander = @bystanders.items()[person]
+    pose_bystander(edit figure, bystander, view)
+    salute(edit figure, bystander, stirs.items()[bystander.street], coffin, view)
 
     // Someone who has heard is drawn as a mourner from then on.
     if has_heard.items()[person] == 1 { figure.look.size = 0 }
@@ -61,6 +64,13 @@ fn pose_bystander(edit figure: Figure, bystander: Bystander, view: View) {
   pose = bystander.pose(view.time)
   (figure.at, figure.facing) = (pose.at, facing(pose.heading))
   figure.stride = if bystander.is_walking() { (view.time * 5 + bystander.phase).sin() } else { 0 }
+}
+
+// Everyone waves when their street stirs, and some do as the coffin goes by.
+fn salute(edit figure: Figure, bystander: Bystander, stir: Stir, coffin: Vec2, view: View) {
+  for_coffin = smoothstep(0, -4, (figure.at - coffin).length() - bystander.phase * 0.42)
+  figure.wave = max(stir.strength(figure.at, view.time), for_coffin)
+  figure.raise = figure.wave
 }
 
 // Those in the net march in step with the band, and the rest hurry.

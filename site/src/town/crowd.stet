@@ -1,13 +1,13 @@
 // People going about their afternoon. The time alone says where each one is, so the GPU can move
 // them all, while the CPU can still ask about any one.
-import shading { Vec2, clamp, random, sign }
+import shading { Vec2, clamp, random, sign, smoothstep }
 import ../rules/people { Person }
 import ./roundabout { Pose }
 import ./streets { Arc }
 
 // A bystander strolls up to `range` meters each way from their spot in the street. A trader has no
 // range, and stays put.
-pub data Bystander { arc: Arc, along: F32, aside: F32, range: F32, phase: F32 }
+pub data Bystander { street: u32, arc: Arc, along: F32, aside: F32, range: F32, phase: F32 }
 
 pub fn bystander(person: Person) -> Bystander {
   number = streets.street_of(person)
@@ -18,6 +18,7 @@ pub fn bystander(person: Person) -> Bystander {
   range = if random(person * 4 + 1) < 0.22 { 0 } else { 5 + random(person * 4 + 2) * 12 }
   along = rank * street.arc.length
   Bystander {
+    street: u32(number),
     arc: street.arc,
     along,
     aside: sign(across) * clear + across * (street.half_width - clear),
@@ -38,3 +39,12 @@ pub fn Bystander.pose(self, time: F32) -> Pose {
 }
 
 pub fn whereabouts(person: Person, time: F32) -> Vec2 { bystander(person).pose(time).at }
+
+// When word lands in a street, a wave of white handkerchiefs runs along it.
+pub data Stir { from: Vec2 = Vec2.zero(), time: F32 = -1000 }
+
+// How strongly someone in the street is waving, from 0 to 1.
+pub fn Stir.strength(self, at: Vec2, now: F32) -> F32 {
+  since_wave = now - @time - 0.5 - (at - @from).length() / 16
+  smoothstep(0, 0.5, since_wave) * smoothstep(5, 3.5, since_wave)
+}

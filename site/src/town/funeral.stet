@@ -3,10 +3,11 @@ import shading { Vec2 }
 import ../rules/news { News }
 import ../rules/people { Person }
 import ./clock { tick_seconds }
-import ./crowd
+import ./crowd { Stir }
 import ./gossip
 import ./mourner { Mourner }
 import ./procession { Procession }
+import ./streets
 import ./traffic { Traffic }
 import ./weave { Weave }
 
@@ -22,6 +23,7 @@ pub type Funeral {
   pub readonly traffic: Traffic = Traffic(),
   pub readonly weave: Weave = Weave(),
   pub readonly woven_at: List<F32?> = [],
+  pub readonly stirs: List<Stir> = List.filled(streets.all.size, Stir {}),
   leaps_made: Size = 0,
 }
 
@@ -69,8 +71,10 @@ fn Funeral.tell(edit self, teller: Person, listener: Person) {
 
 // Has the nearest person who knows call the news across to someone, however far away they are.
 pub fn Funeral.send_word(edit self, listener: Person) {
+  if @news.has_reached(listener) { return }
   at = crowd.whereabouts(listener, @time())
   @tell(@nearest_mourner(at), listener)
+  @stirs[streets.street_of(listener)] = Stir { from: at, time: @time() }
 }
 
 fn Funeral.nearest_mourner(self, at: Vec2) -> Person {

@@ -1,6 +1,5 @@
 import ./clock { ticks_per_second }
 import ./roundabout
-import ./streets
 
 fn run_for(edit funeral: Funeral, seconds: Int) {
   for _ in 0..seconds * ticks_per_second { funeral.step() }
