@@ -243,3 +243,13 @@ test "a street that has just been told waves white handkerchiefs" {
 
   expect visit.mostly_shows(:white, handkerchiefs)
 }
+
+test "the band is silent until it's asked, and then plays without an error" {
+  set_time_limit(300s)
+  var visit = open()
+  expect visit.tab.attribute("Band", "aria-pressed") == "false"
+  visit.tab.click("Band")
+  visit.pass(5s)
+  expect visit.tab.attribute("Band", "aria-pressed") == "true"
+  expect visit.tab.browser_messages() == []
+}

@@ -1,6 +1,7 @@
 // The buttons that lie over the picture.
 import icons { Icon }
 import extra/zoomable/buttons
+import ./music/band
 import ./requests { send }
 import ./world { Status }
 
@@ -15,6 +16,9 @@ pub view Controls(status: Status) {
     <button on.click={send(:hear_memory)}><Icon name={icons.sparkles}/>"A memory"</button>
     <button on.click={send(:tell_far_street)}>
       <Icon name={icons.megaphone}/>"Tell a far street"
+    </button>
+    <button aria-pressed={band.is_playing} on.click={band.toggle()}>
+      <Icon name={if band.is_playing { icons.volume_2 } else { icons.volume_x }}/>"Band"
     </button>
   </nav>
   <div class="zoom">
