@@ -9,6 +9,9 @@ import ./vehicle { Vehicle }
 // tick.
 pub const gate_closes = 56 * ticks_per_second
 
+const gate_cells: List<Size> =
+  [-2, -1, 0, 1, 2].flat_map(sector => roundabout.numbers_across(sector))
+
 // After that, the traffic gives up this many of its inner lanes to the net, one at a time.
 pub const lanes_for_net = 4
 
@@ -26,14 +29,20 @@ pub type Traffic {
   is_wanted: List<Bool> = List.filled(avenue_count, false),
   next_id: Int = 0,
 }
+  claim @road.has_vehicle.size == roundabout.cell_count
+  claim every cell in gate_cells { @road.held_until[cell] >= gate_closes }
+
+pub proof fn no_vehicle_is_in_the_coffins_way(traffic: Traffic) {
+  claim if traffic.road.now < gate_closes {
+    every cell in gate_cells { not traffic.road.has_vehicle[cell] }
+  }
+}
 
 // The procession's way is held before there are any vehicles, so none can be caught in it.
 pub fn Traffic.new() -> Traffic {
-  var traffic = Traffic { road: Road(roundabout.cell_count) }
-  for sector in -2..=2 {
-    _ = traffic.road.hold(roundabout.numbers_across(sector), gate_closes)
-  }
-
+  var road = Road(roundabout.cell_count)
+  _ = road.hold(gate_cells, gate_closes)
+  var traffic = Traffic { road }
   for cell in roundabout.all_cells() {
     share: F32 = if cell is :ring(_, _) { 0.48 } else { 0.33 }
     if crossing_under(cell) is none and random(cell.number()) < share { traffic.add_vehicle(cell) }
@@ -56,6 +65,15 @@ fn crossing_under(cell: Cell) -> Int? {
 // Whether someone who needs this many ticks may step onto a crossing now. If not, they should keep
 // asking, and the traffic will stop for them.
 pub fn Traffic.ask_to_cross(edit self, crossing: Int, ticks: Size) -> Bool {
+  require 0 <= crossing < avenue_count
+
+  // Whoever is let on has every lane for as long as they asked.
+  claim if result {
+    every cell in roundabout.numbers_across(crossing * sectors_per_avenue) {
+      @road.held_until[cell] >= @road.now + ticks
+    }
+  }
+
   cells = roundabout.numbers_across(crossing * sectors_per_avenue)
   if cells.all(cell => @road.held_until[cell] >= @road.now + ticks) { return true }
   if @road.now < @road.held_until[cells[lane_count - 1]] + traffic_turn_ticks { return false }
