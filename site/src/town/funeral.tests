@@ -85,3 +85,37 @@ test "the mourners are just those who have heard, each in the place that they we
     if mourner.stage is :in_net(place, _) { expect funeral.news.knots[place] == mourner.person }
   }
 }
+
+test "no vehicle clips a bystander as it turns into or out of an avenue" {
+  set_time_limit(300s)
+  var funeral = Funeral(), on_corners = List<crowd.Bystander>()
+  for person in people.retinue_size..people.population {
+    at = crowd.whereabouts(person, 0)
+    if 70 < at.length() < 100 and streets.distance_to_avenue(at) < 22 {
+      on_corners.push(crowd.bystander(person))
+    }
+  }
+
+  for _ in 0..150 {
+    for _ in 0..10 { funeral.step() }
+    vehicles = funeral.traffic.vehicles
+      .map(vehicle => vehicle.pose())
+      .filter(pose => 72 < pose.at.length() < 105)
+    for bystander in on_corners {
+      at = bystander.pose(funeral.time()).at
+      expect vehicles.all(vehicle => gap_to_vehicle(at, vehicle) > 0.4)
+    }
+  }
+}
+
+test "whoever is touched, and whenever, nobody comes to harm" (touches: [(u8, u16); 6]) {
+  set_time_limit(300s)
+  var funeral = Funeral()
+  for (pause, person) in touches {
+    funeral.send_word(Int(person) % people.population)
+    for _ in 0..pause % 16 {
+      run_for(edit funeral, 1)
+      expect_no_harm(funeral)
+    }
+  }
+}
