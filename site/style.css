@@ -37,6 +37,7 @@ nav button:hover { background: rgb(255 255 255 / 0.1); }
 nav button[aria-pressed="true"] { background: rgb(255 201 74 / 0.16); color: var(--gold); }
 
 .zoom { position: fixed; right: 0.5rem; bottom: 0.5rem; }
+.zoom button { color: var(--ivory); background: var(--panel); }
 .no-gpu { position: fixed; inset: 45% 1rem auto; text-align: center; }
 
 @media (max-width: 760px) {

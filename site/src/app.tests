@@ -84,7 +84,7 @@ test "the red fish rides level on a golden pole, above six bearers in white" {
   visit.watch(12s)
   bier = coffin.pose(visit.world.funeral.procession)
   fish = bier.at - vec2(0, coffin.fish_height)
-  expect visit.shows(:red, fish - vec2(2, 1), 0.3) and visit.shows(:white, fish + vec2(0, 2.9), 0.2)
+  expect visit.shows(:red, fish - vec2(2, 1), 0.3) and visit.shows(:white, fish + vec2(0, 3.6), 0.2)
   for along in [F32(-7), 7] {
     pole = bier.at + vec2(along, coffin.pole_spacing - coffin.pole_height)
     expect visit.hue_at(pole) == :gold
@@ -197,7 +197,7 @@ test "touching a bystander flies a thread to them, and marks them with a light" 
   )
   expect visit.color_at(knots[32]).g > 200
   flown = Thread { from: knots[teller_turn], to: knots[32], weight: 1, slack: 1 }
-  expect visit.hue_at(flown.point(0.8, funeral.time())) == :gold
+  expect visit.hue_at(flown.point(0.8, funeral.time())) == :white
 }
 
 test "the buttons give a memory, tell a far street and follow the fish" {

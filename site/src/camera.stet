@@ -76,7 +76,7 @@ pub fn Camera.glide(edit self, procession: Procession, seconds: F32) {
       risen = smoothstep(14, 85, procession.time)
       ((coffin.at - coffin.heading * 16) * (1 - risen), mix(85, 178, risen))
     }
-    :fish => (coffin.at - coffin.heading * 4 - vec2(0, 5), F32(46))
+    :fish => (coffin.at - coffin.heading * 4 - vec2(0, 8), F32(54))
     :visit(wanted_center, wanted_span) => (wanted_center, wanted_span)
     :free => return
   }

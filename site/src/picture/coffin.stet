@@ -15,7 +15,8 @@ import ./palette { gold, green, ink, ivory, red }
 import ./standing { Cutout }
 
 pub const pole_height: F32 = F32(bearers.carry_height) / 100
-pub const fish_height: F32 = pole_height + 3.9
+const fish_scale: F32 = 1.25
+pub const fish_height: F32 = pole_height + 4.9
 pub const pole_spacing: F32 = 1.1
 
 // The bearers swing the coffin as they dance, to keep its painted side toward us for as long as
@@ -23,6 +24,10 @@ pub const pole_spacing: F32 = 1.1
 pub fn pose(procession: Procession) -> Pose {
   Pose { at, heading } = procession.coffin()
   Pose { at, heading: (heading * vec2(1, 0.16)).normalize_or_zero() }
+}
+
+pub fn tail(coffin: Pose) -> Vec2 {
+  coffin.at - coffin.heading * (fish.radii.x * fish_scale) - vec2(0, fish_height)
 }
 
 // Whether a point of the picture is on the fish or its bearers.
@@ -76,7 +81,7 @@ pub fn draw(edit pass: RenderPass, coffin: Pose, tick: Size, view: View) {
     edit pass,
     gpu.Buffer.of([coffin]),
     view,
-    bier => Cutout { foot: bier.at + south, half_width: 12, above: 32, below: 1 },
+    bier => Cutout { foot: bier.at + south, half_width: 15, above: 36, below: 1 },
     (bier, at) => picture(at + south, bier.heading, view),
   )
 }
@@ -93,7 +98,8 @@ fn picture(offset: Vec2, heading: Vec2, view: View) -> Paint {
     paint.lay(limb(on_bier, middle - heading * 7.4, middle + heading * 7.4, 0.17), gold)
   }
 
-  fish.paint_on(edit paint, offset + vec2(0, fish_height), heading, view.time)
+  paint.pixel /= fish_scale
+  fish.paint_on(edit paint, (offset + vec2(0, fish_height)) / fish_scale, heading, view.time)
   paint
 }
 
@@ -104,7 +110,7 @@ fn Bearer.picture(self, at: Vec2, heading: Vec2, view: View) -> Paint {
   hips = vec2(swing * 0.18, @shoulder - 2.3)
   suit = ivory * shading.mix(1, 0.6, shading.smoothstep(-0.2, 0.9, at.x))
   for side in [F32(-1), 1] {
-    foot = vec2(side * (0.3 + swing * 0.45), 0.15 + max(side * (view.beat() * pi).cos(), 0) * 0.4)
+    foot = vec2(side * 0.5 + swing * 0.3, 0.15 + max(side * (view.beat() * pi).cos(), 0) * 0.4)
     paint.lay(limb(at, hips + vec2(side * 0.26, 0), foot, 0.24), suit * 0.85)
     paint.lay(oval(at, foot + vec2(heading.x * 0.14, -0.08), vec2(0.4, 0.2)), red)
     hand = vec2(0, @hands) + vec2(heading.x, -heading.y) * (side * 0.85)

@@ -1,6 +1,6 @@
 // One person, painted. Its shapes are measured in meters from the feet, with y running up and x the
 // way that the person faces.
-import shading { Quad, Vec2, mix, smoothstep, vec2 }
+import shading { Quad, Vec2, direction, mix, smoothstep, vec2, white }
 import ./light { View }
 import ./looks { Look }
 import ./paint { Paint, box, disc, limb, oval, stripes }
@@ -22,7 +22,7 @@ pub data Figure {
 }
 
 pub fn Figure.cutout(self) -> Cutout {
-  Cutout { foot: @at, half_width: 1.25 * @look.size, above: 3.25 * @look.size, below: 0.2 }
+  Cutout { foot: @at, half_width: 1.4 * @look.size, above: 3.5 * @look.size, below: 0.2 }
 }
 
 pub fn Figure.hand(self) -> Vec2 { @at + raised_hand * vec2(@facing, -1) * @look.size }
@@ -60,7 +60,9 @@ fn Figure.paint_body(self, edit paint: Paint, at: Vec2, time: F32) {
   )
   paint.lay(arms, @look.skin)
   if @wave > 0 {
-    paint.lay(oval(at, hand + vec2(flutter * 0.2, 0.26), vec2(0.45, 0.33)), ivory, @wave)
+    on_cloth = (at - hand).rotate(direction(flutter * 0.6 - 0.5))
+    rippled = on_cloth + vec2((on_cloth.y * 9 + time * 9).sin(), (on_cloth.x * 9).sin()) * 0.04
+    paint.lay(box(rippled, vec2(0.26, 0.26), vec2(0.34, 0.34) * @wave), white)
   }
 
   (hem, flare): (F32, F32) = if @look.is_female { (0.28, 0.11) } else { (0.8, 0.02) }

@@ -79,7 +79,7 @@ fn paint_roads(edit paint: Paint, at: Vec2) {
   paint.lay(paved, paving * grain(at))
   paint.line(stripes(radius, 4.5), 0.35, earth, paint.cover(paved) * 0.35)
 
-  road = rounded_union(radius - kerb_radius, aside - avenue_half_width, 11)
+  road = rounded_union(radius - kerb_radius, aside - avenue_half_width, 15)
   is_white = stripes(radius + aside, 3) < 0.75
   paint.lay(road - 0.5, if is_white { ivory } else { ink })
   paint.lay(road, asphalt * grain(at))
@@ -97,7 +97,8 @@ fn rounded_union(a: F32, b: F32, radius: F32) -> F32 {
 fn paint_ring_markings(edit paint: Paint, radius: F32, bearing: F32) {
   from_crossing = stripes(bearing, tau / F32(roundabout.avenue_count))
   zebra = (from_crossing - roundabout.sector_angle * 0.42) * radius
-  dashes = paint.cover((stripes(bearing, tau / 90) - tau / 400) * radius) * paint.cover(1 - zebra)
+  dashes = paint.cover((stripes(bearing, tau / 90) - tau / 400) * radius)
+    * paint.cover(max(1 - zebra, max(island_radius + 1 - radius, radius - kerb_radius + 1)))
   paint.line(stripes(radius - island_radius, lane_width), 0.14, ivory, dashes * 0.35)
   paint.line(stripes(radius, 1.8), 0.85, ivory, paint.cover(zebra) * 0.6)
 }

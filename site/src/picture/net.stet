@@ -1,6 +1,6 @@
 // Draws the net, and the loose threads that are on their way to it.
 import graphics { RenderPass }
-import shading { Vec2, saturate, smoothstep, vec2 }
+import shading { Vec2, saturate, smoothstep }
 import ../town/funeral { Funeral }
 import ../town/procession { mesh_of, place_of, row_size }
 import ../town/weave { strand_seconds }
@@ -52,7 +52,7 @@ fn strands(funeral: Funeral, lattice: [Vec2]) -> List<Thread> {
 // The first row is tied to the fish's tail.
 fn bridle(funeral: Funeral, lattice: [Vec2]) -> List<Thread> {
   bier = coffin.pose(funeral.procession)
-  tail = bier.at - bier.heading * 7.4 - vec2(0, coffin.fish_height)
+  tail = coffin.tail(bier)
   lattice[..row_size].map(knot => Thread { from: tail, to: knot, weight: 1, slack: -0.6 })
 }
 
@@ -96,7 +96,8 @@ pub fn draw_lineage(edit pass: RenderPass, funeral: Funeral, lineage: [Size], vi
   threads = List.filled_by(knots.size - 1, k => Thread {
     from: knots[k + 1],
     to: knots[k],
-    weight: 6,
+    weight: if k == 0 { 6.5 } else { 3.8 },
+    whiteness: 0.75,
     slack: 1,
     paid_out: saturate((funeral.time() - funeral.mourners[lineage[k]].heard_at) / flight_seconds),
   })
@@ -106,8 +107,9 @@ pub fn draw_lineage(edit pass: RenderPass, funeral: Funeral, lineage: [Size], vi
   radius = 0.16 + view.pixel * 1.6
   ring = Glint {
     at: chosen,
-    radius: radius * 0.5,
-    ring: radius * (5 + (view.time * 3).sin() * 0.6),
+    radius: radius * 0.55,
+    strength: 2.5,
+    ring: radius * (6.5 + (view.time * 3).sin() * 0.6),
   }
 
   thread.draw_glints(edit pass, knots.map(at => Glint { at, radius }) + [ring], view)

@@ -1,7 +1,7 @@
 // Golden threads, and the glints of light where they're tied.
 import gpu
 import graphics { RenderPass }
-import shading { Quad, Vec2, exp, saturate, srgb, vec2 }
+import shading { Quad, Vec2, exp, saturate, srgb, vec2, white }
 import ./light { View, shadow_color }
 import ./paint { Paint }
 
@@ -10,7 +10,14 @@ const white_gold = srgb(0xffeb9e)
 
 // A thread with `slack` arches and flutters. Only the `paid_out` share of it is drawn, starting at
 // `from`. `weight` is 1 for a strand of the net.
-pub data Thread { from: Vec2, to: Vec2, weight: F32, slack: F32 = 0, paid_out: F32 = 1 }
+pub data Thread {
+  from: Vec2,
+  to: Vec2,
+  weight: F32,
+  slack: F32 = 0,
+  paid_out: F32 = 1,
+  whiteness: F32 = 0,
+}
 
 pub fn Thread.point(self, share: F32, time: F32) -> Vec2 {
   length = (@to - @from).length()
@@ -46,7 +53,7 @@ pub fn draw(edit pass: RenderPass, list: [Thread], pieces: Size, view: View) {
       paint.line(
         ribbon.x,
         breadth * (0.9 + ribbon.y * 0.5),
-        thread_gold.mix(white_gold, ribbon.y * 0.6),
+        thread_gold.mix(white_gold, ribbon.y * 0.6).mix(white, thread.whiteness),
       )
       paint.color
     },

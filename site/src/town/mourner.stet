@@ -10,10 +10,6 @@ import ./roundabout { Pose, kerb_radius, onward, outward }
 import ./streets
 import ./traffic { Traffic }
 
-// Speeds are in meters a second. Everyone hurries, since the town is large and the afternoon short.
-const crossing_speed: F32 = 6
-const catching_up_speed: F32 = 8
-
 // Nobody crosses the ring until the coffin has.
 const coffin_across_time: F32 = 21
 
@@ -67,11 +63,14 @@ pub fn Mourner.step(edit self, procession: Procession, edit traffic: Traffic, ed
     :at_kerb | :crossing(_) if @own_pose.at.length() < procession.radius - 1 => @fall_in(edit news)
     :walking(_) => @walk(procession)
     :at_kerb => @wait_to_cross(procession, edit traffic)
-    :crossing(to) => _ = @move_toward(to, crossing_speed)
+    :crossing(to) => _ = @move_toward(to, @speed())
     :falling_in(place) => @catch_up(procession, place)
     :in_net(_, _) => {}
   }
 }
+
+// This is in meters a second. Everyone hurries, since the town is large and the afternoon short.
+fn Mourner.speed(self) -> F32 { 5 + random(@person + 2) * 1.8 }
 
 // Returns whether the mourner has arrived.
 fn Mourner.move_toward(edit self, goal: Vec2, speed: F32) -> Bool {
@@ -126,7 +125,7 @@ fn Mourner.walk(edit self, procession: Procession) {
     return
   }
 
-  has_arrived = @move_toward(goal, 5 + random(@person + 2) * 1.5)
+  has_arrived = @move_toward(goal, @speed())
   if has_arrived and edit @stage is :walking(remaining) { _ = remaining.pop() }
   @make_way(procession)
 }
@@ -135,7 +134,7 @@ fn Mourner.wait_to_cross(edit self, procession: Procession, edit traffic: Traffi
   @make_way(procession)
   if procession.time < coffin_across_time { return }
   far_side = @on_crossing(procession.radius - 1.5)
-  ticks = clock.ticks((far_side - @own_pose.at).length() / crossing_speed) + 5
+  ticks = clock.ticks((far_side - @own_pose.at).length() / @speed()) + 5
   if traffic.ask_to_cross(@district(), ticks) { @stage = :crossing(far_side) }
 }
 
@@ -162,7 +161,7 @@ fn Mourner.catch_up(edit self, procession: Procession, place: Size) {
 
   // Someone who is already across waits for their place to come over the road and round the turn.
   must_wait = @own_pose.at.length() < procession.radius and not procession.has_turned(mesh)
-  if not must_wait and @move_toward(procession.place(mesh).at, catching_up_speed) {
+  if not must_wait and @move_toward(procession.place(mesh).at, @speed() * 1.4) {
     @stage = :in_net(place, procession.time)
   } else {
     @make_way(procession)
