@@ -47,6 +47,12 @@ pub fn of(person: Person) -> Text {
   "{one_of(given_names, person, :given_name)} {one_of(language.surnames, person, :surname)}"
 }
 
+// What someone is called by those who know them.
+pub fn familiar(person: Person) -> Text {
+  name = of(person)
+  if person < family.size { name } else { name.cut(' ').0 }
+}
+
 fn one_of(names: Str, person: Person, about: people.Trait) -> Text {
   choices = names.split(' ').list()
   choices[choose(person, about, choices.size)]

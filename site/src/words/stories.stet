@@ -4,12 +4,14 @@ import ../rules/memories { Memory }
 import ../rules/people { Person }
 import ./names
 
-pub fn of(person: Person) -> Text { tell(memories.of(person), names.is_female(person)) }
+pub fn of(person: Person) -> Text {
+  tell(memories.of(person), names.familiar(person), names.is_female(person))
+}
 
 // When it happened, as in "1963, when she was 20".
 pub fn date(person: Person) -> Text {
   memory = memories.of(person)
-  "{memory.year}, when {if names.is_female(person) { "she" } else { "he" }} was {memory.age}"
+  "{memory.year}, when {if names.is_female(person) { "she" } else { names.familiar(person) }} was {memory.age}"
 }
 
 pub fn obituary() -> Text {
@@ -22,7 +24,14 @@ fn canoe(memory: Memory) -> Text {
   life.canoe(memory.year) else panic("a story names a canoe that he didn't have")
 }
 
-fn tell(memory: Memory, is_female: Bool) -> Text {
+fn tell(memory: Memory, name: Str, is_female: Bool) -> Text {
+  // A man is named when he's first mentioned, so that he isn't taken for the fisherman.
+  (who, whom, whose): (Text, Text, Text) = if is_female {
+    ("she", "her", "her")
+  } else {
+    (name, name, "{name}'s")
+  }
+
   (they, them, their) = if is_female { ("she", "her", "her") } else { ("he", "him", "his") }
   match memory.deed {
     :courtship => "He left a red snapper at her mother's door every morning, until she came out to complain. That is why the coffin is a snapper."
@@ -33,74 +42,73 @@ fn tell(memory: Memory, is_female: Bool) -> Text {
       "He came home from Abidjan in {canoe(memory)}, and waded ashore to put her on his shoulders."
     :seasick_son => "He saw how seasick the boy was, turned {canoe(memory)} round, and said that the family could use a teacher."
     :lamp_on_beach => "She held a lamp on the beach all through the storm. He always said that he had steered by it."
-    :painted_name =>
-      "He let him paint {canoe(memory)} on the new canoe, and never had the backward S put right."
-    :suitor => "He took him three miles out to sea before asking what his intentions were."
+    :painted_name => "He let {whom} paint {canoe(memory)} on the new canoe, and never had the backward S put right."
+    :suitor => "He took {whom} three miles out to sea before asking what his intentions were."
     :first_soup =>
       "He ate three bowls of her first, burnt, palm nut soup, and dared anyone to say a word."
     :taken_in =>
       "He unrolled one more mat when the boy had nowhere to go, and called him son from that night."
     :graduation => "He wore his best kente to her graduation, and told the whole tro-tro that he was with the doctor."
-    :handed_canoe => "He gave him the tiller of {canoe(memory)}, lay back, and pretended to sleep all the way home."
+    :handed_canoe => "He gave {whom} the tiller of {canoe(memory)}, lay back, and pretended to sleep all the way home."
     :voice_notes => "He sent her a voice note every morning that she was abroad. Each was only the sound of the sea."
     :goalkeeper => "He went in goal at 76, and dived the wrong way on purpose."
     :shell => "He gave her a shell, and said that she could ring him on it at any time."
     :last_knot =>
-      "He showed him how to tie one knot, and said that a net is only that, again and again."
+      "He showed {whom} how to tie one knot, and said that a net is only that, again and again."
     :paid_in_fish => "He bought the band its first horns with a season's herring, and asked for just one thing: to play loudly today."
-    :rescue => "He turned {canoe(memory)} back into the storm and pulled {them} from the sea, one of {life.rescued_count} that night."
-    :swimming => "He taught {them} to swim, with one hand under {their} back, and never said when he had let go."
-    :engine => "He lent {them} the engine from {canoe(memory)} for a week, and said that he felt like paddling."
-    :oranges => "He always overpaid for {their} oranges, and then went deaf when {they} called out about the change."
+    :rescue => "He turned {canoe(memory)} back into the storm and pulled {whom} from the sea, one of {life.rescued_count} that night."
+    :swimming => "He taught {whom} to swim, with one hand under {their} back, and never said when he had let go."
+    :engine => "He lent {whom} the engine from {canoe(memory)} for a week, and said that he felt like paddling."
+    :oranges => "He always overpaid for {whose} oranges, and then went deaf when {they} called out about the change."
     :school_fees =>
-      "Somebody paid {their} school fees that term. The envelope smelled of smoked fish."
-    :hungry_year => "In the hungry year he sold nothing from {canoe(memory)}. There was a fish at {their} door each week."
+      "Somebody paid {whose} school fees that term. The envelope smelled of smoked fish."
+    :hungry_year => "In the hungry year he sold nothing from {canoe(memory)}. There was a fish at {whose} door each week."
     :net_mending =>
-      "He taught {them} to mend a net, and quietly did {their} knots again after dark."
+      "He taught {whom} to mend a net, and quietly did {their} knots again after dark."
     :stars =>
-      "He took {them} out at night in {canoe(memory)}, and showed {them} which star means home."
-    :draughts => "He lost to {them} at draughts under the neem tree, and blamed the wind."
-    :fare => "He paid {their} fare to the interview, and was waiting at the station to hear how it had gone."
+      "He took {whom} out at night in {canoe(memory)}, and showed {them} which star means home."
+    :draughts => "He lost to {whom} at draughts under the neem tree, and blamed the wind."
+    :fare => "He paid {whose} fare to the interview, and was waiting at the station to hear how it had gone."
     :wedding_fish =>
-      "He brought all the fish for {their} wedding, and was the last to stop dancing."
-    :dancing => "He taught {them} the highlife, in borrowed shoes that were two sizes too large."
-    :shared_room => "He found {them} homesick in Abidjan, and spoke Ga with {them} until morning."
+      "He brought all the fish for {whose} wedding, and was the last to stop dancing."
+    :dancing => "He taught {whom} the highlife, in borrowed shoes that were two sizes too large."
+    :shared_room => "He found {whom} homesick in Abidjan, and spoke Ga with {them} until morning."
     :lost_child =>
-      "He found {them} lost at Makola, and held {them} up high until {their} mother saw."
+      "He found {whom} lost at Makola, and held {them} up high until {their} mother saw."
     :roof =>
-      "He patched {their} roof in the rains, and said that he had just been passing with a ladder."
-    :first_basin => "He gave {them} a first basin of fish on credit. Now {they} has a cold store."
-    :clinic => "He ran all the way to Korle Bu with {them} on his back, the night of the fever."
-    :radio => "He carried his radio into the lane for the cup final, and hugged {them} when the last penalty went in."
+      "He patched {whose} roof in the rains, and said that he had just been passing with a ladder."
+    :first_basin => "He gave {whom} a first basin of fish on credit. Now {they} has a cold store."
+    :clinic => "He ran all the way to Korle Bu with {whom} on his back, the night of the fever."
+    :radio => "He carried his radio into the lane for the cup final, and hugged {whom} when the last penalty went in."
     :toy_canoe =>
-      "He carved {them} a canoe as long as a hand, and painted {their} name on the side."
-    :quarrel => "He invited {them} and {their} brother to supper, telling neither, and sat in front of the door."
-    :whale => "He told {them} about the whale. It was longer every time, and {they} never minded."
+      "He carved {whom} a canoe as long as a hand, and painted {their} name on the side."
+    :quarrel => "He invited {whom} and {their} brother to supper, telling neither, and sat in front of the door."
+    :whale => "He told {whom} about the whale. It was longer every time, and {they} never minded."
     :greeting =>
-      "He greeted {them} by name in {their} first week in Accra, when nobody else knew it."
-    :pushed_taxi => "He pushed {their} stalled taxi twice round this very roundabout, singing."
+      "He greeted {whom} by name in {their} first week in Accra, when nobody else knew it."
+    :pushed_taxi => "He pushed {whose} stalled taxi twice round this very roundabout, singing."
     :hauling_song =>
-      "He put {them} on the rope to haul in {canoe(memory)}, and let {them} lead the song."
+      "He put {whom} on the rope to haul in {canoe(memory)}, and let {them} lead the song."
     :shirt =>
-      "He was {their} first customer, and wore the shirt proudly, though one sleeve was longer."
+      "He was {whose} first customer, and wore the shirt proudly, though one sleeve was longer."
     :sitting_up =>
-      "He sat up with {them} the night {their} father died, and knew not to say anything."
+      "He sat up with {whom} the night {their} father died, and knew not to say anything."
     :rain =>
-      "He smelled the rain coming, and had {their} washing in and folded before {they} got home."
-    :turtle => "He cut his best net to free a turtle, and made {them} promise not to tell his wife."
-    :reading => "He had {them} read him the newspaper every day, until the stammer went. His eyes were perfect."
-    :coconut => "He caught {them} stealing his coconuts, and pointed out the riper ones."
+      "He smelled the rain coming, and had {whose} washing in and folded before {they} got home."
+    :turtle => "He cut his best net to free a turtle, and made {whom} promise not to tell his wife."
+    :reading => "He had {whom} read him the newspaper every day, until the stammer went. His eyes were perfect."
+    :coconut => "He caught {whom} stealing his coconuts, and pointed out the riper ones."
     :pepper =>
-      "He told everyone that {their} kenkey was the best in Accra, until the queue made it true."
+      "He told everyone that {whose} kenkey was the best in Accra, until the queue made it true."
     :wave => "They never met, but a man in {canoe(memory)} always waved back. So that was him."
-    :directions => "They met just once, when {they} asked him the way. He walked {them} there."
-    :seat => "A stranger once gave {them} his seat on the tro-tro when {they} was ill. Today {they} learned his name."
+    :directions => "They met just once, when {who} asked him the way. He walked {them} there."
+    :seat => "A stranger once gave {whom} his seat on the tro-tro when {they} was ill. Today {they} learned his name."
     :umbrella =>
-      "A stranger shared his umbrella with {them}, and got by far the wetter. So that was him."
-    :tomatoes => "A stranger stopped the traffic to help gather {their} spilled tomatoes. Now it stops for him."
-    :laugh => "They never spoke, but {they} could hear his laugh from two lanes away, and used to listen for it."
+      "A stranger shared his umbrella with {whom}, and got by far the wetter. So that was him."
+    :tomatoes => "A stranger stopped the traffic to help gather {whose} spilled tomatoes. Now it stops for him."
+    :laugh => "They never spoke, but {who} could hear his laugh from two lanes away, and used to listen for it."
     :football =>
-      "An old man threw {their} ball back over the wall eleven times in a day. So that was him."
-    :best_fish => "They never met, but the best fish that {they} ever ate came off {canoe(memory)}."
+      "An old man threw {whose} ball back over the wall eleven times in a day. So that was him."
+    :best_fish => "They never met, but the best fish that {who} ever ate came off {canoe(memory)}."
   }
 }

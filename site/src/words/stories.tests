@@ -1,7 +1,7 @@
-test "a story has its person's pronouns, and the canoe of its year" {
-  expect tell(Memory { deed: :engine, year: 1988, age: 30 }, false)
-    .starts_with("He lent him the engine from Sea Never Dry")
-  expect tell(Memory { deed: :engine, year: 1989, age: 30 }, true)
+test "a story has a man's name or a woman's pronoun, and the canoe of its year" {
+  expect tell(Memory { deed: :engine, year: 1988, age: 30 }, "Oko", false)
+    .starts_with("He lent Oko the engine from Sea Never Dry")
+  expect tell(Memory { deed: :engine, year: 1989, age: 30 }, "Esi", true)
     .starts_with("He lent her the engine from Still Grateful")
 }
 
