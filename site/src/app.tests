@@ -253,3 +253,15 @@ test "the band is silent until it's asked, and then plays without an error" {
   expect visit.tab.attribute("Band", "aria-pressed") == "true"
   expect visit.tab.browser_messages() == []
 }
+
+test "once every street has been told and has come, the page says so" {
+  set_time_limit(600s)
+  var visit = open(390, 800)
+  for _ in streets.all { visit.tab.click("Tell a far street") }
+  wait(30s)
+  expect visit.tab.count(css("header .thread")) == 0
+  wait(110s)
+  expect visit.tab.texts(css("header .thread"))
+    == ["All who knew him are here. It’s his finest catch."]
+  expect not visit.tab.overflows_horizontally(css("nav"))
+}

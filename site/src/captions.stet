@@ -15,6 +15,9 @@ pub view Title(status: Status) {
       <b>{status.on_their_way.with_commas()}</b>
       " on their way"
     </p>
+    if status.has_everyone_come {
+      <p class="thread" role="status">"All who knew him are here. It’s his finest catch."</p>
+    }
   </header>
 }
 

@@ -31,6 +31,7 @@ pub data Status {
   can_zoom_out: Bool = true,
   knots: Int = people.retinue_size,
   on_their_way: Int = 0,
+  has_everyone_come: Bool = false,
   card: Card? = none,
 }
 
@@ -93,6 +94,7 @@ pub fn World.status(self) -> Status {
     can_zoom_out: @camera.span < @camera.widest_span() - 1,
     knots: @funeral.news.knots.size,
     on_their_way: @funeral.news.hearings.size - @funeral.news.knots.size,
+    has_everyone_come: @funeral.has_everyone_come(),
     card: @card(),
   }
 }

@@ -45,6 +45,10 @@ pub fn Funeral.time(self) -> F32 { @procession.time }
 // Where each mourner's knot is in the picture.
 pub fn Funeral.knots(self) -> List<Vec2> { @mourners.map(mourner => mourner.knot(@procession)) }
 
+pub fn Funeral.has_everyone_come(self) -> Bool {
+  @news.knots.count(person => people.role(person) != :stranger) == people.circle_size
+}
+
 pub fn Funeral.step(edit self) {
   @traffic.step()
   yielded_radius = procession.radius_with(@traffic.lanes_yielded)

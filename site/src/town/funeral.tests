@@ -40,7 +40,7 @@ test "left alone, the word reaches every friend and no stranger, and they all jo
   }
 
   expect funeral.mourners.all(mourner => mourner.stage is :in_net(_, _))
-  expect funeral.traffic.lanes_yielded == 4
+  expect funeral.traffic.lanes_yielded == 4 and funeral.has_everyone_come()
 
   // A net with no holes would have 15 strands for each 8 knots.
   expect funeral.woven_at.all(time => time is not none)
