@@ -5,6 +5,7 @@ import ./picture/coffin
 import ./picture/figure { Figure }
 import ./picture/houses
 import ./picture/looks
+import ./picture/net
 import ./picture/palette
 import ./picture/plots { Land }
 import ./picture/props
@@ -264,4 +265,20 @@ test "once every street has been told and has come, the page says so" {
   expect visit.tab.texts(css("header .thread"))
     == ["All who knew him are here. It’s his finest catch."]
   expect not visit.tab.overflows_horizontally(css("nav"))
+}
+
+test "someone who sets out leaves no double behind, and trails a loose thread" {
+  set_time_limit(300s)
+  var visit = open(1280, 720)
+  var person = streets.all[streets.all.size - 1].first_person
+  while looks.of(person).cloth.ground != palette.red { person += 1 }
+  visit.touch(crowd.whereabouts(person, 0) - vec2(0, 1.2))
+  visit.pass(250ms)
+  visit.tab.click("Close")
+  visit.watch(3s)
+
+  funeral = visit.world.funeral
+  expect visit.color_at(crowd.whereabouts(person, funeral.time()) - vec2(0, 1.1)).r < 100
+  thread = net.loose_threads(funeral, funeral.knots())[0]
+  expect visit.color_at(thread.point(0.7, funeral.time())).r > 150
 }

@@ -20,6 +20,7 @@ pub type News {
   // Nobody joins before the news reaches them, and nobody is two knots.
   claim every place in 0..@knots.size { @turns.has(@knots[place]) }
   claim every place in 0..@knots.size { @places.get(@knots[place]) == place }
+  claim every person, place in @places { place < @knots.size and @knots[place] == person }
 
 pub fn News.new() -> News {
   claim result.hearings.size == 1 and result.knots.is_empty()
