@@ -77,6 +77,12 @@ pub fn News.lineage(self, turn: Size) -> List<Size> {
 
   var chain: List<Size> = [turn], latest = turn
   while latest > 0 {
+    invariant chain.size > 0 and chain[0] == turn and chain[chain.size - 1] == latest
+    invariant latest < @hearings.size
+    invariant every k in 1..chain.size {
+      chain[k - 1] < @hearings.size and chain[k] == @hearings[chain[k - 1]].teller_turn
+    }
+
     latest = @hearings[latest].teller_turn
     chain.push(latest)
   }
