@@ -84,10 +84,8 @@ pub fn Traffic.ask_to_cross(edit self, crossing: Int, ticks: Size) -> Bool {
 
 pub fn Traffic.step(edit self) {
   @road.tick()
-  circling = @vehicles.count(vehicle => vehicle.last_cell() is :ring(_, _))
-  is_ring_full = circling * 100 > (lane_count - @inner_lane()) * sector_count * 42
+  @share_out_room()
   for k in 0..@vehicles.size {
-    if @vehicles[k].needs_room() { @find_room(k, is_ring_full) }
     if @vehicles[k].drive(clock.tick_seconds) is some(cell) { @road.leave(cell.number()) }
     if @vehicles[k].has_left_town() { @road.leave(@vehicles[k].last_cell().number()) }
   }
@@ -97,15 +95,34 @@ pub fn Traffic.step(edit self) {
   @yield_lane()
 }
 
-fn Traffic.find_room(edit self, k: Int, is_ring_full: Bool) {
-  if is_ring_full and @vehicles[k].last_cell() is :inbound(_, _, 0) { return }
-  to = @vehicles[k].choices(@inner_lane()).first_where(cell => @can_enter(cell)) else return
-  @extend(k, to)
-  if beyond_crossing(to) is some(beyond) { @extend(k, beyond) }
+// Of those that want a cell, the one that has waited longest gets it. So two streams take turns
+// where they meet, and neither can shut the other out.
+fn Traffic.share_out_room(edit self) {
+  circling = @vehicles.count(vehicle => vehicle.last_cell() is :ring(_, _))
+  is_ring_full = circling * 100 > (lane_count - @inner_lane()) * sector_count * 42
+  var ready = List<Int>()
+  for k, vehicle in @vehicles {
+    if @room_for(vehicle, is_ring_full) is not none { ready.push(k) }
+  }
+
+  ready.sort_by(k => @vehicles[k].given_room_at)
+  for k in ready {
+    to = @room_for(@vehicles[k], is_ring_full) else continue
+    @extend(k, to)
+    if beyond_crossing(to) is some(beyond) { @extend(k, beyond) }
+  }
+}
+
+fn Traffic.room_for(self, vehicle: Vehicle, is_ring_full: Bool) -> Cell? {
+  if not vehicle.needs_room() { return none }
+  if is_ring_full and vehicle.last_cell() is :inbound(_, _, 0) { return none }
+  vehicle.choices(@inner_lane()).first_where(cell => @can_enter(cell))
 }
 
 fn Traffic.extend(edit self, k: Int, cell: Cell) {
-  if @road.enter(cell.number()) { @vehicles[k].cells.push(cell) }
+  if not @road.enter(cell.number()) { return }
+  @vehicles[k].cells.push(cell)
+  @vehicles[k].given_room_at = @road.now
 }
 
 // A vehicle takes a crossing together with the cell beyond it, so that it never stops on one.

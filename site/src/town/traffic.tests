@@ -1,3 +1,5 @@
+import ./waits { Waits }
+
 fn run_for(edit traffic: Traffic, seconds: Int) {
   for _ in 0..seconds * ticks_per_second { traffic.step() }
 }
@@ -41,4 +43,22 @@ test "four lanes are yielded within three minutes, and the other three keep movi
   expect traffic.lanes_yielded == 4
   expect not traffic.vehicles.any(vehicle => vehicle.cells[0] is :ring(0..=3, _))
   expect traffic.vehicles.count(v => v.cells[0] is :ring(_, _) and v.speed > 0) > 30
+}
+
+test "in a quarter of an hour, no vehicle is kept waiting for long, on the ring or off it" {
+  set_time_limit(300s)
+  var traffic = Traffic(), since_procession = Waits.from(56), since_yielding = Waits.from(120)
+  at_start = traffic.vehicles.size
+  for _ in 0..900 {
+    run_for(edit traffic, 1)
+    since_procession.note(traffic)
+    since_yielding.note(traffic)
+  }
+
+  // The avenues are held back while the ring empties four of its lanes, which is the longest wait.
+  expect since_procession.longest_seconds <= 60
+  expect 0 < since_yielding.longest_seconds <= 30
+
+  // Nobody goes round for ever, and others keep coming.
+  expect traffic.vehicles.all(vehicle => vehicle.id >= at_start) and traffic.vehicles.size > 300
 }

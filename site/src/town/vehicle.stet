@@ -15,6 +15,7 @@ pub data Vehicle {
   sectors_left: Int,
   progress: F32 = 0,
   speed: F32 = 0,
+  given_room_at: Size = 0,
 }
 
 pub fn Vehicle.new(id: Int, cell: Cell) -> Vehicle {
