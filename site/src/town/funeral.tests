@@ -1,39 +1,21 @@
 import ./clock { ticks_per_second }
-import ./roundabout
+import ./harm { gap_to_vehicle, watch_for }
+import ./waits { Waits }
 
 fn run_for(edit funeral: Funeral, seconds: Int) {
   for _ in 0..seconds * ticks_per_second { funeral.step() }
 }
 
-// How far a place is from a vehicle's body, which is at most 4.8 meters long and 2 wide.
-fn gap_to_vehicle(at: Vec2, vehicle: roundabout.Pose) -> F32 {
-  offset = at - vehicle.at
-  max(offset.dot(vehicle.heading).abs() - 2.4, offset.cross(vehicle.heading).abs() - 1)
-}
-
-// This goes by where things are drawn, and knows nothing of the road's cells.
-fn expect_no_harm(funeral: Funeral) {
-  coffin = funeral.procession.coffin().at
-  vehicles =
-    funeral.traffic.vehicles.map(vehicle => vehicle.pose()).filter(pose => pose.at.length() < 95)
-  expect vehicles.all(vehicle => gap_to_vehicle(coffin, vehicle) > 7)
-  for mourner in funeral.mourners {
-    at = mourner.pose(funeral.procession).at
-    expect (at - coffin).length() > 8
-    expect at.length() < 90 or streets.distance_to_avenue(at) > roundabout.avenue_half_width
-    if 49 < at.length() < 92 {
-      expect vehicles.all(vehicle => gap_to_vehicle(at, vehicle) > 0.4)
-    }
-  }
-}
-
 test "left alone, the word reaches every friend and no stranger, and they all join unharmed" {
   set_time_limit(300s)
-  var funeral = Funeral()
-  for _ in 0..220 {
-    run_for(edit funeral, 3)
-    expect_no_harm(funeral)
+  var funeral = Funeral(), waits = Waits.from(56)
+  for _ in 0..660 {
+    watch_for(edit funeral, 1)
+    waits.note(funeral.traffic)
   }
+
+  // The crossings hold the traffic up, but never for long.
+  expect waits.longest_seconds <= 75
 
   for person in 0..people.population {
     expect funeral.news.has_reached(person) == (people.role(person) != :stranger)
@@ -50,17 +32,19 @@ test "left alone, the word reaches every friend and no stranger, and they all jo
 test "when the whole town is told at once, nobody meets a vehicle or hinders the coffin" {
   set_time_limit(300s)
   var funeral = Funeral()
-  run_for(edit funeral, each(0, 12, 45))
+  start = each(0, 12, 45)
+  watch_for(edit funeral, start)
   for street in streets.all {
     funeral.send_word((street.first_person + street.end_person) / 2)
   }
 
-  for _ in 0..250 {
-    for _ in 0..20 { funeral.step() }
-    expect_no_harm(funeral)
-  }
-
+  watch_for(edit funeral, 84)
   expect funeral.news.knots.size > 1000
+
+  // The last of them wait on the island until their places have come round.
+  watch_for(edit funeral, 190 - start)
+  expect funeral.mourners.all(mourner => mourner.stage is :in_net(_, _))
+  expect funeral.has_everyone_come()
 }
 
 test "telling one stranger in a far lane brings out all his friends there, and none next door" {
@@ -113,9 +97,6 @@ test "whoever is touched, and whenever, nobody comes to harm" (touches: [(u8, u1
   var funeral = Funeral()
   for (pause, person) in touches {
     funeral.send_word(Int(person) % people.population)
-    for _ in 0..pause % 16 {
-      run_for(edit funeral, 1)
-      expect_no_harm(funeral)
-    }
+    watch_for(edit funeral, pause % 16)
   }
 }
