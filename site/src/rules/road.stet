@@ -11,6 +11,14 @@ pub type Road {
   claim @has_vehicle.size == @held_until.size
   // No vehicle is ever in a cell that people have.
   claim every cell in 0..@has_vehicle.size { not (@has_vehicle[cell] and @held_until[cell] > @now) }
+  claim every method { keeps_holds(old self, self) }
+
+// People who are already on the road never have their time cut short.
+pub spec fn keeps_holds(before: Road, after: Road) -> Bool {
+  after.held_until.size == before.held_until.size and every cell in 0..before.held_until.size {
+    after.held_until[cell] >= before.held_until[cell]
+  }
+}
 
 pub fn Road.new(cell_count: Size) -> Road {
   Road {
@@ -65,9 +73,6 @@ pub fn Road.hold(edit self, cells: [Size], until: Size) -> Bool {
   }
 
   claim if not result { identical(self, old self) }
-
-  // People who are already on the road never have their time cut short.
-  claim every cell in 0..@held_until.size { @held_until[cell] >= (old @held_until)[cell] }
 
   if cells.any(cell => @has_vehicle[cell]) { return false }
   for cell in cells { @held_until[cell] = max(@held_until[cell], until) }

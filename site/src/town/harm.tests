@@ -48,7 +48,10 @@ fn expect_no_harm(funeral: Funeral) {
 fn is_peoples_ground(funeral: Funeral, at: Vec2) -> Bool {
   radius = at.length()
   if radius < island_radius { return true }
-  if radius >= kerb_radius { return streets.distance_to_avenue(at) > roundabout.avenue_half_width }
+  if radius >= kerb_radius {
+    return streets.distance_to_avenue(at) > roundabout.avenue_half_width
+  }
+
   lane = ((radius - island_radius) / roundabout.lane_width).to_int_clamped(0, 6)
   sector = (roundabout.bearing_of(at) / roundabout.sector_angle).round().to_int_clamped()
   road = funeral.traffic.road

@@ -28,10 +28,16 @@ pub fn avenue_bearing(avenue: Int) -> F32 { (F32(avenue) + 0.5) * tau / F32(aven
 
 // The ring's lanes count from the island. An avenue's count from its middle, and its steps from the
 // ring.
+pub type Lane = Int where 0 <= it < lane_count
+pub type Sector = Int where 0 <= it < sector_count
+pub type Avenue = Int where 0 <= it < avenue_count
+pub type AvenueLane = Int where 0 <= it < 2
+pub type Step = Int where 0 <= it < avenue_length
+
 pub type Cell =
-  | ring(lane: Int, sector: Int)
-  | inbound(avenue: Int, lane: Int, step: Int)
-  | outbound(avenue: Int, lane: Int, step: Int)
+  | ring(lane: Lane, sector: Sector)
+  | inbound(avenue: Avenue, lane: AvenueLane, step: Step)
+  | outbound(avenue: Avenue, lane: AvenueLane, step: Step)
 
 const ring_cells = lane_count * sector_count
 pub const cell_count = ring_cells + avenue_count * 4 * avenue_length
@@ -43,6 +49,11 @@ pub fn Cell.number(self) -> Size {
     :inbound(avenue, lane, step) => ring_cells + (avenue * 4 + lane) * avenue_length + step
     :outbound(avenue, lane, step) => ring_cells + (avenue * 4 + 2 + lane) * avenue_length + step
   }
+}
+
+pub proof fn each_cell_has_its_own_number(a: Cell, b: Cell) {
+  claim a.number() < cell_count
+  claim if a != b { a.number() != b.number() }
 }
 
 pub fn all_cells() -> List<Cell> {

@@ -1,8 +1,10 @@
 // All the vehicles, and the ways in which they give the road up to people.
 import shading { random }
-import ../rules/road { Road }
+import ../rules/road { Road, keeps_holds }
 import ./clock { ticks_per_second }
-import ./roundabout { Cell, avenue_count, lane_count, sector_count, sectors_per_avenue }
+import ./roundabout {
+  Cell, Lane, Sector, avenue_count, lane_count, sector_count, sectors_per_avenue,
+}
 import ./vehicle { Vehicle }
 
 // The procession has its own way across the ring, five sectors wide, from the start until this
@@ -31,10 +33,60 @@ pub type Traffic {
 }
   claim @road.has_vehicle.size == roundabout.cell_count
   claim every cell in gate_cells { @road.held_until[cell] >= gate_closes }
+  // A lane that has been yielded is the people's, all the way round and for good.
+  claim 0 <= @lanes_yielded <= lanes_for_net
+  claim every lane: Lane {
+    every sector: Sector {
+      if lane < @lanes_yielded {
+        @road.held_until[Cell.ring(lane, sector).number()] >= forever
+      }
+    }
+  }
+  claim every method {
+    @lanes_yielded >= old @lanes_yielded and keeps_holds(old @road, @road)
+  }
+  // A vehicle has only cells that the road gave it. It shares none, so it can't give back
+  // another's.
+  claim every vehicle in @vehicles {
+    every cell in vehicle.cells { @road.has_vehicle[cell.number()] }
+  }
+  claim share_no_cell(@vehicles)
 
-pub proof fn no_vehicle_is_in_the_coffins_way(traffic: Traffic) {
+spec fn share_no_cell(vehicles: [Vehicle]) -> Bool {
+  every a in 0..vehicles.size {
+    every b in 0..vehicles.size {
+      every i in 0..vehicles[a].cells.size {
+        every j in 0..vehicles[b].cells.size {
+          (a == b and i == j) or vehicles[a].cells[i].number() != vehicles[b].cells[j].number()
+        }
+      }
+    }
+  }
+}
+
+// No vehicle is in this cell, or on its way into or out of it.
+spec fn is_clear(traffic: Traffic, cell: Cell) -> Bool {
+  every vehicle in traffic.vehicles { not vehicle.cells.has(cell) }
+}
+
+pub proof fn no_vehicle_is_where_people_are(traffic: Traffic, cell: Cell) {
+  claim if traffic.road.now < traffic.road.held_until[cell.number()] { is_clear(traffic, cell) }
+}
+
+pub proof fn no_vehicle_is_in_a_yielded_lane(traffic: Traffic, lane: Lane, sector: Sector) {
+  spec century = 100 * 365 * 24 * 3600 * ticks_per_second
+  claim if lane < traffic.lanes_yielded and traffic.road.now < century {
+    is_clear(traffic, :ring(lane, sector))
+  }
+}
+
+pub proof fn no_vehicle_is_in_the_coffins_way(traffic: Traffic, lane: Lane, sector: Sector) {
   claim if traffic.road.now < gate_closes {
     every cell in gate_cells { not traffic.road.has_vehicle[cell] }
+  }
+
+  claim if traffic.road.now < 56 * ticks_per_second and (sector <= 2 or sector >= 58) {
+    is_clear(traffic, :ring(lane, sector))
   }
 }
 
@@ -62,17 +114,25 @@ fn crossing_under(cell: Cell) -> Int? {
   if sector % sectors_per_avenue == 0 { sector / sectors_per_avenue } else { none }
 }
 
+// People have every lane of this crossing, for at least this many more ticks.
+pub spec fn has_crossing(traffic: Traffic, crossing: Int, ticks: Int) -> Bool {
+  every lane: Lane {
+    every sector: Sector {
+      if sector == crossing * sectors_per_avenue {
+        traffic.road.held_until[Cell.ring(lane, sector).number()] >= traffic.road.now + ticks
+      }
+    }
+  }
+}
+
 // Whether someone who needs this many ticks may step onto a crossing now. If not, they should keep
 // asking, and the traffic will stop for them.
 pub fn Traffic.ask_to_cross(edit self, crossing: Int, ticks: Size) -> Bool {
   require 0 <= crossing < avenue_count
 
   // Whoever is let on has every lane for as long as they asked.
-  claim if result {
-    every cell in roundabout.numbers_across(crossing * sectors_per_avenue) {
-      @road.held_until[cell] >= @road.now + ticks
-    }
-  }
+  claim if result { has_crossing(self, crossing, ticks) }
+  claim @road.now == old @road.now
 
   cells = roundabout.numbers_across(crossing * sectors_per_avenue)
   if cells.all(cell => @road.held_until[cell] >= @road.now + ticks) { return true }
@@ -83,17 +143,21 @@ pub fn Traffic.ask_to_cross(edit self, crossing: Int, ticks: Size) -> Bool {
 }
 
 pub fn Traffic.step(edit self) {
+  claim @road.now == old @road.now + 1
+
   @road.tick()
   @share_out_room()
-  for k in 0..@vehicles.size {
-    if @vehicles[k].drive(clock.tick_seconds) is some(cell) { @road.leave(cell.number()) }
-    if @vehicles[k].has_left_town() { @road.leave(@vehicles[k].last_cell().number()) }
-  }
-
-  @vehicles.retain(vehicle => not vehicle.has_left_town())
+  for k in reverse 0..@vehicles.size { @drive(k) }
   @admit_from_out_of_town()
   @yield_lane()
 }
+
+fn Traffic.drive(edit self, k: Int) {
+  if @vehicles[k].drive(clock.tick_seconds) is some(cell) { @road.leave(cell.number()) }
+  if @vehicles[k].has_left_town() { @dismiss(k) }
+}
+
+fn Traffic.dismiss(edit self, k: Int) { @road.leave(@vehicles.remove(k).last_cell().number()) }
 
 // Of those that want a cell, the one that has waited longest gets it. So two streams take turns
 // where they meet, and neither can shut the other out.
@@ -143,7 +207,7 @@ fn Traffic.inner_lane(self) -> Int {
 }
 
 fn Traffic.yield_lane(edit self) {
-  if @lanes_yielded == @inner_lane() { return }
+  if @lanes_yielded >= @inner_lane() { return }
   if @road.hold(roundabout.numbers_along(@lanes_yielded), forever) { @lanes_yielded += 1 }
 }
 

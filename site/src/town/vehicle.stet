@@ -30,6 +30,12 @@ pub fn Vehicle.needs_room(self) -> Bool { @room() < @speed * @speed / (2 * braki
 
 // Moves on, and returns the cell that it has now left behind, if any.
 pub fn Vehicle.drive(edit self, seconds: F32) -> Cell? {
+  claim if result is some(left) {
+    left == (old @cells)[0] and @cells == (old @cells)[1..]
+  } else {
+    @cells == old @cells
+  }
+
   top_speed = 1.15 + F32(@id % 5) * 0.05
   @speed = min(min(@speed + acceleration * seconds, top_speed), (2 * braking * @room()).sqrt())
   @progress += @speed * seconds

@@ -5,7 +5,11 @@ import ./traffic { Traffic }
 
 data Stay { cell: Cell, since: Size }
 
-pub type Waits { pub readonly longest_seconds: Int = 0, from_second: Int, stays: Map<Int, Stay> = Map() }
+pub type Waits {
+  pub readonly longest_seconds: Int = 0,
+  from_second: Int,
+  stays: Map<Int, Stay> = Map(),
+}
 
 // The part of a wait that comes before this second isn't counted.
 pub fn Waits.from(second: Int) -> Waits { Waits { from_second: second } }
