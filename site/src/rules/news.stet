@@ -21,6 +21,12 @@ pub type News {
   claim every place in 0..@knots.size { @turns.has(@knots[place]) }
   claim every place in 0..@knots.size { @places.get(@knots[place]) == place }
   claim every person, place in @places { place < @knots.size and @knots[place] == person }
+  claim every method { only_adds(old self, self) }
+
+// Whoever had heard keeps their teller, and whoever had joined keeps their place.
+pub spec fn only_adds(before: News, after: News) -> Bool {
+  before.hearings.is_prefix_of(after.hearings) and before.knots.is_prefix_of(after.knots)
+}
 
 pub fn News.new() -> News {
   claim result.hearings.size == 1 and result.knots.is_empty()

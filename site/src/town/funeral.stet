@@ -1,7 +1,8 @@
 // The whole afternoon: the news, the mourners, the procession and the traffic. Nothing here draws.
 import shading { Vec2 }
-import ../rules/news { News }
+import ../rules/news { News, only_adds }
 import ../rules/people { Person }
+import ../rules/road { keeps_holds }
 import ./clock { tick_seconds }
 import ./crowd { Stir }
 import ./gossip
@@ -17,25 +18,44 @@ const spreading_speed: F32 = 0.3
 // `mourners` and `woven_at` have an item for each of the news's hearings, in the same order. A
 // thread has no `woven_at` while it's still loose.
 pub type Funeral {
-  pub readonly news: News = News(),
-  pub readonly mourners: List<Mourner> = [],
+  pub readonly news: News,
+  pub readonly mourners: List<Mourner>,
   pub readonly procession: Procession = Procession {},
   pub readonly traffic: Traffic = Traffic(),
   pub readonly weave: Weave = Weave(),
-  pub readonly woven_at: List<F32?> = [],
+  pub readonly woven_at: List<F32?>,
   pub readonly stirs: List<Stir> = List.filled(streets.all.size, Stir {}),
   leaps_made: Size = 0,
 }
+  // Those who have stepped out are just those who have heard, each in the place that they were
+  // given.
+  claim @mourners.size == @news.hearings.size and @woven_at.size == @mourners.size
+  claim every turn in 0..@mourners.size { @mourners[turn].person == @news.hearings[turn].person }
+  claim every mourner in @mourners { mourner.place() == @news.places.get(mourner.person) }
+  claim every method { only_adds(old @news, @news) }
+  // The procession only spreads into lanes that have been yielded.
+  claim @procession.radius <= procession.radius_with(@traffic.lanes_yielded)
+  claim every method { keeps_holds(old @traffic.road, @traffic.road) }
+
+pub proof fn nobody_steps_out_before_hearing(funeral: Funeral) {
+  claim every mourner in funeral.mourners { funeral.news.has_reached(mourner.person) }
+}
 
 pub fn Funeral.new() -> Funeral {
-  var funeral = Funeral {}
+  var news = News(), mourners = List<Mourner>()
   for person in 0..people.retinue_size {
+    invariant mourners.size == person and news.hearings.size == max(person, 1)
+    invariant every turn in 0..news.hearings.size { news.hearings[turn].person == turn }
+    invariant every turn in 0..person { mourners[turn].person == turn }
+    invariant every mourner in mourners { mourner.place() == news.places.get(mourner.person) }
+
     // The widow told those who walk beside her, and each of the rest heard from the one in front.
-    _ = funeral.news.tell(max(person - procession.row_size, people.widow), person)
-    place = funeral.news.join(person) else panic("the retinue has heard")
-    funeral.add(Mourner.of_retinue(person, place))
+    _ = news.tell(max(person - procession.row_size, people.widow), person)
+    place = news.join(person) else panic("the retinue has heard")
+    mourners.push(Mourner.of_retinue(person, place))
   }
 
+  var funeral = Funeral { news, mourners, woven_at: List.filled(people.retinue_size, none) }
   funeral.weave_threads()
   funeral
 }
@@ -50,6 +70,10 @@ pub fn Funeral.has_everyone_come(self) -> Bool {
 }
 
 pub fn Funeral.step(edit self) {
+  // Whatever the people and the traffic do, the procession's clock goes on by one tick.
+  claim @traffic.road.now == old @traffic.road.now + 1
+  claim identical(@procession.time, clock.seconds(@traffic.road.now))
+
   @traffic.step()
   yielded_radius = procession.radius_with(@traffic.lanes_yielded)
   before = @time()
@@ -64,17 +88,16 @@ pub fn Funeral.step(edit self) {
   @weave_threads()
 }
 
-fn Funeral.add(edit self, mourner: Mourner) {
-  @mourners.push(mourner)
-  @woven_at.push(none)
-}
-
 fn Funeral.tell(edit self, teller: Person, listener: Person) {
-  if @news.tell(teller, listener) { @add(Mourner(listener, @time())) }
+  if not @news.tell(teller, listener) { return }
+  @mourners.push(Mourner(listener, @procession.time))
+  @woven_at.push(none)
 }
 
 // Has the nearest person who knows call the news across to someone, however far away they are.
 pub fn Funeral.send_word(edit self, listener: Person) {
+  claim @news.has_reached(listener)
+
   if @news.has_reached(listener) { return }
   at = crowd.whereabouts(listener, @time())
   @tell(@nearest_mourner(at), listener)
@@ -82,6 +105,8 @@ pub fn Funeral.send_word(edit self, listener: Person) {
 }
 
 fn Funeral.nearest_mourner(self, at: Vec2) -> Person {
+  claim @news.has_reached(result)
+
   var nearest: Person = people.widow, least = F32.max_value()
   for mourner in @mourners {
     distance = (mourner.pose(@procession).at - at).length()

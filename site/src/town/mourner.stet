@@ -1,14 +1,15 @@
 // Someone who has heard the news, and their walk from where they heard it to their place in the
 // net.
 import shading { Vec2, random, smoothstep, vec2 }
-import ../rules/news { News }
+import ../rules/news { News, only_adds }
 import ../rules/people { Person }
+import ../rules/road { keeps_holds }
 import ./clock { tick_seconds }
 import ./crowd
 import ./procession { Procession, coffin_clearance, mesh_of }
 import ./roundabout { Pose, kerb_radius, onward, outward }
 import ./streets
-import ./traffic { Traffic }
+import ./traffic { Traffic, has_crossing }
 
 // Nobody crosses the ring until the coffin has.
 const coffin_across_time: F32 = 21
@@ -44,6 +45,14 @@ pub fn Mourner.of_retinue(person: Person, place: Size) -> Mourner {
   Mourner { person, heard_at: -60, stage: :in_net(place, -60), own_pose }
 }
 
+// The place in the net that they're in, or are stepping into.
+pub spec fn Mourner.place(self) -> Size? {
+  match @stage {
+    :falling_in(place) | :in_net(place, _) => place
+    else => none
+  }
+}
+
 pub fn Mourner.pose(self, procession: Procession) -> Pose {
   if @stage is :in_net(place, _) { procession.place(mesh_of(place)) } else { @own_pose }
 }
@@ -57,6 +66,25 @@ pub fn Mourner.knot(self, procession: Procession) -> Vec2 {
 }
 
 pub fn Mourner.step(edit self, procession: Procession, edit traffic: Traffic, edit news: News) {
+  claim @person == old @person
+
+  // A mourner only takes the place that the news gives them, and leaves everyone else's alone.
+  claim if old (@place() == news.places.get(@person)) { @place() == news.places.get(@person) }
+  claim every other: Person {
+    other == @person or news.places.get(other) == (old news).places.get(other)
+  }
+
+  claim news.hearings == old news.hearings and only_adds(old news, news)
+
+  // Nobody steps onto a crossing until the traffic has stopped for them.
+  claim if @stage is :crossing(_) and old @stage is not :crossing(_) {
+    has_crossing(traffic, @district(), 1)
+  }
+
+  claim keeps_holds(old traffic.road, traffic.road)
+    and traffic.lanes_yielded >= old traffic.lanes_yielded
+  claim traffic.road.now == old traffic.road.now
+
   match @stage {
     :taking_it_in => if procession.time > @heard_at + 2 { @stage = :walking(@way_to_kerb()) }
     :walking(_) | :at_kerb if @is_beside_tail(procession, news) => @fall_in(edit news)
