@@ -33,9 +33,21 @@ pub type Funeral {
   claim every turn in 0..@mourners.size { @mourners[turn].person == @news.hearings[turn].person }
   claim every mourner in @mourners { mourner.place() == @news.places.get(mourner.person) }
   claim every method { only_adds(old @news, @news) }
+  // A thread that's no longer loose runs through the net, from a mourner's knot to their teller's.
+  claim every turn in 0..@woven_at.size {
+    @woven_at[turn] is none or is_tied_to_teller(@news, @weave, turn)
+  }
   // The procession only spreads into lanes that have been yielded.
   claim @procession.radius <= procession.radius_with(@traffic.lanes_yielded)
   claim every method { keeps_holds(old @traffic.road, @traffic.road) }
+
+spec fn is_tied_to_teller(news: News, weave: Weave, turn: Int) -> Bool {
+  hearing = news.hearings[turn]
+  news.hearings.get(hearing.teller_turn) is some(teller)
+    and news.places.get(hearing.person) is some(place)
+    and news.places.get(teller.person) is some(teller_place)
+    and weave.ties(procession.mesh_of(place), procession.mesh_of(teller_place))
+}
 
 pub proof fn nobody_steps_out_before_hearing(funeral: Funeral) {
   claim every mourner in funeral.mourners { funeral.news.has_reached(mourner.person) }
@@ -89,6 +101,8 @@ pub fn Funeral.step(edit self) {
 }
 
 fn Funeral.tell(edit self, teller: Person, listener: Person) {
+  claim if old @news.has_reached(teller) { @news.has_reached(listener) }
+
   if not @news.tell(teller, listener) { return }
   @mourners.push(Mourner(listener, @procession.time))
   @woven_at.push(none)

@@ -28,6 +28,10 @@ pub fn mesh_of(place: Int) -> Mesh {
 
 pub fn place_of(mesh: Mesh) -> Int { mesh.row * row_size + mesh.column / 2 }
 
+pub proof fn each_place_has_its_own_mesh(place: Size) {
+  claim place_of(mesh_of(place)) == place and 0 <= mesh_of(place).column < column_count
+}
+
 // How far out the people's ground goes, when it includes this many lanes.
 pub fn radius_with(lanes: Int) -> F32 {
   roundabout.island_radius + roundabout.lane_width * F32(lanes)
