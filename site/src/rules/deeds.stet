@@ -1,5 +1,6 @@
 // The things that he is remembered for. Each could have happened from one year to another, to
-// someone who was then within a range of ages. words/stories.stet puts them into words.
+// someone who was then within a range of ages. words/stories.stet puts them into words, and
+// agreement.stet holds each row against what its story says.
 import ./life { Need }
 
 pub table Deed  | need: Need     | from: Int | to: Int | youngest: Int | oldest: Int {
@@ -40,7 +41,7 @@ pub table Deed  | need: Need     | from: Int | to: Int | youngest: Int | oldest:
   shared_room   | :in_abidjan    | 1966      | 1970    | 18            | 28
   lost_child    | :grown_at_home | 1975      | 2022    | 4             | 7
   roof          | :grown_at_home | 1972      | 2005    | 24            | 38
-  first_basin   | :own_canoe     | 1972      | 2012    | 17            | 30
+  first_basin   | :own_canoe     | 1984      | 2012    | 17            | 30
   clinic        | :grown_at_home | 1971      | 2000    | 5             | 10
   radio         | :grown_at_home | 1982      | 1982    | 8             | 40
   toy_canoe     | :retired       | 2015      | 2026    | 5             | 9

@@ -17,3 +17,7 @@ test "five were rescued, and all are friends whom the news will reach" {
   saved = everyone().filter(person => of(person).deed == :rescue)
   expect saved.size == 5 and saved.all(person => people.role(person) == :friend)
 }
+
+test "the trader who once bought on credit in the hungry year now does so after it" {
+  expect of(19_992).deed == :first_basin and of(19_992).year > 1983
+}

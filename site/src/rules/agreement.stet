@@ -1,0 +1,61 @@
+// The memories agree with his life and with each other. These claims are written from what the
+// stories say, in plain years. They read neither a deed's row nor `life.allows`, so that a slip
+// there can't make them true.
+import ./deeds { Deed }
+import ./memories { Memory }
+import ./people { Person }
+
+spec fn year_suits_story(deed: Deed, year: Int) -> Bool {
+  is_abroad = 1966 <= year <= 1970
+  is_grown_at_home = 1956 <= year <= 2026 and not is_abroad
+  has_canoe = 1971 <= year <= 2012
+  match deed {
+    :stolen_paddle => 1944 <= year <= 1955
+    :letters | :shared_room => is_abroad
+    :homecoming => year == 1971
+    :radio => year == 1982
+    :hungry_year => year == 1983
+    :rescue | :lamp_on_beach => year == 1988
+    :painted_name => year == 1989
+    :engine => has_canoe and year >= 1979
+    :seasick_son | :suitor | :handed_canoe | :paid_in_fish | :stars | :wedding_fish => has_canoe
+    :first_basin | :hauling_song | :turtle | :wave | :best_fish => has_canoe
+    :graduation | :voice_notes | :goalkeeper | :shell | :last_knot | :football =>
+      2013 <= year <= 2026
+    // Every other story is of a grown man, somewhere in Accra.
+    else => is_grown_at_home
+  }
+}
+
+spec fn age_suits_story(deed: Deed, age: Int) -> Bool {
+  match deed {
+    // He carried them.
+    :homecoming | :lost_child | :clinic => age <= 10
+    :seasick_son | :taken_in | :school_fees | :toy_canoe => age < 18
+    // They had a trade, or a household.
+    :oranges | :first_basin | :shirt | :fare | :pepper => age >= 15
+    :courtship | :suitor | :first_soup | :wedding_fish | :engine | :roof | :pushed_taxi => age >= 18
+    else => true
+  }
+}
+
+pub proof fn each_memory_could_have_happened(person: Person) {
+  spec memory = memories.of(person)
+  claim year_suits_story(memory.deed, memory.year)
+  claim age_suits_story(memory.deed, memory.age)
+}
+
+// Nobody who knew him says that they never met, and no stranger remembers him as a friend.
+pub proof fn only_strangers_never_knew_him(person: Person) {
+  claim (people.role(person) == :stranger)
+    == (memories.of(person).deed is :wave | :directions | :seat | :umbrella | :tomatoes | :laugh
+      | :football | :best_fish)
+}
+
+pub proof fn he_sold_nothing_in_the_hungry_year(fed: Person, buyer: Person) {
+  spec gift = memories.of(fed)
+  spec sale = memories.of(buyer)
+  claim if gift.deed == :hungry_year and sale.deed is :first_basin | :paid_in_fish | :best_fish {
+    sale.year != gift.year
+  }
+}
