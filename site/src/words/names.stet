@@ -1,29 +1,12 @@
 // What people are called. Accra speaks many languages, and a person's two names come from the same.
+import ../rules/family
 import ../rules/people { Person, choose }
 
-data Relative { name: Text, relation: Text, is_female: Bool }
-
-fn woman(name: Str, relation: Str) -> Relative { Relative { name, relation, is_female: true } }
-fn man(name: Str, relation: Str) -> Relative { Relative { name, relation, is_female: false } }
-
-// These are in the same order as the family's deeds.
-const family: List<Relative> = [
-  woman("Naa Dedei", "his widow"),
-  woman("Auntie Okaikor", "his sister"),
-  man("Ataa Okai", "his brother"),
-  woman("Naa Okailey", "his eldest daughter"),
-  man("Nii Ayi", "his son"),
-  woman("Naa Okaitso", "his second daughter"),
-  man("Nii Armah", "his youngest son"),
-  man("Kofi Essel", "his son-in-law"),
-  woman("Mawusi", "his daughter-in-law"),
-  man("Tawiah", "his nephew"),
-  woman("Dr Ayele", "his granddaughter"),
-  man("Ayitey", "his grandson"),
-  woman("Ayorkor", "his granddaughter"),
-  man("Paa Kwesi", "his grandson"),
-  woman("Little Dedei", "his great-granddaughter"),
-  man("Little Okaija", "his great-grandson"),
+// These are in the order of `family.kin`.
+const relatives: List<Text> = [
+  "Naa Dedei", "Auntie Okaikor", "Ataa Okai", "Naa Okailey", "Nii Ayi", "Naa Okaitso", "Nii Armah",
+  "Kofi Essel", "Mawusi", "Tawiah", "Dr Ayele", "Ayitey", "Ayorkor", "Paa Kwesi", "Little Dedei",
+  "Little Okaija",
 ]
 
 table Language | women: Str                                | men: Str                                        | surnames: Str {
@@ -35,13 +18,13 @@ table Language | women: Str                                | men: Str           
 }
 
 pub fn is_female(person: Person) -> Bool {
-  family.get(person)?.is_female else (choose(person, :sex, 2) == 0)
+  family.kin.get(person)?.is_female else (choose(person, :sex, 2) == 0)
 }
 
-pub fn relation(person: Person) -> Text? { family.get(person)?.relation }
+pub fn relation(person: Person) -> Text? { (try family.kin.get(person)).title }
 
 pub fn of(person: Person) -> Text {
-  if family.get(person) is some(relative) { return relative.name }
+  if relatives.get(person) is some(name) { return name }
   language = Language.all[choose(person, :language, Language.all.size)]
   given_names = if is_female(person) { language.women } else { language.men }
   "{one_of(given_names, person, :given_name)} {one_of(language.surnames, person, :surname)}"
@@ -50,7 +33,7 @@ pub fn of(person: Person) -> Text {
 // What someone is called by those who know them.
 pub fn familiar(person: Person) -> Text {
   name = of(person)
-  if person < family.size { name } else { name.cut(' ').0 }
+  if person < relatives.size { name } else { name.cut(' ').0 }
 }
 
 fn one_of(names: Str, person: Person, about: people.Trait) -> Text {
@@ -58,4 +41,4 @@ fn one_of(names: Str, person: Person, about: people.Trait) -> Text {
   choices[choose(person, about, choices.size)]
 }
 
-expect family.size == people.family_size
+expect relatives.size == people.family_size
