@@ -51,7 +51,8 @@ fn tell(memory: Memory, name: Str, is_female: Bool) -> Text {
     :graduation => "He wore his best kente to her graduation, and told the whole tro-tro that he was with the doctor."
     :handed_canoe => "He gave {whom} the tiller of {canoe(memory)}, lay back, and pretended to sleep all the way home."
     :voice_notes => "He sent her a voice note every morning that she was abroad. Each was only the sound of the sea."
-    :goalkeeper => "He went in goal at 76, and dived the wrong way on purpose."
+    :goalkeeper =>
+      "He went in goal at {memory.year - life.born}, and dived the wrong way on purpose."
     :shell => "He gave her a shell, and said that she could ring him on it at any time."
     :last_knot =>
       "He showed {whom} how to tie one knot, and said that a net is only that, again and again."

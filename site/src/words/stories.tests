@@ -1,3 +1,5 @@
+import ../rules/people
+
 test "a story has a man's name or a woman's pronoun, and the canoe of its year" {
   expect tell(Memory { deed: :engine, year: 1988, age: 30 }, "Oko", false)
     .starts_with("He lent Oko the engine from Sea Never Dry")
@@ -16,4 +18,88 @@ test "everyone in town has a name and a story" {
   for person in 0..people.population {
     expect of(person).ends_with(".") and not names.of(person).is_blank()
   }
+}
+
+// ## What the words say
+// These read everyone's story as a viewer would, and don't look at which deed it came from.
+
+data Reading { person: Person, story: Text, year: Int, age: Int }
+
+fn read_everyone() -> List<Reading> {
+  List.filled_by(people.population, person => {
+    [year, age] = numbers_in(date(person)) else panic("a date has a year and an age")
+    Reading { person, story: of(person), year, age }
+  })
+}
+
+fn words_in(text: Str) -> List<Text> {
+  text.lower_ascii().replace(",", "").replace(".", "").split(' ').list().map(word => Text(word))
+}
+
+fn numbers_in(text: Str) -> List<Int> { words_in(text).filter_map(word => word.to_int()) }
+
+// The years in which a story may use these words.
+const dated_words: List<(Text, Int, Int)> = [
+  ("from Abidjan every month", 1966, 1970),
+  ("in Abidjan", 1966, 1970),
+  ("came home from Abidjan", 1971, 1971),
+  ("his wife", 1963, 2026),
+  ("Sea Never Dry", 1971, 1988),
+  ("Still Grateful", 1989, 2012),
+  ("the new canoe", 1989, 1989),
+  ("out to sea", 1971, 2012),
+  ("engine", 1979, 2012),
+  ("cup final", 1982, 1982),
+  ("hungry year", 1983, 1983),
+  ("storm", 1988, 1988),
+  ("old man", 2003, 2026),
+  ("voice note", 2013, 2026),
+]
+
+test "a story speaks only of what he had, and where he was, in its year" {
+  readings = read_everyone()
+  for (words, from, to) in dated_words {
+    using = readings.filter(reading => reading.story.contains(words))
+    expect not using.is_empty()
+    expect using.first_where(reading => not (from <= reading.year <= to)) is none
+  }
+}
+
+test "each number in a story is his age that year, or how many remember being saved" {
+  readings = read_everyone()
+  saved = readings.count(reading => reading.story.contains("from the sea"))
+  for reading in readings {
+    for number in numbers_in(reading.story) {
+      is_count = reading.story.contains("one of {number}")
+      expect number == if is_count { saved } else { reading.year - 1938 }
+    }
+  }
+
+  expect of(13).contains("in goal at 76") and date(13) == "2014, when Paa Kwesi was 9"
+}
+
+test "a story suits its teller's sex and age, and whether they knew him" {
+  for reading in read_everyone() {
+    (story, words) = (reading.story, words_in(reading.story))
+    if names.is_female(reading.person) {
+      expect not words.has("boy") and not words.has("son") and not story.contains("his intentions")
+    } else {
+      expect not words.has("she") and not words.has("her")
+    }
+
+    expect reading.age < 18 or not (words.has("boy") or words.has("school"))
+    is_of_stranger = ["stranger", "never met", "never spoke", "met just once", "that was him"].any(
+      phrase => story.contains(phrase)
+    )
+    expect is_of_stranger == (people.role(reading.person) == :stranger)
+  }
+}
+
+test "his obituary tells of the same life as the memories do" {
+  years = List.filled_by(life.died - life.born + 1, age => life.born + age)
+  last_at_sea = years.last_where(year => life.canoe(year) is not none) else panic("he had a canoe")
+  expect numbers_in(obituary()) == [1988, 5, last_at_sea - life.born]
+  expect obituary().contains("five years from Abidjan")
+  expect years.count(year => life.chapter(year) == :abroad) == 5
+  expect life.canoe(1989) is some(next) and obituary().contains("the next one {next}")
 }
