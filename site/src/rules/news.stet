@@ -12,7 +12,7 @@ pub type News {
   pub readonly places: Map<Person, Size>,
 }
   // The news starts with the widow, and everyone else has it from someone who heard before them.
-  claim @hearings.size > 0 and @hearings[0].person == widow
+  claim @hearings.size > 0 and @hearings[0] == Hearing { person: widow, teller_turn: 0 }
   claim every turn in 1..@hearings.size { @hearings[turn].teller_turn < turn }
   // Each person hears once, so they have one teller.
   claim every turn in 0..@hearings.size { @turns.get(@hearings[turn].person) == turn }
@@ -78,7 +78,7 @@ pub fn News.lineage(self, turn: Size) -> List<Size> {
   require turn < @hearings.size
   claim result.size > 0 and result[0] == turn and result[result.size - 1] == 0
   claim every k in 1..result.size {
-    result[k - 1] < @hearings.size and result[k] == @hearings[result[k - 1]].teller_turn
+    0 < result[k - 1] < @hearings.size and result[k] == @hearings[result[k - 1]].teller_turn
   }
 
   var chain: List<Size> = [turn], latest = turn
@@ -86,7 +86,7 @@ pub fn News.lineage(self, turn: Size) -> List<Size> {
     invariant chain.size > 0 and chain[0] == turn and chain[chain.size - 1] == latest
     invariant latest < @hearings.size
     invariant every k in 1..chain.size {
-      chain[k - 1] < @hearings.size and chain[k] == @hearings[chain[k - 1]].teller_turn
+      0 < chain[k - 1] < @hearings.size and chain[k] == @hearings[chain[k - 1]].teller_turn
     }
 
     latest = @hearings[latest].teller_turn

@@ -22,6 +22,15 @@ pub fn of_fisherman() -> Card {
 
 // Someone who hasn't heard the news has nothing to say yet.
 pub fn of_person(news: News, person: Person) -> Card? {
+  claim (result is not none) == news.has_reached(person)
+
+  // The memory is the same whoever told them, and whatever has happened since.
+  claim if result is some(card) {
+    card.name == names.of(person)
+      and card.story == stories.of(person)
+      and card.date == stories.date(person)
+  }
+
   turn = try news.turns.get(person)
   Card {
     name: names.of(person),
@@ -37,7 +46,23 @@ fn introduction(person: Person) -> Text {
   names.relation(person) else "from {street_names.of(streets.street_of(person))}"
 }
 
+// Each person is one thread further from her than their teller is.
+spec fn threads_from_widow(news: News, turn: Size) -> Int {
+  decreases turn
+
+  if turn == 0 or turn >= news.hearings.size { return 0 }
+  1 + threads_from_widow(news, news.hearings[turn].teller_turn)
+}
+
 fn how_they_heard(news: News, turn: Size) -> Text {
+  require turn < news.hearings.size
+  spec threads = threads_from_widow(news, turn)
+  spec told_by = names.of(news.hearings[news.hearings[turn].teller_turn].person)
+  claim if threads > 1 {
+    result == "Told by {told_by}, {threads} threads from his widow."
+  }
+
+  proof lineage_has_a_turn_for_each_thread(news, news.lineage(turn))
   tellings = news.lineage(turn).size - 1
   teller = names.of(news.hearings[news.hearings[turn].teller_turn].person)
   match tellings {
@@ -45,4 +70,15 @@ fn how_they_heard(news: News, turn: Size) -> Text {
     1 => "Told by {teller} herself."
     else => "Told by {teller}, {tellings} threads from his widow."
   }
+}
+
+proof fn lineage_has_a_turn_for_each_thread(news: News, chain: [Size]) {
+  require chain.size > 0 and chain[chain.size - 1] == 0
+  require every k in 1..chain.size {
+    0 < chain[k - 1] < news.hearings.size and chain[k] == news.hearings[chain[k - 1]].teller_turn
+  }
+
+  claim threads_from_widow(news, chain[0]) == chain.size - 1
+
+  if chain.size > 1 { lineage_has_a_turn_for_each_thread(news, chain[1..]) }
 }

@@ -1,0 +1,42 @@
+test "a card names the teller, and counts the threads back to the widow" {
+  var news = News()
+  expect of_person(news, 4) is none
+
+  // Her sister-in-law hears first, so that nobody's turn is their count.
+  expect news.tell(0, 1) and news.tell(0, 4)
+  for teller in 4..13 { expect news.tell(teller, teller + 1) }
+  expect [0, 4, 5, 13].map(person => of_person(news, person)?.thread else "") == [
+    "Every thread leads back to her.",
+    "Told by Naa Dedei herself.",
+    "Told by Nii Ayi, 2 threads from his widow.",
+    "Told by Ayorkor, 10 threads from his widow.",
+  ]
+}
+
+test "each relative's card has their name, their age today and how they're related" {
+  var news = News(), headings = List<Text>()
+  for person in 0..people.family_size {
+    _ = news.tell(0, person)
+    card = of_person(news, person) else panic("they were told")
+    headings.push("{card.name}, {card.who}")
+  }
+
+  expect headings == [
+    "Naa Dedei, 84, his widow",
+    "Auntie Okaikor, 86, his sister",
+    "Ataa Okai, 81, his brother",
+    "Naa Okailey, 62, his eldest daughter",
+    "Nii Ayi, 55, his son",
+    "Naa Okaitso, 52, his second daughter",
+    "Nii Armah, 49, his youngest son",
+    "Kofi Essel, 64, his son-in-law",
+    "Mawusi, 52, his daughter-in-law",
+    "Tawiah, 54, his nephew",
+    "Dr Ayele, 34, his granddaughter",
+    "Ayitey, 32, his grandson",
+    "Ayorkor, 26, his granddaughter",
+    "Paa Kwesi, 22, his grandson",
+    "Little Dedei, 8, his great-granddaughter",
+    "Little Okaija, 7, his great-grandson",
+  ]
+}
