@@ -7,3 +7,18 @@ test "a new thread runs from whoever told someone to the one who heard" {
   threads = loose_threads(funeral, knots)
   expect threads.size == 2 and (threads[1].from, threads[1].to) == (knots[32], knots[33])
 }
+
+test "each strand is drawn between the knots of the two people whom it joins" {
+  funeral = Funeral()
+  knots = funeral.knots()
+  drawn = strands(funeral, lattice_points(funeral, knots))
+  expect drawn.size == funeral.weave.strands.size and drawn.size >= 31
+
+  // Only the retinue is there, and each of them has the place of their turn.
+  meshes = List.filled_by(knots.size, place => mesh_of(place))
+  for k, strand in funeral.weave.strands {
+    expect meshes.find(strand.back) is some(back) and drawn[k].from == knots[back]
+    expect meshes.find(strand.front) is some(front) and drawn[k].to == knots[front]
+    expect drawn[k].paid_out == 1
+  }
+}
