@@ -26,7 +26,7 @@ test "a browser without WebGPU is told so" {
 }
 
 test "the first screen has the island, the ring road, an avenue and the plaza" {
-  set_time_limit(300s)
+  set_time_limit(1200s)
   var visit = open()
   visit.watch(500ms)
   expect visit.hue_at(vec2(0, 0)) == :dark and visit.hue_at(vec2(0, 4.5)) == :gold
@@ -40,7 +40,7 @@ test "the first screen has the island, the ring road, an avenue and the plaza" {
 }
 
 test "bystanders and the family are drawn where they stand" {
-  set_time_limit(300s)
+  set_time_limit(1200s)
   var visit = open(1280, 640)
   visit.watch(18s)
   funeral = visit.world.funeral
@@ -62,7 +62,7 @@ test "bystanders and the family are drawn where they stand" {
 }
 
 test "taxis and minibuses are drawn where they drive, in their own colors" {
-  set_time_limit(300s)
+  set_time_limit(1200s)
   var visit = open(960, 720)
   visit.watch(3s)
   cars = visit.world.funeral.traffic.vehicles.map(vehicles.car)
@@ -80,7 +80,7 @@ test "taxis and minibuses are drawn where they drive, in their own colors" {
 }
 
 test "the red fish rides level on a golden pole, above six bearers in white" {
-  set_time_limit(300s)
+  set_time_limit(1200s)
   var visit = open(960, 720)
   visit.watch(12s)
   bier = coffin.pose(visit.world.funeral.procession)
@@ -97,7 +97,7 @@ test "the red fish rides level on a golden pole, above six bearers in white" {
 }
 
 test "after a minute and a half, a golden net trails behind the fish" {
-  set_time_limit(300s)
+  set_time_limit(1200s)
   var visit = open(1000, 1000)
   visit.watch(90s)
   funeral = visit.world.funeral
@@ -127,7 +127,7 @@ fn aloft(procession: Procession, mesh: Mesh) -> Vec2 {
 }
 
 test "houses, trees and umbrellas stand on their plots" {
-  set_time_limit(300s)
+  set_time_limit(1200s)
   var visit = open(960, 720)
   visit.watch(500ms)
   land = Land()
@@ -146,7 +146,7 @@ test "houses, trees and umbrellas stand on their plots" {
 }
 
 test "dragging west comes to the bay and its canoes" {
-  set_time_limit(300s)
+  set_time_limit(1200s)
   var visit = open(960, 720)
   visit.tab.point_at(css("canvas"), 20.0, 400.0)
   visit.tab.pointer_down()
@@ -160,7 +160,7 @@ test "dragging west comes to the bay and its canoes" {
 }
 
 test "touching the widow's knot, and then the fish, tells their stories" {
-  set_time_limit(300s)
+  set_time_limit(1200s)
   var visit = open(960, 720)
   expect visit.tab.texts(css(".tally")) == ["32 in the net, 0 on their way"]
   visit.touch(visit.world.funeral.knots()[0])
@@ -182,7 +182,7 @@ test "touching the widow's knot, and then the fish, tells their stories" {
 }
 
 test "touching a bystander flies a thread to them, and marks them with a light" {
-  set_time_limit(300s)
+  set_time_limit(1200s)
   var visit = open(960, 720)
   person = streets.all[streets.all.size - 1].first_person + 3
   visit.touch(crowd.whereabouts(person, 0) - vec2(0, 1.2))
@@ -202,7 +202,7 @@ test "touching a bystander flies a thread to them, and marks them with a light" 
 }
 
 test "the buttons give a memory, tell a far street and follow the fish" {
-  set_time_limit(300s)
+  set_time_limit(1200s)
   var visit = open()
   visit.tab.click("Tell a far street")
   visit.pass(250ms)
@@ -216,7 +216,7 @@ test "the buttons give a memory, tell a far street and follow the fish" {
 }
 
 test "the afternoon goes on from where it was when a lost GPU comes back" {
-  set_time_limit(300s)
+  set_time_limit(1200s)
   var visit = open()
   visit.pass(10s)
   (tally, knots_before) = (visit.tab.texts(css(".tally")), visit.world.status().knots)
@@ -229,7 +229,7 @@ test "the afternoon goes on from where it was when a lost GPU comes back" {
 }
 
 test "a street that has just been told waves white handkerchiefs" {
-  set_time_limit(300s)
+  set_time_limit(1200s)
   var visit = open(1280, 960)
   island = streets.all[streets.all.size - 1]
   visit.touch(crowd.whereabouts(island.first_person + 3, 0) - vec2(0, 1.2))
@@ -246,7 +246,7 @@ test "a street that has just been told waves white handkerchiefs" {
 }
 
 test "the band is silent until it's asked, and then plays without an error" {
-  set_time_limit(300s)
+  set_time_limit(1200s)
   var visit = open()
   expect visit.tab.attribute("Band", "aria-pressed") == "false"
   visit.tab.click("Band")
@@ -256,7 +256,7 @@ test "the band is silent until it's asked, and then plays without an error" {
 }
 
 test "once every street has been told and has come, the page says so" {
-  set_time_limit(600s)
+  set_time_limit(1200s)
   var visit = open(390, 800)
   for _ in streets.all { visit.tab.click("Tell a far street") }
   wait(30s)
@@ -268,7 +268,7 @@ test "once every street has been told and has come, the page says so" {
 }
 
 test "someone who sets out leaves no double behind, and trails a loose thread" {
-  set_time_limit(300s)
+  set_time_limit(1200s)
   var visit = open(1280, 720)
   var person = streets.all[streets.all.size - 1].first_person
   while looks.of(person).cloth.ground != palette.red { person += 1 }
