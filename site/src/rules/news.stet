@@ -84,7 +84,11 @@ pub fn News.lineage(self, turn: Size) -> List<Size> {
   var chain: List<Size> = [turn], latest = turn
   while latest > 0 {
     invariant chain.size > 0 and chain[0] == turn and chain[chain.size - 1] == latest
+
+    // Each teller heard earlier, so the chain stays within the record.
     invariant latest < @hearings.size
+
+    // So far, each link goes from someone to their teller.
     invariant every k in 1..chain.size {
       0 < chain[k - 1] < @hearings.size and chain[k] == @hearings[chain[k - 1]].teller_turn
     }
