@@ -14,21 +14,28 @@ A world in the browser, drawn by WebGPU. Six dancing bearers carry Ataa Nii Okai
 
 ## Its rules
 
-**Nobody joins before the news reaches them** (rules/news.stet).
-- Proved: everyone in the net has heard, and is in it once. Everyone but the widow has one teller, who heard before them, and that never changes. Someone who has heard is never refused a place.
-- Only tested: that the people and threads on the screen are those in that record, that a woven thread runs unbroken to its teller, and that the word reaches every friend by itself.
+The proofs are about calls that return. None says that the page can't panic, and an index or a cell that's out of range is caught at run time.
 
-**Each person keeps one memory, consistent with the others** (rules/memories.stet). A memory is worked out from the person's number alone, so it can't change.
-- Proved: each memory falls in a year when his one life allows it, so he never lends an engine before he owns one, or teaches swimming at home while he's in Abidjan. The person was at least 4 then, and is at most 95 now. Just the five whom he saved remember being rescued, and nobody shares a relative's memory.
-- Only tested: that everyone has a name and a story, and that a story names the canoe of its year. That a story's other words suit its row in rules/deeds.stet was only checked by reading.
+**Nobody joins before the news reaches them** (rules/news.stet, town/funeral.stet, town/weave.stet).
+- Proved: those who step out are just those who have heard, and each has at most one place in the net. Everyone but the widow has one teller, who heard before them. Nobody's teller or place ever changes. Word that's sent to someone always reaches them, and someone who has heard is never refused a place.
+- Proved: once a thread is woven, unbroken strands join that person's knot to their teller's. The wording of "10 threads from his widow" has the right teller and the right count.
+- Only tested: that the word reaches every friend by itself, that they all arrive and have their threads woven, that a touch finds the right person and shows their card, and that the screen shows those people and threads.
 
-**Vehicles always stop for people** (rules/road.stet, town/traffic.stet). The road is divided into cells.
-- Proved: no cell is ever given to a vehicle and to people at once, people's time on a cell is never cut short, and whoever is let onto a crossing has all its lanes for as long as they asked.
-- Only tested: that vehicles and people keep to the cells that they were given, and that the traffic keeps moving. The tests measure the gap between mourners and vehicles where they're drawn, through a whole afternoon, with the whole town told at once, and with random touches.
+**Each person keeps one memory, consistent with the others** (rules/memories.stet, rules/agreement.stet, rules/family.stet, words/cards.stet).
+- Proved: a card's name, story and date follow from the person's number alone, whoever told them and whatever has happened since.
+- Proved: each deed falls in a year that his life allows, so he never lends an engine before 1979, or teaches swimming at home while he's in Abidjan. The claims give those years themselves, and don't take them from the deed's row. Nobody buys his fish in the year when he sold nothing. Just the five whom he saved remember being rescued, just the strangers have a stranger's memory, and nobody shares a relative's. The person was at least 4 then, and is at most 95 now.
+- Proved: his relatives' ages make one family. His children were born after the courtship, when their mother was 18 to 45, and the eldest daughter and youngest son are so. Each grandchild, great-grandchild and nephew has a relative of an age to be their parent, and each in-law had a grown child of his to marry.
+- Only tested: the words. Tests read all 27,000 stories for each number that's in figures, for the teller's sex, and for a list of phrases that date a story, such as "engine", "storm" and the canoes' names. They read the obituary and the family's cards too. Any other word was only checked by reading, so a new story that names a time or a thing of his needs a line in rules/agreement.stet and in words/stories.tests.
 
-**The coffin travels level and unhindered** (rules/bearers.stet, town/traffic.stet).
-- Proved: on every tick all six bearers hold it at the same height, within their reach. No vehicle has a cell of its way across the ring, for the first 56 seconds.
-- Only tested: that the procession is across by then, that the coffin never stops, that people and vehicles keep clear of it, and that it's drawn on the bearers' hands.
+**Vehicles always stop for people** (rules/road.stet, town/traffic.stet, town/mourner.stet). The road is divided into cells.
+- Proved: no vehicle is in, entering or leaving a cell that people have, and no two vehicles share one. People's time on a cell is never cut short. A mourner only starts over a crossing once people have all its lanes, and whoever is let on has them for as long as they asked.
+- Proved: a lane that's yielded to the net stays the people's all the way round, with no vehicle in it, even if the page is left open for a century. The procession's radius never goes beyond those lanes.
+- Only tested: that feet and wheels keep to those cells, which includes asking for long enough to cross. On every tick, the tests check that each mourner on the road is on a cell that people have, and measure the gap to each vehicle. They do so through a whole afternoon, with the whole town told at once, and with random touches. Everyone's stroll and way to the kerb are also tried, a pace at a time, against every move that a vehicle can make.
+- Only tested: that four lanes are yielded, and that the traffic keeps moving. Where two streams meet, the vehicle that has waited longest goes first. The tests time every vehicle, from when the procession is across. In an afternoon left alone, none is kept in one cell for more than 75 seconds. With nobody crossing, none is kept for more than 30 after the first two minutes.
+
+**The coffin travels level and unhindered** (rules/bearers.stet, town/traffic.stet, town/funeral.stet).
+- Proved: on every tick all six bearers hold it at the same height, within their reach. No vehicle is in any lane of the five sectors where it crosses the ring, for the first 56 seconds. The procession's clock follows each tick, whatever people and vehicles do.
+- Only tested: that the procession keeps to those sectors and is across by then, and that on every tick the coffin moves on at a walk, with people and vehicles clear of it. Other tests see that it's drawn on the bearers' hands.
 
 Nothing about the shaders is proved. Tests look in the picture for the ground, the crowd, the vehicles, the scenery, the fish, its bearers, the threads and the knots, and read the page's words. People on foot can pass through each other, and nothing checks that two vehicles' corners never touch. The music's notes are tested, but nobody has listened to it, and the page has only been run on a software GPU.
 
@@ -38,7 +45,7 @@ It's all in site/src. Start with town/funeral.stet and picture/scene.stet.
 
 | | |
 |-|-|
-| rules/ | The proved rules, in whole numbers |
+| rules/ | The news, the memories, the road and the bearers, in whole numbers |
 | town/ | The streets, the traffic, the gossip and the procession. Nothing there draws |
 | picture/ | The shaders. There are no images: every shape is painted from its distance to the pixel |
 | words/, music/ | The names and stories, and the band's score and sound |
