@@ -44,3 +44,11 @@ test "each press for a far street tells a different one, and there's always some
   world.handle(:tell_far_street)
   expect world.status().on_their_way == streets.all.size + 1
 }
+
+test "those who are still waiting on the island for their places aren't counted as in the net" {
+  var world = opened()
+  run_for(edit world, 40)
+  mourners = world.funeral.mourners
+  expect mourners.count(mourner => mourner.stage is :falling_in(_)) > 50
+  expect world.status().knots == mourners.count(mourner => mourner.stage is :in_net(_, _))
+}
