@@ -88,6 +88,13 @@ fn World.tell_far_street(edit self) {
 }
 
 pub fn World.status(self) -> Status {
+  // The tally counts those who are walking in the net, and everyone else who has heard.
+  claim result.knots == @funeral.mourners.count(mourner => mourner.stage is :in_net(_, _))
+  claim result.knots + result.on_their_way == @funeral.news.hearings.size
+  claim result.has_everyone_come == (every person: Person {
+    people.role(person) == :stranger or @funeral.is_in_net(person)
+  })
+
   Status {
     shot: @camera.shot,
     can_zoom_in: @camera.span > camera.closest_span + 1,

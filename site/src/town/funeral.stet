@@ -77,6 +77,13 @@ pub fn Funeral.time(self) -> F32 { @procession.time }
 // Where each mourner's knot is in the picture.
 pub fn Funeral.knots(self) -> List<Vec2> { @mourners.map(mourner => mourner.knot(@procession)) }
 
+pub fn Funeral.is_in_net(self, person: Person) -> Bool {
+  claim result
+    == (any mourner in @mourners { mourner.person == person and mourner.stage is :in_net(_, _) })
+
+  @news.turns.get(person) is some(turn) and @mourners[turn].stage is :in_net(_, _)
+}
+
 pub fn Funeral.has_everyone_come(self) -> Bool {
   @news.knots.count(person => people.role(person) != :stranger) == people.circle_size
 }
