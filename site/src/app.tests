@@ -259,9 +259,11 @@ test "once every street has been told and has come, the page says so" {
   set_time_limit(1200s)
   var visit = open(390, 800)
   for _ in streets.all { visit.tab.click("Tell a far street") }
-  wait(30s)
+
+  // By now they're all across the ring, but many are waiting for their places to come round.
+  wait(140s)
   expect visit.tab.count(css("header .thread")) == 0
-  wait(110s)
+  wait(134s)
   expect visit.tab.texts(css("header .thread"))
     == ["All who knew him are here. It’s his finest catch."]
   expect not visit.tab.overflows_horizontally(css("nav"))

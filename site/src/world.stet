@@ -95,12 +95,13 @@ pub fn World.status(self) -> Status {
     people.role(person) == :stranger or @funeral.is_in_net(person)
   })
 
+  knots = @funeral.mourners.count(mourner => mourner.stage is :in_net(_, _))
   Status {
     shot: @camera.shot,
     can_zoom_in: @camera.span > camera.closest_span + 1,
     can_zoom_out: @camera.span < @camera.widest_span() - 1,
-    knots: @funeral.news.knots.size,
-    on_their_way: @funeral.news.hearings.size - @funeral.news.knots.size,
+    knots,
+    on_their_way: @funeral.mourners.size - knots,
     has_everyone_come: @funeral.has_everyone_come(),
     card: @card(),
   }

@@ -22,10 +22,6 @@ pub fn role(person: Person) -> Role {
   if person % friend_spacing == 0 { :friend } else { :stranger }
 }
 
-// How many knew him, with the family and the band.
-pub const circle_size =
-  List.filled_by(population, k => k).count(person => role(person) != :stranger)
-
 // The things about a person that are left to chance.
 pub type Trait = sex | deed | year | age | language | given_name | surname
 

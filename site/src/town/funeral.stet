@@ -85,7 +85,11 @@ pub fn Funeral.is_in_net(self, person: Person) -> Bool {
 }
 
 pub fn Funeral.has_everyone_come(self) -> Bool {
-  @news.knots.count(person => people.role(person) != :stranger) == people.circle_size
+  for person in 0..people.population {
+    if people.role(person) != :stranger and not @is_in_net(person) { return false }
+  }
+
+  true
 }
 
 pub fn Funeral.step(edit self) {
