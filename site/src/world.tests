@@ -35,14 +35,15 @@ test "touching an empty place tells nobody" {
   expect world.subject is none and world.status().on_their_way == 0
 }
 
-test "each press for a far street tells a different one, and there's always somebody left" {
+test "each press for a far street tells a different one, and then it starts again" {
   var world = opened()
-  for _ in 0..streets.all.size { world.handle(:tell_far_street) }
+  far_streets = streets.all.count(street => street.kind is :market | :lane | :pavement)
+  for _ in 0..far_streets { world.handle(:tell_far_street) }
   told = world.funeral.mourners[32..].map(mourner => streets.street_of(mourner.person))
-  expect Set.of(told).size == streets.all.size
+  expect Set.of(told).size == far_streets
 
   world.handle(:tell_far_street)
-  expect world.status().on_their_way == streets.all.size + 1
+  expect world.status().on_their_way == far_streets + 1
 }
 
 test "those who are still waiting on the island for their places aren't counted as in the net" {

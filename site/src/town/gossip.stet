@@ -64,7 +64,8 @@ fn remoteness(number: Size) -> Int {
   (at.length() + (at - shading.vec2(-100, 0)).length()).to_int_clamped()
 }
 
-// Someone in the middle of the street where fewest have heard, and the farthest such street.
+// Someone in the middle of a street beyond the plaza. It's the farthest of those where fewest have
+// heard.
 pub fn farthest_unaware(news: News) -> Person? {
   var heard = List.filled(streets.all.size, 0)
   for hearing in news.hearings[people.retinue_size..] {
@@ -73,6 +74,7 @@ pub fn farthest_unaware(news: News) -> Person? {
 
   for leap in leaps.reversed().sorted_by(leap => heard[leap.street]) {
     street = streets.all[leap.street]
+    if street.kind is :island | :plaza { continue }
     for person in (street.first_person + street.end_person) / 2..street.end_person {
       if not news.has_reached(person) { return person }
     }
