@@ -12,3 +12,30 @@ test "no vehicle is drawn larger than the body that the tests for harm measure f
     }
   }
 }
+
+// How far apart two bodies are as they're drawn, which is negative if they overlap.
+fn gap_between(a: Car, b: Car) -> F32 {
+  var gap = -F32.max_value()
+  for heading in [a.pose.heading, b.pose.heading] {
+    for axis in [heading, heading.perpendicular()] {
+      gap = max(gap, (a.pose.at - b.pose.at).dot(axis).abs() - reach(a, axis) - reach(b, axis))
+    }
+  }
+
+  gap
+}
+
+fn reach(car: Car, axis: Vec2) -> F32 {
+  car.body().half_size.dot(vec2(car.pose.heading.dot(axis), car.pose.heading.cross(axis)).abs())
+}
+
+test "no vehicle drives through another in the first ten seconds" {
+  var traffic = Traffic()
+  for _ in 0..50 {
+    for _ in 0..12 { traffic.step() }
+    cars = traffic.vehicles.map(car).filter(drawn => drawn.pose.at.length() < 80)
+    for k, one in cars {
+      for other in cars[..k] { expect gap_between(one, other) > 0 }
+    }
+  }
+}
