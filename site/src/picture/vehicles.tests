@@ -1,4 +1,5 @@
 import ../town/harm { gap_to_vehicle }
+import ../town/sweep
 import ../town/traffic { Traffic }
 
 test "no vehicle is drawn larger than the body that the tests for harm measure from" {
@@ -36,6 +37,26 @@ test "no vehicle drives through another in the first ten seconds" {
     cars = traffic.vehicles.map(car).filter(drawn => drawn.pose.at.length() < 80)
     for k, one in cars {
       for other in cars[..k] { expect gap_between(one, other) > 0 }
+    }
+  }
+}
+
+test "two vehicles that share no cell never touch, whatever moves they're making" {
+  set_time_limit(120s)
+
+  // The plan repeats five times round the ring, so this takes a little more than a fifth of it.
+  positions = sweep.every_position().filter(vehicle => {
+    at = vehicle.pose().at
+    at.length() < 120 and 0 < roundabout.bearing_of(at) < 1.5
+  })
+
+  is_taxi = each(false, true)
+  cars = positions.map(vehicle => Car { ..car(vehicle), is_taxi })
+  for a in 0..cars.size {
+    for b in 0..a {
+      if (cars[a].pose.at - cars[b].pose.at).length() > 6 { continue }
+      if positions[a].cells.any(cell => positions[b].cells.has(cell)) { continue }
+      expect gap_between(cars[a], cars[b]) > 0.05
     }
   }
 }

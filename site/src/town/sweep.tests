@@ -15,24 +15,30 @@ fn square_of(at: Vec2) -> (Int, Int) {
   ((at.x / square_size).floor().to_int_clamped(), (at.y / square_size).floor().to_int_clamped())
 }
 
-pub fn Sweep.new() -> Sweep {
-  var sweep = Sweep {}
+// A vehicle standing in each cell, and one at each stage of every move from there.
+pub fn every_position() -> List<Vehicle> {
+  var vehicles = List<Vehicle>()
   for from in roundabout.all_cells() {
+    standing = Vehicle(0, from)
+    vehicles.push(standing)
+
     // One that wants to leave and one that wants to go round make every move between them.
     moves = [(0, 0), (50, 0), (50, traffic.lanes_for_net)].flat_map(
-      ((sectors_left, inner_lane)) => Vehicle { id: 0, cells: [from], sectors_left }.choices(
-        inner_lane
-      )
+      ((sectors_left, inner_lane)) => Vehicle { ..standing, sectors_left }.choices(inner_lane)
     )
     for to in Set.of(moves) {
       for part in 0..=16 {
-        sweep.add(
-          Vehicle { id: 0, cells: [from, to], sectors_left: 0, progress: F32(part) / 16 }.pose()
-        )
+        vehicles.push(Vehicle { ..standing, cells: [from, to], progress: F32(part) / 16 })
       }
     }
   }
 
+  vehicles
+}
+
+pub fn Sweep.new() -> Sweep {
+  var sweep = Sweep {}
+  for vehicle in every_position() { sweep.add(vehicle.pose()) }
   sweep
 }
 
