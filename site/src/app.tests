@@ -75,7 +75,7 @@ test "taxis and minibuses are drawn where they drive, in their own colors" {
       car.pose.heading * 1.7 - vec2(0, 2)
     }
 
-    expect visit.hue_at(car.pose.at + roof) == :green
+    expect visit.hue_at(car.pose.at + roof * vehicles.scale) == :green
   }
 }
 

@@ -12,6 +12,10 @@ import ./standing
 
 const glass = srgb(0x1d3a52)
 
+// Vehicles are drawn this much smaller than the models below, so that one can change lane between
+// two others, even where the ring's cells are shortest.
+pub const scale: F32 = 0.85
+
 pub data Car { pose: Pose, is_taxi: Bool, color: Rgb, trim: Rgb }
 
 pub fn car(vehicle: Vehicle) -> Car {
@@ -37,8 +41,9 @@ pub fn draw(edit pass: RenderPass, cars: gpu.Buffer<Car>, view: View) {
     cars,
     view,
     car => car.body().cutout(car.pose.at),
-    (car, at) => {
-      var paint = Paint { pixel: view.pixel }
+    (car, offset) => {
+      var paint = Paint { pixel: view.pixel / scale }
+      at = offset / scale
       if car.is_taxi { car.paint_taxi(edit paint, at) } else { car.paint_minibus(edit paint, at) }
       paint
     },
@@ -46,6 +51,11 @@ pub fn draw(edit pass: RenderPass, cars: gpu.Buffer<Car>, view: View) {
 }
 
 fn Car.body(self) -> Block {
+  Block { heading, half_size, bottom, top } = @model()
+  Block { heading, half_size: half_size * scale, bottom: bottom * scale, top: top * scale }
+}
+
+fn Car.model(self) -> Block {
   if @is_taxi {
     return Block { heading: @pose.heading, half_size: vec2(2.1, 0.95), bottom: 0.2, top: 0.9 }
   }
@@ -54,12 +64,12 @@ fn Car.body(self) -> Block {
 }
 
 fn Car.paint_taxi(self, edit paint: Paint, at: Vec2) {
-  wall = @body().wall(at)
+  wall = @model().wall(at)
   is_corner = wall.along.abs() > if wall.is_end { 0.5 } else { 1.05 }
   paint.lay(wall.outside, (if is_corner { gold } else { @color }) * facing(wall.normal))
   @paint_wheels_and_lamps(edit paint, wall)
-  top = @body().on_top(at)
-  paint.lay(box(top, Vec2.zero(), @body().half_size), @color)
+  top = @model().on_top(at)
+  paint.lay(box(top, Vec2.zero(), @model().half_size), @color)
   paint.lay(box(top.abs(), vec2(1.58, 0.7), vec2(0.52, 0.25)), gold)
 
   cabin = Block { heading: @pose.heading, half_size: vec2(0.95, 0.8), bottom: 0.9, top: 1.4 }
@@ -71,15 +81,15 @@ fn Car.paint_taxi(self, edit paint: Paint, at: Vec2) {
 }
 
 fn Car.paint_minibus(self, edit paint: Paint, at: Vec2) {
-  wall = @body().wall(at)
+  wall = @model().wall(at)
   paint.lay(wall.outside, @color * facing(wall.normal))
   paint.lay(max(wall.outside, (wall.height - 0.9).abs() - 0.12), @trim * facing(wall.normal))
   panes = if wall.is_end { wall.along.abs() - 0.8 } else { stripes(wall.along, 0.96) - 0.38 }
   paint.lay(max(wall.outside, max(panes, (wall.height - 1.48).abs() - 0.3)), glass)
   @paint_wheels_and_lamps(edit paint, wall)
 
-  roof = @body().on_top(at)
-  paint.lay(box(roof, Vec2.zero(), @body().half_size), @color)
+  roof = @model().on_top(at)
+  paint.lay(box(roof, Vec2.zero(), @model().half_size), @color)
   paint.line(box(roof, vec2(-0.4, 0), vec2(1.5, 0.72)), 0.08, ink)
   paint.lay(box(roof, vec2(-1.1, 0.05), vec2(0.55, 0.5)), @trim)
   paint.lay(disc(roof, vec2(0.25, -0.1), 0.48), palette.wood)

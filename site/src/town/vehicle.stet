@@ -88,12 +88,13 @@ pub fn Vehicle.has_left_town(self) -> Bool {
   @cells[0] is :outbound(_, _, step) and step == avenue_length - 1
 }
 
-// It follows a curve that leaves each cell, and meets the next, along that cell's heading.
+// It follows a curve that leaves each cell, and meets the next, along that cell's heading. It steers
+// sharply enough to keep its nose and tail clear of the cells that it passes between.
 pub fn Vehicle.pose(self) -> Pose {
   from = @cells[0].pose()
   to = @cells.get(1)?.pose() else return from
   (t, chord) = (@progress, to.at - from.at)
   bulge = (from.heading - to.heading) * (chord.length() * t * (1 - t) * 0.5)
-  steering = from.heading.mix(to.heading, t).mix(chord.normalize_or_zero(), 3 * t * (1 - t))
+  steering = from.heading.mix(to.heading, t).mix(chord.normalize_or_zero(), 5 * t * (1 - t))
   Pose { at: from.at + chord * t + bulge, heading: steering.normalize_or_zero() }
 }
