@@ -76,7 +76,7 @@ pub fn loose_threads(funeral: Funeral, knots: [Vec2]) -> List<Thread> {
 }
 
 // Every knot glints, and a ring of light spreads from each person as they hear.
-fn glints(funeral: Funeral, knots: [Vec2], view: View) -> List<Glint> {
+pub fn glints(funeral: Funeral, knots: [Vec2], view: View) -> List<Glint> {
   radius = 0.11 + view.pixel * 0.4
   var all = knots.map(at => Glint { at, radius })
   for turn, mourner in funeral.mourners {

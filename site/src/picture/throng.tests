@@ -13,3 +13,29 @@ test "a bystander isn't in mourning while the thread is still flying to them" {
   expect net.loose_threads(funeral, funeral.knots())[0].paid_out < 0.5
   expect throng.mourners.size == retinue_size and throng.has_heard[9_001] == 0
 }
+
+test "nobody mourns, has a knot, sets out or tells another until their thread has landed" (
+  first: u16,
+  touches: [(u8, u8); 4],
+) {
+  set_time_limit(120s)
+  var funeral = Funeral(), throng = Throng()
+  for (nearby, ticks) in touches {
+    funeral.send_word((Int(first) + nearby) % population)
+    for _ in 0..ticks % 64 { funeral.step() }
+    (knots, view) = (funeral.knots(), view_of(funeral))
+    throng.follow(funeral, view)
+    glints = net.glints(funeral, knots, view)
+
+    // It's too early for any thread but the retinue's to have been drawn into the weave.
+    has_landed = List.filled(retinue_size, true)
+      + net.loose_threads(funeral, knots).map(thread => thread.paid_out == 1)
+    for turn, hearing in funeral.news.hearings {
+      expect has_landed[hearing.teller_turn]
+      expect has_landed[turn] or funeral.mourners[turn].stage is :taking_it_in
+      expect has_landed[turn] == (turn < throng.mourners.size)
+      expect has_landed[turn] == (throng.has_heard[hearing.person] == 1)
+      expect has_landed[turn] == glints.any(glint => glint.at == knots[turn])
+    }
+  }
+}
