@@ -2,14 +2,12 @@
 import graphics { RenderPass }
 import shading { Vec2, saturate, smoothstep }
 import ../town/funeral { Funeral }
+import ../town/gossip { flight_seconds }
 import ../town/procession { mesh_of, place_of, row_size }
 import ../town/weave { strand_seconds }
 import ./coffin
 import ./light { View }
 import ./thread { Glint, Thread }
-
-// How long a thread takes to fly from a teller to a listener.
-const flight_seconds: F32 = 0.7
 
 pub fn draw(edit pass: RenderPass, funeral: Funeral, hands: [Vec2], view: View) {
   knots = funeral.knots()
@@ -36,7 +34,7 @@ fn lattice_points(funeral: Funeral, knots: [Vec2]) -> List<Vec2> {
 
 // Each mourner flies their knot from one hand, like a kite.
 fn hand_lines(hands: [Vec2], knots: [Vec2]) -> List<Thread> {
-  List.filled_by(knots.size, turn => Thread { from: hands[turn], to: knots[turn], weight: 0.14 })
+  List.filled_by(hands.size, turn => Thread { from: hands[turn], to: knots[turn], weight: 0.14 })
 }
 
 // The net is finer over the family and the band, so that they can be seen through it.
@@ -62,13 +60,13 @@ pub fn loose_threads(funeral: Funeral, knots: [Vec2]) -> List<Thread> {
   for turn, hearing in funeral.news.hearings {
     looseness = smoothstep(2.5, 0, funeral.time() - (funeral.woven_at[turn] else funeral.time()))
     if looseness == 0 { continue }
-    age = funeral.time() - funeral.mourners[turn].heard_at
+    age = funeral.time() - funeral.mourners[turn].told_at
     threads.push(Thread {
       from: knots[hearing.teller_turn],
       to: knots[turn],
       weight: (1.2 + smoothstep(5, 0, age) * 2.6) * looseness,
       slack: looseness,
-      paid_out: saturate(age / flight_seconds),
+      paid_out: funeral.mourners[turn].thread_flown(funeral.time()),
     })
   }
 
@@ -78,9 +76,11 @@ pub fn loose_threads(funeral: Funeral, knots: [Vec2]) -> List<Thread> {
 // Every knot glints, and a ring of light spreads from each person as they hear.
 pub fn glints(funeral: Funeral, knots: [Vec2], view: View) -> List<Glint> {
   radius = 0.11 + view.pixel * 0.4
-  var all = knots.map(at => Glint { at, radius })
+  var all = List<Glint>()
   for turn, mourner in funeral.mourners {
-    spread = (funeral.time() - mourner.heard_at - flight_seconds) / 1.2
+    if not mourner.has_thread(funeral.time()) { continue }
+    all.push(Glint { at: knots[turn], radius })
+    spread = (funeral.time() - mourner.told_at - flight_seconds) / 1.2
     if 0 < spread < 1 {
       all.push(Glint { at: knots[turn], radius, strength: 1 - spread, ring: spread * 2.6 })
     }
@@ -99,7 +99,7 @@ pub fn draw_lineage(edit pass: RenderPass, funeral: Funeral, lineage: [Size], vi
     weight: if k == 0 { 6.5 } else { 3.8 },
     whiteness: 0.75,
     slack: 1,
-    paid_out: saturate((funeral.time() - funeral.mourners[lineage[k]].heard_at) / flight_seconds),
+    paid_out: funeral.mourners[lineage[k]].thread_flown(funeral.time()),
   })
 
   thread.draw(edit pass, threads, 20, view)

@@ -2,10 +2,13 @@ test "a new thread runs from whoever told someone to the one who heard" {
   var funeral = Funeral()
   expect loose_threads(funeral, funeral.knots()).is_empty()
   funeral.send_word(9_001)
+
+  // While that thread flies, the word reaches one person in Harbour Street by itself.
+  for _ in 0..45 { funeral.step() }
   funeral.send_word(9_002)
   knots = funeral.knots()
   threads = loose_threads(funeral, knots)
-  expect threads.size == 2 and (threads[1].from, threads[1].to) == (knots[32], knots[33])
+  expect threads.size == 3 and (threads[2].from, threads[2].to) == (knots[32], knots[34])
 }
 
 test "each strand is drawn between the knots of the two people whom it joins" {

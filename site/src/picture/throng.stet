@@ -6,6 +6,7 @@ import shading { Vec2, smoothstep }
 import ../rules/people { Person, population, retinue_size }
 import ../town/crowd { Bystander, Stir }
 import ../town/funeral { Funeral }
+import ../town/gossip { flight_seconds }
 import ../town/mourner { Mourner }
 import ./figure { Figure }
 import ./light { View }
@@ -36,12 +37,13 @@ pub fn Throng.new() -> Throng {
 
 pub fn Throng.follow(edit self, funeral: Funeral, view: View) {
   for mourner in funeral.mourners[@mourners.size..] {
+    if not mourner.has_thread(view.time) { break }
     @has_heard[mourner.person] = 1
     @mourners.push(Figure { look: looks.in_procession(mourner.person), at: Vec2.zero() })
   }
 
-  for turn, mourner in funeral.mourners {
-    pose_mourner(edit @mourners[turn], mourner, funeral, view)
+  for turn in 0..@mourners.size {
+    pose_mourner(edit @mourners[turn], funeral.mourners[turn], funeral, view)
   }
 
   (has_heard, stirs) = (gpu.Buffer.of(@has_heard), gpu.Buffer.of(funeral.stirs))
@@ -78,7 +80,7 @@ fn pose_mourner(edit figure: Figure, mourner: Mourner, funeral: Funeral, view: V
   pose = mourner.pose(funeral.procession)
   (figure.at, figure.facing) = (pose.at, facing(pose.heading))
   figure.raise = if figure.look.load == :nothing {
-    smoothstep(0, 0.8, view.time - mourner.heard_at)
+    smoothstep(0, 0.8, view.time - mourner.told_at - flight_seconds)
   } else {
     0.55
   }

@@ -134,6 +134,7 @@ fn Funeral.nearest_mourner(self, at: Vec2) -> Person {
 
   var nearest: Person = people.widow, least = F32.max_value()
   for mourner in @mourners {
+    if not mourner.has_thread(@time()) { continue }
     distance = (mourner.pose(@procession).at - at).length()
     if distance < least { (nearest, least) = (mourner.person, distance) }
   }
@@ -143,10 +144,10 @@ fn Funeral.nearest_mourner(self, at: Vec2) -> Person {
 
 fn Funeral.spread_along_streets(edit self, before: F32) {
   for turn in reverse 0..@mourners.size {
-    (teller, heard_at) = (@mourners[turn].person, @mourners[turn].heard_at)
-    if heard_at + gossip.longest_delay < before { break }
+    (teller, told_at) = (@mourners[turn].person, @mourners[turn].told_at)
+    if told_at + gossip.longest_delay < before { break }
     for direction in [1, -1] {
-      if not (before < heard_at + gossip.delay(teller, direction) <= @time()) { continue }
+      if not (before < told_at + gossip.delay(teller, direction) <= @time()) { continue }
       if gossip.listener(@news, teller, direction) is some(listener) { @tell(teller, listener) }
     }
   }

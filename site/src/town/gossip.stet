@@ -8,11 +8,14 @@ import ./streets
 // A person can call to anyone within this many meters along their street.
 const earshot: F32 = 24
 
+// How long a thread takes to fly from a teller to a listener.
+pub const flight_seconds: F32 = 0.7
+
 pub const longest_delay: F32 = 2.6
 
-// How many seconds after hearing someone passes it on, up the street (1) or down it (-1).
+// How many seconds after being told someone passes it on, up the street (1) or down it (-1).
 pub fn delay(person: Person, direction: Int) -> F32 {
-  shading.mix(0.7, longest_delay, random(person * 2 + direction))
+  shading.mix(flight_seconds, longest_delay, random(person * 2 + direction))
 }
 
 // A friend of his who hasn't heard, in one direction along the teller's street. The word usually

@@ -1,11 +1,12 @@
 // Someone who has heard the news, and their walk from where they heard it to their place in the
 // net.
-import shading { Vec2, random, smoothstep, vec2 }
+import shading { Vec2, random, saturate, smoothstep, vec2 }
 import ../rules/news { News, only_adds }
 import ../rules/people { Person }
 import ../rules/road { keeps_holds }
 import ./clock { tick_seconds }
 import ./crowd
+import ./gossip { flight_seconds }
 import ./procession { Procession, coffin_clearance, mesh_of }
 import ./roundabout { Pose, kerb_radius, onward, outward }
 import ./streets
@@ -23,26 +24,28 @@ pub type Stage =
   | falling_in(place: Size)
   | in_net(place: Size, since: F32)
 
+// `told_at` is when the thread left their teller.
 pub type Mourner {
   pub readonly person: Person,
-  pub readonly heard_at: F32,
+  pub readonly told_at: F32,
   pub readonly stage: Stage,
   own_pose: Pose,
 }
 
+// They stroll on until the thread lands, so it flies to where they'll be by then.
 pub fn Mourner.new(person: Person, time: F32) -> Mourner {
   Mourner {
     person,
-    heard_at: time,
+    told_at: time,
     stage: :taking_it_in,
-    own_pose: crowd.bystander(person).pose(time),
+    own_pose: crowd.bystander(person).pose(time + flight_seconds),
   }
 }
 
 // One of those who have followed the coffin from the start.
 pub fn Mourner.of_retinue(person: Person, place: Size) -> Mourner {
   own_pose = Procession {}.place(mesh_of(place))
-  Mourner { person, heard_at: -60, stage: :in_net(place, -60), own_pose }
+  Mourner { person, told_at: -60, stage: :in_net(place, -60), own_pose }
 }
 
 // The place in the net that they're in, or are stepping into.
@@ -52,6 +55,12 @@ pub spec fn Mourner.place(self) -> Size? {
     else => none
   }
 }
+
+// How much of the way their thread has flown from their teller, from 0 to 1.
+pub fn Mourner.thread_flown(self, time: F32) -> F32 { saturate((time - @told_at) / flight_seconds) }
+
+// Until they have it, they still look like a bystander, and can't tell anyone.
+pub fn Mourner.has_thread(self, time: F32) -> Bool { @thread_flown(time) == 1 }
 
 pub fn Mourner.pose(self, procession: Procession) -> Pose {
   if @stage is :in_net(place, _) { procession.place(mesh_of(place)) } else { @own_pose }
@@ -86,7 +95,7 @@ pub fn Mourner.step(edit self, procession: Procession, edit traffic: Traffic, ed
   claim traffic.road.now == old traffic.road.now
 
   match @stage {
-    :taking_it_in => if procession.time > @heard_at + 2 { @stage = :walking(@way_to_kerb()) }
+    :taking_it_in => if procession.time > @told_at + 2 { @stage = :walking(@way_to_kerb()) }
     :walking(_) | :at_kerb if @is_beside_tail(procession, news) => @fall_in(edit news)
     :at_kerb | :crossing(_) if @own_pose.at.length() < procession.radius - 1 => @fall_in(edit news)
     :walking(_) => @walk(procession)
