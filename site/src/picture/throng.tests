@@ -5,6 +5,18 @@ fn view_of(funeral: Funeral) -> View {
   View { camera: Camera().rectangle(), pixel: 0.03, time: funeral.time() }
 }
 
+// Everyone who is drawn, as the shaders are given them.
+pub fn everyone_drawn(funeral: Funeral, view: View) -> List<(Person, Figure)> {
+  var throng = Throng(), drawn = List<(Person, Figure)>()
+  throng.follow(funeral, view)
+  for person, figure in throng.figures.items() {
+    if figure.look.size > 0 { drawn.push((person, figure)) }
+  }
+
+  for turn, figure in throng.mourners { drawn.push((funeral.mourners[turn].person, figure)) }
+  drawn
+}
+
 test "a bystander isn't in mourning while the thread is still flying to them" {
   var funeral = Funeral(), throng = Throng()
   funeral.send_word(9_001)
