@@ -1,5 +1,3 @@
-import ./picture/light { View }
-import ./picture/throng
 import ./world { World }
 
 fn zoomed_in(seconds: Int) -> World {
@@ -26,23 +24,12 @@ test "touching someone's face tells them, and not the person behind" {
   expect found_at(zoomed_in(0), face) == :person(9_003)
 }
 
-fn view_of(viewed: World) -> View {
-  View {
-    camera: viewed.camera.rectangle(),
-    pixel: viewed.camera.meters_per_pixel(),
-    time: viewed.funeral.time(),
-  }
-}
-
 test "any painted part of the fish or its bearers gives his life, whichever way it faces" {
   set_time_limit(120s)
   viewed = zoomed_in(each(0, 21, 60, 80))
   funeral = viewed.funeral
-  points = coffin.painted_points(
-    coffin.pose(funeral.procession),
-    funeral.traffic.road.now,
-    view_of(viewed),
-  )
+  points =
+    coffin.painted_points(coffin.pose(funeral.procession), funeral.traffic.road.now, viewed.view())
   expect points.size > 40
   for at in points { expect found_at(viewed, at) == :fisherman }
 }
@@ -50,7 +37,7 @@ test "any painted part of the fish or its bearers gives his life, whichever way 
 test "a touch finds the knot that it's on, or else whoever is painted in front there" {
   set_time_limit(120s)
   viewed = zoomed_in(each(5, 40))
-  (funeral, view) = (viewed.funeral, view_of(viewed))
+  (funeral, view) = (viewed.funeral, viewed.view())
   (knots, drawn) = (funeral.knots(), throng.everyone_drawn(funeral, view))
   bier = funeral.procession.coffin().at
   for turn, mourner in funeral.mourners {

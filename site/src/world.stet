@@ -1,6 +1,7 @@
 // The funeral as one viewer sees it.
 import shading { Vec2, random }
 import ./camera { Camera, Shot }
+import ./picture/light { View }
 import ./rules/people { Person }
 import ./touch { Subject }
 import ./town/clock { tick_seconds }
@@ -11,8 +12,6 @@ import ./words/cards { Card }
 
 // A hidden tab gets no frames, and the afternoon waits for it.
 const longest_frame: F32 = 0.26
-
-const fingertip_pixels: F32 = 14
 
 // Points are in the window's pixels.
 pub type Request =
@@ -67,9 +66,12 @@ pub fn World.handle(edit self, request: Request) {
   }
 }
 
+pub fn World.view(self) -> View {
+  View { camera: @camera.rectangle(), pixel: @camera.meters_per_pixel(), time: @funeral.time() }
+}
+
 fn World.touch(edit self, pixel: Vec2) {
-  reach = max(fingertip_pixels * @camera.meters_per_pixel(), 1.4)
-  @subject = touch.subject_at(@funeral, @camera.place_under(pixel), reach)
+  @subject = touch.subject_at(@funeral, @camera.place_under(pixel), @view())
   if @subject is some(:person(person)) { @funeral.send_word(person) }
 }
 

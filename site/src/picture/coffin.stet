@@ -30,8 +30,15 @@ pub fn tail(coffin: Pose) -> Vec2 {
   coffin.at - coffin.heading * (fish.radii.x * fish_scale) - vec2(0, fish_height)
 }
 
-// Whether a point of the picture is on the fish or its bearers.
-pub fn covers(coffin: Pose, at: Vec2) -> Bool {
+// Whether a point of the picture is on the fish, its bier or a bearer.
+pub fn is_painted_at(coffin: Pose, at: Vec2, tick: Size, view: View) -> Bool {
+  picture(at - coffin.at, coffin.heading, view).is_solid() or bearers_of(coffin, tick).any(
+    bearer => bearer.picture((at - bearer.at) * vec2(1, -1), coffin.heading, view).is_solid()
+  )
+}
+
+// Whether it's beside the fish's body, or among the bearers.
+pub fn is_near(coffin: Pose, at: Vec2) -> Bool {
   half = coffin.heading * 6
   [3.5, fish_height].any(height => limb(at - coffin.at + vec2(0, height), -half, half, 3.8) < 0)
 }

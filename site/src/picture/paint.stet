@@ -7,6 +7,8 @@ pub data Paint { pixel: F32, color: Rgba = transparent }
 
 pub fn Paint.cover(self, distance: F32) -> F32 { saturate(0.5 - distance / @pixel) }
 
+pub fn Paint.is_solid(self) -> Bool { @color.a > 0.5 }
+
 pub fn Paint.lay(edit self, distance: F32, color: Rgb, opacity: F32 = 1) {
   @color = @color.mix(color.opaque(), @cover(distance) * opacity)
 }

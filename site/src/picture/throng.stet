@@ -58,6 +58,21 @@ pub fn Throng.follow(edit self, funeral: Funeral, view: View) {
   })
 }
 
+// One person as they're drawn now, worked out without the GPU.
+pub fn figure_of(funeral: Funeral, person: Person, view: View) -> Figure {
+  if funeral.mourner_with_thread(person) is some(mourner) {
+    var figure = Figure { look: looks.in_procession(person), at: Vec2.zero() }
+    pose_mourner(edit figure, mourner, funeral, view)
+    return figure
+  }
+
+  bystander = crowd.bystander(person)
+  var figure = Figure { look: looks.of(person), at: Vec2.zero() }
+  pose_bystander(edit figure, bystander, view)
+  salute(edit figure, bystander, funeral.stirs[bystander.street], funeral.procession.coffin().at, view)
+  figure
+}
+
 fn facing(heading: Vec2) -> F32 {
   if heading.x < 0 { -1 } else { 1 }
 }

@@ -77,6 +77,12 @@ pub fn Funeral.time(self) -> F32 { @procession.time }
 // Where each mourner's knot is in the picture.
 pub fn Funeral.knots(self) -> List<Vec2> { @mourners.map(mourner => mourner.knot(@procession)) }
 
+// This is none for a bystander, and for someone whose thread is still flying to them.
+pub fn Funeral.mourner_with_thread(self, person: Person) -> read Mourner? {
+  turn = try @news.turns.get(person)
+  if @mourners[turn].has_thread(@time()) { @mourners[turn] } else { none }
+}
+
 pub fn Funeral.is_in_net(self, person: Person) -> Bool {
   claim result
     == (any mourner in @mourners { mourner.person == person and mourner.stage is :in_net(_, _) })
