@@ -284,3 +284,15 @@ test "someone who sets out leaves no double behind, and trails a loose thread" {
   thread = net.loose_threads(funeral, funeral.knots())[0]
   expect visit.color_at(thread.point(0.7, funeral.time())).r > 150
 }
+
+test "his life can be read with the keyboard alone" {
+  set_time_limit(1200s)
+  var visit = open()
+  visit.tab.press_in("Fish", "enter")
+  visit.pass(3s)
+  visit.tab.press("shift+tab")
+  expect visit.tab.is_focused(css("canvas"))
+  visit.tab.press("enter")
+  visit.pass(250ms)
+  expect visit.tab.texts(css("h2")) == ["Ataa Nii Okaija"]
+}
