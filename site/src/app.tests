@@ -296,3 +296,33 @@ test "his life can be read with the keyboard alone" {
   visit.pass(250ms)
   expect visit.tab.texts(css("h2")) == ["Ataa Nii Okaija"]
 }
+
+test "wherever the arrows lead, Enter or Space does what a touch in the middle would" {
+  set_time_limit(1200s)
+  var visit = open(), found = Set<Text>()
+  visit.tab.focus(css("canvas"))
+  left = ("left", vec2(F32(64), 0))
+  up = ("up", vec2(F32(0), 48))
+
+  // The way leads over the road, the bearers and the band's knots, and into the crowd.
+  for k, (arrow, shift) in [left, left, left, left, up, up, up, up] {
+    visit.tab.press(arrow)
+    visit.tab.press(if k % 2 == 0 { "enter" } else { "space" })
+    visit.world.handle(:drag(Vec2.zero(), shift, 1))
+    visit.world.handle(:touch(vec2(320, 240)))
+    visit.pass(250ms)
+    name = visit.world.status().card?.name else ""
+    expect visit.tab.texts(css("h2")).join("") == name
+    found.add(match visit.world.subject {
+      none => "nothing"
+      some(:fisherman) => "the fish"
+      some(:person(person)) => if visit.world.funeral.is_in_net(person) {
+        "a knot"
+      } else {
+        "a bystander"
+      }
+    })
+  }
+
+  expect found.size == 4
+}
