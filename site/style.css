@@ -31,6 +31,11 @@ article button { position: absolute; right: 0.4rem; top: 0.7rem; }
 .hint { padding: 0.6rem 0.9rem; border-radius: 12px; font-size: 0.9rem; color: var(--ivory); background: var(--panel); }
 aside:has(.hint) { pointer-events: none; }
 
+/* While the picture has the keyboard, a ring marks its middle. */
+.sight { display: none; position: fixed; left: 50%; top: calc(50% + 1.5rem); translate: -50%; padding: 0.2rem 0.6rem; border-radius: 8px; font-size: 0.75rem; white-space: nowrap; color: var(--ivory); background: var(--panel); pointer-events: none; }
+.sight::before { content: ""; position: absolute; left: 50%; top: -1.5rem; translate: -50% -50%; width: 1.5rem; height: 1.5rem; border: 2px solid var(--ivory); border-radius: 50%; outline: 2px solid var(--panel); }
+canvas:focus-visible + .sight { display: block; }
+
 nav { position: fixed; left: 1rem; bottom: 1rem; display: flex; gap: 2px; padding: 4px; border-radius: 12px; background: var(--panel); }
 nav button { border: 0; background: none; box-shadow: none; color: var(--ivory); }
 nav button:hover { background: rgb(255 255 255 / 0.1); }

@@ -65,20 +65,29 @@ fn press_key(event: KeyEvent) {
   event.prevent_default()
 }
 
+fn touch_middle() {
+  canvas = @screen else return
+  send(:touch(vec2(F32(canvas.client_width), F32(canvas.client_height)) / 2))
+}
+
 view Page() {
   <main class="dark">
     <canvas
       role="img"
       aria-label="An Accra roundabout from above. Six bearers carry a coffin carved as a fish, and a golden net of mourners grows behind it."
+      aria-describedby="sight"
       tabindex="0"
       on.mount={@screen = element}
       on.keydown={press_key(event)}
+      on.keydown.enter={touch_middle()}
+      on.keydown.space={touch_middle()}
       on.pointerdown={@pointers.press(event)}
       on.pointermove={if @pointers.move(event) is some(motion) { follow(motion) }}
       on.pointerup={if @pointers.lift(event) { send(:touch(vec2(F32(event.x), F32(event.y)))) }}
       on.pointercancel={@pointers.cancel(event)}
       on.wheel.prevent={follow(gestures.wheel(event, always_zooms: true))}
     ></canvas>
+    <p id="sight" class="sight">"Aim with the arrows, and touch with Enter."</p>
     if @has_gpu == false {
       <p class="no-gpu" role="alert">"This page needs a browser with WebGPU."</p>
     } else {

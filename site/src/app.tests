@@ -290,8 +290,9 @@ test "his life can be read with the keyboard alone" {
   var visit = open()
   visit.tab.press_in("Fish", "enter")
   visit.pass(3s)
+  expect not visit.tab.is_visible(css(".sight"))
   visit.tab.press("shift+tab")
-  expect visit.tab.is_focused(css("canvas"))
+  expect visit.tab.is_focused(css("canvas")) and visit.tab.is_visible(css(".sight"))
   visit.tab.press("enter")
   visit.pass(250ms)
   expect visit.tab.texts(css("h2")) == ["Ataa Nii Okaija"]
