@@ -327,3 +327,13 @@ test "wherever the arrows lead, Enter or Space does what a touch in the middle w
 
   expect found.size == 4
 }
+
+test "the band can be stopped while the GPU is away" {
+  set_time_limit(1200s)
+  tab = open().tab
+  tab.click("Band")
+  tab.lose_gpu(20s)
+  wait(5s)
+  tab.click("Band")
+  expect tab.attribute("Band", "aria-pressed") == "false"
+}
