@@ -337,3 +337,18 @@ test "the band can be stopped while the GPU is away" {
   tab.click("Band")
   expect tab.attribute("Band", "aria-pressed") == "false"
 }
+
+test "however long the GPU is away, the page keeps all its words and buttons" {
+  set_time_limit(1200s)
+  var visit = open()
+  visit.tab.click("A memory")
+  visit.pass(250ms)
+  before = visit.tab.texts(css("header, article, button"))
+  seconds = each(1, 3, 30)
+  visit.tab.lose_gpu(1s * seconds)
+  for _ in 0..seconds {
+    wait(1s)
+    expect visit.tab.texts(css("header, article, button")) == before
+    expect not visit.tab.is_visible("This page needs a browser with WebGPU.")
+  }
+}
