@@ -10,18 +10,22 @@ import ./picture/scene { Scene }
 import ./requests { send }
 import ./world { Status, World }
 
+type GpuState = starting | missing | ready | lost
+
 var screen: HTMLCanvasElement? = none
-var has_gpu: Bool? = none
+var gpu_state = GpuState.starting
 var status = Status {}
 var pointers = Pointers()
 
 // A browser may take its GPU away, as after a long sleep, and then have none for a while.
 task find_gpu {
   loop {
-    @has_gpu = await gpu.start()
-    if @has_gpu == true {
+    if await gpu.start() {
+      @gpu_state = :ready
       await gpu.lost()
-      @has_gpu = none
+      @gpu_state = :lost
+    } else if @gpu_state == :starting {
+      @gpu_state = :missing
     }
 
     await sleep(2s)
@@ -37,7 +41,7 @@ task play {
   loop {
     now = await Window.next_frame()
     seconds = F32((now - replace(edit last_frame, now)) / 1000.0)
-    if @has_gpu != true {
+    if @gpu_state != :ready {
       scene = none
       continue
     }
@@ -88,9 +92,14 @@ view Page() {
       on.wheel.prevent={follow(gestures.wheel(event, always_zooms: true))}
     ></canvas>
     <p id="sight" class="sight">"Aim with the arrows, and touch with Enter."</p>
-    if @has_gpu == false {
+    if @gpu_state == :missing {
       <p class="no-gpu" role="alert">"This page needs a browser with WebGPU."</p>
     } else {
+      if @gpu_state == :lost {
+        <p class="no-gpu" role="status">
+          "The procession is waiting for the picture to come back."
+        </p>
+      }
       <Title status={@status}/>
       <Memory card={@status.card}/>
       <Controls status={@status}/>
