@@ -352,3 +352,12 @@ test "however long the GPU is away, the page keeps all its words and buttons" {
     expect not visit.tab.is_visible("This page needs a browser with WebGPU.")
   }
 }
+
+test "on a phone that's held sideways, a card leaves the middle of the picture in view" {
+  set_time_limit(1200s)
+  var visit = open(667, 320)
+  visit.tab.click("A memory")
+  visit.pass(250ms)
+  middle = test_tabs.BoundingBox { x: 313.0, y: 140.0, width: 40.0, height: 40.0 }
+  expect not visit.tab.bounding_box(css("article")).overlaps(middle)
+}
