@@ -1,5 +1,5 @@
 import shading { Vec2, vec2 }
-import test_tabs { css, open_tab, wait }
+import test_tabs { BoundingBox, css, open_tab, wait }
 import ./looking { open }
 import ./picture/coffin
 import ./picture/figure { Figure }
@@ -358,6 +358,31 @@ test "on a phone that's held sideways, a card leaves the middle of the picture i
   var visit = open(667, 320)
   visit.tab.click("A memory")
   visit.pass(250ms)
-  middle = test_tabs.BoundingBox { x: 313.0, y: 140.0, width: 40.0, height: 40.0 }
+  middle = BoundingBox { x: 313.0, y: 140.0, width: 40.0, height: 40.0 }
   expect not visit.tab.bounding_box(css("article")).overlaps(middle)
+}
+
+test "in windows of every shape, the panels fit, and cover neither each other nor the middle" {
+  set_time_limit(1200s)
+  var visit = open()
+
+  // His own card is the longest.
+  visit.touch(visit.world.funeral.procession.coffin().at - vec2(0, 10))
+  visit.pass(250ms)
+  windows = [
+    (360, 640), (390, 800), (768, 1024), (568, 300), (667, 320), (844, 340), (700, 520), (800, 600),
+    (1280, 720),
+  ]
+  for (width, height) in windows {
+    visit.tab.resize(width, height)
+    panels = visit.tab.bounding_boxes(css("header, article, nav, .zoom button"))
+    expect panels.size == 6 and not visit.tab.overflows_horizontally(css("nav"))
+    (right, bottom) = (F64(width), F64(height))
+    middle = BoundingBox { x: right / 2.0 - 8.0, y: bottom / 2.0 - 8.0, width: 16.0, height: 16.0 }
+    for k, panel in panels {
+      expect 0.0 <= panel.x <= right - panel.width and 0.0 <= panel.y <= bottom - panel.height
+      expect not panel.overlaps(middle)
+      expect panels[..k].first_where(other => other.overlaps(panel)) is none
+    }
+  }
 }
