@@ -24,7 +24,7 @@ h1, h2 { font: 600 1.4rem/1.25 var(--font-heading); color: var(--gold); }
 .tally { margin-top: 0.35rem; font-variant-numeric: tabular-nums; }
 
 aside { position: fixed; right: 1rem; top: 1rem; }
-article { position: relative; box-sizing: border-box; width: 20rem; }
+article { position: relative; box-sizing: border-box; width: 20rem; max-height: calc(100dvh - 5rem); overflow-y: auto; }
 article button { position: absolute; right: 0.4rem; top: 0.7rem; }
 .panel .story { margin: 0.7rem 0 0.4rem; font: 1.15rem/1.45 var(--font-heading); }
 .thread { margin-top: 0.7rem; padding-top: 0.6rem; border-top: 1px solid rgb(255 201 74 / 0.4); color: var(--gold); }
@@ -45,16 +45,25 @@ nav button[aria-pressed="true"] { background: rgb(255 201 74 / 0.16); color: var
 .zoom button { color: var(--ivory); background: var(--panel); }
 .no-gpu { position: fixed; inset: 45% 1rem auto; text-align: center; }
 
-@media (max-width: 760px) {
-  header { inset: 0.5rem 0.5rem auto; }
+@media (max-width: 760px), (max-height: 500px) {
+  header { left: 0.5rem; top: 0.5rem; box-sizing: border-box; max-width: calc(50vw - 2rem); }
   .panel { padding: 0.8rem 0.9rem 0.6rem; }
   h1, h2 { font-size: 1.15rem; }
   .tally { margin: 0; }
-  aside { inset: auto auto 4.5rem 0.5rem; z-index: 1; }
-  article { width: calc(100vw - 1rem); }
+  aside { right: 0.5rem; top: 0.5rem; }
+  article { max-width: calc(50vw - 2rem); }
   .panel .story { font-size: 1rem; }
   .hint { font-size: 0.72rem; }
-  nav { inset: auto 0.5rem 0.5rem; }
+  nav { inset: auto 8rem 0.5rem 0.5rem; }
   nav button { flex: auto; flex-direction: column; gap: 2px; height: auto; padding: 6px 0; font-size: 0.68rem; }
-  .zoom { right: 0; bottom: 4rem; }
+  .zoom { right: 0; }
+}
+
+/* On a phone that's held upright, the card is below the middle instead of beside it. */
+@media (max-width: 760px) and (orientation: portrait) {
+  header { max-width: calc(100vw - 8rem); }
+  aside { inset: auto auto 4.5rem 0.5rem; }
+  article { width: calc(100vw - 1rem); max-width: none; max-height: calc(50dvh - 5.5rem); }
+  nav { right: 0.5rem; }
+  .zoom { top: 3rem; bottom: auto; }
 }
