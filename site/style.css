@@ -35,6 +35,7 @@ aside:has(.hint) { pointer-events: none; }
 .sight { display: none; position: fixed; left: 50%; top: calc(50% + 1.5rem); translate: -50%; padding: 0.2rem 0.6rem; border-radius: 8px; font-size: 0.75rem; white-space: nowrap; color: var(--ivory); background: var(--panel); pointer-events: none; }
 .sight::before { content: ""; position: absolute; left: 50%; top: -1.5rem; translate: -50% -50%; width: 1.5rem; height: 1.5rem; border: 2px solid var(--ivory); border-radius: 50%; outline: 2px solid var(--panel); }
 canvas:focus-visible + .sight { display: block; }
+main:has(article) .sight { color: transparent; background: none; }
 
 nav { position: fixed; left: 1rem; bottom: 1rem; display: flex; gap: 2px; padding: 4px; border-radius: 12px; background: var(--panel); }
 nav button { border: 0; background: none; box-shadow: none; color: var(--ivory); }
@@ -43,7 +44,7 @@ nav button[aria-pressed="true"] { background: rgb(255 201 74 / 0.16); color: var
 
 .zoom { position: fixed; right: 0.5rem; bottom: 0.5rem; }
 .zoom button { color: var(--ivory); background: var(--panel); }
-.no-gpu { position: fixed; inset: 45% 1rem auto; text-align: center; }
+.no-gpu { position: fixed; inset: 45% 1rem auto; z-index: 1; width: fit-content; margin: auto; text-align: center; }
 
 @media (max-width: 760px), (max-height: 500px) {
   header { left: 0.5rem; top: 0.5rem; box-sizing: border-box; max-width: calc(50vw - 2rem); }

@@ -93,12 +93,10 @@ view Page() {
     ></canvas>
     <p id="sight" class="sight">"Aim with the arrows, and touch with Enter."</p>
     if @gpu_state == :missing {
-      <p class="no-gpu" role="alert">"This page needs a browser with WebGPU."</p>
+      <p class="no-gpu panel" role="alert">"This page needs a browser with WebGPU."</p>
     } else {
       if @gpu_state == :lost {
-        <p class="no-gpu" role="status">
-          "The procession is waiting for the picture to come back."
-        </p>
+        <p class="no-gpu panel" role="status">"Waiting for the picture to come back."</p>
       }
       <Title status={@status}/>
       <Memory card={@status.card}/>
