@@ -40,3 +40,23 @@ test "each relative's card has their name, their age today and how they're relat
     "Little Okaija, 7, his great-grandson",
   ]
 }
+
+fn card_of(person: Person, teller: Person = people.widow) -> Card {
+  var news = News()
+  _ = news.tell(people.widow, teller)
+  _ = news.tell(teller, person)
+  of_person(news, person) else panic("they were told")
+}
+
+test "two friends who are both 58 and from the Circle aren't both Esinam Amegah" {
+  (one, other) = (card_of(4_176), card_of(13_824))
+  expect one.who == other.who and one.story != other.story
+  expect one.name != other.name
+}
+
+test "Kwabena Gyamfi doesn't seem to have told himself" {
+  var namesake = people.retinue_size
+  while names.of(namesake) != names.of(9_528) { namesake += 1 }
+  expect card_of(9_528, teller: namesake).thread
+    == "Told by another Kwabena Gyamfi, 2 threads from his widow."
+}
