@@ -58,8 +58,14 @@ fn how_they_heard(news: News, turn: Size) -> Text {
   require turn < news.hearings.size
   spec threads = threads_from_widow(news, turn)
   spec told_by = names.of(news.hearings[news.hearings[turn].teller_turn].person)
-  claim if threads > 1 {
+  spec is_namesake = told_by == names.of(news.hearings[turn].person)
+  claim if threads > 1 and not is_namesake {
     result == "Told by {told_by}, {threads} threads from his widow."
+  }
+
+  // Nobody seems to have told themselves.
+  claim if threads > 1 and is_namesake {
+    result == "Told by another {told_by}, {threads} threads from his widow."
   }
 
   proof lineage_has_a_turn_for_each_thread(news, news.lineage(turn))

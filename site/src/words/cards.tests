@@ -60,3 +60,11 @@ test "Kwabena Gyamfi doesn't seem to have told himself" {
   expect card_of(9_528, teller: namesake).thread
     == "Told by another Kwabena Gyamfi, 2 threads from his widow."
 }
+
+test "no two cards in town have the same heading" {
+  var seen = Map<(Text, Text), Person>()
+  for person in 0..people.population {
+    card = card_of(person)
+    expect seen.get_or_insert((card.name, card.who), person) == person
+  }
+}
