@@ -74,6 +74,8 @@ fn how_they_heard(news: News, turn: Size) -> Text {
   match tellings {
     0 => "Every thread leads back to her."
     1 => "Told by {teller} herself."
+    _ if teller == names.of(news.hearings[turn].person) =>
+      "Told by another {teller}, {tellings} threads from his widow."
     else => "Told by {teller}, {tellings} threads from his widow."
   }
 }
