@@ -9,8 +9,17 @@ A world in the browser, drawn by WebGPU. Six dancing bearers carry Ataa Nii Okai
 - **Touch a knot** for that person's memory. Their thread lights up, all the way back to his widow.
 - **Touch a bystander** to pass on the news. The nearest person who knows calls it across, the street waves white handkerchiefs, and his friends there set out. Even a stranger turns out to have a memory, and joins.
 - **Touch the fish** for his life.
-- **Drag, pinch or scroll** to look around, or use the arrow keys, +, - and 0. The fleet is in the bay, to the west.
-- The buttons follow the fish, pick a memory, tell a far street, and start the band's highlife.
+- **Drag, pinch or scroll** to look around, or use the arrow keys, +, - and 0. Enter or Space touches the middle of the picture. The fleet is in the bay, to the west.
+- The buttons follow the fish, pick a memory, tell a far street, and start the band's highlife. A far street is one beyond the plaza, where fewest have heard.
+
+The tally counts someone as in the net once they've reached their place. Namesakes of the same age and street are told apart by an initial. While the tab is hidden or the browser has taken its GPU away, the procession waits.
+
+## Questions for the owner
+
+- **Will it be left running for days?** Time is a 32-bit float. After 8 hours on screen the coffin's steps vary by a centimeter, after 2 days it misses some ticks, and after a month it moves in jumps of up to 2 meters. It could start the afternoon again instead, or each motion could have a clock that wraps.
+- **Should people step round each other?** They make way for the coffin, but pass through one another, and the net passes through the island's bystanders. Avoiding that would mean simulating the 27,000, who now follow a formula.
+- **Should the net grow faster when the whole town is told at once?** It's paid out at the coffin's pace, so up to 1,600 people then wait at the island's edge, running on the spot, some for over two minutes.
+- **Should the band start on the bearers' beat?** It has their tempo, but starts when it's asked to, so it can be half a beat out.
 
 ## Its rules
 
@@ -19,25 +28,27 @@ The proofs are about calls that return. None says that the page can't panic, and
 **Nobody joins before the news reaches them** (rules/news.stet, town/funeral.stet, town/weave.stet).
 - Proved: those who step out are just those who have heard, and each has at most one place in the net. Everyone but the widow has one teller, who heard before them. Nobody's teller or place ever changes. Word that's sent to someone always reaches them, and someone who has heard is never refused a place.
 - Proved: once a thread is woven, unbroken strands join that person's knot to their teller's. The wording of "10 threads from his widow" has the right teller and the right count.
-- Only tested: that the word reaches every friend by itself, that they all arrive and have their threads woven, that a touch finds the right person and shows their card, and that the screen shows those people and threads.
+- Proved: the tally's figures are those in the net and everyone else who has heard. "All who knew him are here" is due just when each of them is in the net.
+- Only tested: that the word reaches every friend by itself, that they all arrive and have their threads woven, that a touch finds whoever is painted there and shows their card, and that the screen shows those people and threads. The proofs count someone as having heard when their thread sets off. That they don't mourn, set out or tell anyone until it lands is only tested.
 
 **Each person keeps one memory, consistent with the others** (rules/memories.stet, rules/agreement.stet, rules/family.stet, words/cards.stet).
 - Proved: a card's name, story and date follow from the person's number alone, whoever told them and whatever has happened since.
 - Proved: each deed falls in a year that his life allows, so he never lends an engine before 1979, or teaches swimming at home while he's in Abidjan. The claims give those years themselves, and don't take them from the deed's row. Nobody buys his fish in the year when he sold nothing. Just the five whom he saved remember being rescued, just the strangers have a stranger's memory, and nobody shares a relative's. The person was at least 4 then, and is at most 95 now.
 - Proved: his relatives' ages make one family. His children were born after the courtship, when their mother was 18 to 45, and the eldest daughter and youngest son are so. Each grandchild, great-grandchild and nephew has a relative of an age to be their parent, and each in-law had a grown child of his to marry.
-- Only tested: the words. Tests read all 27,000 stories for each number that's in figures, for the teller's sex, and for a list of phrases that date a story, such as "engine", "storm" and the canoes' names. They read the obituary and the family's cards too. Any other word was only checked by reading, so a new story that names a time or a thing of his needs a line in rules/agreement.stet and in words/stories.tests.
+- Only tested: the words. Tests read all 27,000 stories for each number that's in figures, for the teller's sex, and for a list of phrases that date a story, such as "engine", "storm" and the canoes' names. They read the obituary and the family's cards too, and check that no two cards have the same name, age and street. Any other word was only checked by reading, so a new story that names a time or a thing of his needs a line in rules/agreement.stet and in words/stories.tests.
 
 **Vehicles always stop for people** (rules/road.stet, town/traffic.stet, town/mourner.stet). The road is divided into cells.
 - Proved: no vehicle is in, entering or leaving a cell that people have, and no two vehicles share one. People's time on a cell is never cut short. A mourner only starts over a crossing once people have all its lanes, and whoever is let on has them for as long as they asked.
 - Proved: a lane that's yielded to the net stays the people's all the way round, with no vehicle in it, even if the page is left open for a century. The procession's radius never goes beyond those lanes.
 - Only tested: that feet and wheels keep to those cells, which includes asking for long enough to cross. On every tick, the tests check that each mourner on the road is on a cell that people have, and measure the gap to each vehicle. They do so through a whole afternoon, with the whole town told at once, and with random touches. Everyone's stroll and way to the kerb are also tried, a pace at a time, against every move that a vehicle can make.
+- Only tested: that two vehicles never touch. Every pair of moves that share no cell is tried, at 17 points of each.
 - Only tested: that four lanes are yielded, and that the traffic keeps moving. Where two streams meet, the vehicle that has waited longest goes first. The tests time every vehicle, from when the procession is across. In an afternoon left alone, none is kept in one cell for more than 75 seconds. With nobody crossing, none is kept for more than 30 after the first two minutes.
 
 **The coffin travels level and unhindered** (rules/bearers.stet, town/traffic.stet, town/funeral.stet).
-- Proved: on every tick all six bearers hold it at the same height, within their reach. No vehicle is in any lane of the five sectors where it crosses the ring, for the first 56 seconds. The procession's clock follows each tick, whatever people and vehicles do.
-- Only tested: that the procession keeps to those sectors and is across by then, and that on every tick the coffin moves on at a walk, with people and vehicles clear of it. Other tests see that it's drawn on the bearers' hands.
+- Proved: on every tick all six bearers hold it at the same height, within their reach. No vehicle is in any lane of the five sectors where it crosses the ring, for the first 56 seconds. The procession's clock is set from the count of ticks, whatever people and vehicles do.
+- Only tested: that the procession keeps to those sectors and is across by then, and that on every tick of an afternoon the coffin moves on at a walk, with people and vehicles clear of it. Other tests see that it's drawn on the bearers' hands.
 
-Nothing about the shaders is proved. Tests look in the picture for the ground, the crowd, the vehicles, the scenery, the fish, its bearers, the threads and the knots, and read the page's words. People on foot can pass through each other, and nothing checks that two vehicles' corners never touch. The music's notes are tested, but nobody has listened to it, and the page has only been run on a software GPU.
+Nothing about the shaders is proved. Tests look in the picture for the ground, the crowd, the vehicles, the scenery, the fish, its bearers, the threads and the knots, read the page's words, and measure its panels in nine shapes of window. The music's notes are tested, but nobody has listened to it, and the page has only been run on a software GPU.
 
 ## The code
 
@@ -51,4 +62,4 @@ It's all in site/src. Start with town/funeral.stet and picture/scene.stet.
 | words/, music/ | The names and stories, and the band's score and sound |
 | The rest | The page, the camera, and what a touch does |
 
-The page uses Stet's look, icons, extra/gestures and the buttons of extra/zoomable. It leaves `Zoomable` itself, which scales markup, since the GPU draws each view afresh. A memory is in a plain panel, because a dialog would stop you touching the next knot, a toast would stack up as you did, and a tooltip needs an element to rest on. The only keys are those of extra/gestures, so there's no use for widgets/shortcuts.
+The page uses Stet's look, icons, extra/gestures and the buttons of extra/zoomable. It leaves `Zoomable` itself, which scales markup, since the GPU draws each view afresh. A memory is in a plain panel, because a dialog would stop you touching the next knot, a toast would stack up as you did, and a tooltip needs an element to rest on. The only keys are the picture's own, so there's no use for widgets/shortcuts.
