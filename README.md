@@ -18,7 +18,7 @@ The tally counts someone as in the net once they've reached their place. Namesak
 
 - **Will it be left running for days?** Time is a 32-bit float. After 8 hours on screen the coffin's steps vary by a centimeter, after 2 days it misses some ticks, and after a month it moves in jumps of up to 2 meters. It could start the afternoon again instead, or each motion could have a clock that wraps.
 - **Should people step round each other?** They make way for the coffin, but pass through one another, and the net passes through the island's bystanders. Avoiding that would mean simulating the 27,000, who now follow a formula.
-- **Should the net grow faster when the whole town is told at once?** It's paid out at the coffin's pace, so up to 1,600 people then wait at the island's edge, running on the spot, some for over two minutes.
+- **Should the net grow faster when the whole town is told at once?** It's paid out at the coffin's pace, so over a thousand people then wait at the island's edge, running on the spot, some for over two minutes.
 - **Should the band start on the bearers' beat?** It has their tempo, but starts when it's asked to, so it can be half a beat out.
 
 ## Its rules

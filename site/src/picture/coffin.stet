@@ -32,9 +32,10 @@ pub fn tail(coffin: Pose) -> Vec2 {
 
 // Whether a point of the picture is on the fish, its bier or a bearer.
 pub fn is_painted_at(coffin: Pose, at: Vec2, tick: Size, view: View) -> Bool {
-  picture(at - coffin.at, coffin.heading, view).is_solid() or bearers_of(coffin, tick).any(
-    bearer => bearer.picture((at - bearer.at) * vec2(1, -1), coffin.heading, view).is_solid()
-  )
+  picture(at - coffin.at, coffin.heading, view).is_solid()
+    or bearers_of(coffin, tick).any(
+      bearer => bearer.picture((at - bearer.at) * vec2(1, -1), coffin.heading, view).is_solid()
+    )
 }
 
 // Whether it's beside the fish's body, or among the bearers.

@@ -2,9 +2,10 @@
 pub fn painted_points(bier: Pose, tick: Size, view: View) -> List<Vec2> {
   grid = List.filled_by(30 * 30, k => bier.at + vec2(F32(k % 30 - 15), F32(k / 30 - 22)) * 1.3)
   grid.filter(at => {
-    picture(at - bier.at, bier.heading, view).color.a == 1 or bearers_of(bier, tick).any(
-      bearer => bearer.picture((at - bearer.at) * vec2(1, -1), bier.heading, view).color.a == 1
-    )
+    picture(at - bier.at, bier.heading, view).color.a == 1
+      or bearers_of(bier, tick).any(
+        bearer => bearer.picture((at - bearer.at) * vec2(1, -1), bier.heading, view).color.a == 1
+      )
   })
 }
 

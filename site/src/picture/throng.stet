@@ -69,7 +69,8 @@ pub fn figure_of(funeral: Funeral, person: Person, view: View) -> Figure {
   bystander = crowd.bystander(person)
   var figure = Figure { look: looks.of(person), at: Vec2.zero() }
   pose_bystander(edit figure, bystander, view)
-  salute(edit figure, bystander, funeral.stirs[bystander.street], funeral.procession.coffin().at, view)
+  coffin = funeral.procession.coffin().at
+  salute(edit figure, bystander, funeral.stirs[bystander.street], coffin, view)
   figure
 }
 

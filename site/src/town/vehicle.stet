@@ -88,8 +88,8 @@ pub fn Vehicle.has_left_town(self) -> Bool {
   @cells[0] is :outbound(_, _, step) and step == avenue_length - 1
 }
 
-// It follows a curve that leaves each cell, and meets the next, along that cell's heading. It steers
-// sharply enough to keep its nose and tail clear of the cells that it passes between.
+// It follows a curve that leaves each cell, and meets the next, along that cell's heading. It
+// steers sharply enough to keep its nose and tail clear of the cells that it passes between.
 pub fn Vehicle.pose(self) -> Pose {
   from = @cells[0].pose()
   to = @cells.get(1)?.pose() else return from
