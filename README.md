@@ -1,6 +1,6 @@
 # The Fisherman's Last Net
 
-A world in the browser, drawn by WebGPU. Six dancing bearers carry Ataa Nii Okaija, an invented fisherman, into an Accra roundabout in a coffin carved as a red snapper. His family and a brass band follow. Word spreads through a town of 27,000 people, and those who knew him step out, each tied by a golden thread to whoever told them. The threads are woven into a net, the traffic gives up four lanes to it, and it coils round the island as the light turns to dusk. Left alone, that takes about nine minutes.
+A world in the browser, drawn by WebGPU. Six dancing bearers carry Ataa Nii Okaija, an invented fisherman, into an Accra roundabout in a coffin carved as a red snapper. His family and a brass band follow. Word spreads through a town of 27,000 people, and those who knew him step out, each tied by a golden thread to whoever told them. The threads are woven into a net, the traffic gives up four lanes to it, and it coils round the island as the light turns to dusk. Left alone, that takes about ten and a half minutes.
 
     stet run     # serves it at http://127.0.0.1:8080
     stet prove   # proves the claims
@@ -8,18 +8,22 @@ A world in the browser, drawn by WebGPU. Six dancing bearers carry Ataa Nii Okai
 
 - **Touch a knot** for that person's memory. Their thread lights up, all the way back to his widow.
 - **Touch a bystander** to pass on the news. The nearest person who knows calls it across, the street waves white handkerchiefs, and his friends there set out. Even a stranger turns out to have a memory, and joins.
-- **Touch the fish** for his life.
+- **Follow a card's buttons** to the person's teller, or to anyone else who was at their occasion. The picture keeps that person clear of the panels, until you move it or the card closes. A button that says "Tell" sends the news from the card's person, once their own thread has landed.
+- **Open "His life"** for every memory that you've read, by year, under the chapters of his life. Choose one to go to that person. The list lasts until the page is reloaded.
+- **Touch the fish** for his obituary.
 - **Drag, pinch or scroll** to look around, or use the arrow keys, +, - and 0. Enter or Space touches the middle of the picture. The fleet is in the bay, to the west.
-- The buttons follow the fish, pick a memory, tell a far street, and start the band's highlife. A far street is one beyond the plaza, where fewest have heard.
+- The buttons follow the fish, pick a memory, tell a far street, and start the band's highlife. "A memory" picks an unread knot, with an unread deed if there is one. A far street is one beyond the plaza, where fewest have heard.
 
 The tally counts someone as in the net once they've reached their place. Namesakes of the same age and street are told apart by an initial. While the tab is hidden or the browser has taken its GPU away, the procession waits.
 
-## Questions for the owner
+Everyone who knew him has a story of their own, of at most 45 words. His friends tell of more than 90 deeds, and no deed is told by more than 30 of them. Over a third share their occasion with one other friend, and the storm is one occasion for six.
 
-- **Will it be left running for days?** Time is a 32-bit float. After 8 hours on screen the coffin's steps vary by a centimeter, after 2 days it misses some ticks, and after a month it moves in jumps of up to 2 meters. It could start the afternoon again instead, or each motion could have a clock that wraps.
-- **Should people step round each other?** They make way for the coffin, but pass through one another, and the net passes through the island's bystanders. Avoiding that would mean simulating the 27,000, who now follow a formula.
-- **Should the net grow faster when the whole town is told at once?** It's paid out at the coffin's pace, so over a thousand people then wait at the island's edge, running on the spot, some for over two minutes.
-- **Should the band start on the bearers' beat?** It has their tempo, but starts when it's asked to, so it can be half a beat out.
+## Its limits
+
+- **The page is for one sitting.** Its clock is a 32-bit float, which is good for about 8 hours on screen. By then the coffin's steps vary by a centimeter, after 2 days it misses some ticks, and after a month it moves in jumps of up to 2 meters. A reload starts the afternoon again.
+- People make way for the coffin, but may pass through one another.
+- The net is paid out at its own pace, however many have come. If the whole town is told at once, some stand waiting for over two minutes.
+- The band has the bearers' tempo, but may start off their beat.
 
 ## Its rules
 
