@@ -169,7 +169,7 @@ test "touching the widow's knot, and then the fish, tells their stories" {
     "Naa Dedei",
     "84, his widow",
     "He left a red snapper at her mother's door every morning, until she came out to complain. That is why the coffin is a snapper.",
-    "1963, when she was 20",
+    "1963, aged 20",
     "Every thread leads back to her.",
   ]
 

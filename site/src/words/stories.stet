@@ -8,10 +8,10 @@ pub fn of(person: Person) -> Text {
   tell(memories.of(person), names.familiar(person), names.is_female(person))
 }
 
-// When it happened, as in "1963, when she was 20".
+// When it happened, as in "1963, aged 20".
 pub fn date(person: Person) -> Text {
   memory = memories.of(person)
-  "{memory.year}, when {if names.is_female(person) { "she" } else { names.familiar(person) }} was {memory.age}"
+  "{memory.year}, aged {memory.age}"
 }
 
 pub fn obituary() -> Text {

@@ -8,7 +8,7 @@ test "a story has a man's name or a woman's pronoun, and the canoe of its year" 
 }
 
 test "the family's names line up with their stories" {
-  expect names.of(0) == "Naa Dedei" and date(0) == "1963, when she was 20"
+  expect names.of(0) == "Naa Dedei" and date(0) == "1963, aged 20"
   expect names.of(10) == "Dr Ayele" and of(10).contains("her graduation")
   expect names.relation(15) == "his great-grandson" and of(15).contains("one knot")
   expect names.relation(16) is none
@@ -75,7 +75,7 @@ test "each number in a story is his age that year, or how many remember being sa
     }
   }
 
-  expect of(13).contains("in goal at 76") and date(13) == "2014, when Paa Kwesi was 9"
+  expect of(13).contains("in goal at 76") and date(13) == "2014, aged 9"
 }
 
 test "a story suits its teller's sex and age, and whether they knew him" {
