@@ -91,7 +91,7 @@ fn salute(edit figure: Figure, bystander: Bystander, stir: Stir, coffin: Vec2, v
   figure.raise = figure.wave
 }
 
-// Those in the net march in step with the band, and the rest hurry.
+// Those in the net march in step with the band, those who are waiting stand, and the rest hurry.
 fn pose_mourner(edit figure: Figure, mourner: Mourner, funeral: Funeral, view: View) {
   pose = mourner.pose(funeral.procession)
   (figure.at, figure.facing) = (pose.at, facing(pose.heading))
@@ -103,6 +103,7 @@ fn pose_mourner(edit figure: Figure, mourner: Mourner, funeral: Funeral, view: V
 
   figure.stride = match mourner.stage {
     :taking_it_in | :at_kerb => 0
+    :falling_in(_) if mourner.is_waiting_for_place(funeral.procession) => 0
     :in_net(_, _) => (view.beat() * pi).sin()
     else => (view.time * 11 + F32(mourner.person % 97)).sin()
   }

@@ -51,3 +51,28 @@ test "nobody mourns, has a knot, sets out or tells another until their thread ha
     }
   }
 }
+
+test "whoever stays on one spot is drawn standing, and whoever hurries is drawn running" {
+  set_time_limit(120s)
+  var funeral = Funeral(), waiting = 0, running = 0
+  for _ in 0..60 {
+    for _ in 0..58 { funeral.step() }
+    before = funeral.mourners.map(mourner => mourner.pose(funeral.procession).at)
+    funeral.step()
+    figures = funeral.mourners.map(mourner => figure_of(funeral, mourner.person, view_of(funeral)))
+    stages = funeral.mourners.map(mourner => mourner.stage)
+    funeral.step()
+    for turn, at in before {
+      if stages[turn] is not :falling_in(_) { continue }
+      (figure, after) = (figures[turn], funeral.mourners[turn].pose(funeral.procession).at)
+      if at == figure.at and figure.at == after {
+        expect figure.stride == 0
+        waiting += 1
+      } else if figure.stride != 0 {
+        running += 1
+      }
+    }
+  }
+
+  expect waiting > 500 and running > 500
+}

@@ -193,12 +193,16 @@ fn Mourner.fall_in(edit self, edit news: News) {
   @stage = :falling_in(news.join(@person) else panic("a mourner has heard, and joins only once"))
 }
 
-fn Mourner.catch_up(edit self, procession: Procession, place: Size) {
-  mesh = mesh_of(place)
+// Someone who is already across waits for their place to come over the road and round the turn.
+pub fn Mourner.is_waiting_for_place(self, procession: Procession) -> Bool {
+  @stage is :falling_in(place)
+    and @own_pose.at.length() < procession.radius
+    and not procession.has_turned(mesh_of(place))
+}
 
-  // Someone who is already across waits for their place to come over the road and round the turn.
-  must_wait = @own_pose.at.length() < procession.radius and not procession.has_turned(mesh)
-  if not must_wait and @move_toward(procession.place(mesh).at, @speed() * 1.4) {
+fn Mourner.catch_up(edit self, procession: Procession, place: Size) {
+  goal = procession.place(mesh_of(place)).at
+  if not @is_waiting_for_place(procession) and @move_toward(goal, @speed() * 1.4) {
     @stage = :in_net(place, procession.time)
   } else {
     @make_way(procession)
