@@ -30,12 +30,21 @@ test "the first screen has the island, the ring road, an avenue and the plaza" {
   var visit = open()
   visit.watch(500ms)
   expect visit.hue_at(vec2(0, 0)) == :dark and visit.hue_at(vec2(0, 4.5)) == :gold
-  expect visit.hue_at(vec2(0, -44)) == :blue
+  expect visit.hue_at(vec2(0, -34)) == :green
   expect visit.hue_at(vec2(-62, 8)) == :dark
 
   // No minibus can stand in front of the grass on this avenue, which runs south.
   expect visit.hue_at(vec2(30.9, 95.1)) == :green
-  expect visit.hue_at(vec2(-150, 0)) == :blue and visit.hue_at(vec2(-76.6, 12)) == :sandy
+  expect visit.hue_at(vec2(-76.6, 12)) == :sandy
+
+  // Neither Harbour Street nor the island looks like water, and both are dark enough for gold.
+  street = List.filled_by(12, k => vec2(-152 + F32(k) * 1.3, F32(k) - 5.5))
+  island = List.filled_by(12, k => shading.direction(F32(k)) * (30 + F32(k) * 1.5))
+  for place in street + island {
+    ground = visit.color_at(place)
+    expect ground.b < ground.g < 130 and ground.r < 150
+  }
+
   expect visit.tab.browser_messages() == []
 }
 
@@ -45,7 +54,7 @@ test "bystanders and the family are drawn where they stand" {
   visit.watch(18s)
   funeral = visit.world.funeral
 
-  // Those in red show best against the island's blue.
+  // Those in red show best against the island's lawn.
   island = streets.all[streets.all.size - 1]
   var seen = 0
   for person in island.first_person..island.end_person {
@@ -225,7 +234,7 @@ test "the afternoon goes on from where it was when a lost GPU comes back" {
   expect visit.tab.texts(css(".tally")) == tally
   visit.watch(1500ms)
   expect visit.tab.texts(css(".tally b"))[0].to_int() is some(knots) and knots > knots_before > 32
-  expect visit.shows(:blue, vec2(-40, -12), 1)
+  expect visit.shows(:green, vec2(-36, -12), 1)
 }
 
 test "a street that has just been told waves white handkerchiefs" {

@@ -54,7 +54,10 @@ pub fn draw(edit pass: RenderPass, paved: gpu.Buffer<Stretch>, view: View) {
     var paint = Paint { pixel: view.pixel }
     if distance_from_sea(at) < 30 { paint_bay(edit paint, at, view.time) }
     if at.length() > island_radius - 1 { paint_roads(edit paint, at) }
-    if -330 < at.x < -kerb_radius - 0.5 and at.y.abs() < 11 { island.paint_river(edit paint, at) }
+    if -330 < at.x < -kerb_radius - 0.5 and at.y.abs() < 11 {
+      island.paint_harbour_street(edit paint, at)
+    }
+
     if at.length() < island_radius + 1 { island.paint_on(edit paint, at) }
     paint.color
   })
