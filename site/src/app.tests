@@ -105,6 +105,28 @@ test "the red fish rides level on a golden pole, above six bearers in white" {
   }
 }
 
+test "heading north, and then south, it's still a fish on six bearers, who walk on the ground" {
+  set_time_limit(1200s)
+  var visit = open()
+  visit.press("Fish", :frame(:fish))
+  for (time, heading) in [(64s, F32(-1)), (44s, F32(1))] {
+    visit.watch(time)
+    procession = visit.world.funeral.procession
+    expect procession.coffin().heading.y.is_near(heading, 0.001)
+    bier = coffin.pose(procession)
+    fish = bier.at - vec2(0, coffin.fish_height)
+
+    // A golden gleam may be passing over the pupil.
+    expect visit.color_at(coffin.eye(bier)).r < 150 and visit.shows(:white, coffin.eye(bier), 0.6)
+    expect visit.shows(:red, fish - vec2(0, 5), 0.3)
+    expect visit.shows(:red, fish - vec2(9.5 * bier.swing.sign(), 2), 0.3)
+    for bearer in coffin.bearers_of(bier, 0) {
+      expect visit.hue_at(bearer.at - vec2(0, 2.5)) == :white
+      expect visit.hue_at(bearer.at + vec2(0, 1)) != :blue
+    }
+  }
+}
+
 test "after a minute and a half, a golden net trails behind the fish" {
   set_time_limit(1200s)
   var visit = open(1000, 1000)

@@ -2,7 +2,7 @@
 // page's, to know where in the picture a thing should be.
 import shading { Vec2, vec2 }
 import test_tabs { BrowserTab, TestColor, css, open_blank_tab, wait }
-import ./world { World }
+import ./world { Request, World }
 
 pub data Visit { tab: BrowserTab, world: World }
 
@@ -41,6 +41,12 @@ pub fn Visit.touch(edit self, place: Vec2) {
   @tab.pointer_down()
   @tab.pointer_up()
   @world.handle(:touch(pixel))
+}
+
+// Presses a button, which should make this request.
+pub fn Visit.press(edit self, label: Str, request: Request) {
+  @tab.click(label)
+  @world.handle(request)
 }
 
 pub fn Visit.color_at(self, place: Vec2) -> TestColor {

@@ -9,26 +9,22 @@ pub const radii = vec3(7.6, 2, 3.1)
 const crimson = srgb(0x9e1030)
 const coral = srgb(0xff7a52)
 
-// `offset` is a point in the picture, from the middle of the fish.
-pub fn paint_on(edit paint: Paint, offset: Vec2, heading: Vec2, time: F32) {
-  // The fins are flat, so they narrow as the fish turns, though never quite to nothing.
-  breadth = if heading.x.abs() < 0.12 { F32(0.12).copysign(heading.x) } else { heading.x }
-  along = offset.x / breadth
-  on_fins = vec2(along, along * heading.y - offset.y)
-  var fins = Paint { pixel: paint.pixel / breadth.abs() }
-  paint_fins(edit fins, on_fins)
+// `at` is a point in the picture, from the middle of the fish.
+pub fn paint_on(edit paint: Paint, at: Vec2, time: F32) {
+  var fins = Paint { pixel: paint.pixel }
+  paint_fins(edit fins, at)
 
-  (on_side, outside) = on_body(offset, heading)
+  (on_side, outside) = on_body(at)
   paint.cover_with(fins)
   paint.lay(outside - 0.08, crimson * 0.4)
   paint.lay(outside, varnished(side_color(on_side, paint.pixel), on_side, time))
-  if on_fins.y > on_side.y { paint.cover_with(fins) }
+  if at.y > on_side.y { paint.cover_with(fins) }
 }
 
-// The point of the rounded body that shows at an offset, and the distance to the body's outline.
-fn on_body(offset: Vec2, heading: Vec2) -> (Vec2, F32) {
-  start = vec3(offset.dot(heading), heading.cross(offset), 0) / radii
-  sight = (vec3(heading.y, heading.x, 1) / radii).normalize_or_zero()
+// The point of the rounded body that shows there, and the distance to the body's outline.
+fn on_body(at: Vec2) -> (Vec2, F32) {
+  start = vec3(at.x, -at.y, 0) / radii
+  sight = (vec3(0, 1, 1) / radii).normalize_or_zero()
   nearest = start - sight * start.dot(sight)
   surface = (nearest + sight * max(1 - nearest.length_squared(), 0).sqrt()) * radii
   (vec2(surface.x, surface.z), (nearest.length() - 1) * 4)
