@@ -193,11 +193,11 @@ fn Mourner.fall_in(edit self, edit news: News) {
   @stage = :falling_in(news.join(@person) else panic("a mourner has heard, and joins only once"))
 }
 
-// Someone who is already across waits for their place to come over the road and round the turn.
+// Someone who is already across waits for their place to be paid out, on their side of the road.
 pub fn Mourner.is_waiting_for_place(self, procession: Procession) -> Bool {
   @stage is :falling_in(place)
     and @own_pose.at.length() < procession.radius
-    and not procession.has_turned(mesh_of(place))
+    and not procession.is_paid_out(mesh_of(place))
 }
 
 fn Mourner.catch_up(edit self, procession: Procession, place: Size) {

@@ -11,6 +11,10 @@ const coffin_radius: F32 = 50.5
 const pace: F32 = 3.6
 const turn_half_length: F32 = 14
 
+// Everyone who knew him fits in two coils, which end this far behind the coffin and leave the black
+// star clear. Any strangers make the net longer, and it then winds into the middle.
+const last_friend: F32 = 460
+
 // Nobody comes nearer than this to the middle of the coffin.
 pub const coffin_clearance: F32 = 9
 
@@ -47,9 +51,12 @@ pub fn Procession.coffin(self) -> Pose { @pose(0, 0) }
 pub fn Procession.place(self, mesh: Mesh) -> Pose {
   (behind, across) = (distance_behind(mesh), share_across(mesh))
   looseness = smoothstep(25, 65, behind)
-  half_width = mix(8.5, 10.6 + (behind * 0.11 - @time * 0.5).sin() * 0.9, looseness)
-    * mix(1, 0.5, smoothstep(395, 450, behind))
-  sway = (behind * 0.07 - @time * 0.7).sin() * 1.2 * looseness
+  half_width = mix(
+    8.5,
+    10.6 + (behind * 0.11 - @time * 0.5).sin() * 0.9 * breeze(behind),
+    looseness,
+  ) * mix(1, 0.5, smoothstep(last_friend, last_friend + 55, behind))
+  sway = (behind * 0.07 - @time * 0.7).sin() * 1.2 * looseness * breeze(behind)
   bow = (1 - across * across) * (1.2 + (behind * 0.09 - @time * 0.6).sin()) * looseness
 
   // The family and the band walk in chevrons, so that one doesn't hide the next.
@@ -63,7 +70,7 @@ pub fn Procession.billow(self, mesh: Mesh) -> Vec2 {
   (behind, across) = (distance_behind(mesh), share_across(mesh))
   swell = (behind * 0.13 - @time * 1.1 + across * 1.3).sin()
   gust = (behind * 0.043 + @time * 0.37).sin() * 0.5 + 0.5
-  belly = smoothstep(20, 55, behind) * (1 - across * across * 0.65) * (0.8 + gust)
+  belly = smoothstep(20, 55, behind) * (1 - across * across * 0.65) * (0.8 + gust) * breeze(behind)
   lift = 3.9 + (1.1 + swell) * belly * 1.5
 
   // Its outer edge fans out over the traffic.
@@ -72,6 +79,9 @@ pub fn Procession.billow(self, mesh: Mesh) -> Vec2 {
   sideways = @pose(behind, 0).heading.perpendicular()
   sideways * fan + vec2((behind * 0.1 - @time * 0.9).cos() * belly * 1.2, -lift)
 }
+
+// The inner coil is sheltered, or its closer rows would fold over each other.
+fn breeze(behind: F32) -> F32 { mix(1, 0.35, smoothstep(235, 300, behind)) }
 
 // The family and the band have the first four rows, and more room.
 fn distance_behind(mesh: Mesh) -> F32 { 24 + F32(mesh.row) * 1.5 + F32(min(mesh.row, 4)) * 2.2 }
@@ -82,16 +92,22 @@ fn share_across(mesh: Mesh) -> F32 { F32(mesh.column) * 2 / F32(column_count - 1
 // How far a part of the procession has gone since it turned to circle the island.
 fn Procession.past_turn(self, behind: F32) -> F32 {
   // A tighter coil has to sweep through more of the circle to be as long.
-  swept = behind + ramp(behind - 268, 30) + ramp(behind - 428, 25) * 3
+  swept = behind + ramp(behind - 268, 30) * 0.5 + ramp(behind - last_friend - 33, 25) * 3.5
   @time * pace - 72 - swept
 }
 
-pub fn Procession.has_turned(self, mesh: Mesh) -> Bool {
-  @past_turn(distance_behind(mesh)) >= turn_half_length
+// Whether a place is ready for its person. The net is paid out at the coffin's pace, and more
+// slowly as its coils tighten, so a place has always come round the turn by then.
+pub fn Procession.is_paid_out(self, mesh: Mesh) -> Bool {
+  behind = distance_behind(mesh)
+  @time * pace - 72 - (behind + ramp(behind - 268, 30) + ramp(behind - 428, 25) * 3)
+    >= turn_half_length
 }
 
 fn Procession.pose(self, behind: F32, aside: F32) -> Pose {
-  coil = coffin_radius - smoothstep(235, 288, behind) * 25 - smoothstep(395, 445, behind) * 17.5
+  coil = coffin_radius
+    - smoothstep(235, 288, behind) * 24
+    - smoothstep(last_friend, last_friend + 50, behind) * 18.5
 
   // Before the turn, a step goes toward the island. After it, a step goes round.
   past_turn = @past_turn(behind)
