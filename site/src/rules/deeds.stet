@@ -26,22 +26,36 @@ pub table Deed  | need: Need     | from: Int | to: Int | youngest: Int | oldest:
   paid_in_fish  | :own_canoe     | 2009      | 2009    | 16            | 45
   rescue        | :storm         | 1988      | 1988    | 17            | 40
 
-  // These are for his friends.
+  // His friends remember these from the beach and the canoes,
   swimming      | :grown_at_home | 1971      | 2015    | 6             | 12
   engine        | :own_engine    | 1979      | 2012    | 20            | 42
+  hungry_year   | :own_canoe     | 1983      | 1983    | 8             | 40
+  stars         | :own_canoe     | 1971      | 2012    | 14            | 28
+  wedding_fish  | :own_canoe     | 1984      | 2012    | 21            | 34
+  first_basin   | :own_canoe     | 1984      | 2012    | 17            | 30
+  hauling_song  | :own_canoe     | 1971      | 2012    | 10            | 30
+  turtle        | :own_canoe     | 1975      | 2012    | 12            | 35
+  first_trip    | :own_canoe     | 1972      | 2012    | 15            | 24
+  tow           | :own_engine    | 1979      | 2012    | 22            | 45
+  kept_share    | :own_canoe     | 1972      | 2012    | 20            | 45
+  dolphins      | :own_canoe     | 1971      | 2012    | 8             | 16
+  small_fry     | :own_canoe     | 1971      | 2012    | 6             | 12
+  signboard     | :own_canoe     | 1973      | 2012    | 16            | 26
+  tuesdays      | :own_canoe     | 1972      | 2012    | 25            | 42
+  smoke_oven    | :own_canoe     | 1984      | 2012    | 20            | 45
+  outdooring    | :own_canoe     | 1984      | 2012    | 21            | 38
+  steering      | :own_canoe     | 1975      | 2012    | 16            | 28
+
+  // and these from the town.
   oranges       | :grown_at_home | 1985      | 2026    | 16            | 48
   school_fees   | :grown_at_home | 1975      | 2020    | 11            | 17
-  hungry_year   | :own_canoe     | 1983      | 1983    | 5             | 40
   net_mending   | :retired       | 2013      | 2026    | 8             | 25
-  stars         | :own_canoe     | 1971      | 2012    | 14            | 28
   draughts      | :retired       | 2013      | 2026    | 35            | 75
   fare          | :grown_at_home | 1980      | 2025    | 17            | 35
-  wedding_fish  | :own_canoe     | 1972      | 2012    | 21            | 34
   dancing       | :crewing       | 1957      | 1962    | 18            | 22
   shared_room   | :in_abidjan    | 1966      | 1970    | 18            | 28
   lost_child    | :grown_at_home | 1975      | 2022    | 4             | 7
   roof          | :grown_at_home | 1972      | 2005    | 24            | 38
-  first_basin   | :own_canoe     | 1984      | 2012    | 17            | 30
   clinic        | :grown_at_home | 1971      | 2000    | 5             | 10
   radio         | :grown_at_home | 1982      | 1982    | 8             | 40
   toy_canoe     | :retired       | 2015      | 2026    | 5             | 9
@@ -49,11 +63,9 @@ pub table Deed  | need: Need     | from: Int | to: Int | youngest: Int | oldest:
   whale         | :retired       | 2013      | 2026    | 6             | 14
   greeting      | :grown_at_home | 1995      | 2022    | 20            | 55
   pushed_taxi   | :grown_at_home | 1985      | 2010    | 22            | 45
-  hauling_song  | :own_canoe     | 1971      | 2012    | 10            | 30
   shirt         | :grown_at_home | 1980      | 2020    | 15            | 21
   sitting_up    | :grown_at_home | 1985      | 2025    | 25            | 50
   rain          | :retired       | 2013      | 2026    | 18            | 60
-  turtle        | :own_canoe     | 1975      | 2012    | 12            | 35
   reading       | :retired       | 2013      | 2025    | 9             | 15
   coconut       | :grown_at_home | 1975      | 2010    | 6             | 14
   pepper        | :grown_at_home | 1990      | 2026    | 20            | 50

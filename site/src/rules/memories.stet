@@ -2,17 +2,16 @@
 // it can't change, whenever or however they hear.
 import ./deeds { Deed }
 import ./life
+import ./lots { rescued }
 import ./people { Person, choose }
 
 pub const oldest_mourner = 95
 
-// `age` is how old the person was at the time.
-pub data Memory { deed: Deed, year: Int, age: Int }
+// `age` is how old the person was at the time. Those who tell of the same deed each have a
+// different `version` of it, with its own particulars.
+pub data Memory { deed: Deed, version: Size = 0, year: Int, age: Int }
 
 pub fn Memory.age_today(self) -> Int { @age + life.funeral_year - @year }
-
-// The crew whom he saved in the storm. They now live far apart.
-const rescued: [Person; life.rescued_count] = [480, 3_600, 9_000, 15_600, 24_000]
 
 pub fn of(person: Person) -> Memory {
   // Every memory fits the one life, so no two disagree about where he was or what he owned.
@@ -26,9 +25,10 @@ pub fn of(person: Person) -> Memory {
   // No more people remember being rescued than he rescued, and no fewer.
   claim (result.deed == :rescue) == rescued.has(person)
 
-  deed = deed_of(person)
+  (deed, version) = deed_of(person)
   Memory {
     deed,
+    version,
     year: deed.from + choose(person, :year, deed.to - deed.from + 1),
     age: deed.youngest + choose(person, :age, deed.oldest - deed.youngest + 1),
   }
@@ -41,14 +41,20 @@ pub proof fn family_memories_are_their_own(relative: Person, other: Person) {
   }
 }
 
-fn deed_of(person: Person) -> Deed {
-  if rescued.has(person) { return :rescue }
+fn deed_of(person: Person) -> (Deed, Size) {
+  if lots.of(person) is some(lot) { return deal(lot, :swimming, :pepper) }
   match people.role(person) {
-    :family => Deed.all[person]
-    :band => :paid_in_fish
-    :friend => choose_between(person, :swimming, :pepper)
-    :stranger => choose_between(person, :wave, :best_fish)
+    :family => (Deed.all[person], 0)
+    :band => (:paid_in_fish, 0)
+    :friend => (:rescue, 0)
+    :stranger => (choose_between(person, :wave, :best_fish), 0)
   }
+}
+
+// Deals out a run of deeds as cards are dealt, with a new version on each round.
+fn deal(number: Size, first: Deed, last: Deed) -> (Deed, Size) {
+  count = Int(last) - Int(first) + 1
+  (Deed.all[Int(first) + number % count], number / count)
 }
 
 fn choose_between(person: Person, first: Deed, last: Deed) -> Deed {

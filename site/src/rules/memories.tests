@@ -18,6 +18,7 @@ test "five were rescued, and all are friends whom the news will reach" {
   expect saved.size == 5 and saved.all(person => people.role(person) == :friend)
 }
 
-test "the trader who once bought on credit in the hungry year now does so after it" {
-  expect of(19_992).deed == :first_basin and of(19_992).year > 1983
+test "no trader buys on credit in the hungry year" {
+  traders = everyone().filter(person => of(person).deed == :first_basin)
+  expect traders.size > 0 and traders.all(person => of(person).year > 1983)
 }

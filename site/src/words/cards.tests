@@ -48,10 +48,10 @@ fn card_of(person: Person, teller: Person = people.widow) -> Card {
   of_person(news, person) else panic("they were told")
 }
 
-test "two friends who are both 58 and from the Circle aren't both Esinam Amegah" {
-  (one, other) = (card_of(4_176), card_of(13_824))
+test "two people who are both 46 and from the Circle aren't both Alhassan Iddrisu" {
+  (one, other) = (card_of(3_037), card_of(3_064))
   expect one.who == other.who and one.story != other.story
-  expect one.name != other.name
+  expect (one.name, other.name) == ("Alhassan Iddrisu", "Alhassan K. Iddrisu")
 }
 
 test "Kwabena Gyamfi doesn't seem to have told himself" {

@@ -2,7 +2,9 @@
 import ../rules/life
 import ../rules/memories { Memory }
 import ../rules/people { Person }
+import ./friends/at_sea
 import ./names
+import ./voice { Voice, canoe }
 
 pub fn of(person: Person) -> Text {
   tell(memories.of(person), names.familiar(person), names.is_female(person))
@@ -20,19 +22,9 @@ pub fn obituary() -> Text {
     + "people home alive, and called the next one Still Grateful. At 74 he came ashore to mend nets."
 }
 
-fn canoe(memory: Memory) -> Text {
-  life.canoe(memory.year) else panic("a story names a canoe that he didn't have")
-}
-
 fn tell(memory: Memory, name: Str, is_female: Bool) -> Text {
-  // A man is named when he's first mentioned, so that he isn't taken for the fisherman.
-  (who, whom, whose): (Text, Text, Text) = if is_female {
-    ("she", "her", "her")
-  } else {
-    (name, name, "{name}'s")
-  }
-
-  (they, them, their) = if is_female { ("she", "her", "her") } else { ("he", "him", "his") }
+  speaker = Voice(name, is_female)
+  Voice { who, whom, whose, they, them, their, .. } = speaker
   match memory.deed {
     :courtship => "He left a red snapper at her mother's door every morning, until she came out to complain. That is why the coffin is a snapper."
     :stolen_paddle => "He borrowed their father's paddle to take her round the lighthouse, and took the scolding for them both."
@@ -58,27 +50,19 @@ fn tell(memory: Memory, name: Str, is_female: Bool) -> Text {
       "He showed {whom} how to tie one knot, and said that a net is only that, again and again."
     :paid_in_fish => "He bought the band its first horns with a season's herring, and asked for just one thing: to play loudly today."
     :rescue => "He turned {canoe(memory)} back into the storm and pulled {whom} from the sea, one of {life.rescued_count} that night."
-    :swimming => "He taught {whom} to swim, with one hand under {their} back, and never said when he had let go."
-    :engine => "He lent {whom} the engine from {canoe(memory)} for a week, and said that he felt like paddling."
     :oranges => "He always overpaid for {whose} oranges, and then went deaf when {they} called out about the change."
     :school_fees =>
       "Somebody paid {whose} school fees that term. The envelope smelled of smoked fish."
-    :hungry_year => "In the hungry year he sold nothing from {canoe(memory)}. There was a fish at {whose} door each week."
     :net_mending =>
       "He taught {whom} to mend a net, and quietly did {their} knots again after dark."
-    :stars =>
-      "He took {whom} out at night in {canoe(memory)}, and showed {them} which star means home."
     :draughts => "He lost to {whom} at draughts under the neem tree, and blamed the wind."
     :fare => "He paid {whose} fare to the interview, and was waiting at the station to hear how it had gone."
-    :wedding_fish =>
-      "He brought all the fish for {whose} wedding, and was the last to stop dancing."
     :dancing => "He taught {whom} the highlife, in borrowed shoes that were two sizes too large."
     :shared_room => "He found {whom} homesick in Abidjan, and spoke Ga with {them} until morning."
     :lost_child =>
       "He found {whom} lost at Makola, and held {them} up high until {their} mother saw."
     :roof =>
       "He patched {whose} roof in the rains, and said that he had just been passing with a ladder."
-    :first_basin => "He gave {whom} a first basin of fish on credit. Now {they} has a cold store."
     :clinic => "He ran all the way to Korle Bu with {whom} on his back, the night of the fever."
     :radio => "He carried his radio into the lane for the cup final, and hugged {whom} when the last penalty went in."
     :toy_canoe =>
@@ -88,15 +72,12 @@ fn tell(memory: Memory, name: Str, is_female: Bool) -> Text {
     :greeting =>
       "He greeted {whom} by name in {their} first week in Accra, when nobody else knew it."
     :pushed_taxi => "He pushed {whose} stalled taxi twice round this very roundabout, singing."
-    :hauling_song =>
-      "He put {whom} on the rope to haul in {canoe(memory)}, and let {them} lead the song."
     :shirt =>
       "He was {whose} first customer, and wore the shirt proudly, though one sleeve was longer."
     :sitting_up =>
       "He sat up with {whom} the night {their} father died, and knew not to say anything."
     :rain =>
       "He smelled the rain coming, and had {whose} washing in and folded before {they} got home."
-    :turtle => "He cut his best net to free a turtle, and made {whom} promise not to tell his wife."
     :reading => "He had {whom} read him the newspaper every day, until the stammer went. His eyes were perfect."
     :coconut => "He caught {whom} stealing his coconuts, and pointed out the riper ones."
     :pepper =>
@@ -111,5 +92,11 @@ fn tell(memory: Memory, name: Str, is_female: Bool) -> Text {
     :football =>
       "An old man threw {whose} ball back over the wall eleven times in a day. So that was him."
     :best_fish => "They never met, but the best fish that {who} ever ate came off {canoe(memory)}."
+    else => friends_story(memory, speaker) else panic("every deed has its words")
   }
+}
+
+fn friends_story(memory: Memory, speaker: Voice) -> Text? {
+  particulars = try at_sea.particulars(memory, speaker)
+  particulars.story(memory.version)
 }

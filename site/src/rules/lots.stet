@@ -1,0 +1,25 @@
+// Each of his friends draws a different lot, and the lots share out the memories. Neighbors' lots
+// are far apart.
+import ./life
+import ./people { Person, friend_spacing }
+
+// The crew whom he saved in the storm draw none. They now live far apart.
+pub const rescued: [Person; life.rescued_count] = [480, 3_600, 9_000, 15_600, 24_000]
+
+pub const count = 2_242
+pub type Lot = Int where 0 <= it < count
+
+const first_friend = 36
+const stride = 1_339
+
+pub fn of(person: Person) -> Lot? {
+  claim (result is not none) == (people.role(person) == :friend and not rescued.has(person))
+
+  if people.role(person) != :friend or rescued.has(person) { return none }
+  var rank = (person - first_friend) / friend_spacing
+  for saved in rescued {
+    if saved < person { rank -= 1 }
+  }
+
+  rank * stride % count
+}
