@@ -10,8 +10,9 @@ spec fn year_suits_story(deed: Deed, year: Int) -> Bool {
   is_grown_at_home = 1956 <= year <= 2026 and not is_abroad
   has_canoe = 1971 <= year <= 2012
   match deed {
-    :stolen_paddle => 1944 <= year <= 1955
-    :letters | :shared_room => is_abroad
+    :stolen_paddle | :crabs | :bully => 1944 <= year <= 1955
+    :dancing | :first_wages | :cinema => 1956 <= year <= 1965
+    :letters | :homesick | :interpreter | :fare_home => is_abroad
     :homecoming => year == 1971
     :radio => year == 1982
     :hungry_year => year == 1983
@@ -33,11 +34,12 @@ spec fn age_suits_story(deed: Deed, age: Int) -> Bool {
   match deed {
     // He carried them.
     :homecoming | :lost_child | :clinic => age <= 10
-    :swimming | :dolphins | :small_fry => age <= 16
+    :swimming | :dolphins | :small_fry | :crabs | :bully | :first_wages | :cinema => age <= 16
     :seasick_son | :taken_in | :school_fees | :toy_canoe => age < 18
     // They had a trade, or a household.
     :oranges | :first_basin | :shirt | :fare | :pepper => age >= 15
-    :first_trip | :signboard | :steering => age >= 15
+    :first_trip | :signboard | :steering | :dancing | :homesick | :interpreter | :fare_home =>
+      age >= 15
     :courtship | :suitor | :first_soup | :wedding_fish | :engine | :roof | :pushed_taxi => age >= 18
     :tow | :kept_share | :tuesdays | :smoke_oven | :outdooring => age >= 18
     else => true

@@ -26,7 +26,17 @@ pub table Deed  | need: Need     | from: Int | to: Int | youngest: Int | oldest:
   paid_in_fish  | :own_canoe     | 2009      | 2009    | 16            | 45
   rescue        | :storm         | 1988      | 1988    | 17            | 40
 
-  // His friends remember these from the beach and the canoes,
+  // His friends remember these from before he had a canoe,
+  crabs         | :boy           | 1948      | 1955    | 6             | 10
+  bully         | :boy           | 1950      | 1955    | 5             | 9
+  dancing       | :crewing       | 1957      | 1962    | 17            | 22
+  first_wages   | :crewing       | 1956      | 1965    | 7             | 16
+  cinema        | :crewing       | 1958      | 1965    | 7             | 14
+  homesick      | :in_abidjan    | 1966      | 1970    | 18            | 28
+  interpreter   | :in_abidjan    | 1967      | 1970    | 17            | 28
+  fare_home     | :in_abidjan    | 1966      | 1970    | 18            | 28
+
+  // these from the beach and the canoes,
   swimming      | :grown_at_home | 1971      | 2015    | 6             | 12
   engine        | :own_engine    | 1979      | 2012    | 20            | 42
   hungry_year   | :own_canoe     | 1983      | 1983    | 8             | 40
@@ -52,8 +62,6 @@ pub table Deed  | need: Need     | from: Int | to: Int | youngest: Int | oldest:
   net_mending   | :retired       | 2013      | 2026    | 8             | 25
   draughts      | :retired       | 2013      | 2026    | 35            | 75
   fare          | :grown_at_home | 1980      | 2025    | 17            | 35
-  dancing       | :crewing       | 1957      | 1962    | 18            | 22
-  shared_room   | :in_abidjan    | 1966      | 1970    | 18            | 28
   lost_child    | :grown_at_home | 1975      | 2022    | 4             | 7
   roof          | :grown_at_home | 1972      | 2005    | 24            | 38
   clinic        | :grown_at_home | 1971      | 2000    | 5             | 10

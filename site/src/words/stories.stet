@@ -3,6 +3,7 @@ import ../rules/life
 import ../rules/memories { Memory }
 import ../rules/people { Person }
 import ./friends/at_sea
+import ./friends/early
 import ./names
 import ./voice { Voice, canoe }
 
@@ -57,8 +58,6 @@ fn tell(memory: Memory, name: Str, is_female: Bool) -> Text {
       "He taught {whom} to mend a net, and quietly did {their} knots again after dark."
     :draughts => "He lost to {whom} at draughts under the neem tree, and blamed the wind."
     :fare => "He paid {whose} fare to the interview, and was waiting at the station to hear how it had gone."
-    :dancing => "He taught {whom} the highlife, in borrowed shoes that were two sizes too large."
-    :shared_room => "He found {whom} homesick in Abidjan, and spoke Ga with {them} until morning."
     :lost_child =>
       "He found {whom} lost at Makola, and held {them} up high until {their} mother saw."
     :roof =>
@@ -97,6 +96,6 @@ fn tell(memory: Memory, name: Str, is_female: Bool) -> Text {
 }
 
 fn friends_story(memory: Memory, speaker: Voice) -> Text? {
-  particulars = try at_sea.particulars(memory, speaker)
+  particulars = try (early.particulars(memory, speaker) else at_sea.particulars(memory, speaker))
   particulars.story(memory.version)
 }
