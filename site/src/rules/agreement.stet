@@ -22,7 +22,7 @@ spec fn year_suits_story(deed: Deed, year: Int) -> Bool {
     :seasick_son | :suitor | :handed_canoe | :paid_in_fish | :stars | :wedding_fish => has_canoe
     :first_basin | :hauling_song | :turtle | :wave | :best_fish => has_canoe
     :first_trip | :kept_share | :dolphins | :small_fry | :signboard | :tuesdays => has_canoe
-    :smoke_oven | :outdooring | :steering => has_canoe
+    :smoke_oven | :outdooring | :steering | :pushed_taxi => has_canoe
     :graduation | :voice_notes | :goalkeeper | :shell | :last_knot | :football =>
       2013 <= year <= 2026
     // Every other story is of a grown man, somewhere in Accra.
@@ -35,12 +35,15 @@ spec fn age_suits_story(deed: Deed, age: Int) -> Bool {
     // He carried them.
     :homecoming | :lost_child | :clinic => age <= 10
     :swimming | :dolphins | :small_fry | :crabs | :bully | :first_wages | :cinema => age <= 16
+    :coconut | :bicycle | :water => age <= 16
     :seasick_son | :taken_in | :school_fees | :toy_canoe => age < 18
     // They had a trade, or a household.
     :oranges | :first_basin | :shirt | :fare | :pepper => age >= 15
     :first_trip | :signboard | :steering | :dancing | :homesick | :interpreter | :fare_home =>
       age >= 15
     :courtship | :suitor | :first_soup | :wedding_fish | :engine | :roof | :pushed_taxi => age >= 18
+    :boxing | :haircut | :results | :choir => age >= 15
+    :flood | :rent | :homowo | :visits | :greeting | :sitting_up => age >= 18
     :tow | :kept_share | :tuesdays | :smoke_oven | :outdooring => age >= 18
     else => true
   }

@@ -56,27 +56,39 @@ pub table Deed  | need: Need     | from: Int | to: Int | youngest: Int | oldest:
   outdooring    | :own_canoe     | 1984      | 2012    | 21            | 38
   steering      | :own_canoe     | 1975      | 2012    | 16            | 28
 
-  // and these from the town.
-  oranges       | :grown_at_home | 1985      | 2026    | 16            | 48
+  // these from the town,
   school_fees   | :grown_at_home | 1975      | 2020    | 11            | 17
-  net_mending   | :retired       | 2013      | 2026    | 8             | 25
-  draughts      | :retired       | 2013      | 2026    | 35            | 75
-  fare          | :grown_at_home | 1980      | 2025    | 17            | 35
+  fare          | :grown_at_home | 1980      | 2025    | 18            | 35
   lost_child    | :grown_at_home | 1975      | 2022    | 4             | 7
   roof          | :grown_at_home | 1972      | 2005    | 24            | 38
   clinic        | :grown_at_home | 1971      | 2000    | 5             | 10
   radio         | :grown_at_home | 1982      | 1982    | 8             | 40
-  toy_canoe     | :retired       | 2015      | 2026    | 5             | 9
-  quarrel       | :grown_at_home | 1990      | 2024    | 22            | 50
-  whale         | :retired       | 2013      | 2026    | 6             | 14
   greeting      | :grown_at_home | 1995      | 2022    | 20            | 55
   pushed_taxi   | :grown_at_home | 1985      | 2010    | 22            | 45
   shirt         | :grown_at_home | 1980      | 2020    | 15            | 21
   sitting_up    | :grown_at_home | 1985      | 2025    | 25            | 50
-  rain          | :retired       | 2013      | 2026    | 18            | 60
-  reading       | :retired       | 2013      | 2025    | 9             | 15
   coconut       | :grown_at_home | 1975      | 2010    | 6             | 14
   pepper        | :grown_at_home | 1990      | 2026    | 20            | 50
+  bicycle       | :grown_at_home | 1972      | 2008    | 7             | 13
+  boxing        | :grown_at_home | 1975      | 2012    | 15            | 22
+  flood         | :grown_at_home | 1975      | 2010    | 22            | 42
+  haircut       | :grown_at_home | 1978      | 2022    | 15            | 22
+  rent          | :grown_at_home | 1976      | 2020    | 24            | 48
+  homowo        | :grown_at_home | 1984      | 2024    | 19            | 45
+  visits        | :grown_at_home | 1980      | 2024    | 25            | 50
+  results       | :grown_at_home | 1978      | 2022    | 15            | 19
+  water         | :grown_at_home | 1975      | 2012    | 7             | 13
+  choir         | :grown_at_home | 1980      | 2022    | 16            | 40
+
+  // and these from his years ashore.
+  oranges       | :grown_at_home | 1985      | 2026    | 16            | 48
+  net_mending   | :retired       | 2013      | 2026    | 8             | 25
+  draughts      | :retired       | 2013      | 2026    | 35            | 75
+  toy_canoe     | :retired       | 2015      | 2026    | 5             | 9
+  quarrel       | :grown_at_home | 1990      | 2024    | 22            | 50
+  whale         | :retired       | 2013      | 2026    | 6             | 14
+  rain          | :retired       | 2013      | 2026    | 18            | 60
+  reading       | :retired       | 2013      | 2025    | 9             | 15
 
   // Even a stranger, once told, finds that their paths had crossed.
   wave          | :own_canoe     | 1980      | 2012    | 5             | 14

@@ -4,6 +4,7 @@ import ../rules/memories { Memory }
 import ../rules/people { Person }
 import ./friends/at_sea
 import ./friends/early
+import ./friends/in_town
 import ./names
 import ./voice { Voice, canoe }
 
@@ -52,35 +53,16 @@ fn tell(memory: Memory, name: Str, is_female: Bool) -> Text {
     :paid_in_fish => "He bought the band its first horns with a season's herring, and asked for just one thing: to play loudly today."
     :rescue => "He turned {canoe(memory)} back into the storm and pulled {whom} from the sea, one of {life.rescued_count} that night."
     :oranges => "He always overpaid for {whose} oranges, and then went deaf when {they} called out about the change."
-    :school_fees =>
-      "Somebody paid {whose} school fees that term. The envelope smelled of smoked fish."
     :net_mending =>
       "He taught {whom} to mend a net, and quietly did {their} knots again after dark."
     :draughts => "He lost to {whom} at draughts under the neem tree, and blamed the wind."
-    :fare => "He paid {whose} fare to the interview, and was waiting at the station to hear how it had gone."
-    :lost_child =>
-      "He found {whom} lost at Makola, and held {them} up high until {their} mother saw."
-    :roof =>
-      "He patched {whose} roof in the rains, and said that he had just been passing with a ladder."
-    :clinic => "He ran all the way to Korle Bu with {whom} on his back, the night of the fever."
-    :radio => "He carried his radio into the lane for the cup final, and hugged {whom} when the last penalty went in."
     :toy_canoe =>
       "He carved {whom} a canoe as long as a hand, and painted {their} name on the side."
     :quarrel => "He invited {whom} and {their} brother to supper, telling neither, and sat in front of the door."
     :whale => "He told {whom} about the whale. It was longer every time, and {they} never minded."
-    :greeting =>
-      "He greeted {whom} by name in {their} first week in Accra, when nobody else knew it."
-    :pushed_taxi => "He pushed {whose} stalled taxi twice round this very roundabout, singing."
-    :shirt =>
-      "He was {whose} first customer, and wore the shirt proudly, though one sleeve was longer."
-    :sitting_up =>
-      "He sat up with {whom} the night {their} father died, and knew not to say anything."
     :rain =>
       "He smelled the rain coming, and had {whose} washing in and folded before {they} got home."
     :reading => "He had {whom} read him the newspaper every day, until the stammer went. His eyes were perfect."
-    :coconut => "He caught {whom} stealing his coconuts, and pointed out the riper ones."
-    :pepper =>
-      "He told everyone that {whose} kenkey was the best in Accra, until the queue made it true."
     :wave => "They never met, but a man in {canoe(memory)} always waved back. So that was him."
     :directions => "They met just once, when {who} asked him the way. He walked {them} there."
     :seat => "A stranger once gave {whom} his seat on the tro-tro when {they} was ill. Today {they} learned his name."
@@ -96,6 +78,8 @@ fn tell(memory: Memory, name: Str, is_female: Bool) -> Text {
 }
 
 fn friends_story(memory: Memory, speaker: Voice) -> Text? {
-  particulars = try (early.particulars(memory, speaker) else at_sea.particulars(memory, speaker))
-  particulars.story(memory.version)
+  particulars = early.particulars(memory, speaker)
+    else at_sea.particulars(memory, speaker)
+    else in_town.particulars(memory, speaker)
+  (try particulars).story(memory.version)
 }
