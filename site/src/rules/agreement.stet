@@ -9,6 +9,7 @@ spec fn year_suits_story(deed: Deed, year: Int) -> Bool {
   is_abroad = 1966 <= year <= 1970
   is_grown_at_home = 1956 <= year <= 2026 and not is_abroad
   has_canoe = 1971 <= year <= 2012
+  is_old = 2013 <= year <= 2026
   match deed {
     :stolen_paddle | :crabs | :bully => 1944 <= year <= 1955
     :dancing | :first_wages | :cinema => 1956 <= year <= 1965
@@ -23,8 +24,9 @@ spec fn year_suits_story(deed: Deed, year: Int) -> Bool {
     :first_basin | :hauling_song | :turtle | :wave | :best_fish => has_canoe
     :first_trip | :kept_share | :dolphins | :small_fry | :signboard | :tuesdays => has_canoe
     :smoke_oven | :outdooring | :steering | :pushed_taxi => has_canoe
-    :graduation | :voice_notes | :goalkeeper | :shell | :last_knot | :football =>
-      2013 <= year <= 2026
+    :graduation | :voice_notes | :goalkeeper | :shell | :last_knot | :football => is_old
+    :net_mending | :draughts | :toy_canoe | :whale | :rain | :reading | :kite | :phone => is_old
+    :lantern | :seedling | :minding | :walks | :tooth | :lullaby | :advice | :portrait => is_old
     // Every other story is of a grown man, somewhere in Accra.
     else => is_grown_at_home
   }
@@ -33,17 +35,18 @@ spec fn year_suits_story(deed: Deed, year: Int) -> Bool {
 spec fn age_suits_story(deed: Deed, age: Int) -> Bool {
   match deed {
     // He carried them.
-    :homecoming | :lost_child | :clinic => age <= 10
+    :homecoming | :lost_child | :clinic | :tooth => age <= 10
     :swimming | :dolphins | :small_fry | :crabs | :bully | :first_wages | :cinema => age <= 16
-    :coconut | :bicycle | :water => age <= 16
-    :seasick_son | :taken_in | :school_fees | :toy_canoe => age < 18
+    :coconut | :bicycle | :water | :whale | :reading | :kite => age <= 16
+    :seasick_son | :taken_in | :school_fees | :toy_canoe | :lantern => age < 18
     // They had a trade, or a household.
-    :oranges | :first_basin | :shirt | :fare | :pepper => age >= 15
+    :portrait | :first_basin | :shirt | :fare | :pepper => age >= 15
     :first_trip | :signboard | :steering | :dancing | :homesick | :interpreter | :fare_home =>
       age >= 15
     :courtship | :suitor | :first_soup | :wedding_fish | :engine | :roof | :pushed_taxi => age >= 18
     :boxing | :haircut | :results | :choir => age >= 15
     :flood | :rent | :homowo | :visits | :greeting | :sitting_up => age >= 18
+    :minding | :walks | :lullaby | :advice | :draughts => age >= 18
     :tow | :kept_share | :tuesdays | :smoke_oven | :outdooring => age >= 18
     else => true
   }

@@ -81,14 +81,22 @@ pub table Deed  | need: Need     | from: Int | to: Int | youngest: Int | oldest:
   choir         | :grown_at_home | 1980      | 2022    | 16            | 40
 
   // and these from his years ashore.
-  oranges       | :grown_at_home | 1985      | 2026    | 16            | 48
   net_mending   | :retired       | 2013      | 2026    | 8             | 25
   draughts      | :retired       | 2013      | 2026    | 35            | 75
   toy_canoe     | :retired       | 2015      | 2026    | 5             | 9
-  quarrel       | :grown_at_home | 1990      | 2024    | 22            | 50
   whale         | :retired       | 2013      | 2026    | 6             | 14
   rain          | :retired       | 2013      | 2026    | 18            | 60
   reading       | :retired       | 2013      | 2025    | 9             | 15
+  kite          | :retired       | 2013      | 2025    | 6             | 12
+  phone         | :retired       | 2015      | 2025    | 11            | 22
+  lantern       | :retired       | 2013      | 2016    | 9             | 17
+  seedling      | :retired       | 2013      | 2022    | 20            | 65
+  minding       | :retired       | 2013      | 2026    | 20            | 55
+  walks         | :retired       | 2013      | 2025    | 50            | 75
+  tooth         | :retired       | 2013      | 2026    | 6             | 8
+  lullaby       | :retired       | 2013      | 2026    | 21            | 40
+  advice        | :retired       | 2013      | 2026    | 19            | 45
+  portrait      | :retired       | 2014      | 2026    | 17            | 30
 
   // Even a stranger, once told, finds that their paths had crossed.
   wave          | :own_canoe     | 1980      | 2012    | 5             | 14

@@ -42,7 +42,7 @@ pub proof fn family_memories_are_their_own(relative: Person, other: Person) {
 }
 
 fn deed_of(person: Person) -> (Deed, Size) {
-  if lots.of(person) is some(lot) { return deal(lot, :crabs, :reading) }
+  if lots.of(person) is some(lot) { return deal(lot, :crabs, :portrait) }
   match people.role(person) {
     :family => (Deed.all[person], 0)
     :band => (:paid_in_fish, 0)

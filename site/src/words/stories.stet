@@ -2,6 +2,7 @@
 import ../rules/life
 import ../rules/memories { Memory }
 import ../rules/people { Person }
+import ./friends/ashore
 import ./friends/at_sea
 import ./friends/early
 import ./friends/in_town
@@ -26,7 +27,7 @@ pub fn obituary() -> Text {
 
 fn tell(memory: Memory, name: Str, is_female: Bool) -> Text {
   speaker = Voice(name, is_female)
-  Voice { who, whom, whose, they, them, their, .. } = speaker
+  Voice { who, whom, whose, they, them, .. } = speaker
   match memory.deed {
     :courtship => "He left a red snapper at her mother's door every morning, until she came out to complain. That is why the coffin is a snapper."
     :stolen_paddle => "He borrowed their father's paddle to take her round the lighthouse, and took the scolding for them both."
@@ -52,17 +53,6 @@ fn tell(memory: Memory, name: Str, is_female: Bool) -> Text {
       "He showed {whom} how to tie one knot, and said that a net is only that, again and again."
     :paid_in_fish => "He bought the band its first horns with a season's herring, and asked for just one thing: to play loudly today."
     :rescue => "He turned {canoe(memory)} back into the storm and pulled {whom} from the sea, one of {life.rescued_count} that night."
-    :oranges => "He always overpaid for {whose} oranges, and then went deaf when {they} called out about the change."
-    :net_mending =>
-      "He taught {whom} to mend a net, and quietly did {their} knots again after dark."
-    :draughts => "He lost to {whom} at draughts under the neem tree, and blamed the wind."
-    :toy_canoe =>
-      "He carved {whom} a canoe as long as a hand, and painted {their} name on the side."
-    :quarrel => "He invited {whom} and {their} brother to supper, telling neither, and sat in front of the door."
-    :whale => "He told {whom} about the whale. It was longer every time, and {they} never minded."
-    :rain =>
-      "He smelled the rain coming, and had {whose} washing in and folded before {they} got home."
-    :reading => "He had {whom} read him the newspaper every day, until the stammer went. His eyes were perfect."
     :wave => "They never met, but a man in {canoe(memory)} always waved back. So that was him."
     :directions => "They met just once, when {who} asked him the way. He walked {them} there."
     :seat => "A stranger once gave {whom} his seat on the tro-tro when {they} was ill. Today {they} learned his name."
@@ -81,5 +71,6 @@ fn friends_story(memory: Memory, speaker: Voice) -> Text? {
   particulars = early.particulars(memory, speaker)
     else at_sea.particulars(memory, speaker)
     else in_town.particulars(memory, speaker)
+    else ashore.particulars(memory, speaker)
   (try particulars).story(memory.version)
 }
