@@ -1,7 +1,7 @@
 // The memories agree with his life and with each other. These claims are written from what the
 // stories say, in plain years. They read neither a deed's row nor `life.allows`, so that a slip
 // there can't make them true.
-import ./deeds { Deed }
+import ./deeds { Deed, Side }
 import ./memories { Memory }
 import ./people { Person }
 
@@ -12,8 +12,8 @@ spec fn year_suits_story(deed: Deed, year: Int) -> Bool {
   is_old = 2013 <= year <= 2026
   match deed {
     :stolen_paddle | :crabs | :bully => 1944 <= year <= 1955
-    :dancing | :first_wages | :cinema => 1956 <= year <= 1965
-    :letters | :homesick | :interpreter | :fare_home => is_abroad
+    :dancing | :first_wages | :cinema | :suit => 1956 <= year <= 1965
+    :letters | :homesick | :interpreter | :fare_home | :lodging => is_abroad
     :homecoming => year == 1971
     :radio => year == 1982
     :hungry_year => year == 1983
@@ -23,10 +23,11 @@ spec fn year_suits_story(deed: Deed, year: Int) -> Bool {
     :seasick_son | :suitor | :handed_canoe | :paid_in_fish | :stars | :wedding_fish => has_canoe
     :first_basin | :hauling_song | :turtle | :wave | :best_fish => has_canoe
     :first_trip | :kept_share | :dolphins | :small_fry | :signboard | :tuesdays => has_canoe
-    :smoke_oven | :outdooring | :steering | :pushed_taxi => has_canoe
+    :smoke_oven | :outdooring | :steering | :pushed_taxi | :crossing => has_canoe
     :graduation | :voice_notes | :goalkeeper | :shell | :last_knot | :football => is_old
     :net_mending | :draughts | :toy_canoe | :whale | :rain | :reading | :kite | :phone => is_old
     :lantern | :seedling | :minding | :walks | :tooth | :lullaby | :advice | :portrait => is_old
+    :bench | :recipe => is_old
     // Every other story is of a grown man, somewhere in Accra.
     else => is_grown_at_home
   }
@@ -52,10 +53,26 @@ spec fn age_suits_story(deed: Deed, age: Int) -> Bool {
   }
 }
 
+// Where two share an occasion, one may be called a child, or old.
+spec fn age_suits_side(deed: Deed, side: Side, age: Int) -> Bool {
+  match (deed, side) {
+    (:oranges | :ice | :spectacles | :cloth | :tutor | :crossing, :second) => age <= 14
+    (:letter, :first) => 9 <= age <= 15
+    (:bench, :second) | (:recipe, :first) => age >= 55
+    (:puppy | :letter, :second) => age >= 25
+    (:puppy, :first) | (:bread | :apprentice, :second) => age >= 14
+    (:oranges | :bread | :ice | :spectacles | :cloth | :bench | :tutor | :apprentice, _) =>
+      age >= 17
+    (:recipe | :suit | :lodging | :crossing, _) => age >= 17
+    else => true
+  }
+}
+
 pub proof fn each_memory_could_have_happened(person: Person) {
   spec memory = memories.of(person)
   claim year_suits_story(memory.deed, memory.year)
   claim age_suits_story(memory.deed, memory.age)
+  claim age_suits_side(memory.deed, memory.side, memory.age)
 }
 
 // Nobody who knew him says that they never met, and no stranger remembers him as a friend.

@@ -98,6 +98,22 @@ pub table Deed  | need: Need     | from: Int | to: Int | youngest: Int | oldest:
   advice        | :retired       | 2013      | 2026    | 19            | 45
   portrait      | :retired       | 2014      | 2026    | 17            | 30
 
+  // Two friends share each of these. The ages here are those of the first side.
+  oranges       | :grown_at_home | 1985      | 2024    | 18            | 48
+  bread         | :grown_at_home | 1984      | 2022    | 20            | 45
+  ice           | :grown_at_home | 1984      | 2020    | 17            | 35
+  spectacles    | :grown_at_home | 1990      | 2024    | 45            | 55
+  puppy         | :grown_at_home | 1980      | 2012    | 14            | 40
+  cloth         | :grown_at_home | 1984      | 2024    | 22            | 48
+  bench         | :retired       | 2013      | 2025    | 20            | 45
+  letter        | :grown_at_home | 1975      | 2005    | 11            | 15
+  tutor         | :grown_at_home | 1985      | 2022    | 19            | 25
+  apprentice    | :grown_at_home | 1978      | 2020    | 30            | 45
+  recipe        | :retired       | 2013      | 2025    | 58            | 78
+  suit          | :crewing       | 1958      | 1965    | 19            | 24
+  lodging       | :in_abidjan    | 1966      | 1970    | 22            | 30
+  crossing      | :own_canoe     | 1972      | 2010    | 24            | 40
+
   // Even a stranger, once told, finds that their paths had crossed.
   wave          | :own_canoe     | 1980      | 2012    | 5             | 14
   directions    | :grown_at_home | 1990      | 2026    | 16            | 40
@@ -107,4 +123,30 @@ pub table Deed  | need: Need     | from: Int | to: Int | youngest: Int | oldest:
   laugh         | :retired       | 2013      | 2026    | 6             | 30
   football      | :retired       | 2016      | 2026    | 6             | 12
   best_fish     | :own_canoe     | 1990      | 2012    | 12            | 35
+}
+
+// Each of two friends has one side of their occasion. Everyone else has the first.
+pub type Side = first | second
+
+// The youngest and the oldest that someone on this side could have been.
+pub fn Deed.ages(self, side: Side) -> (Int, Int) {
+  if side == :second and second_ages(self) is some(ages) { ages } else { (@youngest, @oldest) }
+}
+
+table second_ages(deed: Deed) -> (Int, Int)? {
+  :oranges    => (6, 11)
+  :bread      => (15, 24)
+  :ice        => (8, 13)
+  :spectacles => (9, 14)
+  :puppy      => (35, 48)
+  :cloth      => (6, 12)
+  :bench      => (66, 80)
+  :letter     => (30, 42)
+  :tutor      => (10, 14)
+  :apprentice => (15, 19)
+  :recipe     => (18, 28)
+  :suit       => (18, 24)
+  :lodging    => (17, 25)
+  :crossing   => (5, 11)
+  else        => none
 }

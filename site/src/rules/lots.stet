@@ -11,6 +11,10 @@ pub type Lot = Int where 0 <= it < count
 
 const first_friend = 36
 const stride = 1_339
+const inverse_stride = 1_157
+
+// This many lots, from 0, go in pairs: the first with the last, and so on inward.
+pub const paired = 840
 
 pub fn of(person: Person) -> Lot? {
   claim (result is not none) == (people.role(person) == :friend and not rescued.has(person))
@@ -22,4 +26,21 @@ pub fn of(person: Person) -> Lot? {
   }
 
   rank * stride % count
+}
+
+fn holder(lot: Lot) -> Person {
+  claim of(result) == lot
+
+  var person = first_friend + lot * inverse_stride % count * friend_spacing
+  for saved in rescued {
+    if saved <= person { person += friend_spacing }
+  }
+
+  person
+}
+
+// The friend who holds the other lot of a pair.
+pub fn companion(person: Person) -> Person? {
+  lot = try of(person)
+  if lot < paired { holder(paired - 1 - lot) } else { none }
 }

@@ -1,6 +1,6 @@
 // Each person's one memory of him. Nothing is stored: a memory follows from the person's number, so
 // it can't change, whenever or however they hear.
-import ./deeds { Deed }
+import ./deeds { Deed, Side }
 import ./life
 import ./lots { rescued }
 import ./people { Person, choose }
@@ -9,14 +9,14 @@ pub const oldest_mourner = 95
 
 // `age` is how old the person was at the time. Those who tell of the same deed each have a
 // different `version` of it, with its own particulars.
-pub data Memory { deed: Deed, version: Size = 0, year: Int, age: Int }
+pub data Memory { deed: Deed, version: Size = 0, side: Side = :first, year: Int, age: Int }
 
 pub fn Memory.age_today(self) -> Int { @age + life.funeral_year - @year }
 
 pub fn of(person: Person) -> Memory {
   // Every memory fits the one life, so no two disagree about where he was or what he owned.
   claim life.allows(result.deed.need, result.year)
-  claim result.deed.youngest <= result.age <= result.deed.oldest
+  claim result.deed.ages(result.side).0 <= result.age <= result.deed.ages(result.side).1
 
   // Nobody remembers him from outside his lifetime or from their own cradle, or is impossibly old.
   claim life.born <= result.year <= life.died
@@ -25,12 +25,17 @@ pub fn of(person: Person) -> Memory {
   // No more people remember being rescued than he rescued, and no fewer.
   claim (result.deed == :rescue) == rescued.has(person)
 
-  (deed, version) = deed_of(person)
+  (deed, version, side) = part_of(person)
+  (youngest, oldest) = deed.ages(side)
+
+  // The first side settles the year for both.
+  dater = if side == :second and lots.companion(person) is some(first) { first } else { person }
   Memory {
     deed,
     version,
-    year: deed.from + choose(person, :year, deed.to - deed.from + 1),
-    age: deed.youngest + choose(person, :age, deed.oldest - deed.youngest + 1),
+    side,
+    year: deed.from + choose(dater, :year, deed.to - deed.from + 1),
+    age: youngest + choose(person, :age, oldest - youngest + 1),
   }
 }
 
@@ -41,20 +46,24 @@ pub proof fn family_memories_are_their_own(relative: Person, other: Person) {
   }
 }
 
-fn deed_of(person: Person) -> (Deed, Size) {
-  if lots.of(person) is some(lot) { return deal(lot, :crabs, :portrait) }
-  match people.role(person) {
-    :family => (Deed.all[person], 0)
-    :band => (:paid_in_fish, 0)
-    :friend => (:rescue, 0)
-    :stranger => (choose_between(person, :wave, :best_fish), 0)
+fn part_of(person: Person) -> (Deed, Size, Side) {
+  match lots.of(person) {
+    some(lot) if lot >= lots.paired => deal(lot - lots.paired, :crabs, :portrait, :first)
+    some(lot) if lot < lots.paired / 2 => deal(lot, :oranges, :crossing, :first)
+    some(lot) => deal(lots.paired - 1 - lot, :oranges, :crossing, :second)
+    none => match people.role(person) {
+      :family => (Deed.all[person], 0, :first)
+      :band => (:paid_in_fish, 0, :first)
+      :friend => (:rescue, 0, :first)
+      :stranger => (choose_between(person, :wave, :best_fish), 0, :first)
+    }
   }
 }
 
 // Deals out a run of deeds as cards are dealt, with a new version on each round.
-fn deal(number: Size, first: Deed, last: Deed) -> (Deed, Size) {
+fn deal(number: Size, first: Deed, last: Deed, side: Side) -> (Deed, Size, Side) {
   count = Int(last) - Int(first) + 1
-  (Deed.all[Int(first) + number % count], number / count)
+  (Deed.all[Int(first) + number % count], number / count, side)
 }
 
 fn choose_between(person: Person, first: Deed, last: Deed) -> Deed {

@@ -1,16 +1,20 @@
 // Each memory, in words.
 import ../rules/life
+import ../rules/lots
 import ../rules/memories { Memory }
 import ../rules/people { Person }
 import ./friends/ashore
 import ./friends/at_sea
 import ./friends/early
+import ./friends/gifts
 import ./friends/in_town
 import ./names
 import ./voice { Voice, canoe }
 
 pub fn of(person: Person) -> Text {
-  tell(memories.of(person), names.familiar(person), names.is_female(person))
+  (memory, name, is_female) = (memories.of(person), names.familiar(person), names.is_female(person))
+  companion = lots.companion(person) else return tell(memory, name, is_female)
+  tell_side(memory, Voice(name, is_female), companion)
 }
 
 // When it happened, as in "1963, aged 20".
@@ -73,4 +77,10 @@ fn friends_story(memory: Memory, speaker: Voice) -> Text? {
     else in_town.particulars(memory, speaker)
     else ashore.particulars(memory, speaker)
   (try particulars).story(memory.version)
+}
+
+fn tell_side(memory: Memory, speaker: Voice, companion: Person) -> Text {
+  (other, friend) = (names.of(companion), names.familiar(companion))
+  sides = gifts.sides(memory, speaker, other, friend) else panic("every deed has its words")
+  if memory.side == :first { sides.first } else { sides.second }
 }

@@ -1,4 +1,7 @@
 import ../rules/people
+import ../town/streets
+import ./occasion { Place }
+import ./street_names
 
 test "a story has a man's name or a woman's pronoun, and the canoe of its year" {
   expect tell(Memory { deed: :engine, year: 1988, age: 30 }, "Oko", false)
@@ -102,4 +105,24 @@ test "his obituary tells of the same life as the memories do" {
   expect obituary().contains("five years from Abidjan")
   expect years.count(year => life.chapter(year) == :abroad) == 5
   expect life.canoe(1989) is some(next) and obituary().contains("the next one {next}")
+}
+
+// ## Shared occasions
+
+fn places_in(story: Str) -> List<Place> { Place.all.filter(place => story.contains(place.words)) }
+
+test "two companions name each other, and give the same year and place" {
+  var sharing = 0, on_other_streets = 0
+  for person in 0..people.population {
+    other = lots.companion(person) else continue
+    expect lots.companion(other) == person and of(person).contains(names.of(other))
+    expect names.familiar(person) != names.familiar(other) and of(person) != of(other)
+    expect numbers_in(date(person))[0] == numbers_in(date(other))[0]
+    expect places_in(of(person)).size == 1 and places_in(of(person)) == places_in(of(other))
+    sharing += 1
+    street = street_names.of(streets.street_of(person))
+    if street != street_names.of(streets.street_of(other)) { on_other_streets += 1 }
+  }
+
+  expect sharing >= 748 and on_other_streets * 10 > sharing * 9
 }
