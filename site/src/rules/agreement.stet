@@ -23,11 +23,11 @@ spec fn year_suits_story(deed: Deed, year: Int) -> Bool {
     :seasick_son | :suitor | :handed_canoe | :paid_in_fish | :stars | :wedding_fish => has_canoe
     :first_basin | :hauling_song | :turtle | :wave | :best_fish => has_canoe
     :first_trip | :kept_share | :dolphins | :small_fry | :signboard | :tuesdays => has_canoe
-    :smoke_oven | :outdooring | :steering | :pushed_taxi | :crossing => has_canoe
+    :smoke_oven | :outdooring | :steering | :pushed_taxi | :crossing | :tangle => has_canoe
     :graduation | :voice_notes | :goalkeeper | :shell | :last_knot | :football => is_old
     :net_mending | :draughts | :toy_canoe | :whale | :rain | :reading | :kite | :phone => is_old
     :lantern | :seedling | :minding | :walks | :tooth | :lullaby | :advice | :portrait => is_old
-    :bench | :recipe => is_old
+    :bench | :recipe | :serenade => is_old
     // Every other story is of a grown man, somewhere in Accra.
     else => is_grown_at_home
   }
@@ -57,13 +57,17 @@ spec fn age_suits_story(deed: Deed, age: Int) -> Bool {
 spec fn age_suits_side(deed: Deed, side: Side, age: Int) -> Bool {
   match (deed, side) {
     (:oranges | :ice | :spectacles | :cloth | :tutor | :crossing, :second) => age <= 14
+    (:window | :purse | :ladder, :first) | (:race, _) => age <= 14
+    (:serenade, :first) | (:drummer, :second) => 9 <= age <= 20
     (:letter, :first) => 9 <= age <= 15
-    (:bench, :second) | (:recipe, :first) => age >= 55
+    (:bench | :serenade, :second) | (:recipe, :first) => age >= 55
     (:puppy | :letter, :second) => age >= 25
     (:puppy, :first) | (:bread | :apprentice, :second) => age >= 14
     (:oranges | :bread | :ice | :spectacles | :cloth | :bench | :tutor | :apprentice, _) =>
       age >= 17
     (:recipe | :suit | :lodging | :crossing, _) => age >= 17
+    (:quarrel | :window | :goat | :purse | :debt | :breakdown | :fire | :ladder, _) => age >= 17
+    (:tangle | :drummer | :parcel | :shelter, _) => age >= 17
     else => true
   }
 }

@@ -22,7 +22,7 @@ pub table Deed  | need: Need     | from: Int | to: Int | youngest: Int | oldest:
   shell         | :retired       | 2024      | 2024    | 5             | 5
   last_knot     | :retired       | 2026      | 2026    | 6             | 6
 
-  // The band shares one memory, and so do those whom he saved.
+  // The band all tell of one deed, and so do those whom he saved.
   paid_in_fish  | :own_canoe     | 2009      | 2009    | 16            | 45
   rescue        | :storm         | 1988      | 1988    | 17            | 40
 
@@ -113,6 +113,20 @@ pub table Deed  | need: Need     | from: Int | to: Int | youngest: Int | oldest:
   suit          | :crewing       | 1958      | 1965    | 19            | 24
   lodging       | :in_abidjan    | 1966      | 1970    | 22            | 30
   crossing      | :own_canoe     | 1972      | 2010    | 24            | 40
+  quarrel       | :grown_at_home | 1990      | 2024    | 25            | 50
+  window        | :grown_at_home | 1978      | 2020    | 8             | 13
+  goat          | :grown_at_home | 1980      | 2022    | 18            | 45
+  purse         | :grown_at_home | 1978      | 2022    | 7             | 13
+  debt          | :grown_at_home | 1985      | 2022    | 24            | 48
+  race          | :grown_at_home | 1975      | 2022    | 6             | 11
+  breakdown     | :grown_at_home | 1982      | 2018    | 24            | 45
+  fire          | :grown_at_home | 1984      | 2020    | 22            | 48
+  ladder        | :grown_at_home | 1976      | 2018    | 6             | 10
+  serenade      | :retired       | 2013      | 2025    | 12            | 20
+  tangle        | :own_canoe     | 1974      | 2012    | 22            | 42
+  drummer       | :grown_at_home | 1978      | 2020    | 17            | 35
+  parcel        | :grown_at_home | 1980      | 2020    | 20            | 45
+  shelter       | :retired       | 2013      | 2025    | 19            | 35
 
   // Even a stranger, once told, finds that their paths had crossed.
   wave          | :own_canoe     | 1980      | 2012    | 5             | 14
@@ -148,5 +162,19 @@ table second_ages(deed: Deed) -> (Int, Int)? {
   :suit       => (18, 24)
   :lodging    => (17, 25)
   :crossing   => (5, 11)
+  :quarrel    => (25, 50)
+  :window     => (30, 48)
+  :goat       => (20, 48)
+  :purse      => (25, 46)
+  :debt       => (28, 50)
+  :race       => (6, 11)
+  :breakdown  => (18, 40)
+  :fire       => (22, 48)
+  :ladder     => (22, 44)
+  :serenade   => (62, 80)
+  :tangle     => (22, 42)
+  :drummer    => (12, 19)
+  :parcel     => (20, 45)
+  :shelter    => (19, 35)
   else        => none
 }

@@ -7,6 +7,9 @@ import ./people { Person, choose }
 
 pub const oldest_mourner = 95
 
+// His second daughter, who held the lamp in the storm.
+pub const lamp_holder: Person = 5
+
 // `age` is how old the person was at the time. Those who tell of the same deed each have a
 // different `version` of it, with its own particulars.
 pub data Memory { deed: Deed, version: Size = 0, side: Side = :first, year: Int, age: Int }
@@ -46,15 +49,22 @@ pub proof fn family_memories_are_their_own(relative: Person, other: Person) {
   }
 }
 
+// Everyone else who was at a person's occasion.
+pub fn companions(person: Person) -> List<Person> {
+  if lots.companion(person) is some(other) { return [other] }
+  if person != lamp_holder and not rescued.has(person) { return [] }
+  ([lamp_holder] + rescued[..]).filter(other => other != person)
+}
+
 fn part_of(person: Person) -> (Deed, Size, Side) {
   match lots.of(person) {
     some(lot) if lot >= lots.paired => deal(lot - lots.paired, :crabs, :portrait, :first)
-    some(lot) if lot < lots.paired / 2 => deal(lot, :oranges, :crossing, :first)
-    some(lot) => deal(lots.paired - 1 - lot, :oranges, :crossing, :second)
+    some(lot) if lot < lots.paired / 2 => deal(lot, :oranges, :shelter, :first)
+    some(lot) => deal(lots.paired - 1 - lot, :oranges, :shelter, :second)
     none => match people.role(person) {
       :family => (Deed.all[person], 0, :first)
-      :band => (:paid_in_fish, 0, :first)
-      :friend => (:rescue, 0, :first)
+      :band => (:paid_in_fish, person - people.family_size, :first)
+      :friend => (:rescue, rescued.count(saved => saved < person), :first)
       :stranger => (choose_between(person, :wave, :best_fish), 0, :first)
     }
   }

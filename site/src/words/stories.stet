@@ -5,9 +5,12 @@ import ../rules/memories { Memory }
 import ../rules/people { Person }
 import ./friends/ashore
 import ./friends/at_sea
+import ./friends/band
 import ./friends/early
 import ./friends/gifts
 import ./friends/in_town
+import ./friends/peace
+import ./friends/storm
 import ./names
 import ./voice { Voice, canoe }
 
@@ -55,8 +58,8 @@ fn tell(memory: Memory, name: Str, is_female: Bool) -> Text {
     :shell => "He gave her a shell, and said that she could ring him on it at any time."
     :last_knot =>
       "He showed {whom} how to tie one knot, and said that a net is only that, again and again."
-    :paid_in_fish => "He bought the band its first horns with a season's herring, and asked for just one thing: to play loudly today."
-    :rescue => "He turned {canoe(memory)} back into the storm and pulled {whom} from the sea, one of {life.rescued_count} that night."
+    :paid_in_fish => band.story(memory.version, speaker)
+    :rescue => storm.story(memory, speaker)
     :wave => "They never met, but a man in {canoe(memory)} always waved back. So that was him."
     :directions => "They met just once, when {who} asked him the way. He walked {them} there."
     :seat => "A stranger once gave {whom} his seat on the tro-tro when {they} was ill. Today {they} learned his name."
@@ -81,6 +84,8 @@ fn friends_story(memory: Memory, speaker: Voice) -> Text? {
 
 fn tell_side(memory: Memory, speaker: Voice, companion: Person) -> Text {
   (other, friend) = (names.of(companion), names.familiar(companion))
-  sides = gifts.sides(memory, speaker, other, friend) else panic("every deed has its words")
+  sides = gifts.sides(memory, speaker, other, friend)
+    else peace.sides(memory, speaker, other, friend)
+    else panic("every deed has its words")
   if memory.side == :first { sides.first } else { sides.second }
 }

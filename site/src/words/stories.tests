@@ -1,3 +1,4 @@
+import ../rules/deeds { Deed, Side }
 import ../rules/people
 import ../town/streets
 import ./occasion { Place }
@@ -125,4 +126,81 @@ test "two companions name each other, and give the same year and place" {
   }
 
   expect sharing >= 748 and on_other_streets * 10 > sharing * 9
+}
+
+// What's left of a story without its names, its pronouns and its figures. A place or a canoe counts
+// as a name, and so does any other word that has a capital.
+fn bare_words(story: Str) -> List<Text> {
+  words = story.replace(",", "").replace(".", "").replace(":", "").split(' ').list()
+  words
+    .map(word => Text(word))
+    .filter(
+      word => word == word.lower_ascii()
+        and word.to_int() is none
+        and word is not ("he" | "him" | "his" | "she" | "her")
+    )
+}
+
+test "each story of an occasion has more in common with its companion's than with any other's" {
+  var tellers = Map<(Deed, Side), List<(Person, Set<Text>)>>()
+  for person in 0..people.population {
+    if lots.companion(person) is none { continue }
+    memory = memories.of(person)
+    words = Set.of(bare_words(of(person)))
+    tellers.get_or_insert((memory.deed, memory.side), []).push((person, words))
+  }
+
+  expect tellers.size == 56
+  for (deed, side), listed in tellers {
+    others = tellers.get((deed, if side == :first { Side.second } else { :first })) else []
+    for (person, words) in listed {
+      likest =
+        others.max_by(((_, theirs)) => theirs.count(word => words.has(word)) * 2 - theirs.size)
+      expect likest?.0 == lots.companion(person)
+    }
+  }
+}
+
+test "the five he saved are who they were, and each tells of the lamp on the beach" {
+  saved = read_everyone().filter(reading => reading.story.contains("from the sea"))
+  introductions = saved.map(reading => {
+    street = street_names.of(streets.street_of(reading.person))
+    "{names.of(reading.person)}, {street}, {date(reading.person)}"
+  })
+
+  expect introductions == [
+    "Prosper Kotei, Harbour Street, 1988, aged 29",
+    "Lamptey Ablorh, Station Road, 1988, aged 40",
+    "Godfred Aryee, Lighthouse Road, 1988, aged 26",
+    "Odarkor Ashong, Liberty Avenue, 1988, aged 24",
+    "Senyo Kpodo, Carpenters' Lane, 1988, aged 31",
+  ]
+  expect saved.all(reading => reading.story.contains("Naa Okaitso's lamp on the beach"))
+  expect memories.companions(5) == saved.map(reading => reading.person)
+  expect of(5).starts_with("She held a lamp on the beach") and date(5) == "1988, aged 13"
+}
+
+// ## Memories of their own
+
+fn read_those_who_knew_him() -> List<Reading> {
+  read_everyone().filter(reading => people.role(reading.person) != :stranger)
+}
+
+test "no two who knew him have the same story, whatever the names, and none is over 45 words" {
+  var seen = Map<List<Text>, Person>()
+  for reading in read_those_who_knew_him() {
+    expect seen.get_or_insert(bare_words(reading.story), reading.person) == reading.person
+    expect reading.story.split(' ').list().size <= 45
+  }
+
+  expect seen.size == 2_279
+}
+
+test "his friends tell of at least 90 deeds, and at most 30 tell of any one" {
+  var tellers = Map<Deed, Int>()
+  for person in 0..people.population {
+    if people.role(person) == :friend { tellers.get_or_insert(memories.of(person).deed, 0) += 1 }
+  }
+
+  expect tellers.size >= 90 and tellers.all((_, count) => count <= 30)
 }
