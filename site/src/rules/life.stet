@@ -1,6 +1,7 @@
 // The fisherman's life, which every memory has to agree with. He is invented.
 
 pub const name = "Ataa Nii Okaija"
+pub const short_name = "Nii Okaija"
 pub const born = 1938
 pub const died = 2026
 pub const funeral_year = 2027

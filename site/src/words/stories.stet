@@ -17,7 +17,7 @@ import ./voice { Voice, canoe }
 pub fn of(person: Person) -> Text {
   (memory, name, is_female) = (memories.of(person), names.familiar(person), names.is_female(person))
   companion = lots.companion(person) else return tell(memory, name, is_female)
-  tell_side(memory, Voice(name, is_female), companion)
+  tell_side(memory, Voice(name, is_female), names.of(companion))
 }
 
 // When it happened, as in "1963, aged 20".
@@ -82,10 +82,9 @@ fn friends_story(memory: Memory, speaker: Voice) -> Text? {
   (try particulars).story(memory.version)
 }
 
-fn tell_side(memory: Memory, speaker: Voice, companion: Person) -> Text {
-  (other, friend) = (names.of(companion), names.familiar(companion))
-  sides = gifts.sides(memory, speaker, other, friend)
-    else peace.sides(memory, speaker, other, friend)
+fn tell_side(memory: Memory, speaker: Voice, other: Str) -> Text {
+  sides = gifts.sides(memory, speaker, other)
+    else peace.sides(memory, speaker, other)
     else panic("every deed has its words")
   if memory.side == :first { sides.first } else { sides.second }
 }

@@ -11,6 +11,15 @@ test "a story has a man's name or a woman's pronoun, and the canoe of its year" 
     .starts_with("He lent her the engine from Still Grateful")
 }
 
+test "a friend's story says who the fisherman is, if it starts with another man" {
+  for reading in read_everyone() {
+    if people.role(reading.person) == :stranger { continue }
+    if reading.story.starts_with(names.familiar(reading.person)) {
+      expect reading.story.contains("Nii Okaija")
+    }
+  }
+}
+
 test "the family's names line up with their stories" {
   expect names.of(0) == "Naa Dedei" and date(0) == "1963, aged 20"
   expect names.of(10) == "Dr Ayele" and of(10).contains("her graduation")

@@ -2,40 +2,37 @@
 import ../rules/life
 import ../rules/memories { Memory }
 
-// "He" is the fisherman. So that a man isn't taken for him, `teller`, `who`, `whom` and `whose`
-// give his name, and one of those comes before `they`, `them` or `their`. `teller` starts a
-// sentence.
+// In a woman's story, "he" can only be the fisherman. In a man's, each of the two is named when
+// he's first mentioned, unless the fisherman comes first. So only `they`, `them` and `their` are
+// always pronouns. `teller` and `fisherman` start a sentence.
 pub data Voice {
-  teller: Text,
-  who: Text,
-  whom: Text,
-  whose: Text,
-  they: Text,
-  them: Text,
-  their: Text,
+  teller: Text = "She",
+  who: Text = "she",
+  whom: Text = "her",
+  whose: Text = "her",
+  they: Text = "she",
+  them: Text = "her",
+  their: Text = "her",
+  fisherman: Text = "He",
+  he: Text = "he",
+  him: Text = "him",
+  his: Text = "his",
 }
 
 pub fn Voice.new(name: Str, is_female: Bool) -> Voice {
-  if is_female {
-    Voice {
-      teller: "She",
-      who: "she",
-      whom: "her",
-      whose: "her",
-      they: "she",
-      them: "her",
-      their: "her",
-    }
-  } else {
-    Voice {
-      teller: name,
-      who: name,
-      whom: name,
-      whose: "{name}'s",
-      they: "he",
-      them: "him",
-      their: "his",
-    }
+  if is_female { return Voice {} }
+  Voice {
+    teller: name,
+    who: name,
+    whom: name,
+    whose: "{name}'s",
+    they: "he",
+    them: "him",
+    their: "his",
+    fisherman: life.short_name,
+    he: life.short_name,
+    him: life.short_name,
+    his: "{life.short_name}'s",
   }
 }
 

@@ -3,15 +3,15 @@ import ../../rules/memories { Memory }
 import ../voice { Particulars, Voice }
 
 pub fn particulars(memory: Memory, speaker: Voice) -> Particulars? {
-  Voice { teller, who, whom, whose, they, them, their } = speaker
+  Voice { teller, who, whom, whose, they, them, their, fisherman, he, him, his } = speaker
   match memory.deed {
     :net_mending => Particulars {
       openings: [
         "He taught {whom} to mend a net, and quietly did {their} knots again after dark.",
         "He whittled {whom} a netting needle from a toothbrush, and showed {them} how to mend.",
         "He tore a good net on purpose, so that {who} would have something easy to mend.",
-        "In a first lesson at mending, {who} netted {their} own foot. He admired the knot.",
-        "{teller} is left-handed, so he learned to mend nets backward, in order to teach {them}.",
+        "In a first lesson at mending, {who} netted {their} own foot. {fisherman} admired the knot.",
+        "{teller} is left-handed, so {he} learned to mend nets backward, in order to teach {them}.",
       ],
       endings: [
         "He said that a net is mostly holes, and the art is in choosing which.",
@@ -25,9 +25,9 @@ pub fn particulars(memory: Memory, speaker: Voice) -> Particulars? {
       openings: [
         "He lost to {whom} at draughts under the neem tree, every day for a year.",
         "He played draughts with {whom} on a board missing three pieces, and used groundnuts, and ate them.",
-        "When {whose} sight was failing, he cut notches in the black draughts so that they could play on.",
+        "When {whose} sight was failing, {he} cut notches in the black draughts so that they could play on.",
         "He spent forty minutes on one move against {whom} at draughts, and turned out to be asleep.",
-        "The day {who} retired, he appeared at the gate with a draughts board, and no explanation.",
+        "The day {who} retired, {he} appeared at the gate with a draughts board, and no explanation.",
       ],
       endings: [
         "He blamed every defeat on the wind.",
@@ -43,7 +43,7 @@ pub fn particulars(memory: Memory, speaker: Voice) -> Particulars? {
         "He made {whom} a boat from a sardine tin, with a sail cut from his handkerchief.",
         "He turned {whose} broken sandal into a ship, with a crew of bottle tops.",
         "He hollowed a coconut husk into a boat for {whom}, and gave it an anchor.",
-        "When {whose} paper boat sank, he built {them} one of cork that couldn't.",
+        "When {whose} paper boat sank, {he} built {them} one of cork that couldn't.",
       ],
       endings: [
         "They launched it in a puddle, with a speech.",
@@ -90,7 +90,7 @@ pub fn particulars(memory: Memory, speaker: Voice) -> Particulars? {
         "He had {whom} read him the newspaper every day, until the stammer went.",
         "He kept losing his glasses, so that {who}, who hated reading, had to read him the football.",
         "He paid {whom} a toffee a page to read him a book about pirates.",
-        "{teller} was bottom of the class in reading, so he needed help with every signboard in Jamestown.",
+        "{teller} was bottom of the class in reading, so {he} needed help with every signboard in Jamestown.",
         "He had {whom} read him the tide tables aloud, with feeling.",
       ],
       endings: [
@@ -107,7 +107,7 @@ pub fn particulars(memory: Memory, speaker: Voice) -> Particulars? {
         "He flew {whose} kite on his longest fishing line, until it was only a dot.",
         "He got {whose} kite down from the mast of a canoe, with one cast of a hand line.",
         "He made {whom} a kite in the shape of a ray, with a tail of old neckties.",
-        "{teller} had a kite that wouldn't fly, until he took one look and moved the knot.",
+        "{teller} had a kite that wouldn't fly, until {he} took one look and moved the knot.",
       ],
       endings: [
         "He said that he was fishing for clouds.",
@@ -119,11 +119,11 @@ pub fn particulars(memory: Memory, speaker: Voice) -> Particulars? {
     }
     :phone => Particulars {
       openings: [
-        "{teller} taught him to use a phone, and received forty pictures of his ear.",
+        "{teller} taught {him} to use a phone, and received forty pictures of his ear.",
         "He asked {whom} how to make a video call, and then held the phone up to the sea.",
-        "{teller} showed him his own roof on a phone's map, and he went outside to wave.",
+        "{teller} showed {him} his own roof on a phone's map, and he went outside to wave.",
         "He had {whom} teach him to send a message. It said Fish, and took an hour.",
-        "{teller} put {their} number in his phone, and he rang from across the yard to say thank you.",
+        "{teller} put {their} number in {his} phone, and he rang from across the yard to say thank you.",
       ],
       endings: [
         "He introduced {whom} to everyone as his professor.",
@@ -139,7 +139,7 @@ pub fn particulars(memory: Memory, speaker: Voice) -> Particulars? {
         "He found {whom} doing sums under a streetlight, and carried out a table and chair.",
         "All through the power cuts, he held a torch over {whose} exercise book.",
         "He rigged a bulb to a boat battery, so that {who} could study through the blackouts.",
-        "{teller} was studying by a candle stub, until he left a solar lamp on the step.",
+        "{teller} was studying by a candle stub, until {he} left a solar lamp on the step.",
       ],
       endings: [
         "He said that he knew what one light could do.",
@@ -155,7 +155,7 @@ pub fn particulars(memory: Memory, speaker: Voice) -> Particulars? {
         "He brought {whom} a mango seedling in a milk tin, for a yard with no shade.",
         "He nursed {whose} dying lime tree back to life, with fish heads.",
         "He grew {whom} an almond tree from a seed that had washed up.",
-        "When the goats ate {whose} young pawpaw, he planted another, and put a net round it.",
+        "When the goats ate {whose} young pawpaw, {he} planted another, and put a net round it.",
       ],
       endings: [
         "He used to stop by and have a word with it.",
@@ -183,10 +183,10 @@ pub fn particulars(memory: Memory, speaker: Voice) -> Particulars? {
     }
     :walks => Particulars {
       openings: [
-        "After {whose} stroke he walked with {them} every morning, one lamp post farther each week.",
-        "{teller} wouldn't be seen with a walking stick, so he took to using one too.",
+        "After {whose} stroke {he} walked with {them} every morning, one lamp post farther each week.",
+        "{teller} wouldn't be seen with a walking stick, so {he} took to using one too.",
         "He strung a rope from {whose} bed to the gate, so that {they} could walk it hand over hand.",
-        "When {whose} hip was mending, he challenged {them} to a race to the corner.",
+        "When {whose} hip was mending, {he} challenged {them} to a race to the corner.",
         "He cut down a paddle to make {whom} a crutch, and came daily to see it used.",
       ],
       endings: [
@@ -200,9 +200,9 @@ pub fn particulars(memory: Memory, speaker: Voice) -> Particulars? {
     :tooth => Particulars {
       openings: [
         "He drew {whose} loose tooth with a thread of fishing line, while asking about something else.",
-        "{teller} was ashamed of a missing tooth, so he grinned and showed {them} five gaps of his own.",
+        "{teller} was ashamed of a missing tooth, so {he} grinned and showed {them} five gaps of his own.",
         "He traded {whom} a shark's tooth for a milk tooth, and said that he had the better bargain.",
-        "{teller} lost a milk tooth in the sand, and he sieved half the beach for it.",
+        "{teller} lost a milk tooth in the sand, and {he} sieved half the beach for it.",
         "He lifted {whom} up to throw a milk tooth onto the roof, for luck.",
       ],
       endings: [
@@ -215,7 +215,7 @@ pub fn particulars(memory: Memory, speaker: Voice) -> Particulars? {
     }
     :lullaby => Particulars {
       openings: [
-        "{teller} had a baby who wouldn't sleep, until he rocked it like a canoe at anchor.",
+        "{teller} had a baby who wouldn't sleep, until {he} rocked it like a canoe at anchor.",
         "He walked {whose} colicky baby up and down the lane at two in the morning.",
         "He slung a scrap of net from {whose} rafters, and the baby slept in it at once.",
         "He quieted {whose} screaming baby by reciting the names of fish.",
@@ -231,11 +231,11 @@ pub fn particulars(memory: Memory, speaker: Voice) -> Particulars? {
     }
     :advice => Particulars {
       openings: [
-        "{teller} asked him whether to go abroad. He handed {them} a tangled line, and let {them} talk.",
-        "{teller} came to him with a broken heart, and he took {them} to watch the tide come back.",
-        "{teller} brought him an angry letter to approve. He used it to wrap a fish.",
-        "{teller} asked him whether to marry. He asked who it was that {they} wanted to tell about the day.",
-        "{teller} had two job offers, so he tossed a shell, and asked which way {they} had hoped it would fall.",
+        "{teller} asked {him} whether to go abroad. He handed {them} a tangled line, and let {them} talk.",
+        "{teller} came to {him} with a broken heart, and he took {them} to watch the tide come back.",
+        "{teller} brought {him} an angry letter to approve. He used it to wrap a fish.",
+        "{teller} asked {him} whether to marry. He asked who it was that {they} wanted to tell about the day.",
+        "{teller} had two job offers, so {he} tossed a shell, and asked which way {they} had hoped it would fall.",
       ],
       endings: [
         "By sunset {who} knew what to do.",
@@ -248,9 +248,9 @@ pub fn particulars(memory: Memory, speaker: Voice) -> Particulars? {
     :portrait => Particulars {
       openings: [
         "He sat for {whose} first portrait, and held a fish up for three hours.",
-        "{teller} had a camera and no customers, so he posed in each of his hats.",
+        "{teller} had a camera and no customers, so {he} posed in each of his hats.",
         "He let {whom} draw his hands, and told {them} where each scar came from.",
-        "{teller} asked to photograph him at his nets. He went home and came back in kente.",
+        "{teller} asked to photograph {him} at his nets. He went home and came back in kente.",
         "He kept laughing while {who} tried to paint him, so that is how {they} painted him.",
       ],
       endings: [

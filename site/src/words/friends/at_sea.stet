@@ -3,14 +3,14 @@ import ../../rules/memories { Memory }
 import ../voice { Particulars, Voice, canoe }
 
 pub fn particulars(memory: Memory, speaker: Voice) -> Particulars? {
-  Voice { teller, who, whom, whose, they, them, their } = speaker
+  Voice { teller, who, whom, whose, they, them, their, fisherman, he, his, .. } = speaker
   match memory.deed {
     :swimming => Particulars {
       openings: [
         "He taught {whom} to swim behind the breakwater, with one hand under {their} back.",
         "He taught {whom} to swim in the lagoon, with an empty gallon tied under each arm.",
         "He taught {whom} to swim by walking backward through the shallows, holding out a toffee.",
-        "{teller} was afraid of the surf, so he spent a month of evenings teaching {them} to float.",
+        "{teller} was afraid of the surf, so {he} spent a month of evenings teaching {them} to float.",
         "He taught {whom} to swim on the end of a net rope, paying it out a foot each day.",
       ],
       endings: [
@@ -24,10 +24,10 @@ pub fn particulars(memory: Memory, speaker: Voice) -> Particulars? {
     :engine => Particulars {
       openings: [
         "He lent {whom} the engine from {canoe(memory)} for a week, and said that he felt like paddling.",
-        "When {whose} engine seized at the height of the herring, he carried his own across the beach.",
-        "A thief took {whose} engine. By dawn his was bolted on in its place.",
+        "When {whose} engine seized at the height of the herring, {he} carried his own across the beach.",
+        "A thief took {whose} engine. By dawn {he} had bolted his own on in its place.",
         "He lent {whom} his engine until {they} could buy one, and claimed that its noise annoyed him.",
-        "{teller} dropped an engine in the harbour. He lent {them} his, with a stronger rope.",
+        "{teller} dropped an engine in the harbour. {fisherman} lent {them} his, with a stronger rope.",
       ],
       endings: [
         "He would take nothing for it but one small fish.",
@@ -41,7 +41,7 @@ pub fn particulars(memory: Memory, speaker: Voice) -> Particulars? {
       openings: [
         "In the hungry year he sold nothing from {canoe(memory)}. There was a fish at {whose} door each week.",
         "In the hungry year he kept hanging herring on {whose} gate, and blaming the cat.",
-        "{teller} fainted in a bread queue in the hungry year. From then on he sent soup.",
+        "{teller} fainted in a bread queue in the hungry year. From then on {he} sent soup.",
         "In the hungry year he asked {whom} to taste his fish every evening, in case it was off.",
         "In the hungry year he paid {whom} a mackerel a day to guard a paddle.",
       ],
@@ -72,10 +72,10 @@ pub fn particulars(memory: Memory, speaker: Voice) -> Particulars? {
     :wedding_fish => Particulars {
       openings: [
         "He brought all the fish for {whose} wedding, in a line of basins that stopped the traffic.",
-        "The caterer ran off before {whose} wedding, so he fished all night and fried all morning.",
-        "{teller} couldn't afford a wedding feast, until he reported catching too many lobsters by mistake.",
+        "The caterer ran off before {whose} wedding, so {he} fished all night and fried all morning.",
+        "{teller} couldn't afford a wedding feast, until {he} reported catching too many lobsters by mistake.",
         "He came to {whose} wedding with a barracuda over his shoulder, tied with a ribbon.",
-        "{teller} invited forty to the wedding, and two hundred came. He slipped out and emptied his smokehouse.",
+        "{teller} invited forty to the wedding, and two hundred came. {fisherman} slipped out and emptied his smokehouse.",
       ],
       endings: [
         "He was the last to stop dancing.",
@@ -88,10 +88,10 @@ pub fn particulars(memory: Memory, speaker: Voice) -> Particulars? {
     :first_basin => Particulars {
       openings: [
         "He gave {whom} a first basin of fish on credit, when nobody else would.",
-        "{teller} came to the beach with an empty basin and no money. He filled it, and said to pay on a good day.",
+        "{teller} came to the beach with an empty basin and no money. {fisherman} filled it, and said to pay on a good day.",
         "He started {whom} in trade with a tray of herring, and lessons in shouting.",
-        "The big traders kept elbowing {whom} aside, so he took to selling to {them} first.",
-        "{teller} let {their} first basin of fish spoil in the sun. He gave {them} another, and some ice.",
+        "The big traders kept elbowing {whom} aside, so {he} took to selling to {them} first.",
+        "{teller} let {their} first basin of fish spoil in the sun. {fisherman} gave {them} another, and some ice.",
       ],
       endings: [
         "Now {who} has a cold store.",
@@ -106,8 +106,8 @@ pub fn particulars(memory: Memory, speaker: Voice) -> Particulars? {
         "He put {whom} on the rope to haul in {canoe(memory)}, and let {them} lead the song.",
         "He heard {whom} humming at the back of the hauling line, and hushed forty men to listen.",
         "He made up a verse about {whom} for the hauling song, and the whole rope sang it.",
-        "{teller} was too slight to pull, so he gave {them} the bell that keeps the haulers in time.",
-        "{teller} forgot the words of the hauling song, so he roared out some worse ones.",
+        "{teller} was too slight to pull, so {he} gave {them} the bell that keeps the haulers in time.",
+        "{teller} forgot the words of the hauling song, so {he} roared out some worse ones.",
       ],
       endings: [
         "He swore that the load had never felt lighter.",
@@ -135,11 +135,11 @@ pub fn particulars(memory: Memory, speaker: Voice) -> Particulars? {
     }
     :first_trip => Particulars {
       openings: [
-        "{teller} was sick over his feet on {their} first trip in {canoe(memory)}.",
+        "{teller} was sick over {his} feet on {their} first trip in {canoe(memory)}.",
         "On a first morning in his crew, {who} threw the anchor over with no rope on it.",
-        "On a first trip out to sea, {who} lost a paddle, a bucket and the whole crew's lunch.",
-        "{teller} fell asleep on {their} first night's watch, and the net drifted halfway to Tema.",
-        "New to the crew, {who} cast the net beautifully, and caught the cook.",
+        "He took {whom} out to sea once, and it cost him a paddle, a bucket and the whole crew's lunch.",
+        "He trusted {whom} with a first night's watch, and woke to find the net halfway to Tema.",
+        "He gave {whom} a first try with the cast net, and {they} caught the cook.",
       ],
       endings: [
         "He said that he had done the same, and twice.",
@@ -152,9 +152,9 @@ pub fn particulars(memory: Memory, speaker: Voice) -> Particulars? {
     :tow => Particulars {
       openings: [
         "He left a fine shoal to tow {whose} canoe home, with a split plank.",
-        "{teller} ran out of fuel beyond sight of land. He had noticed who wasn't back, and came looking.",
+        "{teller} ran out of fuel beyond sight of land. {fisherman} had noticed who wasn't back, and came looking.",
         "He found {whose} canoe circling in the harmattan haze, and led it in by banging a pot.",
-        "When {whose} rudder oar snapped, he lashed the two canoes together and brought both in.",
+        "When {whose} rudder oar snapped, {he} lashed the two canoes together and brought both in.",
         "He spent a whole tide dragging {whose} canoe off a sandbar.",
       ],
       endings: [
@@ -167,11 +167,11 @@ pub fn particulars(memory: Memory, speaker: Voice) -> Particulars? {
     }
     :kept_share => Particulars {
       openings: [
-        "{teller} broke a leg and missed a whole season in his crew. A share still came every evening.",
-        "While {who} lay ill with fever, he went on counting {them} in the crew.",
-        "{teller} left the crew for three months to nurse {their} mother, and he sent {their} share by lorry.",
-        "A hook laid open {whose} hand, so he paid {them} to sit on the beach and criticize.",
-        "When {whose} back gave out, he made {them} keeper of the crew's lunch, on full pay.",
+        "{teller} broke a leg and missed a whole season in {his} crew. A share still came every evening.",
+        "While {who} lay ill with fever, {he} went on counting {them} in the crew.",
+        "{teller} left the crew for three months to nurse {their} mother, and {he} sent {their} share by lorry.",
+        "A hook laid open {whose} hand, so {he} paid {them} to sit on the beach and criticize.",
+        "When {whose} back gave out, {he} made {them} keeper of the crew's lunch, on full pay.",
       ],
       endings: [
         "It came out of his own share, as {who} learned only today.",
@@ -186,7 +186,7 @@ pub fn particulars(memory: Memory, speaker: Voice) -> Particulars? {
         "He took {whom} out in {canoe(memory)} to see the dolphins, and introduced them one by one.",
         "He showed {whom} how to call dolphins, by drumming on the hull.",
         "He held {whom} over the bow by the belt, so that a dolphin could have a look.",
-        "{teller} didn't believe in dolphins, so he paddled {them} out to argue with one.",
+        "{teller} didn't believe in dolphins, so {he} paddled {them} out to argue with one.",
         "He stopped hauling when the dolphins came, and lifted {whom} up to count them.",
       ],
       endings: [
@@ -216,7 +216,7 @@ pub fn particulars(memory: Memory, speaker: Voice) -> Particulars? {
     :signboard => Particulars {
       openings: [
         "He gave {whom} a first job as a painter: an eye on each side of {canoe(memory)}.",
-        "Nobody would hire {whom} to paint signs, so he ordered a proverb for every paddle.",
+        "Nobody would hire {whom} to paint signs, so {he} ordered a proverb for every paddle.",
         "He had {whom} paint a rooster on his fish box. It came out like a goat, and he ordered another.",
         "He saw {whom} drawing in the sand, and came back with three tins of boat paint.",
         "He asked {whom} to paint a flag for his canoe, with anything on it but a fish.",
@@ -247,9 +247,9 @@ pub fn particulars(memory: Memory, speaker: Voice) -> Particulars? {
     }
     :smoke_oven => Particulars {
       openings: [
-        "When the rains melted {whose} smoking oven, he trod the clay for a new one himself.",
+        "When the rains melted {whose} smoking oven, {he} trod the clay for a new one himself.",
         "He saw the smoke reddening {whose} eyes, and built {them} an oven with a proper draught.",
-        "{teller} had fish to smoke and no firewood, until he came up the lane dragging half a tree.",
+        "{teller} had fish to smoke and no firewood, until {he} came up the lane dragging half a tree.",
         "He turned {whose} smoking racks all night, so that {they} could sleep for once.",
         "He rewired every one of {whose} smoking trays, between one tide and the next.",
       ],
@@ -264,10 +264,10 @@ pub fn particulars(memory: Memory, speaker: Voice) -> Particulars? {
     :outdooring => Particulars {
       openings: [
         "He came straight from his canoe to the naming of {whose} first child, at dawn and dripping.",
-        "{teller} had no elder in town to name {their} baby, so he put on his cloth and stood in.",
-        "For the naming of {whose} twins, he brought two snappers of exactly the same size.",
-        "When {whose} baby was named, he brought a little hammock that he had knotted at sea.",
-        "{teller} had nothing to serve at {their} baby's naming, until he arrived with a sack of crabs.",
+        "{teller} had no elder in town to name {their} baby, so {he} put on his cloth and stood in.",
+        "For the naming of {whose} twins, {he} brought two snappers of exactly the same size.",
+        "When {whose} baby was named, {he} brought a little hammock that he had knotted at sea.",
+        "{teller} had nothing to serve at {their} baby's naming, until {he} arrived with a sack of crabs.",
       ],
       endings: [
         "He wept more than anyone in a cradle.",

@@ -3,13 +3,13 @@ import ../../rules/memories { Memory }
 import ../voice { Particulars, Voice }
 
 pub fn particulars(memory: Memory, speaker: Voice) -> Particulars? {
-  Voice { teller, who, whom, whose, them, their, .. } = speaker
+  Voice { teller, who, whom, whose, them, their, fisherman, he, .. } = speaker
   match memory.deed {
     :crabs => Particulars {
       openings: [
         "He showed {whom} where the crabs hide under the jetty, a secret worth a fortune.",
         "He and {who} raced crabs on the lighthouse steps, and he always took the lame one.",
-        "When a crab had {whom} by the thumb, he talked it into letting go.",
+        "When a crab had {whom} by the thumb, {he} talked it into letting go.",
         "He let {whom} carry the lantern when the big children went crabbing.",
         "He made {whom} a crab trap out of a milk tin and his own bootlace.",
       ],
@@ -23,11 +23,11 @@ pub fn particulars(memory: Memory, speaker: Voice) -> Particulars? {
     }
     :bully => Particulars {
       openings: [
-        "A bully took {whose} marbles, so he won them back, one at a time.",
+        "A bully took {whose} marbles, so {he} won them back, one at a time.",
         "He walked {whom} past the bullies' corner every day, pretending that it was on his way.",
-        "When the others mocked {whose} limp, he picked {them} first for his side.",
+        "When the others mocked {whose} limp, {he} picked {them} first for his side.",
         "He told the whole lane that {who} was his cousin, and the teasing stopped.",
-        "The big children put {whose} cap on a roof. He climbed up, and bowed from the top.",
+        "The big children put {whose} cap on a roof. {fisherman} climbed up, and bowed from the top.",
       ],
       endings: [
         "He was all knees and ears, and afraid of nobody.",
@@ -43,7 +43,7 @@ pub fn particulars(memory: Memory, speaker: Voice) -> Particulars? {
         "They couldn't afford the dance hall, so he taught {whom} the steps outside, under its window.",
         "He found {whom} hiding behind a pillar at the dance, and wouldn't hear of it.",
         "He taught {whom} to dance on wet sand, so that they could go back and check the footprints.",
-        "{teller} fell flat in the middle of the dance floor, so he fell too, and called it the new step.",
+        "{teller} fell flat in the middle of the dance floor, so {he} fell too, and called it the new step.",
       ],
       endings: [
         "He smelled of herring and his uncle's hair oil.",
@@ -71,7 +71,7 @@ pub fn particulars(memory: Memory, speaker: Voice) -> Particulars? {
     }
     :cinema => Particulars {
       openings: [
-        "{teller} had no sixpence for the cinema, so he came out and acted the whole film.",
+        "{teller} had no sixpence for the cinema, so {he} came out and acted the whole film.",
         "He stood an hour with {whom} on his shoulders, to see a film over the cinema wall.",
         "He took {whom} to a first film, and explained that the train couldn't get out.",
         "He paid for {whose} seat at the cinema with a string of fish.",
@@ -90,7 +90,7 @@ pub fn particulars(memory: Memory, speaker: Voice) -> Particulars? {
         "He found {whom} homesick in Abidjan, and spoke Ga with {them} until morning.",
         "He searched every market in Abidjan for corn dough, to make {whom} kenkey from home.",
         "In a hot room in Abidjan, he walked {whom} through Accra from memory, door by door.",
-        "On {whose} first Christmas in Abidjan, he arrived with a chicken and a paper hat.",
+        "On {whose} first Christmas in Abidjan, {he} arrived with a chicken and a paper hat.",
         "He took {whom} to the shore in Abidjan, and pointed out that it was the same water as at home.",
       ],
       endings: [
@@ -106,7 +106,7 @@ pub fn particulars(memory: Memory, speaker: Voice) -> Particulars? {
         "He talked {whom} past a gendarme in Abidjan, with eleven words of French.",
         "He went with {whom} to a doctor in Abidjan, and mimed the symptoms.",
         "He got {whom} a job in Abidjan, by praising {them} to a foreman in dreadful French.",
-        "When a landlord in Abidjan kept {whose} deposit, he went along to interpret.",
+        "When a landlord in Abidjan kept {whose} deposit, {he} went along to interpret.",
         "He bargained for {whose} sewing machine in Abidjan, using only the French for fish and friend.",
       ],
       endings: [
@@ -119,11 +119,11 @@ pub fn particulars(memory: Memory, speaker: Voice) -> Particulars? {
     }
     :fare_home => Particulars {
       openings: [
-        "Word reached {whom} in Abidjan that {their} mother was ill. He opened his savings tin for the fare home.",
-        "{teller} was robbed of everything in Abidjan. He put {them} on the Accra lorry, with the fare and a loaf.",
-        "{teller} was stranded in Abidjan, and too proud to say so. A ticket home turned up in {their} shoe.",
+        "Word reached {whom} in Abidjan that {their} mother was ill. {fisherman} opened his savings tin for the fare home.",
+        "{teller} was robbed of everything in Abidjan. {fisherman} put {them} on the Accra lorry, with the fare and a loaf.",
+        "{teller} was stranded in Abidjan, and too proud to say so. {fisherman} hid a ticket home in {their} shoe.",
         "He paid {whose} way home for a sister's wedding, while he stayed in Abidjan and worked.",
-        "When {whose} trade failed in Abidjan, he paid for the journey home, and for presents to arrive with.",
+        "When {whose} trade failed in Abidjan, {he} paid for the journey home, and for presents to arrive with.",
       ],
       endings: [
         "That money was meant for his canoe.",

@@ -3,9 +3,9 @@ import ../../rules/memories { Memory }
 import ../occasion { Sides, detail, other_detail, place_of }
 import ../voice { Voice }
 
-// `other` is the companion's whole name, and `friend` is their first.
-pub fn sides(memory: Memory, speaker: Voice, other: Str, friend: Str) -> Sides? {
-  Voice { teller, whom, whose, they, them, their, .. } = speaker
+// `other` is the companion's name.
+pub fn sides(memory: Memory, speaker: Voice, other: Str) -> Sides? {
+  Voice { teller, whom, whose, they, them, their, fisherman, he, .. } = speaker
   match memory.deed {
     :oranges => {
       place = place_of(memory, [:makola, :station, :roundabout])
@@ -23,7 +23,7 @@ pub fn sides(memory: Memory, speaker: Voice, other: Str, friend: Str) -> Sides? 
       ])
       Sides {
         first: "He paid double for {whose} oranges {place}, saying that {excuse}. Then he tipped them all into {holder}, for a barefoot child called {other}.",
-        second: "{teller} was barefoot and hungry {place} when he overpaid {other} for oranges, saying that {excuse}. They were all for {whom}, and went home in {holder}.",
+        second: "{teller} was barefoot and hungry {place} when {he} overpaid {other} for oranges, saying that {excuse}. They were all for {whom}, and went home in {holder}.",
       }
     }
     :bread => {
@@ -31,8 +31,8 @@ pub fn sides(memory: Memory, speaker: Voice, other: Str, friend: Str) -> Sides? 
       fault = detail(memory, ["burnt", "flat", "salted twice", "shaped like feet"])
       filling = other_detail(memory, ["sardines", "fried eggs", "hot pepper", "ripe avocado"])
       Sides {
-        first: "{teller} was in tears {place}, over a batch of loaves that came out {fault}. He bought every one, and fed {other} and the other porters, with {filling}.",
-        second: "{teller} was a porter {place}, two days without a meal, when he came with {other}'s loaves, all {fault}, and {filling}. No bread has been as good since.",
+        first: "{teller} was in tears {place}, over a batch of loaves that came out {fault}. {fisherman} bought every one, and fed {other} and the other porters, with {filling}.",
+        second: "{teller} was a porter {place}, two days without a meal, when {he} came with {other}'s loaves, all {fault}, and {filling}. No bread has been as good since.",
       }
     }
     :ice => {
@@ -46,8 +46,8 @@ pub fn sides(memory: Memory, speaker: Voice, other: Str, friend: Str) -> Sides? 
         "to a side with no shoes",
       ])
       Sides {
-        first: "Thanks to {trouble}, {whose} ice cream was melting {place}. He bought it all for {other}'s team, who had just lost {score}, and called it the trophy.",
-        second: "{teller} and {their} team had just lost {score}, {place}. He presented them with all of {other}'s ice cream, which was melting thanks to {trouble}. They did a lap of honor.",
+        first: "Thanks to {trouble}, {whose} ice cream was melting {place}. {fisherman} bought it all for {other}'s team, who had just lost {score}, and called it the trophy.",
+        second: "{teller} and {their} team had just lost {score}, {place}. {fisherman} presented them with all of {other}'s ice cream, which was melting thanks to {trouble}. They did a lap of honor.",
       }
     }
     :spectacles => {
@@ -61,7 +61,7 @@ pub fn sides(memory: Memory, speaker: Voice, other: Str, friend: Str) -> Sides? 
       ])
       Sides {
         first: "He talked {whom} out of {their} spare {frames} glasses {place}, and set them on a squinting child, {other}. All three of them stood and admired {sight}.",
-        second: "{teller} thought that the world was meant to be blurred, until he borrowed {other}'s {frames} glasses for {them} {place}. The first thing that {they} saw was {sight}.",
+        second: "{teller} thought that the world was meant to be blurred, until {he} borrowed {other}'s {frames} glasses for {them} {place}. The first thing that {they} saw was {sight}.",
       }
     }
     :puppy => {
@@ -74,8 +74,8 @@ pub fn sides(memory: Memory, speaker: Voice, other: Str, friend: Str) -> Sides? 
         "for five minutes",
       ])
       Sides {
-        first: "Nobody wanted {whose} last, {dog} puppy. He took it to {other}, newly widowed {place}, to be held just {errand}. He never went back for it.",
-        second: "{teller} was newly widowed {place} when he brought {other}'s {dog} puppy, to be held just {errand}. It stayed for fourteen years, as he had intended.",
+        first: "Nobody wanted {whose} last, {dog} puppy. {fisherman} took it to {other}, newly widowed {place}, to be held just {errand}. He never went back for it.",
+        second: "{teller} was newly widowed {place} when {he} brought {other}'s {dog} puppy, to be held just {errand}. It stayed for fourteen years, as he had intended.",
       }
     }
     :cloth => {
@@ -84,8 +84,8 @@ pub fn sides(memory: Memory, speaker: Voice, other: Str, friend: Str) -> Sides? 
       feast =
         other_detail(memory, ["the end of term", "a cousin's wedding", "a prize day", "a birthday"])
       Sides {
-        first: "{teller} couldn't sell a cloth printed with {print}, {place}. He bought it, and had {them} sew it up for little {other}, who had nothing to wear for {feast}.",
-        second: "{teller} had nothing to wear for {feast}, until he marched {them} to {other}'s stall {place}. {teller} came away dressed in {print}, and wouldn't take it off to sleep.",
+        first: "{teller} couldn't sell a cloth printed with {print}, {place}. {fisherman} bought it, and had {them} sew it up for little {other}, who had nothing to wear for {feast}.",
+        second: "{teller} had nothing to wear for {feast}, until {he} marched {them} to {other}'s stall {place}. {teller} came away dressed in {print}, and wouldn't take it off to sleep.",
       }
     }
     :bench => {
@@ -96,7 +96,7 @@ pub fn sides(memory: Memory, speaker: Voice, other: Str, friend: Str) -> Sides? 
       ])
       Sides {
         first: "Work was slack, until he had {whom} make a bench out of {timber}. They set it down {place}, just where old {other} always stopped to {habit}.",
-        second: "{teller} used to stop {place} to {habit}, on aching legs. One day a bench was there, made by {other} out of {timber}, and he was patting the seat.",
+        second: "{teller} used to stop {place} to {habit}, on aching legs. One day a bench was there, made by {other} out of {timber}, and {he} was patting the seat.",
       }
     }
     :letter => {
@@ -112,7 +112,7 @@ pub fn sides(memory: Memory, speaker: Voice, other: Str, friend: Str) -> Sides? 
       ])
       Sides {
         first: "He hired {whom} {place}, for {fee}, to write down {other}'s letter to {kin}. It was the first time that {their} handwriting had mattered.",
-        second: "{teller} couldn't write, and had {kin}. He found a child {place}, {other}, who took it all down for {fee}. The answer came in a month.",
+        second: "{teller} couldn't write, and had {kin}. {fisherman} found a child {place}, {other}, who took it all down for {fee}. The answer came in a month.",
       }
     }
     :tutor => {
@@ -121,8 +121,8 @@ pub fn sides(memory: Memory, speaker: Voice, other: Str, friend: Str) -> Sides? 
       desk =
         other_detail(memory, ["an upturned canoe", "an oil drum", "a fish crate", "a kerosene tin"])
       Sides {
-        first: "{teller} was a penniless student, so he paid {them} to teach {other} {subject}, at {desk} {place}. He told each that it was a favor to the other.",
-        second: "{teller} was hopeless at {subject}, until he sat {them} at {desk} {place} with a student, {other}. He said that the student needed the practice.",
+        first: "{teller} was a penniless student, so {he} paid {them} to teach {other} {subject}, at {desk} {place}. He told each that it was a favor to the other.",
+        second: "{teller} was hopeless at {subject}, until {he} sat {them} at {desk} {place} with a student, {other}. He said that the student needed the practice.",
       }
     }
     :apprentice => {
@@ -135,8 +135,8 @@ pub fn sides(memory: Memory, speaker: Voice, other: Str, friend: Str) -> Sides? 
         "his own wristwatch",
       ])
       Sides {
-        first: "{teller} wanted no apprentice, until he turned up {place} with {other} and {price}. {friend} took to {trade} at once, and runs the workshop now.",
-        second: "{teller} was idling into trouble, so he walked {them} to {other}'s workshop {place}, and paid {price} to have {them} taught {trade}. It has fed {them} ever since.",
+        first: "{teller} wanted no apprentice, until {he} turned up {place} with {other} and {price}. The youngster took to {trade} at once, and runs the workshop now.",
+        second: "{teller} was idling into trouble, so {he} walked {them} to {other}'s workshop {place}, and paid {price} to have {them} taught {trade}. It has fed {them} ever since.",
       }
     }
     :recipe => {
@@ -146,7 +146,7 @@ pub fn sides(memory: Memory, speaker: Voice, other: Str, friend: Str) -> Sides? 
         "one burnt onion", "a crab's claw", "a pinch of cloves", "an extra hour",
       ])
       Sides {
-        first: "{teller} had nobody to leave {their} {dish} to, so he brought {other} to {their} kitchen {place}. He stopped his ears for the secret, which is {secret}.",
+        first: "{teller} had nobody to leave {their} {dish} to, so {he} brought {other} to {their} kitchen {place}. He stopped his ears for the secret, which is {secret}.",
         second: "He took {whom} to old {other}, {place}, to learn {dish} before the recipe was lost. The secret is {secret}. He stayed on, in case anything needed tasting.",
       }
     }
@@ -161,7 +161,7 @@ pub fn sides(memory: Memory, speaker: Voice, other: Str, friend: Str) -> Sides? 
       ])
       Sides {
         first: "He charmed {whom} into lending {their} {outfit} to {other}, {place}, for {event}. He left his paddle as security. The two have been friends ever since.",
-        second: "{teller} had nothing fit for {event}, so he borrowed {other}'s {outfit}, {place}, against his own paddle. He walked behind {them} the whole way, watching for puddles.",
+        second: "{teller} had nothing fit for {event}, so {he} borrowed {other}'s {outfit}, {place}, against his own paddle. He walked behind {them} the whole way, watching for puddles.",
       }
     }
     :lodging => {
@@ -170,7 +170,7 @@ pub fn sides(memory: Memory, speaker: Voice, other: Str, friend: Str) -> Sides? 
       luggage = other_detail(memory, ["a guitar", "one yam", "a cooking pot", "a wrong address"])
       Sides {
         first: "He knocked at {whose} room {place} at midnight, with {other}, who had landed in Abidjan with nothing but {luggage}. {teller} offered {bed}, and gained a friend for life.",
-        second: "{teller} landed in Abidjan with nothing but {luggage}. He knocked on doors {place} until {other} offered {bed}, and came back next morning with breakfast for three.",
+        second: "{teller} landed in Abidjan with nothing but {luggage}. {fisherman} knocked on doors {place} until {other} offered {bed}, and came back next morning with breakfast for three.",
       }
     }
     :crossing => {
@@ -181,7 +181,7 @@ pub fn sides(memory: Memory, speaker: Voice, other: Str, friend: Str) -> Sides? 
       ])
       Sides {
         first: "The road was under water, so he paddled {whom}, a nurse, to a house {place}, by {light}. Little {other} had {illness}, and they were just in time.",
-        second: "{teller} lay with {illness} {place}, cut off by floods. Then {light} came over the water: he had fetched the nurse, {other}, by canoe.",
+        second: "{teller} lay with {illness} {place}, cut off by floods. Then {light} came over the water: {he} had fetched the nurse, {other}, by canoe.",
       }
     }
     else => none

@@ -3,15 +3,15 @@ import ../../rules/memories { Memory }
 import ../voice { Particulars, Voice }
 
 pub fn particulars(memory: Memory, speaker: Voice) -> Particulars? {
-  Voice { teller, who, whom, whose, they, them, their } = speaker
+  Voice { teller, who, whom, whose, they, them, their, fisherman, he, him, his } = speaker
   match memory.deed {
     :school_fees => Particulars {
       openings: [
-        "Somebody paid {whose} school fees that term. The envelope smelled of smoked fish.",
-        "{teller} was sent home from school for want of fees. He walked {them} back, with the money in his hat.",
-        "{teller} won a Fishermen's Scholarship, which turned out to be one fisherman.",
+        "He paid {whose} school fees in secret, but the envelope smelled of smoked fish.",
+        "{teller} was sent home from school for want of fees. {fisherman} walked {them} back, with the money in his hat.",
+        "{teller} won a Fishermen's Scholarship, which turned out to be just {him}.",
         "He found {whom} selling water in school hours, bought the lot, and paid the term's fees.",
-        "The receipt for {whose} examination fees was signed A Friend, and had a fish scale stuck to it.",
+        "He paid {whose} examination fees as A Friend, but left a fish scale on the receipt.",
       ],
       endings: [
         "He denied it to the end of his life.",
@@ -24,10 +24,10 @@ pub fn particulars(memory: Memory, speaker: Voice) -> Particulars? {
     :fare => Particulars {
       openings: [
         "He paid {whose} fare to the interview, and was waiting at the station when {they} got back.",
-        "The night before {whose} interview, he played the manager, from behind an upturned basin.",
+        "The night before {whose} interview, {he} played the manager, from behind an upturned basin.",
         "He lent {whom} his own good shoes for an interview, and went about barefoot all day.",
-        "{teller} needed a reference for a job, and he dictated four pages.",
-        "{teller} lost {their} nerve outside an interview, so he took {them} in by the elbow.",
+        "{teller} needed a reference for a job, and {he} dictated four pages.",
+        "{teller} lost {their} nerve outside an interview, so {he} took {them} in by the elbow.",
       ],
       endings: [
         "When the job came through, he told the whole market.",
@@ -40,9 +40,9 @@ pub fn particulars(memory: Memory, speaker: Voice) -> Particulars? {
     :lost_child => Particulars {
       openings: [
         "He found {whom} lost at Makola, and held {them} up high until {their} mother saw.",
-        "{teller} followed a brass band and got lost. He tried every lane until one looked like home.",
+        "{teller} followed a brass band and got lost. {fisherman} tried every lane until one looked like home.",
         "He found {whom} asleep under a stall at closing time, and went calling through the market.",
-        "{teller} got on the wrong tro-tro, all alone. He rode with {them} to the end of the line and back.",
+        "{teller} got on the wrong tro-tro, all alone. {fisherman} rode with {them} to the end of the line and back.",
         "He found {whom} lost in the festival crowd, and had the drummers beat out {their} name.",
       ],
       endings: [
@@ -56,10 +56,10 @@ pub fn particulars(memory: Memory, speaker: Voice) -> Particulars? {
     :roof => Particulars {
       openings: [
         "He patched {whose} roof in the rains, and said that he had just been passing with a ladder.",
-        "The wind took {whose} roof off. He fetched it back from the next lane, and nailed it down.",
+        "The wind took {whose} roof off. {fisherman} fetched it back from the next lane, and nailed it down.",
         "He counted the buckets on {whose} floor, said nothing, and came back with a pot of tar.",
         "He stretched an old sail over {whose} leaking room, at midnight, in a downpour.",
-        "{teller} woke to footsteps on the roof. It was him, with a mouthful of nails.",
+        "{teller} woke to footsteps on the roof. It was {him}, with a mouthful of nails.",
       ],
       endings: [
         "It hasn't let in a drop since.",
@@ -72,10 +72,10 @@ pub fn particulars(memory: Memory, speaker: Voice) -> Particulars? {
     :clinic => Particulars {
       openings: [
         "He ran all the way to Korle Bu with {whom} on his back, the night of the fever.",
-        "When {who} trod on a broken bottle, he bound the foot in his shirt and ran for the clinic.",
-        "No taxi would stop when {who} couldn't breathe, so he stood in the road until one took them to the doctor.",
+        "When {who} trod on a broken bottle, {he} bound the foot in his shirt and ran for the clinic.",
+        "No taxi would stop when {who} couldn't breathe, so {he} stood in the road until one took them to the doctor.",
         "He wheeled {whom} to the hospital in a fish barrow, with a broken arm, making ambulance noises.",
-        "{teller} was scalded by a cooking pot, and he carried {them} through the rain to the nurse.",
+        "{teller} was scalded by a cooking pot, and {he} carried {them} through the rain to the nurse.",
       ],
       endings: [
         "He was still on the bench outside in the morning.",
@@ -87,11 +87,11 @@ pub fn particulars(memory: Memory, speaker: Voice) -> Particulars? {
     }
     :radio => Particulars {
       openings: [
-        "{teller} slept through the cup final with malaria, so he came round and acted out every penalty.",
-        "{teller} was upcountry for the cup final, far from any radio. He had learned the commentary by heart for {them}.",
-        "{teller} missed the cup final to fetch a midwife, so he replayed it for {them} next day, with bottle tops.",
-        "The batteries died in {whose} radio during the cup final. That Sunday he staged it again in {their} yard.",
-        "{teller} had been too nervous to listen to the cup final, so he told it to {them} afterward, kick by kick.",
+        "{teller} slept through the cup final with malaria, so {he} came round and acted out every penalty.",
+        "{teller} was upcountry for the cup final, far from any radio. {fisherman} had learned the commentary by heart for {them}.",
+        "{teller} missed the cup final to fetch a midwife, so {he} replayed it for {them} next day, with bottle tops.",
+        "The batteries died in {whose} radio during the cup final. That Sunday {he} staged it again in {their} yard.",
+        "{teller} had been too nervous to listen to the cup final, so {he} told it to {them} afterward, kick by kick.",
       ],
       endings: [
         "He was both goalkeepers, and the crowd.",
@@ -104,10 +104,10 @@ pub fn particulars(memory: Memory, speaker: Voice) -> Particulars? {
     :greeting => Particulars {
       openings: [
         "He greeted {whom} by name in {their} first week in Accra, when nobody else knew it.",
-        "{teller} came from the north knowing nobody. He learned good morning in {their} language, and used it daily.",
-        "When {who} moved into the lane, he took {them} to every door and made the introductions.",
+        "{teller} came from the north knowing nobody. {fisherman} learned good morning in {their} language, and used it daily.",
+        "When {who} moved into the lane, {he} took {them} to every door and made the introductions.",
         "He found {whom} at the lorry park with one bag and a wrong address, and took {them} home to supper.",
-        "{teller} was new in town and ate alone, until he brought his bowl over and sat down.",
+        "{teller} was new in town and ate alone, until {he} brought his bowl over and sat down.",
       ],
       endings: [
         "{teller} had been meaning to go home that Friday, and never went.",
@@ -120,10 +120,10 @@ pub fn particulars(memory: Memory, speaker: Voice) -> Particulars? {
     :pushed_taxi => Particulars {
       openings: [
         "He pushed {whose} stalled taxi twice round this very roundabout.",
-        "When {whose} taxi sank to the axles, he fetched his crew and hauled it out like a canoe.",
+        "When {whose} taxi sank to the axles, {he} fetched his crew and hauled it out like a canoe.",
         "He replaced the fan belt of {whose} taxi with a length of net rope.",
         "He held up {whose} taxi with a paddle and a rock, while {they} changed the wheel.",
-        "{teller} locked the keys in {their} taxi, and he fished them out with a hook and line.",
+        "{teller} locked the keys in {their} taxi, and {he} fished them out with a hook and line.",
       ],
       endings: [
         "He sang the whole time.",
@@ -136,10 +136,10 @@ pub fn particulars(memory: Memory, speaker: Voice) -> Particulars? {
     :shirt => Particulars {
       openings: [
         "He was {whose} first customer, and wore the shirt proudly, though one sleeve was longer.",
-        "The first trousers that {who} ever sewed had the pockets upside down. He bought them.",
-        "{teller} was learning to sew, and made him a cap two sizes too small. He wore it to a wedding.",
-        "Nobody would trust {whom} with good cloth, so he brought six yards and said to be bold.",
-        "{teller} sewed his new smock shut at the neck. He cut it open, and ordered two more.",
+        "The first trousers that {who} ever sewed had the pockets upside down. {fisherman} bought them.",
+        "{teller} was learning to sew, and made {him} a cap two sizes too small. He wore it to a wedding.",
+        "Nobody would trust {whom} with good cloth, so {he} brought six yards and said to be bold.",
+        "{teller} sewed {his} new smock shut at the neck. He cut it open, and ordered two more.",
       ],
       endings: [
         "He told everyone that it was the fashion in Paris.",
@@ -152,9 +152,9 @@ pub fn particulars(memory: Memory, speaker: Voice) -> Particulars? {
     :sitting_up => Particulars {
       openings: [
         "He sat up with {whom} the night {their} father died, and knew not to say anything.",
-        "After {whose} mother's funeral, when everyone else had gone, he stayed to stack the chairs.",
-        "For forty days after {whose} brother died, he came by each evening and sat on the step.",
-        "When {who} couldn't face clearing {their} late father's room, he came and held the boxes.",
+        "After {whose} mother's funeral, when everyone else had gone, {he} stayed to stack the chairs.",
+        "For forty days after {whose} brother died, {he} came by each evening and sat on the step.",
+        "When {who} couldn't face clearing {their} late father's room, {he} came and held the boxes.",
         "He walked {whom} up and down the beach all night, the week {their} sister died.",
       ],
       endings: [
@@ -170,7 +170,7 @@ pub fn particulars(memory: Memory, speaker: Voice) -> Particulars? {
         "He caught {whom} stealing his coconuts, and pointed out the riper ones.",
         "He caught {whom} with a shirt full of his mangoes, and fetched {them} a bag.",
         "He found {whom} under his smoking rack with both cheeks full, and asked if it needed salt.",
-        "{teller} was up his guava tree when he came home, so he remarked loudly on the size of the birds.",
+        "{teller} was up {his} guava tree, so he stood underneath and remarked loudly on the size of the birds.",
         "He met {whom} leaving his yard with a sugar cane, and held the gate.",
       ],
       endings: [
@@ -184,10 +184,10 @@ pub fn particulars(memory: Memory, speaker: Voice) -> Particulars? {
     :pepper => Particulars {
       openings: [
         "He told everyone that {whose} kenkey was the best in Accra, until the queue made it true.",
-        "Nobody came to {whose} new chop bar, so he sat in the doorway and ate with loud delight.",
+        "Nobody came to {whose} new chop bar, so {he} sat in the doorway and ate with loud delight.",
         "He joined the queue for {whose} waakye three times in a morning, so that there would be a queue.",
         "He wept at {whose} pepper sauce, in the open street, and called for more.",
-        "{teller} was about to give up frying plantain, when he ordered enough for the whole beach.",
+        "{teller} was about to give up frying plantain, when {he} ordered enough for the whole beach.",
       ],
       endings: [
         "{teller} has sold out by noon ever since.",
@@ -215,9 +215,9 @@ pub fn particulars(memory: Memory, speaker: Voice) -> Particulars? {
     }
     :boxing => Particulars {
       openings: [
-        "{teller} lost a first boxing match in one round. He carried {them} home on his shoulders anyway.",
+        "{teller} lost a first boxing match in one round. {fisherman} carried {them} home on his shoulders anyway.",
         "He sewed {whom} a punching bag out of sailcloth, and filled it with half the beach.",
-        "When {who} was training to box, he ran alongside every dawn, in his rubber sandals.",
+        "When {who} was training to box, {he} ran alongside every dawn, in his rubber sandals.",
         "He was the only one who came to see {whom} box, so he cheered from several places.",
         "He bought {whom} boxing gloves, on condition that {they} never hit anyone without them.",
       ],
@@ -235,7 +235,7 @@ pub fn particulars(memory: Memory, speaker: Voice) -> Particulars? {
         "He paddled up {whose} flooded lane on a door, and took off the hens.",
         "After the flood he dug the mud out of {whose} room, and dried every photograph on a line.",
         "He woke {whom} an hour before the flood came, and they got everything onto the roof.",
-        "The flood carried off {whose} savings tin. He dragged the drain with a net until he had it.",
+        "The flood carried off {whose} savings tin. {fisherman} dragged the drain with a net until he had it.",
       ],
       endings: [
         "His own floor was under water at the time.",
@@ -248,10 +248,10 @@ pub fn particulars(memory: Memory, speaker: Voice) -> Particulars? {
     :haircut => Particulars {
       openings: [
         "He let {whom} practice barbering on him, when no other head would volunteer.",
-        "{teller} was a new barber, and nervous, and took off one of his eyebrows.",
+        "{teller} was a new barber, and nervous, and took off one of {his} eyebrows.",
         "He fell asleep during {whose} very first haircut, to show his confidence.",
-        "{teller} had clippers but no shop, so he set a stool under his own tree and sat down first.",
-        "The power failed halfway through {whose} first haircut, and he went about like that until Monday.",
+        "{teller} had clippers but no shop, so {he} set a stool under his own tree and sat down first.",
+        "The power failed halfway through {whose} first haircut, and {he} went about like that until Monday.",
       ],
       endings: [
         "He looked in the mirror, and said that he felt faster.",
@@ -264,10 +264,10 @@ pub fn particulars(memory: Memory, speaker: Voice) -> Particulars? {
     :rent => Particulars {
       openings: [
         "He found {whose} bed put out in the street, and had a long talk with the landlord.",
-        "When {who} fell behind with the rent, the landlord began receiving fish, and stopped calling.",
-        "{teller} couldn't raise two years' rent in advance. He went round the beach with a bailing tin.",
-        "When {who} had nowhere to live, he cleared out his net shed and whitewashed it.",
-        "No landlord would take {whom} without a guarantor, so he put his thumb to the paper.",
+        "When {who} fell behind with the rent, {he} kept the landlord quiet with fish.",
+        "{teller} couldn't raise two years' rent in advance. {fisherman} went round the beach with a bailing tin.",
+        "When {who} had nowhere to live, {he} cleared out his net shed and whitewashed it.",
+        "No landlord would take {whom} without a guarantor, so {he} put his thumb to the paper.",
       ],
       endings: [
         "{teller} slept indoors that night, and has ever since.",
@@ -279,10 +279,10 @@ pub fn particulars(memory: Memory, speaker: Voice) -> Particulars? {
     }
     :homowo => Particulars {
       openings: [
-        "{teller} had no family house to go to at Homowo, so he announced that {they} had one now.",
+        "{teller} had no family house to go to at Homowo, so {he} announced that {they} had one now.",
         "At Homowo he carried a bowl of palm nut soup across town, because {who} was on night duty.",
-        "{teller} was ill in bed at Homowo, so he brought the drummers to {their} window.",
-        "{teller} had quarreled with everyone by Homowo. He came with the festival food and two spoons.",
+        "{teller} was ill in bed at Homowo, so {he} brought the drummers to {their} window.",
+        "{teller} had quarreled with everyone by Homowo. {fisherman} came with the festival food and two spoons.",
         "At Homowo he gave {whom} the fish head from his own bowl, in front of all the elders.",
       ],
       endings: [
@@ -295,11 +295,11 @@ pub fn particulars(memory: Memory, speaker: Voice) -> Particulars? {
     }
     :visits => Particulars {
       openings: [
-        "{teller} was three months in hospital, and he came every Sunday with a flask of light soup.",
+        "{teller} was three months in hospital, and {he} came every Sunday with a flask of light soup.",
         "He told the ward sister that he was {whose} uncle, and on other days {their} pastor.",
-        "{teller} couldn't see the sea from the hospital bed, so he brought some in a bottle.",
-        "The morning of {whose} operation, he was at the hospital gate before the surgeon.",
-        "When {who} needed blood, he was first at the hospital, with his sleeve already rolled.",
+        "{teller} couldn't see the sea from the hospital bed, so {he} brought some in a bottle.",
+        "The morning of {whose} operation, {he} was at the hospital gate before the surgeon.",
+        "When {who} needed blood, {he} was first at the hospital, with his sleeve already rolled.",
       ],
       endings: [
         "By the end, the whole ward thought that he had come for them.",
@@ -311,10 +311,10 @@ pub fn particulars(memory: Memory, speaker: Voice) -> Particulars? {
     }
     :results => Particulars {
       openings: [
-        "{teller} failed every paper, and hid on the beach. He sat down beside {them} and listed his own failures.",
-        "{teller} didn't dare read the examination results, so he went and looked, and came back dancing.",
+        "{teller} failed every paper, and hid on the beach. {fisherman} sat down beside {them} and listed his own failures.",
+        "{teller} didn't dare read the examination results, so {he} went and looked, and came back dancing.",
         "He knocked on {whose} shutter at four every morning, so that {they} could study.",
-        "{teller} meant to give up after failing mathematics. He asked who gives up after one empty net.",
+        "{teller} meant to give up after failing mathematics. {fisherman} asked who gives up after one empty net.",
         "He heard {whom} recite chemistry for a month, understanding none of it, and saying amen.",
       ],
       endings: [
@@ -327,11 +327,11 @@ pub fn particulars(memory: Memory, speaker: Voice) -> Particulars? {
     }
     :water => Particulars {
       openings: [
-        "{teller} spilled a whole bucket at {their} own gate. He went back to the standpipe and queued for {them}.",
+        "{teller} spilled a whole bucket at {their} own gate. {fisherman} went back to the standpipe and queued for {them}.",
         "He used to take the bucket off {whose} head at the foot of the hill, and put it back at the top.",
         "He soldered the hole in {whose} bucket, which had been arriving half empty all year.",
         "He made {whom} a little cart for the water cans, with net floats for wheels.",
-        "When grown men pushed ahead of {whom} at the standpipe, he cleared his throat until they stopped.",
+        "When grown men pushed ahead of {whom} at the standpipe, {he} cleared his throat until they stopped.",
       ],
       endings: [
         "He said that he was used to water.",
@@ -343,11 +343,11 @@ pub fn particulars(memory: Memory, speaker: Voice) -> Particulars? {
     }
     :choir => Particulars {
       openings: [
-        "{teller} was too shy to sing in church, so he sang beside {them}, so badly that it seemed safe.",
-        "{teller} dried up in a first solo, and one cracked voice from the back gave {them} the line.",
+        "{teller} was too shy to sing in church, so {he} sang beside {them}, so badly that it seemed safe.",
+        "{teller} dried up in a first solo, and {he} gave {them} the line from the back pew.",
         "He overheard {whom} singing over the washing, and went straight to the choirmaster.",
         "He let {whom} practice hymns in his net shed, after the neighbors complained.",
-        "{teller} couldn't afford a choir robe, until one came in a parcel tied with fishing line.",
+        "{teller} couldn't afford a choir robe, so {he} sent one, in a parcel tied with fishing line.",
       ],
       endings: [
         "He never missed a Sunday when {who} was singing.",

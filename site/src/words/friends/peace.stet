@@ -3,9 +3,9 @@ import ../../rules/memories { Memory }
 import ../occasion { Sides, detail, other_detail, place_of }
 import ../voice { Voice }
 
-// `other` is the companion's whole name, and `friend` is their first.
-pub fn sides(memory: Memory, speaker: Voice, other: Str, friend: Str) -> Sides? {
-  Voice { teller, whom, whose, they, them, their, .. } = speaker
+// `other` is the companion's name.
+pub fn sides(memory: Memory, speaker: Voice, other: Str) -> Sides? {
+  Voice { teller, whom, whose, they, them, their, fisherman, he, .. } = speaker
   match memory.deed {
     :quarrel => {
       place = place_of(memory, [:chorkor, :mamprobi, :osu])
@@ -14,8 +14,8 @@ pub fn sides(memory: Memory, speaker: Voice, other: Str, friend: Str) -> Sides? 
       ])
       supper = other_detail(memory, ["crab soup", "fried yam", "grilled tilapia", "banku"])
       Sides {
-        first: "{teller} hadn't spoken to {other} for years, over {cause}. He invited both to {supper} {place}, telling neither, and sat in front of the door.",
-        second: "{teller} came for {supper} {place}, found {other} at the table, and would have left, but he was blocking the door. By midnight, {cause} had become funny.",
+        first: "{teller} hadn't spoken to {other} for years, over {cause}. {fisherman} invited both to {supper} {place}, telling neither, and sat in front of the door.",
+        second: "{teller} came for {supper} {place}, found {other} at the table, and would have left, but {he} was blocking the door. By midnight, {cause} had become funny.",
       }
     }
     :window => {
@@ -29,7 +29,7 @@ pub fn sides(memory: Memory, speaker: Voice, other: Str, friend: Str) -> Sides? 
         "fetch the newspaper",
       ])
       Sides {
-        first: "{teller} put {missile} through {other}'s window {place}. He held {their} hand to go and own up, and got the sentence down to having to {penance}.",
+        first: "{teller} put {missile} through {other}'s window {place}. {fisherman} held {their} hand to go and own up, and got the sentence down to having to {penance}.",
         second: "He came to {whose} broken window {place} with a pane of glass, {missile} and a trembling child. {other} was to {penance} for a week, and kept coming for years.",
       }
     }
@@ -43,8 +43,8 @@ pub fn sides(memory: Memory, speaker: Voice, other: Str, friend: Str) -> Sides? 
         "a public apology",
       ])
       Sides {
-        first: "A goat belonging to {whom} ate {other}'s {goods} {place}. He held a trial on the spot, spoke movingly for the goat, and fixed the damages at {ruling}.",
-        second: "{teller} lost a morning's {goods} to {other}'s goat, {place}, and was ready for war. He had {them} laughing so hard that {they} settled for {ruling}.",
+        first: "A goat belonging to {whom} ate {other}'s {goods} {place}. {fisherman} held a trial on the spot, spoke movingly for the goat, and fixed the damages at {ruling}.",
+        second: "{teller} lost a morning's {goods} to {other}'s goat, {place}, and was ready for war. {fisherman} had {them} laughing so hard that {they} settled for {ruling}.",
       }
     }
     :purse => {
@@ -55,8 +55,8 @@ pub fn sides(memory: Memory, speaker: Voice, other: Str, friend: Str) -> Sides? 
         "a bus ticket", "a hymn number", "a tailor's receipt", "a smell of camphor",
       ])
       Sides {
-        first: "{teller} found a purse {place}, with {contents} in it. He walked with {them} all day, going by {clue}, and let {them} be the one to hand it to {other}.",
-        second: "{teller} lost a purse {place}, and {contents} with it. At dusk he brought a child, {other}, who had traced {them} by {clue}. He stood well back from the thanks.",
+        first: "{teller} found a purse {place}, with {contents} in it. {fisherman} walked with {them} all day, going by {clue}, and let {them} be the one to hand it to {other}.",
+        second: "{teller} lost a purse {place}, and {contents} with it. At dusk {he} brought a child, {other}, who had traced {them} by {clue}. He stood well back from the thanks.",
       }
     }
     :debt => {
@@ -66,8 +66,8 @@ pub fn sides(memory: Memory, speaker: Voice, other: Str, friend: Str) -> Sides? 
         "a knot in a cord", "a chalk mark", "a cowrie in a jar", "a notch on a post",
       ])
       Sides {
-        first: "{teller} owed {other} for {loan}, and was crossing streets to hide. He brought them together {place}, and had them agree on a little each week, with {token} for every payment.",
-        second: "{teller} had given up on the money that {other} owed for {loan}. He arranged it {place}: a little weekly, and {token} each time. {teller} got back every pesewa, and a friend.",
+        first: "{teller} owed {other} for {loan}, and was crossing streets to hide. {fisherman} brought them together {place}, and had them agree on a little each week, with {token} for every payment.",
+        second: "{teller} had given up on the money that {other} owed for {loan}. {fisherman} arranged it {place}: a little weekly, and {token} each time. {teller} got back every pesewa, and a friend.",
       }
     }
     :race => {
@@ -80,8 +80,8 @@ pub fn sides(memory: Memory, speaker: Voice, other: Str, friend: Str) -> Sides? 
         "a bar of chocolate",
       ])
       Sides {
-        first: "{teller} is certain that {they} beat {other} in the {contest} {place}. He was the judge, and declared a dead heat, and cut {prize} exactly in two.",
-        second: "{teller} fell at the end of the {contest} {place}, a yard behind {other}. He had somehow blinked, so it was a dead heat, with half {prize} each.",
+        first: "{teller} is certain that {they} beat {other} in the {contest} {place}. {fisherman} was the judge, and declared a dead heat, and cut {prize} exactly in two.",
+        second: "{teller} fell at the end of the {contest} {place}, a yard behind {other}. {fisherman} had somehow blinked, so it was a dead heat, with half {prize} each.",
       }
     }
     :breakdown => {
@@ -94,8 +94,8 @@ pub fn sides(memory: Memory, speaker: Voice, other: Str, friend: Str) -> Sides? 
         "a sister's wedding",
       ])
       Sides {
-        first: "The {part} came off {whose} tro-tro {place}, with {other} aboard and late for {event}. He stopped the shouting, and had it lashed back on in five minutes.",
-        second: "{teller} was late for {event} when the {part} fell off {other}'s tro-tro, {place}. He got down, tied it on with net twine, and told the driver to fly.",
+        first: "The {part} came off {whose} tro-tro {place}, with {other} aboard and late for {event}. {fisherman} stopped the shouting, and had it lashed back on in five minutes.",
+        second: "{teller} was late for {event} when the {part} fell off {other}'s tro-tro, {place}. {fisherman} got down, tied it on with net twine, and told the driver to fly.",
       }
     }
     :fire => {
@@ -104,7 +104,7 @@ pub fn sides(memory: Memory, speaker: Voice, other: Str, friend: Str) -> Sides? 
       divider =
         other_detail(memory, ["a chalk line", "a length of rope", "a row of tins", "a paddle"])
       Sides {
-        first: "The morning after {whose} stall burned {place}, he talked {their} rival, {other}, into sharing a table. They sold {goods} on either side of {divider}, and are partners now.",
+        first: "The morning after {whose} stall burned {place}, {he} talked {their} rival, {other}, into sharing a table. They sold {goods} on either side of {divider}, and are partners now.",
         second: "When fire took {other}'s stall {place}, he asked {whom} how much table one person needs. He laid {divider} between their {goods}, and within a month they had taken it away.",
       }
     }
@@ -118,8 +118,8 @@ pub fn sides(memory: Memory, speaker: Voice, other: Str, friend: Str) -> Sides? 
         "thatching a bar",
       ])
       Sides {
-        first: "{teller} was stuck up a {tree} tree {place}. He climbed up to keep {them} company, and stuck too, until {other} left off {work} and brought a ladder.",
-        second: "{teller} was {work} {place} when a {tree} tree called for {their} ladder. He was up there with little {other}, so that the child shouldn't be stuck alone.",
+        first: "{teller} was stuck up a {tree} tree {place}. {fisherman} climbed up to keep {them} company, and stuck too, until {other} left off {work} and brought a ladder.",
+        second: "{teller} was {work} {place} when a {tree} tree called for {their} ladder. {fisherman} was up there with little {other}, so that the child shouldn't be stuck alone.",
       }
     }
     :serenade => {
@@ -128,8 +128,8 @@ pub fn sides(memory: Memory, speaker: Voice, other: Str, friend: Str) -> Sides? 
       tune =
         other_detail(memory, ["an old highlife", "a wedding hymn", "a lullaby", "a sailors' waltz"])
       Sides {
-        first: "Nobody could stand {whose} {instrument} practice, so he moved it under a window {place}. Old {other} was bedridden there, and asked every day for {tune}.",
-        second: "{teller} was bedridden {place}, and the days were long. He stationed young {other} under the window, to practice {tune} on the {instrument}. They got better together.",
+        first: "Nobody could stand {whose} {instrument} practice, so {he} moved it under a window {place}. Old {other} was bedridden there, and asked every day for {tune}.",
+        second: "{teller} was bedridden {place}, and the days were long. {fisherman} stationed young {other} under the window, to practice {tune} on the {instrument}. They got better together.",
       }
     }
     :tangle => {
@@ -143,8 +143,8 @@ pub fn sides(memory: Memory, speaker: Voice, other: Str, friend: Str) -> Sides? 
         "the lamps were lit",
       ])
       Sides {
-        first: "{teller} fouled nets with {other} {place}, and they were coming to blows over {haul}. He gave each an end to hold, and unpicked it until {wait}.",
-        second: "{teller} was about to cut {other}'s net off {their} own, {place}, for the sake of {haul}. He asked to borrow the knife, and kept it until {wait}. They fish together now.",
+        first: "{teller} fouled nets with {other} {place}, and they were coming to blows over {haul}. {fisherman} gave each an end to hold, and unpicked it until {wait}.",
+        second: "{teller} was about to cut {other}'s net off {their} own, {place}, for the sake of {haul}. {fisherman} asked to borrow the knife, and kept it until {wait}. They fish together now.",
       }
     }
     :drummer => {
@@ -153,8 +153,8 @@ pub fn sides(memory: Memory, speaker: Voice, other: Str, friend: Str) -> Sides? 
         detail(memory, ["a talking drum", "a biscuit tin", "a cracked conga", "a pair of bells"])
       dance = other_detail(memory, ["kpanlogo", "adowa", "agbadza", "gome"])
       Sides {
-        first: "{teller} was playing {drum} to nobody, {place}. He coaxed a shy youngster, {other}, into dancing the {dance}, and then took his hat round the crowd that came.",
-        second: "{teller} had only ever danced the {dance} in secret. He began it so badly, {place}, to {other} on {drum}, that {they} had to step out and show him.",
+        first: "{teller} was playing {drum} to nobody, {place}. {fisherman} coaxed a shy youngster, {other}, into dancing the {dance}, and then took his hat round the crowd that came.",
+        second: "{teller} had only ever danced the {dance} in secret. {fisherman} began it so badly, {place}, to {other} on {drum}, that {they} had to step out and show him.",
       }
     }
     :parcel => {
@@ -167,8 +167,8 @@ pub fn sides(memory: Memory, speaker: Voice, other: Str, friend: Str) -> Sides? 
       ])
       found = other_detail(memory, ["live snails", "spark plugs", "dried shrimps", "rubber stamps"])
       Sides {
-        first: "{teller} opened {their} bag {place}, and found {found} instead of {lost}. He tracked down {other}, who had the opposite trouble, and conducted the exchange like a treaty.",
-        second: "{teller} had picked up the wrong bag {place}, and was staring at {lost}, when he arrived with {other} and {their} own {found}. He made them shake hands twice.",
+        first: "{teller} opened {their} bag {place}, and found {found} instead of {lost}. {fisherman} tracked down {other}, who had the opposite trouble, and conducted the exchange like a treaty.",
+        second: "{teller} had picked up the wrong bag {place}, and was staring at {lost}, when {he} arrived with {other} and {their} own {found}. He made them shake hands twice.",
       }
     }
     :shelter => {
@@ -177,7 +177,7 @@ pub fn sides(memory: Memory, speaker: Voice, other: Str, friend: Str) -> Sides? 
       snack = other_detail(memory, ["roast corn", "groundnuts", "fried plantain", "coconut toffee"])
       Sides {
         first: "In a cloudburst {place}, he pulled {whom} under {roof} beside {other}, and gave them one paper of {snack} to share. They have talked every day since.",
-        second: "{teller} hadn't a friend in Accra, until it poured {place}. He was holding up {roof}, with {other} under it and some {snack}, and called that there was room.",
+        second: "{teller} hadn't a friend in Accra, until it poured {place}. {fisherman} was holding up {roof}, with {other} under it and some {snack}, and called that there was room.",
       }
     }
     else => none
