@@ -57,15 +57,15 @@ pub table Deed  | need: Need     | from: Int | to: Int | youngest: Int | oldest:
   steering      | :own_canoe     | 1975      | 2012    | 16            | 28
 
   // these from the town,
-  school_fees   | :grown_at_home | 1975      | 2020    | 11            | 17
-  fare          | :grown_at_home | 1980      | 2025    | 18            | 35
-  lost_child    | :grown_at_home | 1975      | 2022    | 4             | 7
+  school_fees   | :grown_at_home | 1975      | 2010    | 11            | 17
+  fare          | :grown_at_home | 1980      | 2018    | 18            | 35
+  lost_child    | :grown_at_home | 1975      | 2015    | 4             | 7
   roof          | :grown_at_home | 1972      | 2005    | 24            | 38
   clinic        | :grown_at_home | 1971      | 2000    | 5             | 10
   radio         | :grown_at_home | 1982      | 1982    | 8             | 40
   greeting      | :grown_at_home | 1995      | 2022    | 20            | 55
   pushed_taxi   | :grown_at_home | 1985      | 2010    | 22            | 45
-  shirt         | :grown_at_home | 1980      | 2020    | 15            | 21
+  shirt         | :grown_at_home | 1980      | 2015    | 15            | 21
   sitting_up    | :grown_at_home | 1985      | 2025    | 25            | 50
   coconut       | :grown_at_home | 1975      | 2010    | 6             | 14
   pepper        | :grown_at_home | 1990      | 2026    | 20            | 50
@@ -75,8 +75,8 @@ pub table Deed  | need: Need     | from: Int | to: Int | youngest: Int | oldest:
   haircut       | :grown_at_home | 1978      | 2022    | 15            | 22
   rent          | :grown_at_home | 1976      | 2020    | 24            | 48
   homowo        | :grown_at_home | 1984      | 2024    | 19            | 45
-  visits        | :grown_at_home | 1980      | 2024    | 25            | 50
-  results       | :grown_at_home | 1978      | 2022    | 15            | 19
+  visits        | :grown_at_home | 1980      | 2003    | 25            | 50
+  results       | :grown_at_home | 1978      | 2016    | 15            | 19
   water         | :grown_at_home | 1975      | 2012    | 7             | 13
   choir         | :grown_at_home | 1980      | 2022    | 16            | 40
 
@@ -108,7 +108,7 @@ pub table Deed  | need: Need     | from: Int | to: Int | youngest: Int | oldest:
   bench         | :retired       | 2013      | 2025    | 20            | 45
   letter        | :grown_at_home | 1975      | 2005    | 11            | 15
   tutor         | :grown_at_home | 1985      | 2022    | 19            | 25
-  apprentice    | :grown_at_home | 1978      | 2020    | 30            | 45
+  apprentice    | :grown_at_home | 1978      | 2015    | 30            | 45
   recipe        | :retired       | 2013      | 2025    | 58            | 78
   suit          | :crewing       | 1958      | 1965    | 19            | 24
   lodging       | :in_abidjan    | 1966      | 1970    | 22            | 30
@@ -121,7 +121,7 @@ pub table Deed  | need: Need     | from: Int | to: Int | youngest: Int | oldest:
   race          | :grown_at_home | 1975      | 2022    | 6             | 11
   breakdown     | :grown_at_home | 1982      | 2018    | 24            | 45
   fire          | :grown_at_home | 1984      | 2020    | 22            | 48
-  ladder        | :grown_at_home | 1976      | 2018    | 6             | 10
+  ladder        | :grown_at_home | 1976      | 2008    | 6             | 10
   serenade      | :retired       | 2013      | 2025    | 12            | 20
   tangle        | :own_canoe     | 1974      | 2012    | 22            | 42
   drummer       | :grown_at_home | 1978      | 2020    | 17            | 35

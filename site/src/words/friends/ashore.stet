@@ -171,7 +171,7 @@ pub fn particulars(memory: Memory, speaker: Voice) -> Particulars? {
         "He kept {whose} shop for a week, so that {they} could go home to the village.",
         "He minded {whose} tomatoes while {they} saw the dentist, and arranged them by temperament.",
         "He found {whom} asleep at {their} stall, and served the customers in whispers.",
-        "He took over {whose} stall for an afternoon, so that {they} could see {their} daughter's play.",
+        "He took over {whose} stall for an afternoon, so that {they} could see {their} niece's play.",
       ],
       endings: [
         "The takings were over, and he couldn't think why.",

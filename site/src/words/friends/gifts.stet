@@ -70,11 +70,11 @@ pub fn sides(memory: Memory, speaker: Voice, other: Str) -> Sides? {
       errand = other_detail(memory, [
         "until Friday",
         "while he found his keys",
-        "during a shower",
+        "until the rain stopped",
         "for five minutes",
       ])
       Sides {
-        first: "Nobody wanted {whose} last, {dog} puppy. {fisherman} took it to {other}, newly widowed {place}, to be held just {errand}. He never went back for it.",
+        first: "Nobody wanted the last of {whose} puppies, the {dog} one. {fisherman} took it to {other}, newly widowed {place}, to be held just {errand}. He never went back for it.",
         second: "{teller} was newly widowed {place} when {he} brought {other}'s {dog} puppy, to be held just {errand}. It stayed for fourteen years, as he had intended.",
       }
     }
@@ -177,11 +177,11 @@ pub fn sides(memory: Memory, speaker: Voice, other: Str) -> Sides? {
       place = place_of(memory, [:lagoon, :chorkor, :korle_gonno])
       illness = detail(memory, ["measles", "a snakebite", "a high fever", "a bad chest"])
       light = other_detail(memory, [
-        "a hurricane lamp", "a bicycle lamp", "a candle in a jar", "a burning rag",
+        "a hurricane lamp", "a bicycle lamp", "a candle in a jar", "a palm torch",
       ])
       Sides {
-        first: "The road was under water, so he paddled {whom}, a nurse, to a house {place}, by {light}. Little {other} had {illness}, and they were just in time.",
-        second: "{teller} lay with {illness} {place}, cut off by floods. Then {light} came over the water: {he} had fetched the nurse, {other}, by canoe.",
+        first: "{teller} was a nurse, and the road was under water, so {he} lit {light} and paddled {them} to a house {place}. Little {other} had {illness}, and they were just in time.",
+        second: "{teller} lay with {illness} in a house {place}, cut off by floods. Then {light} came over the water: {he} had fetched the nurse, {other}, by canoe.",
       }
     }
     else => none

@@ -258,7 +258,7 @@ pub fn particulars(memory: Memory, speaker: Voice) -> Particulars? {
         "He sent his nephews and neighbors along, one by one.",
         "He came back every fortnight, long after there was anything to cut.",
         "He tipped as if it had gone well.",
-        "{teller} has cut ministers since, and none sat so well.",
+        "{teller} has shaved ministers since, and none sat so well.",
       ],
     }
     :rent => Particulars {

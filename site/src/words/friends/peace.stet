@@ -43,7 +43,7 @@ pub fn sides(memory: Memory, speaker: Voice, other: Str) -> Sides? {
         "a public apology",
       ])
       Sides {
-        first: "A goat belonging to {whom} ate {other}'s {goods} {place}. {fisherman} held a trial on the spot, spoke movingly for the goat, and fixed the damages at {ruling}.",
+        first: "There was uproar {place} when {whose} goat ate {other}'s {goods}. {fisherman} held a trial on the spot, spoke movingly for the goat, and fixed the damages at {ruling}.",
         second: "{teller} lost a morning's {goods} to {other}'s goat, {place}, and was ready for war. {fisherman} had {them} laughing so hard that {they} settled for {ruling}.",
       }
     }
