@@ -2,6 +2,7 @@
 // stories say, in plain years. They read neither a deed's row nor `life.allows`, so that a slip
 // there can't make them true.
 import ./deeds { Deed, Side }
+import ./lots
 import ./memories { Memory }
 import ./people { Person }
 
@@ -92,4 +93,33 @@ pub proof fn he_sold_nothing_in_the_hungry_year(fed: Person, buyer: Person) {
   claim if gift.deed == :hungry_year and sale.deed is :first_basin | :paid_in_fish | :best_fish {
     sale.year != gift.year
   }
+}
+
+// Whoever is put at an occasion remembers it too, in the same year.
+pub proof fn companions_remember_one_occasion(one: Person, other: Person) {
+  spec mine = memories.of(one)
+  spec theirs = memories.of(other)
+  spec were_together = memories.companions(one).has(other)
+  claim if were_together { other != one and memories.companions(other).has(one) }
+  claim if were_together { mine.year == theirs.year }
+
+  // A deed and its version settle the place and what happened.
+  claim if were_together and not is_storm(mine.deed) {
+    mine.deed == theirs.deed and mine.version == theirs.version and mine.side != theirs.side
+  }
+
+  claim if is_storm(mine.deed) { were_together == (is_storm(theirs.deed) and other != one) }
+
+  if lots.companion(other) is some(back) { lots.no_lot_is_drawn_twice(one, back) }
+}
+
+spec fn is_storm(deed: Deed) -> Bool { deed is :rescue | :lamp_on_beach }
+
+// A companion's companions were all at the same occasion.
+pub proof fn nobody_has_two_occasions(one: Person, other: Person, third: Person) {
+  claim if memories.companions(one).has(other) and memories.companions(other).has(third) {
+    third == one or memories.companions(one).has(third)
+  }
+
+  lots.no_lot_is_drawn_twice(one, third)
 }

@@ -47,11 +47,11 @@ pub table Deed  | need: Need     | from: Int | to: Int | youngest: Int | oldest:
   turtle        | :own_canoe     | 1975      | 2012    | 12            | 35
   first_trip    | :own_canoe     | 1972      | 2012    | 15            | 24
   tow           | :own_engine    | 1979      | 2012    | 22            | 45
-  kept_share    | :own_canoe     | 1972      | 2012    | 20            | 45
+  kept_share    | :own_canoe     | 1977      | 2012    | 20            | 45
   dolphins      | :own_canoe     | 1971      | 2012    | 8             | 16
   small_fry     | :own_canoe     | 1971      | 2012    | 6             | 12
   signboard     | :own_canoe     | 1973      | 2012    | 16            | 26
-  tuesdays      | :own_canoe     | 1972      | 2012    | 25            | 42
+  tuesdays      | :own_canoe     | 1974      | 2012    | 25            | 42
   smoke_oven    | :own_canoe     | 1984      | 2012    | 20            | 45
   outdooring    | :own_canoe     | 1984      | 2012    | 21            | 38
   steering      | :own_canoe     | 1975      | 2012    | 16            | 28
@@ -73,9 +73,9 @@ pub table Deed  | need: Need     | from: Int | to: Int | youngest: Int | oldest:
   boxing        | :grown_at_home | 1975      | 2012    | 15            | 22
   flood         | :grown_at_home | 1975      | 2010    | 22            | 42
   haircut       | :grown_at_home | 1978      | 2022    | 15            | 22
-  rent          | :grown_at_home | 1976      | 2020    | 24            | 48
+  rent          | :grown_at_home | 1980      | 2020    | 24            | 48
   homowo        | :grown_at_home | 1984      | 2024    | 19            | 45
-  visits        | :grown_at_home | 1980      | 2003    | 25            | 50
+  visits        | :grown_at_home | 1982      | 2003    | 25            | 50
   results       | :grown_at_home | 1978      | 2016    | 15            | 19
   water         | :grown_at_home | 1975      | 2012    | 7             | 13
   choir         | :grown_at_home | 1980      | 2022    | 16            | 40
@@ -114,7 +114,7 @@ pub table Deed  | need: Need     | from: Int | to: Int | youngest: Int | oldest:
   lodging       | :in_abidjan    | 1966      | 1970    | 22            | 30
   crossing      | :own_canoe     | 1972      | 2010    | 24            | 40
   quarrel       | :grown_at_home | 1990      | 2024    | 25            | 50
-  window        | :grown_at_home | 1978      | 2020    | 8             | 13
+  window        | :grown_at_home | 1980      | 2020    | 8             | 13
   goat          | :grown_at_home | 1980      | 2022    | 18            | 45
   purse         | :grown_at_home | 1978      | 2022    | 7             | 13
   debt          | :grown_at_home | 1985      | 2022    | 24            | 48

@@ -20,27 +20,37 @@ pub fn of(person: Person) -> Lot? {
   claim (result is not none) == (people.role(person) == :friend and not rescued.has(person))
 
   if people.role(person) != :friend or rescued.has(person) { return none }
-  var rank = (person - first_friend) / friend_spacing
-  for saved in rescued {
-    if saved < person { rank -= 1 }
-  }
+  rank(person) * stride % count
+}
 
-  rank * stride % count
+// How many friends draw before this one.
+fn rank(friend: Person) -> Int {
+  (friend - first_friend) / friend_spacing - rescued.count(saved => saved < friend)
 }
 
 fn holder(lot: Lot) -> Person {
   claim of(result) == lot
 
-  var person = first_friend + lot * inverse_stride % count * friend_spacing
-  for saved in rescued {
-    if saved <= person { person += friend_spacing }
-  }
-
+  wanted = lot * inverse_stride % count
+  person = first_friend + (wanted + rescued.count(saved => rank(saved) <= wanted)) * friend_spacing
+  prove rank(person) == wanted and wanted * stride % count == lot
   person
+}
+
+pub proof fn no_lot_is_drawn_twice(one: Person, other: Person) {
+  claim if of(one) is not none and of(one) == of(other) { one == other }
+
+  if of(one) is some(lot) and of(other) == lot {
+    prove rank(one) == lot * inverse_stride % count
+    prove rank(other) == lot * inverse_stride % count
+  }
 }
 
 // The friend who holds the other lot of a pair.
 pub fn companion(person: Person) -> Person? {
+  claim (result is not none) == (of(person) is some(lot) and lot < paired)
+  claim if result is some(other) and of(person) is some(lot) { of(other) == paired - 1 - lot }
+
   lot = try of(person)
   if lot < paired { holder(paired - 1 - lot) } else { none }
 }

@@ -27,6 +27,7 @@ pub fn of(person: Person) -> Memory {
 
   // No more people remember being rescued than he rescued, and no fewer.
   claim (result.deed == :rescue) == rescued.has(person)
+  claim belongs_to(person, result.deed, result.version, result.side)
 
   (deed, version, side) = part_of(person)
   (youngest, oldest) = deed.ages(side)
@@ -49,6 +50,21 @@ pub proof fn family_memories_are_their_own(relative: Person, other: Person) {
   }
 }
 
+// Among those who knew him, each part is told once. A deed has at most 15 versions of two sides, or
+// 25 of one, so no more than 30 tell of it.
+pub proof fn each_has_a_part_of_their_own(one: Person, other: Person) {
+  spec mine = of(one)
+  spec theirs = of(other)
+  claim if one != other and people.role(one) != :stranger {
+    mine.deed != theirs.deed or mine.version != theirs.version or mine.side != theirs.side
+  }
+
+  claim mine.version < 25
+  claim if mine.deed == theirs.deed and theirs.side == :second { mine.version < 15 }
+
+  lots.no_lot_is_drawn_twice(one, other)
+}
+
 // Everyone else who was at a person's occasion.
 pub fn companions(person: Person) -> List<Person> {
   if lots.companion(person) is some(other) { return [other] }
@@ -56,7 +72,31 @@ pub fn companions(person: Person) -> List<Person> {
   ([lamp_holder] + rescued[..]).filter(other => other != person)
 }
 
+// This works back from a part to whoever has it, which shows that nobody else does.
+pub spec fn belongs_to(person: Person, deed: Deed, version: Int, side: Side) -> Bool {
+  (row, own, shared) = (Int(deed), Int(Deed.crabs), Int(Deed.oranges))
+  if row < people.family_size { return person == row and version == 0 and side == :first }
+  if deed == :paid_in_fish {
+    return person == people.family_size + version < 32 and side == :first
+  }
+
+  if deed == :rescue { return rescued.get(version) == person and side == :first }
+  if row >= Int(Deed.wave) {
+    return people.role(person) == :stranger and version == 0 and side == :first
+  }
+
+  lot = lots.of(person) else return false
+  if row < shared {
+    return lot == lots.paired + version * 64 + row - own and side == :first
+  }
+
+  pair = version * 28 + row - shared
+  version < 15 and lot == if side == :first { pair } else { lots.paired - 1 - pair }
+}
+
 fn part_of(person: Person) -> (Deed, Size, Side) {
+  claim belongs_to(person, result.0, result.1, result.2)
+
   match lots.of(person) {
     some(lot) if lot >= lots.paired => deal(lot - lots.paired, :crabs, :portrait, :first)
     some(lot) if lot < lots.paired / 2 => deal(lot, :oranges, :shelter, :first)
