@@ -38,6 +38,15 @@ pub fn News.new() -> News {
 
 pub fn News.has_reached(self, person: Person) -> Bool { @turns.has(person) }
 
+// The widow has no teller, and nor does someone who hasn't heard.
+pub fn News.teller_of(self, person: Person) -> Person? {
+  claim (result is none) == (person == widow or not @has_reached(person))
+  claim if result is some(teller) { @has_reached(teller) and teller != person }
+
+  turn = try @turns.get(person)
+  if turn == 0 { none } else { @hearings[@hearings[turn].teller_turn].person }
+}
+
 // Passes the news on, unless the teller hasn't heard it or the listener already has.
 pub fn News.tell(edit self, teller: Person, listener: Person) -> Bool {
   claim result == old (@turns.has(teller) and not @turns.has(listener))

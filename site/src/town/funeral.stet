@@ -16,7 +16,8 @@ import ./weave { Weave }
 const spreading_speed: F32 = 0.3
 
 // `mourners` and `woven_at` have an item for each of the news's hearings, in the same order. A
-// thread has no `woven_at` while it's still loose.
+// thread has no `woven_at` while it's still loose. `waiting_calls` has each teller and listener
+// that `send_word_from` has put off.
 pub type Funeral {
   pub readonly news: News,
   pub readonly mourners: List<Mourner>,
@@ -26,6 +27,7 @@ pub type Funeral {
   pub readonly woven_at: List<F32?>,
   pub readonly stirs: List<Stir> = List.filled(streets.all.size, Stir {}),
   leaps_made: Size = 0,
+  waiting_calls: List<(Person, Person)> = [],
 }
   // Those who have stepped out are just those who have heard, each in the place that they were
   // given.
@@ -112,6 +114,7 @@ pub fn Funeral.step(edit self) {
   }
 
   for edit mourner in @mourners { mourner.step(@procession, edit @traffic, edit @news) }
+  for (teller, listener) in replace(edit @waiting_calls, []) { @send_word_from(teller, listener) }
   @spread_along_streets(before)
   @leap_between_streets()
   @weave_threads()
@@ -130,9 +133,27 @@ pub fn Funeral.send_word(edit self, listener: Person) {
   claim @news.has_reached(listener)
 
   if @news.has_reached(listener) { return }
-  at = crowd.whereabouts(listener, @time())
-  @tell(@nearest_mourner(at), listener)
-  @stirs[streets.street_of(listener)] = Stir { from: at, time: @time() }
+  @call_across(@nearest_mourner(crowd.whereabouts(listener, @time())), listener)
+}
+
+// Has one person call the news across to another, as soon as their own thread has landed.
+pub fn Funeral.send_word_from(edit self, teller: Person, listener: Person) {
+  spec is_told = old (@mourner_with_thread(teller) is not none and not @news.has_reached(listener))
+  claim if is_told { @news.teller_of(listener) == teller } else { @news == old @news }
+
+  if @news.has_reached(listener) { return }
+  if @mourner_with_thread(teller) is none {
+    @waiting_calls.push((teller, listener))
+  } else {
+    @call_across(teller, listener)
+  }
+}
+
+// The listener's whole street stirs.
+fn Funeral.call_across(edit self, teller: Person, listener: Person) {
+  @tell(teller, listener)
+  from = crowd.whereabouts(listener, @time())
+  @stirs[streets.street_of(listener)] = Stir { from, time: @time() }
 }
 
 fn Funeral.nearest_mourner(self, at: Vec2) -> Person {

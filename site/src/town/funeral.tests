@@ -100,3 +100,33 @@ test "whoever is touched, and whenever, nobody comes to harm" (touches: [(u8, u1
     watch_for(edit funeral, pause % 16)
   }
 }
+
+test "word that's sent from one person goes from them, however far, and stirs the street" {
+  var funeral = Funeral()
+  funeral.send_word_from(5, 24_000)
+  expect funeral.news.teller_of(24_000) == 5
+  expect funeral.stirs[streets.street_of(24_000)].time == funeral.time()
+}
+
+test "a telling waits for the teller's own thread, and then happens once" {
+  var funeral = Funeral()
+  funeral.send_word(24_000)
+  for _ in 0..2 { funeral.send_word_from(24_000, 15_600) }
+  while funeral.mourner_with_thread(24_000) is none {
+    expect not funeral.news.has_reached(15_600)
+    funeral.step()
+  }
+
+  expect funeral.news.teller_of(15_600) == 24_000 and funeral.waiting_calls.is_empty()
+  expect funeral.mourners.count(mourner => mourner.person == 15_600) == 1
+}
+
+test "someone who hears another way while a telling waits keeps that teller" {
+  var funeral = Funeral()
+  funeral.send_word(24_000)
+  funeral.send_word_from(24_000, 15_600)
+  funeral.send_word_from(5, 15_600)
+  run_for(edit funeral, 2)
+  expect funeral.news.teller_of(15_600) == 5 and funeral.waiting_calls.is_empty()
+  expect funeral.stirs[streets.street_of(15_600)].time == 0
+}
