@@ -1,6 +1,6 @@
 // The funeral as one viewer sees it.
 import shading { Vec2, random }
-import ./camera { Camera, Shot }
+import ./camera { Camera, Clearing, Shot }
 import ./picture/light { View }
 import ./rules/people { Person }
 import ./touch { Subject }
@@ -19,6 +19,8 @@ pub type Request =
   | zoom(scale: F32)
   | frame(Shot)
   | touch(Vec2)
+  | follow(Person)
+  | tell(teller: Person, listener: Person)
   | look_away
   | hear_memory
   | tell_far_street
@@ -34,10 +36,12 @@ pub data Status {
   card: Card? = none,
 }
 
+// `awaited` is someone whose card will open as soon as they have heard.
 pub type World {
   pub readonly funeral: Funeral = Funeral(),
   pub readonly camera: Camera = Camera(),
   pub readonly subject: Subject? = none,
+  awaited: Person? = none,
   unspent_seconds: F32 = tick_seconds / 2,
 }
 
@@ -45,13 +49,27 @@ pub fn World.new() -> World { World {} }
 
 pub fn World.resize(edit self, window: Vec2) { @camera.resize(window) }
 
+pub fn World.set_clearing(edit self, clearing: Clearing) { @camera.clearing = clearing }
+
 pub fn World.advance(edit self, seconds: F32) {
   @unspent_seconds += min(seconds, longest_frame)
   while @unspent_seconds >= tick_seconds {
     @unspent_seconds -= tick_seconds
+    @step()
+  }
+}
+
+fn World.step(edit self) {
+  if @camera.shot is :follow(person) {
+    before = @funeral.spot_of(person)
+    @funeral.step()
+    @camera.track(before, @funeral.spot_of(person), tick_seconds)
+  } else {
     @funeral.step()
     @camera.glide(@funeral.procession, tick_seconds)
   }
+
+  @show_awaited()
 }
 
 pub fn World.handle(edit self, request: Request) {
@@ -60,7 +78,12 @@ pub fn World.handle(edit self, request: Request) {
     :zoom(scale) => @camera.zoom(scale)
     :frame(shot) => @camera.shot = shot
     :touch(pixel) => @touch(pixel)
-    :look_away => @subject = none
+    :follow(person) => @follow(person)
+    :tell(teller, listener) => {
+      @funeral.send_word_from(teller, listener)
+      @follow(listener)
+    }
+    :look_away => @show(none)
     :hear_memory => @hear_memory()
     :tell_far_street => @tell_far_street()
   }
@@ -70,22 +93,38 @@ pub fn World.view(self) -> View {
   View { camera: @camera.rectangle(), pixel: @camera.meters_per_pixel(), time: @funeral.time() }
 }
 
+// Opens a card, or closes it. The picture stops following anyone else.
+fn World.show(edit self, subject: Subject?) {
+  (@subject, @awaited) = (subject, none)
+  if @camera.shot is :follow(person) and subject != :person(person) { @camera.shot = :free }
+}
+
+fn World.follow(edit self, person: Person) {
+  (@awaited, @camera.shot) = (person, :follow(person))
+  @show_awaited()
+}
+
+fn World.show_awaited(edit self) {
+  if @awaited is some(person) and @funeral.news.has_reached(person) { @show(:person(person)) }
+}
+
 fn World.touch(edit self, pixel: Vec2) {
-  @subject = touch.subject_at(@funeral, @camera.place_under(pixel), @view())
-  if @subject is some(:person(person)) { @funeral.send_word(person) }
+  subject = touch.subject_at(@funeral, @camera.place_under(pixel), @view())
+  if subject is some(:person(person)) { @funeral.send_word(person) }
+  @show(subject)
 }
 
 fn World.hear_memory(edit self) {
   knots = @funeral.news.knots
   place = (random(@funeral.traffic.road.now) * F32(knots.size)).to_int_clamped(0, knots.size - 1)
-  @subject = :person(knots[place])
+  @show(:person(knots[place]))
   @camera.shot = :tour
 }
 
 fn World.tell_far_street(edit self) {
   person = gossip.farthest_unaware(@funeral.news) else return
   @funeral.send_word(person)
-  @subject = :person(person)
+  @show(:person(person))
   @camera.shot = :visit(crowd.whereabouts(person, @funeral.time()), 95)
 }
 

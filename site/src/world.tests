@@ -1,9 +1,11 @@
 import shading { vec2 }
+import ./rules/lots
 import ./town/streets
 
 fn opened() -> World {
   var world = World()
   world.resize(vec2(1200, 800))
+  world.set_clearing(Clearing { top_left: vec2(350, 20), size: vec2(500, 700) })
   world
 }
 
@@ -52,4 +54,96 @@ test "those who are still waiting on the island for their places aren't counted 
   mourners = world.funeral.mourners
   expect mourners.count(mourner => mourner.stage is :falling_in(_)) > 50
   expect world.status().knots == mourners.count(mourner => mourner.stage is :in_net(_, _))
+}
+
+// ## Following
+
+// A phone that's held upright, with a panel above the clearing and another below.
+fn on_a_phone() -> World {
+  var world = World()
+  world.resize(vec2(390, 800))
+  world.set_clearing(Clearing { top_left: vec2(123, 304), size: vec2(144, 104) })
+  world
+}
+
+fn is_in_clearing(world: World, person: Person) -> Bool {
+  mourner = world.funeral.mourner_with_thread(person) else return false
+  Clearing { top_left, size } = world.camera.clearing
+  [mourner.pose(world.funeral.procession).at, mourner.knot(world.funeral.procession)].all(at => {
+    margins =
+      (world.camera.pixel_of(at) - top_left).min(top_left + size - world.camera.pixel_of(at))
+    margins.x > 8 and margins.y > 8
+  })
+}
+
+test "someone who is followed stays in the clearing, from their street to a lap in the net" {
+  set_time_limit(120s)
+  var world = on_a_phone()
+
+  // Besides Senyo, these live at the town's northern and southern ends.
+  person: Person = each(24_000, 6_505, 23_067)
+  world.handle(:tell(5, person))
+  expect world.subject == :person(person) and world.lineage().size == 3
+  run_for(edit world, 2)
+  for _ in 0..200 * 4 {
+    world.resize(vec2(390, 800))
+    world.advance(0.25)
+    expect is_in_clearing(world, person)
+  }
+
+  expect world.funeral.is_in_net(person)
+}
+
+test "following ends when the picture is moved or the card goes" {
+  var world = opened()
+  world.handle(:follow(5))
+  run_for(edit world, 2)
+  touch_at(edit world, world.funeral.knots()[5])
+  expect world.camera.shot == :follow(5)
+
+  fish = world.camera.pixel_of(world.funeral.procession.coffin().at - vec2(0, 10))
+  world.handle(
+    each(
+      Request.drag(vec2(0, 0), vec2(9, 0), 1),
+      Request.zoom(2),
+      Request.frame(:fish),
+      Request.look_away,
+      Request.touch(fish),
+      Request.hear_memory,
+      Request.tell_far_street,
+    )
+  )
+  expect world.camera.shot is not :follow(_)
+}
+
+test "after following someone at the edge of town, the picture eases back inside it" {
+  var world = on_a_phone()
+  world.handle(:tell(5, 6_505))
+  run_for(edit world, 2)
+  beyond = world.camera.place_under(vec2(0, 800)).y - camera.town_bottom_right.y
+  world.handle(:look_away)
+  world.resize(vec2(390, 800))
+  expect beyond > 20 and world.camera.place_under(vec2(0, 800)).y > camera.town_bottom_right.y + 20
+  run_for(edit world, 5)
+  expect world.camera.place_under(vec2(0, 800)).y < camera.town_bottom_right.y + 0.01
+}
+
+// A friend on the island, and their companion.
+pub fn a_pair() -> (Person, Person) {
+  var friend = streets.all[streets.all.size - 1].first_person
+  while lots.companion(friend) is none { friend += 1 }
+  (friend, lots.companion(friend) else panic("they have one"))
+}
+
+test "a companion's card doesn't open if the viewer has moved on by the time they're told" {
+  var world = opened()
+  (friend, companion) = a_pair()
+  touch_at(edit world, crowd.whereabouts(friend, 0) - vec2(0, 1.2))
+  expect world.subject == :person(friend)
+  world.handle(:tell(friend, companion))
+  world.handle(each(Request.look_away, Request.follow(0), Request.hear_memory))
+  subject = world.subject
+  run_for(edit world, 1)
+  expect world.funeral.news.teller_of(companion) == friend
+  expect world.subject == subject and world.camera.shot != :follow(companion)
 }

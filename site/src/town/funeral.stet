@@ -85,6 +85,12 @@ pub fn Funeral.mourner_with_thread(self, person: Person) -> read Mourner? {
   if @mourners[turn].has_thread(@time()) { @mourners[turn] } else { none }
 }
 
+// Where to look for someone: midway between their feet and their knot, if they have one.
+pub fn Funeral.spot_of(self, person: Person) -> Vec2 {
+  turn = @news.turns.get(person) else return crowd.whereabouts(person, @time())
+  (@mourners[turn].pose(@procession).at + @mourners[turn].knot(@procession)) / 2
+}
+
 pub fn Funeral.is_in_net(self, person: Person) -> Bool {
   claim result
     == (any mourner in @mourners { mourner.person == person and mourner.stage is :in_net(_, _) })
