@@ -6,6 +6,7 @@
   --gold: #ffc94a;
   --ivory: #fff4dc;
   --panel: rgb(16 20 48 / 0.92);
+  --panel-width: min(20rem, 50vw - 5.5rem);
   --kente: repeating-linear-gradient(90deg, #d9262c 0 18px, #ffc23c 0 30px, #11945a 0 48px, #ffc23c 0 60px);
 }
 
@@ -18,18 +19,25 @@ p, h1, h2 { margin: 0; }
 .panel { padding: 1.1rem 1.1rem 0.9rem; border-radius: 4px 4px 12px 12px; color: var(--ivory); background: var(--kente) top / 100% 5px no-repeat, var(--panel); box-shadow: 0 6px 24px rgb(10 4 24 / 0.4); }
 .panel p { font-size: 0.85rem; }
 
-header { position: fixed; left: 1rem; top: 1rem; pointer-events: none; }
+header { position: fixed; left: 1rem; top: 1rem; box-sizing: border-box; max-width: var(--panel-width); pointer-events: none; }
 h1, h2 { font: 600 1.4rem/1.25 var(--font-heading); color: var(--gold); }
 .dates, .who, .date { opacity: 0.75; }
 .tally { margin-top: 0.35rem; font-variant-numeric: tabular-nums; }
 
-aside { position: fixed; right: 1rem; top: 1rem; }
-article { position: relative; box-sizing: border-box; width: 20rem; max-height: calc(100dvh - 5rem); overflow-y: auto; }
-article button { position: absolute; right: 0.4rem; top: 0.7rem; }
+aside { position: fixed; right: 1rem; top: 1rem; outline: none; }
+article { position: relative; box-sizing: border-box; width: var(--panel-width); max-height: calc(100dvh - 5.5rem); overflow-y: auto; }
+.close { position: absolute; right: 0.4rem; top: 0.7rem; }
 .panel .story { margin: 0.7rem 0 0.4rem; font: 1.15rem/1.45 var(--font-heading); }
 .thread { margin-top: 0.7rem; padding-top: 0.6rem; border-top: 1px solid rgb(255 201 74 / 0.4); color: var(--gold); }
+.leads { display: flex; flex-wrap: wrap; align-items: center; gap: 0.35rem; margin-top: 0.5rem; font-size: 0.8rem; }
+.leads span { opacity: 0.75; }
+.leads button { min-height: 2rem; height: auto; max-width: 100%; border-color: rgb(255 201 74 / 0.5); white-space: normal; color: var(--ivory); background: rgb(255 201 74 / 0.1); }
+.leads button:hover { background: rgb(255 201 74 / 0.25); }
 .hint { padding: 0.6rem 0.9rem; border-radius: 12px; font-size: 0.9rem; color: var(--ivory); background: var(--panel); }
 aside:has(.hint) { pointer-events: none; }
+
+/* No panel covers this, and it's where the picture keeps someone who is followed. */
+.clearing { position: fixed; inset: 1rem calc(var(--panel-width) + 1rem) 5rem; pointer-events: none; }
 
 /* While the picture has the keyboard, a ring marks its middle. */
 .sight { display: none; position: fixed; left: 50%; top: calc(50% + 1.5rem); translate: -50%; padding: 0.2rem 0.6rem; border-radius: 8px; font-size: 0.75rem; white-space: nowrap; color: var(--ivory); background: var(--panel); pointer-events: none; }
@@ -47,12 +55,13 @@ nav button[aria-pressed="true"] { background: rgb(255 201 74 / 0.16); color: var
 .no-gpu { position: fixed; inset: 45% 1rem auto; z-index: 1; width: fit-content; margin: auto; text-align: center; }
 
 @media (max-width: 760px), (max-height: 500px) {
-  header { left: 0.5rem; top: 0.5rem; box-sizing: border-box; max-width: calc(50vw - 2rem); }
+  :root { --panel-width: min(20rem, 50vw - 4.5rem); }
+  header { left: 0.5rem; top: 0.5rem; }
   .panel { padding: 0.8rem 0.9rem 0.6rem; }
   h1, h2 { font-size: 1.15rem; }
   .tally { margin: 0; }
   aside { right: 0.5rem; top: 0.5rem; }
-  article { max-width: calc(50vw - 2rem); }
+  article { max-height: calc(100dvh - 5rem); }
   .panel .story { font-size: 1rem; }
   .hint { font-size: 0.72rem; }
   nav { inset: auto 8rem 0.5rem 0.5rem; }
@@ -64,7 +73,8 @@ nav button[aria-pressed="true"] { background: rgb(255 201 74 / 0.16); color: var
 @media (max-width: 760px) and (orientation: portrait) {
   header { max-width: calc(100vw - 8rem); }
   aside { inset: auto auto 4.5rem 0.5rem; }
-  article { width: calc(100vw - 1rem); max-width: none; max-height: calc(50dvh - 5.5rem); }
+  article { width: calc(100vw - 1rem); max-height: calc(50dvh - 5.5rem); }
+  .clearing { inset: min(12rem, 50dvh - 6rem) calc(50vw - 4rem) calc(50dvh - 0.75rem); }
   nav { right: 0.5rem; }
   .zoom { top: 3rem; bottom: auto; }
 }

@@ -4,6 +4,7 @@ import gpu
 import graphics
 import shading { vec2 }
 import extra/gestures { Motion, Pointers }
+import ./camera { Clearing }
 import ./captions { Memory, Title }
 import ./controls { Controls }
 import ./picture/scene { Scene }
@@ -13,6 +14,7 @@ import ./world { Status, World }
 type GpuState = starting | missing | ready | lost
 
 var screen: HTMLCanvasElement? = none
+var clearing: HTMLElement? = none
 var gpu_state = GpuState.starting
 var status = Status {}
 var pointers = Pointers()
@@ -48,6 +50,7 @@ task play {
 
     graphics.resize_to_display(canvas)
     world.resize(vec2(F32(canvas.client_width), F32(canvas.client_height)))
+    if @clearing is some(element) { world.set_clearing(measure(element)) }
     for request in requests.take_all() { world.handle(request) }
     world.advance(seconds)
     if world.status() != @status { @status = world.status() }
@@ -56,6 +59,12 @@ task play {
       ready.draw(canvas, world.funeral, world.camera.rectangle(), world.lineage())
     }
   }
+}
+
+// The style sheet lays out the panels, so it also says where they leave the picture clear.
+fn measure(element: HTMLElement) -> Clearing {
+  box = element.get_bounding_client_rect()
+  Clearing { top_left: vec2(F32(box.x), F32(box.y)), size: vec2(F32(box.width), F32(box.height)) }
 }
 
 fn follow(motion: Motion) {
@@ -92,6 +101,7 @@ view Page() {
       on.wheel.prevent={follow(gestures.wheel(event, always_zooms: true))}
     ></canvas>
     <p id="sight" class="sight">"Aim with the arrows, and touch with Enter."</p>
+    <div class="clearing" on.mount={@clearing = element}></div>
     if @gpu_state == :missing {
       <p class="no-gpu panel" role="alert">"This page needs a browser with WebGPU."</p>
     } else {

@@ -2,7 +2,8 @@
 import icons { Icon }
 import ./requests { send }
 import ./rules/life
-import ./words/cards { Card }
+import ./rules/people { Person }
+import ./words/cards { Card, Lead }
 import ./world { Status }
 
 pub view Title(status: Status) {
@@ -21,11 +22,12 @@ pub view Title(status: Status) {
   </header>
 }
 
+// When one card gives way to the next, the focus falls to the aside, and Tab goes on from there.
 pub view Memory(card: Card?) {
-  <aside aria-live="polite">
+  <aside aria-live="polite" tabindex="-1">
     if card is some(shown) {
-      <article class="panel">
-        <button class="ghost icon small" aria-label="Close" on.click={send(:look_away)}>
+      <article class="panel" key={shown.person}>
+        <button class="ghost icon small close" aria-label="Close" on.click={send(:look_away)}>
           <Icon name={icons.x}/>
         </button>
         <h2>{shown.name}</h2>
@@ -33,6 +35,7 @@ pub view Memory(card: Card?) {
         <p class="story">{shown.story}</p>
         <p class="date">{shown.date}</p>
         <p class="thread">{shown.thread}</p>
+        if shown.person is some(person) { <Leads card={shown} person={person}/> }
       </article>
     } else {
       <p class="hint">
@@ -40,4 +43,29 @@ pub view Memory(card: Card?) {
       </p>
     }
   </aside>
+}
+
+view Leads(card: Card, person: Person) {
+  if card.teller is some(teller) {
+    <div class="leads" role="group" aria-label="Teller">
+      <button class="small" on.click={send(:follow(teller.person))}>
+        <Icon name={icons.corner_up_left}/>{teller.name}
+      </button>
+    </div>
+  }
+  if not card.companions.is_empty() {
+    <div class="leads" role="group" aria-label="Also there">
+      <span aria-hidden="true">"Also there"</span>
+      for lead in card.companions { <Companion lead={lead} of={person}/> }
+    </div>
+  }
+}
+
+view Companion(lead: Lead, of: Person) {
+  <button
+    class="small"
+    on.click={send(if lead.has_heard { :follow(lead.person) } else { :tell(of, lead.person) })}
+  >
+    if lead.has_heard { {lead.name} } else { "Tell {lead.name}" }
+  </button>
 }

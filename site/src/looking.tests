@@ -1,7 +1,9 @@
 // Helpers for tests that look at the picture. Each keeps a world of its own in step with the
 // page's, to know where in the picture a thing should be.
 import shading { Vec2, vec2 }
-import test_tabs { BrowserTab, TestColor, css, open_blank_tab, wait }
+import test_tabs { BoundingBox, BrowserTab, TestColor, css, open_blank_tab, wait }
+import ./camera { Clearing }
+import ./rules/people { Person }
 import ./world { Request, World }
 
 pub data Visit { tab: BrowserTab, world: World }
@@ -47,6 +49,37 @@ pub fn Visit.touch(edit self, place: Vec2) {
 pub fn Visit.press(edit self, label: Str, request: Request) {
   @tab.click(label)
   @world.handle(request)
+  @measure_clearing()
+}
+
+pub fn Visit.measure_clearing(edit self) {
+  box = @tab.bounding_box(css(".clearing"))
+  @world.set_clearing(Clearing {
+    top_left: vec2(F32(box.x), F32(box.y)),
+    size: vec2(F32(box.width), F32(box.height)),
+  })
+}
+
+// Whether someone's feet and knot are both in the window, and well clear of every panel.
+pub fn Visit.is_in_view(self, person: Person) -> Bool {
+  mourner = @world.funeral.mourner_with_thread(person) else return false
+  window = @tab.bounding_box(css("canvas"))
+  panels = @tab.bounding_boxes(css(".panel, nav, .zoom button"))
+  [mourner.pose(@world.funeral.procession).at, mourner.knot(@world.funeral.procession)].all(at => {
+    corner = @world.camera.pixel_of(at) - 8
+    box = BoundingBox { x: F64(corner.x), y: F64(corner.y), width: 16.0, height: 16.0 }
+    box.overlaps(window) and not panels.any(panel => panel.overlaps(box))
+  })
+}
+
+// Whether the picture has a ring of light round someone's knot. The ring pulses.
+pub fn Visit.marks(self, person: Person) -> Bool {
+  mourner = @world.funeral.mourner_with_thread(person) else return false
+  knot = mourner.knot(@world.funeral.procession)
+  unit = 0.16 + @world.camera.meters_per_pixel() * 1.6
+  [vec2(unit, 0), vec2(-unit, 0), vec2(0, unit), vec2(0, -unit)].all(outward => {
+    [F32(6), 6.5, 7].any(radius => @color_at(knot + outward * radius).g > 200)
+  })
 }
 
 pub fn Visit.color_at(self, place: Vec2) -> TestColor {

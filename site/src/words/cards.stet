@@ -8,7 +8,21 @@ import ./names
 import ./stories
 import ./street_names
 
-pub data Card { name: Text, who: Text, story: Text, date: Text, thread: Text }
+// Someone whom a card has a button for.
+pub data Lead { key person: Person, name: Text, has_heard: Bool }
+
+// A teller who was also at the occasion isn't repeated among the `companions`. The fisherman's own
+// card has no `person`.
+pub data Card {
+  person: Person? = none,
+  name: Text,
+  who: Text,
+  story: Text,
+  date: Text,
+  thread: Text,
+  teller: Lead? = none,
+  companions: List<Lead> = [],
+}
 
 pub fn of_fisherman() -> Card {
   Card {
@@ -31,14 +45,31 @@ pub fn of_person(news: News, person: Person) -> Card? {
       and card.date == stories.date(person)
   }
 
+  // It leads to their teller, and to everyone else who was at their occasion.
+  claim if result is some(card) {
+    card.person == person
+      and card.teller?.person == news.teller_of(person)
+      and card.companions.map(lead => lead.person)
+        == memories.companions(person).filter(other => other != news.teller_of(person))
+  }
+
   turn = try news.turns.get(person)
+  teller = news.teller_of(person)
+  companions = memories.companions(person).filter(other => other != teller)
   Card {
+    person,
     name: names.of(person),
     who: "{memories.of(person).age_today()}, {introduction(person)}",
     story: stories.of(person),
     date: stories.date(person),
     thread: how_they_heard(news, turn),
+    teller: teller.map(other => lead_to(news, other)),
+    companions: companions.map(other => lead_to(news, other)),
   }
+}
+
+fn lead_to(news: News, person: Person) -> Lead {
+  Lead { person, name: names.of(person), has_heard: news.has_reached(person) }
 }
 
 fn introduction(person: Person) -> Text {

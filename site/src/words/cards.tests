@@ -68,3 +68,20 @@ test "no two cards in town have the same heading" {
     expect seen.get_or_insert((card.name, card.who), person) == person
   }
 }
+
+test "from each friend who shares an occasion, the companion's card leads back" {
+  var sharing = 0
+  for person in 0..people.population {
+    card = card_of(person)
+    for lead in card.companions {
+      back = card_of(lead.person)
+      expect lead.name == back.name and not lead.has_heard
+      expect back.companions.any(other => other.person == person)
+      expect back.date[..4] == card.date[..4]
+    }
+
+    if people.role(person) == :friend and not card.companions.is_empty() { sharing += 1 }
+  }
+
+  expect sharing == 845
+}

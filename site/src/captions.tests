@@ -1,0 +1,100 @@
+import shading { vec2 }
+import test_tabs { css }
+import ./looking { Visit, open }
+import ./town/crowd
+import ./words/names
+import ./world
+
+with test_tabs
+
+fn leads(visit: Visit) -> List<Text> { visit.tab.texts(css(".leads button")) }
+
+// Opens Naa Okaitso's card, and has her tell Senyo Kpodo.
+pub fn tell_senyo(edit visit: Visit) {
+  visit.touch(visit.world.funeral.knots()[5])
+  visit.pass(250ms)
+  expect visit.tab.texts(css("article h2, .story, .date")) == [
+    "Naa Okaitso",
+    "She held a lamp on the beach all through the storm. He always said that he had steered by it.",
+    "1988, aged 13",
+  ]
+  expect leads(visit) == [
+    "Naa Dedei", "Tell Prosper Kotei", "Tell Lamptey Ablorh", "Tell Godfred Aryee",
+    "Tell Odarkor Ashong", "Tell Senyo Kpodo",
+  ]
+
+  visit.press("Tell Senyo Kpodo", :tell(5, 24_000))
+  visit.pass(250ms)
+}
+
+test "Naa Okaitso tells Senyo, and his tellers lead back to the widow" {
+  set_time_limit(1200s)
+  var visit = open(960, 600)
+  tell_senyo(edit visit)
+  expect visit.tab.texts(css("article h2, article p")) == [
+    "Senyo Kpodo",
+    "70, from Carpenters' Lane",
+    "He pulled Senyo from the sea last of all. The storm broke Sea Never Dry in the surf, just short of Naa Okaitso's lamp on the beach. He said that it was only wood, and counted them all again.",
+    "1988, aged 31",
+    "Told by Naa Okaitso, 2 threads from his widow.",
+  ]
+  expect leads(visit) == [
+    "Naa Okaitso",
+    "Tell Prosper Kotei",
+    "Tell Lamptey Ablorh",
+    "Tell Godfred Aryee",
+    "Tell Odarkor Ashong",
+  ]
+  visit.watch(3s)
+  expect visit.is_in_view(24_000) and visit.marks(24_000)
+
+  visit.tab.click("Naa Okaitso")
+  visit.pass(250ms)
+  expect leads(visit).last() == "Senyo Kpodo"
+  visit.tab.click("Senyo Kpodo")
+  visit.pass(250ms)
+  expect visit.tab.texts(css(".thread")) == ["Told by Naa Okaitso, 2 threads from his widow."]
+  visit.tab.click("Naa Okaitso")
+  visit.pass(250ms)
+  expect visit.tab.texts(css(".thread")) == ["Told by Naa Dedei herself."]
+  visit.tab.click("Naa Dedei")
+  visit.pass(250ms)
+  expect visit.tab.texts(css("article h2")) == ["Naa Dedei"] and leads(visit).is_empty()
+}
+
+test "pressed twice while a friend's thread is flying, Tell waits for it to land" {
+  set_time_limit(1200s)
+  var visit = open(960, 720)
+  (friend, companion) = world.a_pair()
+  visit.touch(crowd.whereabouts(friend, 0) - vec2(0, 1.2))
+  visit.pass(250ms)
+  for _ in 0..2 {
+    visit.press("Tell {names.of(companion)}", :tell(friend, companion))
+  }
+
+  visit.pass(250ms)
+  expect visit.tab.texts(css("article h2")) == [names.of(friend)]
+  expect not visit.world.funeral.news.has_reached(companion)
+
+  visit.pass(250ms)
+  expect visit.tab.texts(css("article h2")) == [names.of(companion)]
+  expect visit.tab.has_text(css(".thread"), "Told by {names.of(friend)},")
+  expect leads(visit) == [names.of(friend)]
+
+  // The third is in Harbour Street, where the word has gone by itself.
+  expect visit.tab.texts(css(".tally")) == ["32 in the net, 3 on their way"]
+}
+
+test "the keyboard goes on from one card into the next" {
+  set_time_limit(1200s)
+  var visit = open()
+  tell_senyo(edit visit)
+  for teller in ["Naa Okaitso", "Naa Dedei"] {
+    visit.tab.press("tab")
+    expect visit.tab.is_focused("Close")
+    visit.tab.press("tab")
+    visit.tab.press("enter")
+    visit.pass(250ms)
+    expect visit.tab.texts(css("article h2")) == [teller]
+  }
+}
