@@ -7,6 +7,7 @@ import extra/gestures { Motion, Pointers }
 import ./camera { Clearing }
 import ./captions { Memory, Title }
 import ./controls { Controls }
+import ./his_life { HisLife }
 import ./picture/scene { Scene }
 import ./requests { send }
 import ./world { Status, World }
@@ -108,7 +109,12 @@ view Page() {
       if @gpu_state == :lost {
         <p class="no-gpu panel" role="status">"Waiting for the picture to come back."</p>
       }
-      <Title status={@status}/>
+      <div class="titles">
+        <Title status={@status}/>
+        if his_life.is_open {
+          <HisLife album={@status.album} current={@status.card?.person}/>
+        }
+      </div>
       <Memory card={@status.card}/>
       <Controls status={@status}/>
     }

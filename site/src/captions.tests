@@ -75,11 +75,13 @@ test "pressed twice while a friend's thread is flying, Tell waits for it to land
   visit.pass(250ms)
   expect visit.tab.texts(css("article h2")) == [names.of(friend)]
   expect not visit.world.funeral.news.has_reached(companion)
+  visit.tab.click("His life")
+  expect visit.tab.count(css(".life li")) == 1
 
   visit.pass(250ms)
   expect visit.tab.texts(css("article h2")) == [names.of(companion)]
   expect visit.tab.has_text(css(".thread"), "Told by {names.of(friend)},")
-  expect leads(visit) == [names.of(friend)]
+  expect leads(visit) == [names.of(friend)] and visit.tab.count(css(".life li")) == 2
 
   // The third is in Harbour Street, where the word has gone by itself.
   expect visit.tab.texts(css(".tally")) == ["32 in the net, 3 on their way"]

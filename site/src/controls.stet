@@ -1,6 +1,7 @@
 // The buttons that lie over the picture.
 import icons { Icon }
 import extra/zoomable/buttons
+import ./his_life
 import ./music/band
 import ./requests { send }
 import ./world { Status }
@@ -14,6 +15,9 @@ pub view Controls(status: Status) {
       <Icon name={icons.circle_dot}/>"Roundabout"
     </button>
     <button on.click={send(:hear_memory)}><Icon name={icons.sparkles}/>"A memory"</button>
+    <button id="open-life" aria-expanded={his_life.is_open} on.click={his_life.toggle()}>
+      <Icon name={icons.book_open}/>"His life"
+    </button>
     <button on.click={send(:tell_far_street)}>
       <Icon name={icons.megaphone}/>"Tell a far street"
     </button>

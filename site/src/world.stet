@@ -2,6 +2,7 @@
 import shading { Vec2, random }
 import ./camera { Camera, Clearing, Shot }
 import ./picture/light { View }
+import ./rules/album { Album }
 import ./rules/people { Person }
 import ./touch { Subject }
 import ./town/clock { tick_seconds }
@@ -34,6 +35,7 @@ pub data Status {
   on_their_way: Int = 0,
   has_everyone_come: Bool = false,
   card: Card? = none,
+  album: Album = Album(),
 }
 
 // `awaited` is someone whose card will open as soon as they have heard.
@@ -41,9 +43,13 @@ pub type World {
   pub readonly funeral: Funeral = Funeral(),
   pub readonly camera: Camera = Camera(),
   pub readonly subject: Subject? = none,
+  pub readonly album: Album = Album(),
   awaited: Person? = none,
   unspent_seconds: F32 = tick_seconds / 2,
 }
+  // No memory is listed before the news has reached its person, and every card's memory is listed.
+  claim every person in @album.opened { @funeral.news.has_reached(person) }
+  claim if @subject is some(:person(person)) { @album.opened.has(person) }
 
 pub fn World.new() -> World { World {} }
 
@@ -95,7 +101,10 @@ pub fn World.view(self) -> View {
 
 // Opens a card, or closes it. The picture stops following anyone else.
 fn World.show(edit self, subject: Subject?) {
+  proved require if subject is some(:person(person)) { @funeral.news.has_reached(person) }
+
   (@subject, @awaited) = (subject, none)
+  if subject is some(:person(person)) { @album.add(person) }
   if @camera.shot is :follow(person) and subject != :person(person) { @camera.shot = :free }
 }
 
@@ -145,6 +154,7 @@ pub fn World.status(self) -> Status {
     on_their_way: @funeral.mourners.size - knots,
     has_everyone_come: @funeral.has_everyone_come(),
     card: @card(),
+    album: @album,
   }
 }
 
