@@ -124,7 +124,7 @@ fn World.touch(edit self, pixel: Vec2) {
 }
 
 fn World.hear_memory(edit self) {
-  knots = @funeral.news.knots
+  knots = @album.worth_reading(@funeral.news.knots)
   place = (random(@funeral.traffic.road.now) * F32(knots.size)).to_int_clamped(0, knots.size - 1)
   @show(:person(knots[place]))
   @camera.shot = :tour

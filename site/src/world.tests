@@ -1,5 +1,6 @@
 import shading { vec2 }
 import ./rules/lots
+import ./rules/memories
 import ./town/streets
 
 fn opened() -> World {
@@ -146,4 +147,76 @@ test "a companion's card doesn't open if the viewer has moved on by the time the
   run_for(edit world, 1)
   expect world.funeral.news.teller_of(companion) == friend
   expect world.subject == subject and world.camera.shot != :follow(companion)
+}
+
+// ## A memory
+
+test "a memory is of an unread deed, then of an unread knot, and then of any knot" {
+  var world = opened(), picked = List<Int>()
+  for _ in 0..33 {
+    world.handle(:hear_memory)
+    some(:person(person)) = world.subject else panic("there are knots")
+    picked.push(person)
+  }
+
+  // The family have a deed each, and the band have one between them.
+  expect picked[..17].count(person => person < 16) == 16
+  expect picked[..32].sorted() == List.filled_by(32, person => person) and picked[32] < 32
+  expect world.album.opened.size == 32
+}
+
+test "after ten and a half minutes all have come, and 90 memories are of 90 deeds" {
+  set_time_limit(300s)
+  var world = opened()
+  run_for(edit world, 600)
+  expect not world.status().has_everyone_come
+  run_for(edit world, 40)
+  expect world.status().has_everyone_come and world.status().knots == 2_279
+  expect world.funeral.knots().all(knot => knot.length() > 9)
+
+  for _ in 0..90 {
+    world.handle(:hear_memory)
+    world.advance(0.05)
+  }
+
+  entries = world.status().album.by_year()
+  expect entries.size == 90
+  expect Set.of(entries.map(entry => memories.of(entry.person).deed)).size == 90
+  years = entries.map(entry => memories.of(entry.person).year)
+  expect years == years.sorted()
+
+  for _ in 90..2_279 { world.handle(:hear_memory) }
+  expect world.album.opened.size == 2_279 and world.album.saved_count() == 5
+}
+
+type Act = touch(u16, u16) | lead(u8) | entry(u8) | memory | far_street | close | wait(u8)
+type Acts = List<Act> where it.size <= 24
+
+test "whatever the viewer does, his life has just the cards that were shown" (acts: Acts) {
+  set_time_limit(300s)
+  var world = opened(), shown = List<Int>()
+  world.handle(:follow(5))
+  for act in [Act.wait(0)] + acts {
+    match act {
+      :touch(x, y) => world.handle(:touch(vec2(F32(x % 1200), F32(y % 800))))
+      :lead(k) => if world.card() is some(card) and card.person is some(person) {
+        if card.companions.get(k % 5) is some(lead) { world.handle(:tell(person, lead.person)) }
+      }
+      :entry(k) => world.handle(:follow(shown[k % shown.size]))
+      :memory => world.handle(:hear_memory)
+      :far_street => world.handle(:tell_far_street)
+      :close => world.handle(:look_away)
+      :wait(k) => world.advance(F32(k % 16) / 60)
+    }
+
+    if world.card()?.person is some(person) and not shown.has(person) { shown.push(person) }
+    expect world.album.opened.map(person => Int(person)) == shown
+
+    // Each thread left after the teller's own had landed.
+    mourners = world.funeral.mourners
+    for turn in people.retinue_size..mourners.size {
+      teller = mourners[world.funeral.news.hearings[turn].teller_turn]
+      expect teller.has_thread(mourners[turn].told_at)
+    }
+  }
 }

@@ -1,4 +1,4 @@
-// The memories that the viewer has read.
+// The memories that the viewer has read, and which to offer next.
 import ./lots
 import ./memories
 import ./people { Person }
@@ -54,4 +54,33 @@ fn Album.entries(self) -> List<Entry> {
   List.filled_by(@opened.size, turn => {
     Entry { person: @opened[turn], year: memories.of(@opened[turn]).year, turn }
   })
+}
+
+// The knots that "A memory" chooses among.
+pub fn Album.worth_reading(self, knots: [Person]) -> List<Person> {
+  claim result.is_empty() == knots.is_empty()
+  claim every person in result { knots.has(person) }
+  claim if any knot in knots { not @opened.has(knot) } {
+    every person in result { not @opened.has(person) }
+  } else {
+    result == knots
+  }
+
+  claim if any knot in knots { @has_new_deed(knot) } {
+    every person in result { @has_new_deed(person) }
+  }
+
+  (seen, deeds) = (Set.of(@opened), Set.of(@opened.map(person => memories.of(person).deed)))
+  unread = knots.filter(knot => not seen.has(knot))
+  new_deeds = unread.filter(knot => not deeds.has(memories.of(knot).deed))
+  prove every knot in knots { @has_new_deed(knot) == not deeds.has(memories.of(knot).deed) }
+  prove every knot in knots {
+    if @has_new_deed(knot) { unread.has(knot) and new_deeds.has(knot) }
+  }
+
+  if not new_deeds.is_empty() { new_deeds } else if not unread.is_empty() { unread } else { knots }
+}
+
+spec fn Album.has_new_deed(self, knot: Person) -> Bool {
+  every person in @opened { memories.of(person).deed != memories.of(knot).deed }
 }
