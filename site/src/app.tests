@@ -397,8 +397,17 @@ test "in windows of every shape, the panels fit, and cover neither each other no
   set_time_limit(1200s)
   var visit = open()
 
-  // His own card is the longest.
-  visit.touch(visit.world.funeral.procession.coffin().at - vec2(0, 10))
+  // His own card has the most words, and Naa Okaitso's the most buttons.
+  has_list = each(false, true)
+  if has_list {
+    visit.tab.click("His life")
+    for _ in 0..32 { visit.tab.click("A memory") }
+    visit.pass(250ms)
+    visit.tab.click(css("li b", text: "Naa Okaitso (1988)"))
+  } else {
+    visit.touch(visit.world.funeral.procession.coffin().at - vec2(0, 10))
+  }
+
   visit.pass(250ms)
   windows = [
     (360, 640), (390, 800), (768, 1024), (568, 300), (667, 320), (844, 340), (700, 520), (800, 600),
@@ -406,13 +415,19 @@ test "in windows of every shape, the panels fit, and cover neither each other no
   ]
   for (width, height) in windows {
     visit.tab.resize(width, height)
-    panels = visit.tab.bounding_boxes(css("header, article, nav, .zoom button"))
-    expect panels.size == 6 and not visit.tab.overflows_horizontally(css("nav"))
+    panels = visit.tab.bounding_boxes(css("header, .life, article, nav, .zoom button"))
+    clear = visit.tab.bounding_box(css(".clearing"))
+    expect clear.width >= 100.0 and clear.height >= 100.0
+
+    // In a small window, the list takes the title's place.
+    has_both = has_list and width > 760 and height > 500
+    expect panels.size == (if has_both { 7 } else { 6 })
+      and not visit.tab.overflows_horizontally(css("nav"))
     (right, bottom) = (F64(width), F64(height))
     middle = BoundingBox { x: right / 2.0 - 8.0, y: bottom / 2.0 - 8.0, width: 16.0, height: 16.0 }
     for k, panel in panels {
       expect 0.0 <= panel.x <= right - panel.width and 0.0 <= panel.y <= bottom - panel.height
-      expect not panel.overlaps(middle)
+      expect not panel.overlaps(middle) and not panel.overlaps(clear)
       expect panels[..k].first_where(other => other.overlaps(panel)) is none
     }
   }

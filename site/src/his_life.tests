@@ -1,7 +1,9 @@
 import shading { vec2 }
-import test_tabs { css, wait }
+import test_tabs { BoundingBox, css, wait }
 import ./captions
-import ./looking { open }
+import ./looking { Visit, open }
+import ./rules/lots
+import ./words/names
 
 with test_tabs
 
@@ -65,4 +67,63 @@ test "his life takes the keyboard when it opens, and gives it back on Escape" {
     and visit.tab.attribute("His life", "aria-expanded") == "true"
   visit.tab.press("escape")
   expect visit.tab.count(css(".life")) == 0 and visit.tab.is_focused("His life")
+}
+
+// Whether the middle of the focused control is in the window, and not scrolled out of its panel.
+fn is_focus_showing(visit: Visit) -> Bool {
+  box = visit.tab.bounding_box(css(":focus"))
+  middle = BoundingBox {
+    x: box.x + box.width / 2.0,
+    y: box.y + box.height / 2.0,
+    width: 1.0,
+    height: 1.0,
+  }
+
+  frames = visit.tab.bounding_boxes(css("canvas, :is(.chapters, article):focus-within"))
+  frames.all(frame => frame.overlaps(middle))
+}
+
+test "on a phone, a finger and the keyboard reach a card's buttons and 90 entries" {
+  set_time_limit(1200s)
+  var visit = open(960, 600, has_touch_screen: true)
+  visit.touch(visit.world.funeral.knots()[5])
+  visit.pass(30s)
+  for _ in 1..90 { visit.tab.click("A memory") }
+  visit.pass(250ms)
+  (width, height) = each((390, 800), (800, 390))
+  visit.resize(width, height)
+  visit.tab.tap("His life")
+  visit.measure_clearing()
+  visit.tab.tap(css("li b", text: "Naa Okaitso (1988)"))
+  visit.world.handle(:follow(5))
+  visit.pass(2s)
+  expect visit.is_in_view(5) and visit.tab.has_text(css(".count"), "90 memories")
+
+  // Tab goes through the list, the card, the row of buttons and the zoom.
+  visit.tab.focus("Close his life")
+  buttons = visit.tab.texts(css("button"))
+  expect buttons.size == 1 + 90 + 7 + 6 + 3
+  for label in buttons[1..] {
+    visit.tab.press("tab")
+    expect visit.tab.texts(css(":focus")) == [label] and is_focus_showing(visit)
+  }
+
+  // A tap fails if anything covers its target, and is taken for a double tap if it comes too soon.
+  entries = visit.tab.texts(css(".life li span"))
+  expect entries.size == 90
+  for story in entries {
+    visit.tab.tap(css("li span", text: story))
+    visit.pass(750ms)
+    expect visit.tab.texts(css(".story")) == [story]
+  }
+
+  for saved in lots.rescued {
+    visit.tab.tap(css("li b", text: "Naa Okaitso (1988)"))
+    visit.world.handle(:follow(5))
+    visit.pass(750ms)
+    visit.tab.tap(css(".leads button", showing: names.of(saved)))
+    visit.world.handle(:tell(5, saved))
+    visit.pass(2s)
+    expect visit.tab.texts(css("article h2")) == [names.of(saved)] and visit.is_in_view(saved)
+  }
 }

@@ -8,9 +8,10 @@ import ./world { Request, World }
 
 pub data Visit { tab: BrowserTab, world: World }
 
-pub fn open(width: Int = 640, height: Int = 480) -> Visit {
+pub fn open(width: Int = 640, height: Int = 480, has_touch_screen: Bool = false) -> Visit {
   tab = open_blank_tab()
   tab.add_gpu()
+  if has_touch_screen { tab.add_touch_screen() }
   tab.resize(width, height)
   tab.set_frame_rate(4)
   tab.visit("/")
@@ -49,6 +50,12 @@ pub fn Visit.touch(edit self, place: Vec2) {
 pub fn Visit.press(edit self, label: Str, request: Request) {
   @tab.click(label)
   @world.handle(request)
+  @measure_clearing()
+}
+
+pub fn Visit.resize(edit self, width: Int, height: Int) {
+  @tab.resize(width, height)
+  @world.resize(vec2(F32(width), F32(height)))
   @measure_clearing()
 }
 
