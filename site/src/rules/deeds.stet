@@ -82,7 +82,7 @@ pub table Deed  | need: Need     | from: Int | to: Int | youngest: Int | oldest:
 
   // and these from his years ashore.
   net_mending   | :retired       | 2013      | 2026    | 8             | 25
-  draughts      | :retired       | 2013      | 2026    | 35            | 75
+  draughts      | :retired       | 2013      | 2026    | 55            | 75
   toy_canoe     | :retired       | 2015      | 2026    | 5             | 9
   whale         | :retired       | 2013      | 2026    | 6             | 14
   rain          | :retired       | 2013      | 2026    | 18            | 60

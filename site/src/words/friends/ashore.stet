@@ -18,7 +18,7 @@ pub fn particulars(memory: Memory, speaker: Voice) -> Particulars? {
         "{teller} can do it in the dark now.",
         "He showed {whose} first good patch to everyone who passed.",
         "They got through whole afternoons on a dozen words.",
-        "{teller} has his old twine knife, and keeps it sharp.",
+        "{teller} has one of his twine knives, and keeps it sharp.",
       ],
     }
     :draughts => Particulars {

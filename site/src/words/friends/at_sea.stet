@@ -137,7 +137,7 @@ pub fn particulars(memory: Memory, speaker: Voice) -> Particulars? {
       openings: [
         "{teller} was sick over {his} feet on {their} first trip in {canoe(memory)}.",
         "On a first morning in his crew, {who} threw the anchor over with no rope on it.",
-        "He took {whom} out to sea once, and it cost him a paddle, a bucket and the whole crew's lunch.",
+        "He took {whom} out to sea for the first time, and it cost him a paddle, a bucket and the whole crew's lunch.",
         "He trusted {whom} with a first night's watch, and woke to find the net halfway to Tema.",
         "He gave {whom} a first try with the cast net, and {they} caught the cook.",
       ],
@@ -178,7 +178,7 @@ pub fn particulars(memory: Memory, speaker: Voice) -> Particulars? {
         "He said that a canoe doesn't drop a plank for creaking.",
         "Nobody was allowed to sit in {whose} place.",
         "He brought all the gossip as well, with the voices.",
-        "He did the work of two, and complained of getting fat.",
+        "He did the work of two, and said that it kept him young.",
       ],
     }
     :dolphins => Particulars {
