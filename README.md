@@ -8,7 +8,7 @@ A world in the browser, drawn by WebGPU. Six dancing bearers carry Ataa Nii Okai
 
 - **Touch a knot** for that person's memory. Their thread lights up, all the way back to his widow.
 - **Touch a bystander** to pass on the news. The nearest person who knows calls it across, the street waves white handkerchiefs, and his friends there set out. Even a stranger turns out to have a memory, and joins.
-- **Follow a card's buttons** to the person's teller, or to anyone else who was at their occasion. The picture keeps that person clear of the panels, until you move it or the card closes. A button that says "Tell" sends the news from the card's person, once their own thread has landed.
+- **Follow a card's buttons** to the person's teller, or to anyone else who was at their occasion. The picture keeps that person clear of the panels, until you move or zoom it, or the card goes. A button that says "Tell" sends the news from the card's person, once their own thread has landed.
 - **Open "His life"** for every memory that you've read, by year, under the chapters of his life. Choose one to go to that person. The list lasts until the page is reloaded.
 - **Touch the fish** for his obituary.
 - **Drag, pinch or scroll** to look around, or use the arrow keys, +, - and 0. Enter or Space touches the middle of the picture. The fleet is in the bay, to the west.
@@ -21,6 +21,8 @@ Everyone who knew him has a story of their own, of at most 45 words. His friends
 ## Its limits
 
 - **The page is for one sitting.** Its clock is a 32-bit float, which is good for about 8 hours on screen. By then the coffin's steps vary by a centimeter, after 2 days it misses some ticks, and after a month it moves in jumps of up to 2 meters. A reload starts the afternoon again.
+- The fish is always painted side on. Where it turns from east to west or back, it narrows a little and flips, as the people do.
+- The black star stays clear of everyone who knew him. Enough strangers will wind the net's tail over it.
 - People make way for the coffin, but may pass through one another.
 - The net is paid out at its own pace, however many have come. If the whole town is told at once, some stand waiting for over two minutes.
 - The band has the bearers' tempo, but may start off their beat.
@@ -29,17 +31,25 @@ Everyone who knew him has a story of their own, of at most 45 words. His friends
 
 The proofs are about calls that return. None says that the page can't panic, and an index or a cell that's out of range is caught at run time.
 
-**Nobody joins before the news reaches them** (rules/news.stet, town/funeral.stet, town/weave.stet).
-- Proved: those who step out are just those who have heard, and each has at most one place in the net. Everyone but the widow has one teller, who heard before them. Nobody's teller or place ever changes. Word that's sent to someone always reaches them, and someone who has heard is never refused a place.
+**Nobody joins before the news reaches them** (rules/news.stet, town/funeral.stet, town/weave.stet, world.stet).
+- Proved: those who step out are just those who have heard, and each has at most one place in the net. Everyone but the widow has one teller, who heard before them. Nobody's teller or place ever changes. Word that's sent to someone by a touch always reaches them, and someone who has heard is never refused a place.
 - Proved: once a thread is woven, unbroken strands join that person's knot to their teller's. The wording of "10 threads from his widow" has the right teller and the right count.
+- Proved: nobody has a card, or an entry in "His life", before they've heard. "Tell" changes nothing in the news until the teller's own thread has landed, or if the listener has heard. Otherwise it makes the card's person their teller. That a telling which had to wait is made on landing is only tested.
 - Proved: the tally's figures are those in the net and everyone else who has heard. "All who knew him are here" is due just when each of them is in the net.
-- Only tested: that the word reaches every friend by itself, that they all arrive and have their threads woven, that a touch finds whoever is painted there and shows their card, and that the screen shows those people and threads. The proofs count someone as having heard when their thread sets off. That they don't mourn, set out or tell anyone until it lands is only tested.
+- Only tested: that the word reaches every friend by itself, that they all arrive and have their threads woven, that a touch finds whoever is painted there and shows their card, and that the screen shows those people and threads. The proofs count someone as having heard when their thread sets off, which is also when their card can open. That they don't mourn, set out or pass the word on by themselves until it lands is only tested.
 
-**Each person keeps one memory, consistent with the others** (rules/memories.stet, rules/agreement.stet, rules/family.stet, words/cards.stet).
+**Each person keeps one memory, consistent with the others** (rules/memories.stet, rules/lots.stet, rules/agreement.stet, rules/family.stet, words/cards.stet).
 - Proved: a card's name, story and date follow from the person's number alone, whoever told them and whatever has happened since.
 - Proved: each deed falls in a year that his life allows, so he never lends an engine before 1979, or teaches swimming at home while he's in Abidjan. The claims give those years themselves, and don't take them from the deed's row. Nobody buys his fish in the year when he sold nothing. Just the five whom he saved remember being rescued, just the strangers have a stranger's memory, and nobody shares a relative's. The person was at least 4 then, and is at most 95 now.
+- Proved: if one person's occasion includes another, theirs includes the first, in the same year, and nobody has two. A pair have opposite sides of one version of one deed, at ages that suit each side. The storm's six are Naa Okaitso and the five he saved. A card leads to the teller and to everyone else at the occasion.
+- Proved: no two who knew him have the same side of the same version of a deed, and no deed has more than 30 of those. That different versions read differently is only tested, as are the counts of deeds and of those who share an occasion.
 - Proved: his relatives' ages make one family. His children were born after the courtship, when their mother was 18 to 45, and the eldest daughter and youngest son are so. Each grandchild, great-grandchild and nephew has a relative of an age to be their parent, and each in-law had a grown child of his to marry.
-- Only tested: the words. Tests read all 27,000 stories for each number that's in figures, for the teller's sex, and for a list of phrases that date a story, such as "engine", "storm" and the canoes' names. They read the obituary and the family's cards too, and check that no two cards have the same name, age and street. Any other word was only checked by reading, so a new story that names a time or a thing of his needs a line in rules/agreement.stet and in words/stories.tests.
+- Only tested: the words. Tests read all 27,000 stories for each number that's in figures, for the teller's sex, and for a list of phrases that date a story, such as "engine", "storm" and the canoes' names. They read all 2,279 without their names, pronouns and figures to see that no two match, and count their words. Each of a pair has to name the other, give the same place, and have more words in common with the other's story than with any other of that deed. They read the obituary and the family's cards too, and check that no two cards have the same name, age and street. Any other word was only checked by reading, so a new story that names a time or a thing of his needs a line in rules/agreement.stet and in words/stories.tests.
+
+**His life has just what the viewer has read** (rules/album.stet, world.stet).
+- Proved: the person whose card is open is in the list. Nobody is in it twice or is ever dropped. It goes by year, and then by first opening, and counts those who remember being saved.
+- Proved: the knots that are offered to "A memory" all have an unread deed if any knot has, or else are all unread if any is, or else are all the knots.
+- Only tested: that the button picks one of those, that nothing is listed without having been opened, the headings, and that the picture keeps whoever is followed clear of the panels.
 
 **Vehicles always stop for people** (rules/road.stet, town/traffic.stet, town/mourner.stet). The road is divided into cells.
 - Proved: no vehicle is in, entering or leaving a cell that people have, and no two vehicles share one. People's time on a cell is never cut short. A mourner only starts over a crossing once people have all its lanes, and whoever is let on has them for as long as they asked.
@@ -50,9 +60,9 @@ The proofs are about calls that return. None says that the page can't panic, and
 
 **The coffin travels level and unhindered** (rules/bearers.stet, town/traffic.stet, town/funeral.stet).
 - Proved: on every tick all six bearers hold it at the same height, within their reach. No vehicle is in any lane of the five sectors where it crosses the ring, for the first 56 seconds. The procession's clock is set from the count of ticks, whatever people and vehicles do.
-- Only tested: that the procession keeps to those sectors and is across by then, and that on every tick of an afternoon the coffin moves on at a walk, with people and vehicles clear of it. Other tests see that it's drawn on the bearers' hands.
+- Only tested: that the procession keeps to those sectors and is across by then, and that on every tick of an afternoon the coffin moves on at a walk, with people and vehicles clear of it. Other tests see that it's drawn on the bearers' hands, and shows its eye, fin and tail on every tick of a lap.
 
-Nothing about the shaders is proved. Tests look in the picture for the ground, the crowd, the vehicles, the scenery, the fish, its bearers, the threads and the knots, read the page's words, and measure its panels in nine shapes of window. The music's notes are tested, but nobody has listened to it, and the page has only been run on a software GPU.
+Nothing about the shaders is proved. Tests look in the picture for the ground, the crowd, the vehicles, the scenery, the fish, its bearers, the threads and the knots, read the page's words, and measure its panels in nine shapes of window. Others measure that the full net's knots keep apart, and off the black star. The music's notes are tested, but nobody has listened to it, and the page has only been run on a software GPU.
 
 ## The code
 
@@ -60,10 +70,10 @@ It's all in site/src. Start with town/funeral.stet and picture/scene.stet.
 
 | | |
 |-|-|
-| rules/ | The news, the memories, the road and the bearers, in whole numbers |
+| rules/ | The news, the memories, the viewer's list, the road and the bearers, in whole numbers |
 | town/ | The streets, the traffic, the gossip and the procession. Nothing there draws |
 | picture/ | The shaders. There are no images: every shape is painted from its distance to the pixel |
-| words/, music/ | The names and stories, and the band's score and sound |
+| words/, music/ | The names and stories, and the band's score and sound. A friend's story is one of a deed's five openings with one of its five endings, or one side of a pair's occasion, filled in with its place and details |
 | The rest | The page, the camera, and what a touch does |
 
-The page uses Stet's look, icons, extra/gestures and the buttons of extra/zoomable. It leaves `Zoomable` itself, which scales markup, since the GPU draws each view afresh. A memory is in a plain panel, because a dialog would stop you touching the next knot, a toast would stack up as you did, and a tooltip needs an element to rest on. The only keys are the picture's own, so there's no use for widgets/shortcuts.
+The page uses Stet's look, icons, extra/gestures and the buttons of extra/zoomable. It leaves `Zoomable` itself, which scales markup, since the GPU draws each view afresh. A memory is in a plain panel, because a dialog would stop you touching the next knot, a toast would stack up as you did, and a tooltip needs an element to rest on. "His life" is a plain panel too, since a sheet from widgets/dialog is modal, and it isn't a table, so it leaves extra/data_table. Its entries are plain buttons that Tab reaches, so it leaves widgets/list_keys. The only other keys are the picture's own, and Escape to close the list, so there's no use for widgets/shortcuts.
