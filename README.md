@@ -11,12 +11,24 @@ A world in the browser, drawn by WebGPU. Six dancing bearers carry Ataa Nii Okai
 - **Follow a card's buttons** to the person's teller, or to anyone else who was at their occasion. The picture keeps that person clear of the panels, until you move or zoom it, or the card goes. A button that says "Tell" sends the news from the card's person, once their own thread has landed.
 - **Open "His life"** for every memory that you've read, by year, under the chapters of his life. Choose one to go to that person. The list lasts until the page is reloaded.
 - **Touch the fish** for his obituary.
+- **Press "Copy link"** on any card, to send it to a friend.
 - **Drag, pinch or scroll** to look around, or use the arrow keys, +, - and 0. Enter or Space touches the middle of the picture. The fleet is in the bay, to the west.
 - The buttons follow the fish, pick a memory, tell a far street, and start the band's highlife. "A memory" picks an unread knot, with an unread deed if there is one. A far street is one beyond the plaza, where fewest have heard.
 
 The tally counts someone as in the net once they've reached their place. Namesakes of the same age and street are told apart by an initial. While the tab is hidden or the browser has taken its GPU away, the procession waits.
 
 Everyone who knew him has a story of their own, of at most 45 words. His friends tell of more than 90 deeds, and no deed is told by more than 30 of them. Over a third share their occasion with one other friend, and the storm is one occasion for six.
+
+## Links
+
+While a person's card is open, the address ends in `#person=` and their number, from 0 to 26999. The widow is 0, and Naa Okaitso is 5. While his obituary is open it ends in `#fisherman`, and with no card it has no ending. None of this adds a step for Back. "Copy link" copies the whole address, and if the browser refuses, the card says to copy the address bar instead.
+
+- **Opening a link,** or reloading with one, starts the afternoon from its beginning. The person's card opens, they're marked and followed, and their memory counts as read. `#fisherman` opens his obituary and follows the fish.
+- **Pasting a link** into a running page does the same, but the afternoon carries on, and "His life" keeps its entries. The browser makes a paste a step of its own, and going Back or Forward to an address counts as pasting it.
+- **Someone who hasn't heard yet is told,** as if they'd been touched, since nobody has a card before that. So even a stranger joins.
+- **A link holds only who it's for.** The name, story and date are the same for everyone who opens it, but the teller may differ from the sender's.
+- **Any other ending is ignored,** including a number that's out of range, or has a sign, a leading zero or a `%` escape. A new page starts with no card, a running one keeps its card, and the address goes back to match.
+- While there's no picture, as in a browser without WebGPU, a link waits in the address bar.
 
 ## Its limits
 
