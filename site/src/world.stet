@@ -3,6 +3,7 @@ import shading { Vec2, random }
 import ./camera { Camera, Clearing, Shot }
 import ./picture/light { View }
 import ./rules/album { Album }
+import ./rules/news { only_adds }
 import ./rules/people { Person }
 import ./touch { Subject }
 import ./town/clock { tick_seconds }
@@ -21,6 +22,7 @@ pub type Request =
   | frame(Shot)
   | touch(Vec2)
   | follow(Person)
+  | open_link(Subject)
   | tell(teller: Person, listener: Person)
   | look_away
   | hear_memory
@@ -85,6 +87,7 @@ pub fn World.handle(edit self, request: Request) {
     :frame(shot) => @camera.shot = shot
     :touch(pixel) => @touch(pixel)
     :follow(person) => @follow(person)
+    :open_link(subject) => @open_link(subject)
     :tell(teller, listener) => {
       @funeral.send_word_from(teller, listener)
       @follow(listener)
@@ -115,6 +118,33 @@ fn World.follow(edit self, person: Person) {
 
 fn World.show_awaited(edit self) {
   if @awaited is some(person) and @funeral.news.has_reached(person) { @show(:person(person)) }
+}
+
+// Nobody has a card before they've heard, so a link tells them, as a touch would.
+fn World.open_link(edit self, subject: Subject) {
+  claim @subject == subject and @awaited is none
+  claim match subject {
+    :fisherman => @camera.shot == :fish and @album == old @album
+    :person(person) => @camera.shot == :follow(person) and @album.opened.has(person)
+  }
+
+  // The afternoon carries on, and a link to someone who has heard changes nothing in the town.
+  claim @funeral.traffic.road.now == old @funeral.traffic.road.now
+  claim only_adds(old @funeral.news, @funeral.news)
+  claim (old @album.opened).is_prefix_of(@album.opened)
+  spec is_news = subject is :person(person) and not old @funeral.news.has_reached(person)
+  claim is_news or identical(@funeral, old @funeral)
+
+  match subject {
+    :fisherman => {
+      @show(subject)
+      @camera.shot = :fish
+    }
+    :person(person) => {
+      @funeral.send_word(person)
+      @follow(person)
+    }
+  }
 }
 
 fn World.touch(edit self, pixel: Vec2) {

@@ -1,6 +1,7 @@
 import shading { vec2 }
 import ./rules/lots
 import ./rules/memories
+import ./town/harm
 import ./town/streets
 
 fn opened() -> World {
@@ -149,6 +150,58 @@ test "a companion's card doesn't open if the viewer has moved on by the time the
   expect world.subject == subject and world.camera.shot != :follow(companion)
 }
 
+// ## Links
+
+test "a link finds anyone within 3 seconds, wherever they live, and tells nobody else" {
+  set_time_limit(120s)
+
+  // The first and last in town, a friend, and those at the town's northern and southern ends.
+  person: Person = each(0, 26_999, 1_440, 6_505, 23_067)
+  var world = on_a_phone()
+  world.handle(:open_link(:person(person)))
+  expect world.card()?.person == person and world.album.opened == [person]
+  expect world.status().on_their_way == (if person == 0 { 0 } else { 1 })
+  run_for(edit world, 2)
+  for _ in 0..10 {
+    run_for(edit world, 1)
+    expect is_in_clearing(world, person)
+  }
+}
+
+test "a link to the fisherman leaves whoever was followed, for the fish" {
+  var world = opened()
+  world.handle(:open_link(:person(6_505)))
+  run_for(edit world, 3)
+  world.handle(:open_link(:fisherman))
+  expect world.card()?.name == "Ataa Nii Okaija" and world.album.opened == [6_505]
+  run_for(edit world, 3)
+  fish = world.camera.pixel_of(world.funeral.procession.coffin().at - vec2(0, 10))
+  expect (fish - vec2(600, 400)).length() < 100
+}
+
+test "a link's card stays, though a telling was waiting when it was opened" {
+  var world = opened()
+  (friend, companion) = a_pair()
+  world.handle(:open_link(:person(friend)))
+  world.handle(:tell(friend, companion))
+  subject = each(Subject.fisherman, Subject.person(5), Subject.person(companion))
+  world.handle(:open_link(subject))
+  run_for(edit world, 2)
+  expect world.subject == subject and world.funeral.news.has_reached(companion)
+}
+
+test "links to every street, before the first tick, bring nobody to harm" {
+  set_time_limit(300s)
+  var world = opened()
+  for street in streets.all {
+    world.handle(:open_link(:person(street.first_person)))
+    world.handle(:open_link(:person(street.end_person - 1)))
+  }
+
+  var funeral = world.funeral
+  harm.watch_for(edit funeral, 120)
+}
+
 // ## A memory
 
 test "a memory is of an unread deed, then of an unread knot, and then of any knot" {
@@ -189,7 +242,16 @@ test "after ten and a half minutes all have come, and 90 memories are of 90 deed
   expect world.album.opened.size == 2_279 and world.album.saved_count() == 5
 }
 
-type Act = touch(u16, u16) | lead(u8) | entry(u8) | memory | far_street | close | wait(u8)
+type Act =
+  | touch(u16, u16)
+  | lead(u8)
+  | entry(u8)
+  | link(Subject)
+  | memory
+  | far_street
+  | close
+  | wait(u8)
+
 type Acts = List<Act> where it.size <= 24
 
 test "whatever the viewer does, his life has just the cards that were shown" (acts: Acts) {
@@ -203,6 +265,7 @@ test "whatever the viewer does, his life has just the cards that were shown" (ac
         if card.companions.get(k % 5) is some(lead) { world.handle(:tell(person, lead.person)) }
       }
       :entry(k) => world.handle(:follow(shown[k % shown.size]))
+      :link(subject) => world.handle(:open_link(subject))
       :memory => world.handle(:hear_memory)
       :far_street => world.handle(:tell_far_street)
       :close => world.handle(:look_away)
