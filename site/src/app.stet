@@ -4,6 +4,7 @@ import gpu
 import graphics
 import shading { vec2 }
 import extra/gestures { Motion, Pointers }
+import ./address
 import ./camera { Clearing }
 import ./captions { Memory, Title }
 import ./controls { Controls }
@@ -55,6 +56,7 @@ task play {
     for request in requests.take_all() { world.handle(request) }
     world.advance(seconds)
     if world.status() != @status { @status = world.status() }
+    address.show(world.subject)
     if scene is none { scene = Scene() }
     if edit scene is some(ready) {
       ready.draw(canvas, world.funeral, world.camera.rectangle(), world.lineage())

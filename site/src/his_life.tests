@@ -50,6 +50,9 @@ test "his life lists the memories that were opened, by year, until the page is r
   visit.watch(1s)
   expect visit.marks(24_000)
 
+  // A card that was left open would be opened again.
+  visit.tab.click("Close")
+  visit.pass(250ms)
   visit.tab.reload()
   wait(500ms)
   visit.tab.click("His life")

@@ -3,25 +3,40 @@
 import shading { Vec2, vec2 }
 import test_tabs { BoundingBox, BrowserTab, TestColor, css, open_blank_tab, wait }
 import ./camera { Clearing }
+import ./links
 import ./rules/people { Person }
 import ./world { Request, World }
 
 pub data Visit { tab: BrowserTab, world: World }
 
-pub fn open(width: Int = 640, height: Int = 480, has_touch_screen: Bool = false) -> Visit {
+pub fn open(width: Int = 640, height: Int = 480, has_touch_screen: Bool = false, address: Str = "/") -> Visit {
   tab = open_blank_tab()
   tab.add_gpu()
   if has_touch_screen { tab.add_touch_screen() }
   tab.resize(width, height)
   tab.set_frame_rate(4)
-  tab.visit("/")
+  tab.visit(address)
   tab.set_gpu_drawing(false)
 
   // From here on, each wait ends just after a frame.
   wait(10ms)
   var world = World()
   world.resize(vec2(F32(width), F32(height)))
-  Visit { tab, world }
+  var visit = Visit { tab, world }
+  visit.follow_link(address)
+  visit
+}
+
+// Puts an address that differs only in its ending into the running page's address bar.
+pub fn Visit.paste(edit self, address: Str) {
+  @tab.visit(address)
+  @follow_link(address)
+}
+
+fn Visit.follow_link(edit self, address: Str) {
+  subject = links.subject_of(address[(address.find('#') else return)..]) else return
+  @measure_clearing()
+  @world.handle(:open_link(subject))
 }
 
 // Lets time pass, without drawing unless that has been turned on.

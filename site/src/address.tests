@@ -1,0 +1,177 @@
+import shading { vec2 }
+import test_tabs { css, open_tab, wait }
+import ./captions
+import ./links
+import ./looking { Visit, open }
+
+with test_tabs
+
+fn card(visit: Visit) -> List<Text> { visit.tab.texts(css("article h2, .who, .date")) }
+
+fn entries(visit: Visit) -> List<Text> {
+  visit.tab.click("His life")
+  listed = visit.tab.texts(css(".life b"))
+  visit.tab.click("Close his life")
+  listed
+}
+
+fn people_told(visit: Visit) -> Int {
+  visit.tab.texts(css(".tally b"))
+    .sum(figure => figure.replace(",", "").to_int() else panic("{figure}"))
+}
+
+test "the address follows the card, and adds no step for Back" {
+  set_time_limit(1200s)
+  var visit = open(960, 720, address: "/?before")
+  visit.tab.visit("/?from=a%20friend")
+  visit.tab.set_gpu_drawing(false)
+  wait(10ms)
+  visit.touch(visit.world.funeral.knots()[5])
+  visit.pass(250ms)
+  expect visit.tab.address() == "/?from=a%20friend#person=5"
+  visit.tab.click("Naa Dedei")
+  visit.pass(250ms)
+  expect visit.tab.address() == "/?from=a%20friend#person=0"
+  visit.tab.click("Close")
+  visit.pass(250ms)
+  expect visit.tab.address() == "/?from=a%20friend"
+  visit.tab.back()
+  expect visit.tab.address() == "/?before"
+}
+
+test "a link opens Naa Okaitso's card and follows her, and a reload keeps only the open card" {
+  set_time_limit(1200s)
+  var visit = open(960, 600, address: "/#person=5")
+  visit.watch(3s)
+  expect visit.tab.texts(css("article h2, .story, .date, article .thread")) == [
+    "Naa Okaitso",
+    "She held a lamp on the beach all through the storm. He always said that he had steered by it.",
+    "1988, aged 13",
+    "Told by Naa Dedei herself.",
+  ]
+  expect visit.marks(5)
+  for _ in 0..5 {
+    expect visit.is_in_view(5)
+    visit.pass(2s)
+  }
+
+  expect entries(visit) == ["Naa Okaitso (1988)"] and visit.tab.address() == "/#person=5"
+
+  while card(visit)[0] != "Paa Kwesi" {
+    visit.tab.click("A memory")
+    visit.pass(250ms)
+  }
+
+  expect people_told(visit) > 50
+  visit.tab.reload()
+  wait(260ms)
+  expect visit.tab.texts(css("article h2, .date")) == ["Paa Kwesi", "2014, aged 9"]
+  expect entries(visit) == ["Paa Kwesi (2014)"] and people_told(visit) < 35
+}
+
+test "a link to the fisherman opens his obituary, and follows the fish" {
+  set_time_limit(1200s)
+  var visit = open(960, 600, address: "/#fisherman")
+  visit.watch(3s)
+  expect card(visit) == ["Ataa Nii Okaija", "fisherman, of Jamestown", "1938 to 2026"]
+  expect visit.tab.attribute("Fish", "aria-pressed") == "true"
+  expect visit.shows(:red, visit.world.funeral.procession.coffin().at - vec2(2, 10), 1)
+  expect entries(visit) == [] and visit.tab.address() == "/#fisherman"
+}
+
+test "a link to someone far away who hasn't heard tells them, and marks them" {
+  set_time_limit(1200s)
+  var visit = open(960, 600, address: "/#person=24000")
+  visit.watch(3s)
+  expect card(visit) == ["Senyo Kpodo", "70, from Carpenters' Lane", "1988, aged 31"]
+  expect visit.marks(24_000) and visit.is_in_view(24_000)
+}
+
+test "a pasted link keeps the afternoon, the teller and his life" {
+  set_time_limit(1200s)
+  var visit = open(960, 600)
+  captions.tell_senyo(edit visit)
+  expect visit.tab.address() == "/#person=24000"
+  visit.press("Close", :look_away)
+  visit.pass(30s)
+  told = people_told(visit)
+  visit.paste("/#person=24000")
+  visit.pass(3s)
+  expect people_told(visit) > told > 100
+  expect visit.tab.texts(css(".thread")) == ["Told by Naa Okaitso, 2 threads from his widow."]
+  expect entries(visit) == ["Naa Okaitso (1988)", "Senyo Kpodo (1988)"]
+  expect visit.is_in_view(24_000)
+}
+
+test "once everyone has come, links tell two namesakes apart, and add nobody" {
+  set_time_limit(1200s)
+  var visit = open()
+  wait(640s)
+  expect visit.tab.texts(css(".tally")) == ["2,279 in the net, 0 on their way"]
+  visit.tab.visit("/#person=1440")
+  wait(250ms)
+  expect card(visit) == ["Senyo Kpodo", "70, from Smokehouse Lane", "1986, aged 29"]
+  visit.tab.visit("/#person=24000")
+  wait(250ms)
+  expect card(visit) == ["Senyo Kpodo", "70, from Carpenters' Lane", "1988, aged 31"]
+  expect visit.tab.texts(css(".tally")) == ["2,279 in the net, 0 on their way"]
+}
+
+test "pasting the link of the open card goes back to following them" {
+  set_time_limit(1200s)
+  var visit = open(address: "/#fisherman")
+  visit.pass(250ms)
+  visit.tab.click("Roundabout")
+  visit.pass(250ms)
+  expect visit.tab.attribute("Fish", "aria-pressed") == "false"
+  visit.paste("/#fisherman")
+  visit.pass(250ms)
+  expect visit.tab.attribute("Fish", "aria-pressed") == "true"
+}
+
+test "a new page ignores any other ending" {
+  set_time_limit(1200s)
+  for ending in links.bad_endings {
+    var visit = open(address: "/{ending}")
+    visit.pass(1s)
+    expect card(visit) == [] and visit.tab.address() == "/"
+    expect people_told(visit) == visit.world.funeral.mourners.size > 32
+    expect visit.tab.attribute("Roundabout", "aria-pressed") == "true"
+    expect visit.tab.browser_messages() == []
+    visit.tab.close()
+  }
+}
+
+test "a running page ignores any other ending, and its address goes back to match" {
+  set_time_limit(1200s)
+  var visit = open(address: "/#person=5")
+  visit.pass(250ms)
+  visit.tab.click("Roundabout")
+  for ending in links.bad_endings {
+    visit.paste("/{ending}")
+    visit.pass(250ms)
+    expect card(visit)[0] == "Naa Okaitso" and visit.tab.address() == "/#person=5"
+    expect visit.tab.attribute("Roundabout", "aria-pressed") == "true"
+  }
+
+  expect visit.tab.browser_messages() == []
+}
+
+test "a link waits in the address while the GPU is away" {
+  set_time_limit(1200s)
+  var visit = open(address: "/#person=5")
+  visit.pass(250ms)
+  visit.tab.lose_gpu(3s)
+  wait(500ms)
+  visit.paste("/#person=0")
+  wait(2s)
+  expect card(visit)[0] == "Naa Okaitso" and visit.tab.address() == "/#person=0"
+  wait(3s)
+  expect card(visit)[0] == "Naa Dedei" and visit.tab.address() == "/#person=0"
+}
+
+test "a browser without WebGPU keeps the link, to be taken to another" {
+  tab = open_tab("/#person=5")
+  wait(5s)
+  expect tab.is_visible("This page needs a browser with WebGPU.") and tab.address() == "/#person=5"
+}
