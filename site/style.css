@@ -29,6 +29,11 @@ aside { position: fixed; right: 1rem; top: 1rem; outline: none; }
 article { position: relative; box-sizing: border-box; width: var(--panel-width); max-height: calc(100dvh - 5.5rem); overflow-y: auto; }
 .close { position: absolute; right: 0.4rem; top: 0.7rem; }
 .panel .story { margin: 0.7rem 0 0.4rem; font: 1.15rem/1.45 var(--font-heading); }
+.dateline { display: flex; flex-wrap: wrap; justify-content: end; align-items: center; column-gap: 0.25rem; }
+.dateline .date { margin-right: auto; }
+.dateline span { font-size: 0.75rem; line-height: 1.1; text-align: right; color: var(--gold); }
+.dateline span:not(:empty) { flex: 1 1 4rem; }
+.dateline button { height: 2rem; min-height: 0; margin: -0.35rem -0.4rem -0.35rem 0; padding: 0 0.4rem; font-size: 0.75rem; color: var(--ivory); }
 .thread { margin-top: 0.7rem; padding-top: 0.6rem; border-top: 1px solid rgb(255 201 74 / 0.4); color: var(--gold); }
 .leads { display: flex; flex-wrap: wrap; align-items: center; gap: 0.35rem; margin-top: 0.5rem; font-size: 0.8rem; }
 .leads span { opacity: 0.75; }

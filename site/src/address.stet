@@ -36,7 +36,7 @@ action write() {
   }
 }
 
-fn link_to(subject: Subject?) -> Text { split().page + links.ending(subject) }
+pub fn link_to(subject: Subject?) -> Text { split().page + links.ending(subject) }
 
 data Parts { page: Text, ending: Text }
 

@@ -8,10 +8,13 @@ import ./address
 import ./camera { Clearing }
 import ./captions { Memory, Title }
 import ./controls { Controls }
+import ./copier { BrowserCopier, Copier }
 import ./his_life { HisLife }
 import ./picture/scene { Scene }
 import ./requests { send }
 import ./world { Status, World }
+
+with Copier = BrowserCopier {}
 
 type GpuState = starting | missing | ready | lost
 

@@ -1,5 +1,7 @@
 // The words that lie over the picture.
 import icons { Icon }
+import ./address
+import ./copier { Copier }
 import ./requests { send }
 import ./rules/life
 import ./rules/people { Person }
@@ -33,7 +35,10 @@ pub view Memory(card: Card?) {
         <h2>{shown.name}</h2>
         <p class="who">{shown.who}</p>
         <p class="story">{shown.story}</p>
-        <p class="date">{shown.date}</p>
+        <div class="dateline">
+          <p class="date">{shown.date}</p>
+          <CopyLink card={shown}/>
+        </div>
         <p class="thread">{shown.thread}</p>
         if shown.person is some(person) { <Leads card={shown} person={person}/> }
       </article>
@@ -43,6 +48,21 @@ pub view Memory(card: Card?) {
       </p>
     }
   </aside>
+}
+
+view CopyLink(card: Card) {
+  var notice = ""
+
+  action copy_link() {
+    restart if running
+
+    link = address.link_to(if card.person is some(person) { :person(person) } else { :fisherman })
+    is_copied = await Copier.write(link) is :copied
+    @notice = if is_copied { "Link copied" } else { "Copy the address bar instead." }
+  }
+
+  <span role="status">{@notice}</span>
+  <button class="ghost small" on.click={copy_link()}><Icon name={icons.link}/>"Copy link"</button>
 }
 
 view Leads(card: Card, person: Person) {

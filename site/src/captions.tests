@@ -95,8 +95,54 @@ test "the keyboard goes on from one card into the next" {
     visit.tab.press("tab")
     expect visit.tab.is_focused("Close")
     visit.tab.press("tab")
+    expect visit.tab.is_focused("Copy link")
+    visit.tab.press("tab")
     visit.tab.press("enter")
     visit.pass(250ms)
     expect visit.tab.texts(css("article h2")) == [teller]
   }
+}
+
+// ## Copy link
+
+fn notice(visit: Visit) -> Text { visit.tab.texts(css("article [role=status]")).join("") }
+
+test "Copy link copies the whole address, and only that card says so" {
+  set_time_limit(1200s)
+  var visit = open(960, 720, address: "/?from=home")
+  visit.touch(visit.world.funeral.knots()[5])
+  visit.pass(250ms)
+  expect notice(visit) == "" and visit.tab.copied() is none
+  visit.tab.click("Copy link")
+  expect visit.tab.copied() == "https://page.test/?from=home#person=5"
+  expect notice(visit) == "Link copied"
+
+  visit.tab.click("Naa Dedei")
+  visit.pass(250ms)
+  expect visit.tab.texts(css("article h2")) == ["Naa Dedei"] and notice(visit) == ""
+  visit.tab.click("Copy link")
+  expect visit.tab.copied() == "https://page.test/?from=home#person=0"
+
+  visit.paste("/?from=home#fisherman")
+  visit.pass(250ms)
+  expect notice(visit) == ""
+  visit.tab.press_in("Copy link", "space")
+  expect visit.tab.copied() == "https://page.test/?from=home#fisherman"
+  expect notice(visit) == "Link copied"
+}
+
+type RefusingCopier {}
+
+RefusingCopier is Copier {
+  fn write(self, _text: Str) -> Copier.write { :refused }
+}
+
+test "if the browser won't copy, the card says to use the address bar"
+    with Copier = RefusingCopier {} {
+  set_time_limit(1200s)
+  var visit = open(address: "/#person=5")
+  visit.pass(250ms)
+  visit.tab.click("Copy link")
+  expect notice(visit) == "Copy the address bar instead." and visit.tab.copied() is none
+  expect visit.tab.address() == "/#person=5"
 }

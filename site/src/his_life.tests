@@ -105,7 +105,7 @@ test "on a phone, a finger and the keyboard reach a card's buttons and 90 entrie
   // Tab goes through the list, the card, the row of buttons and the zoom.
   visit.tab.focus("Close his life")
   buttons = visit.tab.texts(css("button"))
-  expect buttons.size == 1 + 90 + 7 + 6 + 3
+  expect buttons.size == 1 + 90 + 8 + 6 + 3
   for label in buttons[1..] {
     visit.tab.press("tab")
     expect visit.tab.texts(css(":focus")) == [label] and is_focus_showing(visit)

@@ -9,7 +9,12 @@ import ./world { Request, World }
 
 pub data Visit { tab: BrowserTab, world: World }
 
-pub fn open(width: Int = 640, height: Int = 480, has_touch_screen: Bool = false, address: Str = "/") -> Visit {
+pub fn open(
+  width: Int = 640,
+  height: Int = 480,
+  has_touch_screen: Bool = false,
+  address: Str = "/",
+) -> Visit {
   tab = open_blank_tab()
   tab.add_gpu()
   if has_touch_screen { tab.add_touch_screen() }
