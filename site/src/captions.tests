@@ -146,3 +146,44 @@ test "if the browser won't copy, the card says to use the address bar"
   expect notice(visit) == "Copy the address bar instead." and visit.tab.copied() is none
   expect visit.tab.address() == "/#person=5"
 }
+
+test "on a phone, a link's card hides nobody, and a finger and the keyboard reach its buttons" {
+  set_time_limit(1200s)
+  (width, height) = each((390, 800), (800, 390))
+  var visit = open(width, height, has_touch_screen: true, address: "/#person=5")
+  visit.pass(3s)
+  expect visit.is_in_view(5)
+
+  // The button shows without scrolling.
+  (card, button) = (visit.tab.bounding_box(css("article")), visit.tab.bounding_box("Copy link"))
+  expect button.y + button.height < card.y + card.height and button.height >= 32.0
+  visit.tab.tap("Copy link")
+  visit.pass(750ms)
+  expect visit.tab.copied() == "https://page.test/#person=5" and notice(visit) == "Link copied"
+  expect visit.is_in_view(5) and not visit.tab.overflows_horizontally(css("article"))
+
+  visit.tab.set_clipboard("")
+  visit.tab.focus(css("canvas"))
+  others = leads(visit)
+  expect others.size == 6
+  for label in ["Close", "Copy link"].map(label => "{label}") + others {
+    visit.tab.press("tab")
+    expect visit.tab.is_focused(label) and visit.is_focus_showing()
+    if label == "Copy link" { visit.tab.press("enter") }
+  }
+
+  expect visit.tab.copied() == "https://page.test/#person=5"
+
+  // A tap fails if anything covers its target, and is taken for a double tap if it comes too soon.
+  for label in others {
+    visit.tab.tap(label)
+    visit.pass(750ms)
+    expect visit.tab.texts(css("article h2")) == [label.replace("Tell ", "")]
+    visit.paste("/#person=5")
+    visit.pass(250ms)
+  }
+
+  visit.tab.tap("Close")
+  visit.pass(250ms)
+  expect visit.tab.count(css("article")) == 0
+}

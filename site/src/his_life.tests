@@ -1,7 +1,7 @@
 import shading { vec2 }
-import test_tabs { BoundingBox, css, wait }
+import test_tabs { css, wait }
 import ./captions
-import ./looking { Visit, open }
+import ./looking { open }
 import ./rules/lots
 import ./words/names
 
@@ -72,20 +72,6 @@ test "his life takes the keyboard when it opens, and gives it back on Escape" {
   expect visit.tab.count(css(".life")) == 0 and visit.tab.is_focused("His life")
 }
 
-// Whether the middle of the focused control is in the window, and not scrolled out of its panel.
-fn is_focus_showing(visit: Visit) -> Bool {
-  box = visit.tab.bounding_box(css(":focus"))
-  middle = BoundingBox {
-    x: box.x + box.width / 2.0,
-    y: box.y + box.height / 2.0,
-    width: 1.0,
-    height: 1.0,
-  }
-
-  frames = visit.tab.bounding_boxes(css("canvas, :is(.chapters, article):focus-within"))
-  frames.all(frame => frame.overlaps(middle))
-}
-
 test "on a phone, a finger and the keyboard reach a card's buttons and 90 entries" {
   set_time_limit(1200s)
   var visit = open(960, 600, has_touch_screen: true)
@@ -108,7 +94,7 @@ test "on a phone, a finger and the keyboard reach a card's buttons and 90 entrie
   expect buttons.size == 1 + 90 + 8 + 6 + 3
   for label in buttons[1..] {
     visit.tab.press("tab")
-    expect visit.tab.texts(css(":focus")) == [label] and is_focus_showing(visit)
+    expect visit.tab.texts(css(":focus")) == [label] and visit.is_focus_showing()
   }
 
   // A tap fails if anything covers its target, and is taken for a double tap if it comes too soon.

@@ -99,6 +99,20 @@ pub fn Visit.is_in_view(self, person: Person) -> Bool {
   })
 }
 
+// Whether the middle of the focused control is in the window, and not scrolled out of its panel.
+pub fn Visit.is_focus_showing(self) -> Bool {
+  box = @tab.bounding_box(css(":focus"))
+  middle = BoundingBox {
+    x: box.x + box.width / 2.0,
+    y: box.y + box.height / 2.0,
+    width: 1.0,
+    height: 1.0,
+  }
+
+  frames = @tab.bounding_boxes(css("canvas, :is(.chapters, article):focus-within"))
+  frames.all(frame => frame.overlaps(middle))
+}
+
 // Whether the picture has a ring of light round someone's knot. The ring pulses.
 pub fn Visit.marks(self, person: Person) -> Bool {
   mourner = @world.funeral.mourner_with_thread(person) else return false
