@@ -63,6 +63,11 @@ The proofs are about calls that return. None says that the page can't panic, and
 - Proved: the knots that are offered to "A memory" all have an unread deed if any knot has, or else are all unread if any is, or else are all the knots.
 - Only tested: that the button picks one of those, that nothing is listed without having been opened, the headings, and that the picture keeps whoever is followed clear of the panels.
 
+**A link always leads to the same person, and no address can stop or break the afternoon** (links.stet, world.stet). Links that have been sent rely on people keeping their numbers and memories, so a change mustn't deal those out afresh.
+- Proved: each card has just one ending, which leads back to it, and no other ending leads anywhere. Their spelling is only tested.
+- Proved: opening a link always shows its card, and sets the picture to follow that person or the fish. A person is then in "His life", and the fisherman adds nothing to it. The clock stays where it was, no entry is lost, and nobody's teller or place changes. A link to the fisherman, or to someone who has heard, changes nothing in the town.
+- Only tested: that the page reads and writes its address, adds no step for Back, copies the link, and has the person in view within 3 seconds. So is that bad endings leave the page running, and that links to both ends of every street, before the first tick, bring nobody to harm in two minutes. Trying again when a browser limits changes of address was only checked by hand, in Chromium.
+
 **Vehicles always stop for people** (rules/road.stet, town/traffic.stet, town/mourner.stet). The road is divided into cells.
 - Proved: no vehicle is in, entering or leaving a cell that people have, and no two vehicles share one. People's time on a cell is never cut short. A mourner only starts over a crossing once people have all its lanes, and whoever is let on has them for as long as they asked.
 - Proved: a lane that's yielded to the net stays the people's all the way round, with no vehicle in it, even if the page is left open for a century. The procession's radius never goes beyond those lanes.
@@ -86,6 +91,6 @@ It's all in site/src. Start with town/funeral.stet and picture/scene.stet.
 | town/ | The streets, the traffic, the gossip and the procession. Nothing there draws |
 | picture/ | The shaders. There are no images: every shape is painted from its distance to the pixel |
 | words/, music/ | The names and stories, and the band's score and sound. A friend's story is one of a deed's five openings with one of its five endings, or one side of a pair's occasion, filled in with its place and details |
-| The rest | The page, the camera, and what a touch does |
+| The rest | The page, its address, the camera, and what a touch does |
 
-The page uses Stet's look, icons, extra/gestures and the buttons of extra/zoomable. It leaves `Zoomable` itself, which scales markup, since the GPU draws each view afresh. A memory is in a plain panel, because a dialog would stop you touching the next knot, a toast would stack up as you did, and a tooltip needs an element to rest on. "His life" is a plain panel too, since a sheet from widgets/dialog is modal, and it isn't a table, so it leaves extra/data_table. Its entries are plain buttons that Tab reaches, so it leaves widgets/list_keys. The only other keys are the picture's own, and Escape to close the list, so there's no use for widgets/shortcuts.
+The page uses Stet's look, icons, extra/gestures and the buttons of extra/zoomable. It leaves `Zoomable` itself, which scales markup, since the GPU draws each view afresh. A memory is in a plain panel, because a dialog would stop you touching the next knot, a toast would stack up as you did, and a tooltip needs an element to rest on. "His life" is a plain panel too, since a sheet from widgets/dialog is modal, and it isn't a table, so it leaves extra/data_table. Its entries are plain buttons that Tab reaches, so it leaves widgets/list_keys. The only other keys are the picture's own, and Escape to close the list, so there's no use for widgets/shortcuts. "Link copied" belongs to its card and goes with it, so it isn't a toast. The address is read without the router, whose `fragment` is decoded and would take `#person=%35` for a link.
