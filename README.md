@@ -41,45 +41,50 @@ While a person's card is open, the address ends in `#person=` and their number, 
 
 ## Its rules
 
-The proofs are about calls that return. None says that the page can't panic, and an index or a cell that's out of range is caught at run time.
+Two gaps apply to every rule below:
+- **The proofs cover what the page records, and not what reaches the screen.** It's only tested that a touch or a button acts on the right person, that the card on screen is the chosen person's, that the words and the picture match the records, and that the page never starts a record afresh partway through.
+- **Nothing proves that the page can't stop with an error.** The proofs say what's true whenever a step finishes.
+
+The town moves in *ticks*, 60 to a second. A *deed* is a kind of thing that he did, such as lending an engine, and many people have their own memory of one deed.
 
 **Nobody joins before the news reaches them** (rules/news.stet, town/funeral.stet, town/weave.stet, world.stet).
-- Proved: those who step out are just those who have heard, and each has at most one place in the net. Everyone but the widow has one teller, who heard before them. Nobody's teller or place ever changes. Word that's sent to someone by a touch always reaches them, and someone who has heard is never refused a place.
-- Proved: once a thread is woven, unbroken strands join that person's knot to their teller's. The wording of "10 threads from his widow" has the right teller and the right count.
-- Proved: nobody has a card, or an entry in "His life", before they've heard. "Tell" changes nothing in the news until the teller's own thread has landed, or if the listener has heard. Otherwise it makes the card's person their teller. That a telling which had to wait is made on landing is only tested.
-- Proved: the tally's figures are those in the net and everyone else who has heard. "All who knew him are here" is due just when each of them is in the net.
-- Only tested: that the word reaches every friend by itself, that they all arrive and have their threads woven, that a touch finds whoever is painted there and shows their card, and that the screen shows those people and threads. The proofs count someone as having heard when their thread sets off, which is also when their card can open. That they don't mourn, set out or pass the word on by themselves until it lands is only tested.
+- Proved: those who step out are just those who have heard, and each has at most one place in the net. Everyone but the widow has one teller, who heard before them. Nobody's teller or place ever changes. Word that's sent by a touch always arrives, and someone who has heard is never refused a place when they ask for one.
+- Proved: once a thread is woven, unbroken strands join that person's knot to their teller's. A line such as "Told by Ebo Appiah, 10 threads from his widow" has the right teller and count for the person it's written for. That each card gets its own person's line is only tested, as is "Told by Naa Dedei herself".
+- Proved: nobody has a card, or an entry in "His life", before they've heard. "Tell" passes the news from teller to listener if the teller's own thread has landed and the listener hasn't heard. Otherwise it tells nobody. That an early "Tell" waits, and happens when the thread lands, is only tested.
+- Proved: the tally's first figure counts those in the net, and its second counts everyone else who has heard. "All who knew him are here" is due just when each of them is in the net.
+- Only tested: that the word reaches every friend by itself, and that they all arrive and have their threads woven. The proofs count someone as having heard when their thread sets off, which is also when their card can open. That they don't mourn, set out or pass the word on by themselves until it lands is only tested.
 
 **Each person keeps one memory, consistent with the others** (rules/memories.stet, rules/lots.stet, rules/agreement.stet, rules/family.stet, words/cards.stet).
 - Proved: a card's name, story and date follow from the person's number alone, whoever told them and whatever has happened since.
-- Proved: each deed falls in a year that his life allows, so he never lends an engine before 1979, or teaches swimming at home while he's in Abidjan. The claims give those years themselves, and don't take them from the deed's row. Nobody buys his fish in the year when he sold nothing. Just the five whom he saved remember being rescued, just the strangers have a stranger's memory, and nobody shares a relative's. The person was at least 4 then, and is at most 95 now.
-- Proved: if one person's occasion includes another, theirs includes the first, in the same year, and nobody has two. A pair have opposite sides of one version of one deed, at ages that suit each side. The storm's six are Naa Okaitso and the five he saved. A card leads to the teller and to everyone else at the occasion.
-- Proved: no two who knew him have the same side of the same version of a deed, and no deed has more than 30 of those. That different versions read differently is only tested, as are the counts of deeds and of those who share an occasion.
+- Proved: each deed falls in a year that his life allows, so he never lends an engine before 1979, or teaches swimming at home while he's in Abidjan. Nobody buys his fish in the year when he sold nothing. Just the five whom he saved remember being rescued, just the strangers have a stranger's memory, and nobody shares a relative's. Everyone was at least 4 at the time, and is at most 95 now.
+- Proved: people who share an occasion agree on who was there and on the year, and nobody is at two occasions. A pair remember the two sides of the same event, at ages that suit their parts. The storm's six are Naa Okaitso and the five he saved. A card leads to the teller and to everyone else at the occasion.
+- Proved: everyone who knew him is dealt a different memory, and at most 30 of them tell of any one deed. That different memories read differently is only tested, as are the numbers of deeds and of people who share an occasion.
 - Proved: his relatives' ages make one family. His children were born after the courtship, when their mother was 18 to 45, and the eldest daughter and youngest son are so. Each grandchild, great-grandchild and nephew has a relative of an age to be their parent, and each in-law had a grown child of his to marry.
-- Only tested: the words. Tests read all 27,000 stories for each number that's in figures, for the teller's sex, and for a list of phrases that date a story, such as "engine", "storm" and the canoes' names. They read all 2,279 without their names, pronouns and figures to see that no two match, and count their words. Each of a pair has to name the other, give the same place, and have more words in common with the other's story than with any other of that deed. They read the obituary and the family's cards too, and check that no two cards have the same name, age and street. Any other word was only checked by reading, so a new story that names a time or a thing of his needs a line in rules/agreement.stet and in words/stories.tests.
+- Only tested: the words. Tests read all 27,000 stories for each number that's in figures, for the teller's sex, and for a list of phrases that date a story, such as "engine", "storm" and the canoes' names. They read all 2,279 without their names, pronouns and figures to see that no two match, and count their words. Each of a pair has to name the other, give the same place, and have more words in common with the other's story than with any other of that deed. They read the obituary and the family's cards too, and check that no two cards have the same name, age and street. The grammar and all other words were only checked by reading, so a new story that names a time or a thing of his needs a line in rules/agreement.stet and in words/stories.tests.
 
 **His life has just what the viewer has read** (rules/album.stet, world.stet).
-- Proved: the person whose card is open is in the list. Nobody is in it twice or is ever dropped. It goes by year, and then by first opening, and counts those who remember being saved.
-- Proved: the knots that are offered to "A memory" all have an unread deed if any knot has, or else are all unread if any is, or else are all the knots.
-- Only tested: that the button picks one of those, that nothing is listed without having been opened, the headings, and that the picture keeps whoever is followed clear of the panels.
+- Proved: the person whose card is open is in the list. Nobody is in it twice, and adding a memory drops no other. It goes by year, and then by first opening, and counts those who remember being saved.
+- Proved: "A memory" is offered only knots whose deed you haven't read. If there are none, it's offered only unread knots, and if there are none of those, all the knots.
+- Only tested: that the button picks one of those, that nothing is listed without having been opened, the headings, and that the picture keeps a followed person clear of the panels. It doesn't keep the fish clear of them.
 
 **A link always leads to the same person, and no address can stop or break the afternoon** (links.stet, world.stet). Links that have been sent rely on people keeping their numbers and memories, so a change mustn't deal those out afresh.
-- Proved: each card has just one ending, which leads back to it, and no other ending leads anywhere. Their spelling is only tested.
-- Proved: opening a link always shows its card, and sets the picture to follow that person or the fish. A person is then in "His life", and the fisherman adds nothing to it. The clock stays where it was, no entry is lost, and nobody's teller or place changes. A link to the fisherman, or to someone who has heard, changes nothing in the town.
-- Only tested: that the page reads and writes its address, adds no step for Back, copies the link, and has the person in view within 3 seconds. So is that bad endings leave the page running, and that links to both ends of every street, before the first tick, bring nobody to harm in two minutes. Trying again when a browser limits changes of address was only checked by hand, in Chromium.
+- Proved: each card has just one ending for its address, which leads back to it, and no other ending leads anywhere. That they're spelled `#person=5` and `#fisherman` is only tested.
+- Proved: opening a link always chooses that person or the fisherman, and sets the picture to follow them. A person is then in "His life", and the fisherman adds nothing to it. The clock stays where it was, no entry is lost, and nobody's teller or place changes. A link to the fisherman, or to someone who has heard, changes nothing in the town.
+- Only tested: that the page reads and writes its address, adds no step for Back, copies the link, and has the card open and the person in view within 3 seconds.
+- Only tested: that no address stops or breaks the afternoon. The tests try bad endings, and watch for harm for two minutes after opening links to both ends of every street. Trying again when a browser limits changes of address was only checked by hand, in Chromium.
 
-**Vehicles always stop for people** (rules/road.stet, town/traffic.stet, town/mourner.stet). The road is divided into cells.
-- Proved: no vehicle is in, entering or leaving a cell that people have, and no two vehicles share one. People's time on a cell is never cut short. A mourner only starts over a crossing once people have all its lanes, and whoever is let on has them for as long as they asked.
-- Proved: a lane that's yielded to the net stays the people's all the way round, with no vehicle in it, even if the page is left open for a century. The procession's radius never goes beyond those lanes.
+**Vehicles always stop for people** (rules/road.stet, town/traffic.stet, town/mourner.stet). The road is divided into cells, each about a vehicle long, which people and vehicles reserve before they use them.
+- Proved: no vehicle is in, entering or leaving a cell that people have reserved, and no two vehicles share one. People's time on a cell is never cut short. A mourner only starts over a crossing once all its lanes are reserved, and whoever is let on has them for as long as they asked.
+- Proved: a lane that's yielded to the net stays the people's all the way round, with no vehicle in it, even if the page is left open for a century. The circle that the procession is laid out in never grows beyond those lanes.
 - Only tested: that feet and wheels keep to those cells, which includes asking for long enough to cross. On every tick, the tests check that each mourner on the road is on a cell that people have, and measure the gap to each vehicle. They do so through a whole afternoon, with the whole town told at once, and with random touches. Everyone's stroll and way to the kerb are also tried, a pace at a time, against every move that a vehicle can make.
 - Only tested: that two vehicles never touch. Every pair of moves that share no cell is tried, at 17 points of each.
 - Only tested: that four lanes are yielded, and that the traffic keeps moving. Where two streams meet, the vehicle that has waited longest goes first. The tests time every vehicle, from when the procession is across. In an afternoon left alone, none is kept in one cell for more than 75 seconds. With nobody crossing, none is kept for more than 30 after the first two minutes.
 
 **The coffin travels level and unhindered** (rules/bearers.stet, town/traffic.stet, town/funeral.stet).
-- Proved: on every tick all six bearers hold it at the same height, within their reach. No vehicle is in any lane of the five sectors where it crosses the ring, for the first 56 seconds. The procession's clock is set from the count of ticks, whatever people and vehicles do.
-- Only tested: that the procession keeps to those sectors and is across by then, and that on every tick of an afternoon the coffin moves on at a walk, with people and vehicles clear of it. Other tests see that it's drawn on the bearers' hands, and shows its eye, fin and tail on every tick of a lap.
+- Proved: on every tick all six bearers hold it at the same height, within their reach. For the first 56 seconds, no vehicle is on the stretch of the ring that's kept for it to cross. The procession's clock never waits for people or vehicles.
+- Only tested: that the procession keeps to that stretch and is across by then, and that on every tick of an afternoon the coffin moves on at a walk, with people and vehicles clear of it. Other tests see that it's drawn on the bearers' hands, and shows its eye, fin and tail on every tick of a lap.
 
-Nothing about the shaders is proved. Tests look in the picture for the ground, the crowd, the vehicles, the scenery, the fish, its bearers, the threads and the knots, read the page's words, and measure its panels in nine shapes of window. Others measure that the full net's knots keep apart, and off the black star. The music's notes are tested, but nobody has listened to it, and the page has only been run on a software GPU.
+Nothing about the shaders is proved. Tests look in the picture for the ground, the crowd, the vehicles, the scenery, the fish, its bearers, the threads and the knots, read the page's words, and measure its panels in nine shapes of window. They measure those with a mouse only, though a touch screen makes the buttons larger. Others measure that the full net's knots keep apart, and off the black star. The music's notes are tested, but nobody has listened to it, and the page has only been run on a software GPU.
 
 ## The code
 
