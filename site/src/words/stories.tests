@@ -20,6 +20,22 @@ test "a friend's story says who the fisherman is, if it starts with another man"
   }
 }
 
+test "the fisherman gets the credit for his deed, and not the companion who is named before him" {
+  expect names.of(1_380) == "Hawa Adamu" and date(1_380) == "2021, aged 25"
+  expect memories.of(1_380).age_today() == 31 and memories.companions(1_380) == [24_912]
+  expect of(1_380).contains(
+    "found Komla Fiadzo at the table, and would have left, but Nii Okaija was blocking the door."
+  )
+  expect of(576).contains("behind Issah Tanko. Nii Okaija had somehow blinked")
+  expect of(14_604).contains("Nii Okaija asked to borrow the knife")
+
+  expect names.of(6_396) == "Bright Aryee" and date(6_396) == "2002, aged 42"
+  expect memories.of(6_396).age_today() == 67
+  expect of(6_396).starts_with("When fire took Kwadwo Quansah's stall")
+  expect of(6_396).contains("Nii Okaija asked Bright how much table one person needs.")
+  expect of(22_692).contains("Nii Okaija asked")
+}
+
 test "the family's names line up with their stories" {
   expect names.of(0) == "Naa Dedei" and date(0) == "1963, aged 20"
   expect names.of(10) == "Dr Ayele" and of(10).contains("her graduation")
