@@ -67,6 +67,36 @@ fn words_in(text: Str) -> List<Text> {
 
 fn numbers_in(text: Str) -> List<Int> { words_in(text).filter_map(word => word.to_int()) }
 
+// Where the first of these phrases is in a story, as whole words.
+fn first_of(story: Str, phrases: [Text]) -> Int? {
+  spaced = " {words_in(story.replace("'s", "").replace(":", "")).join(" ")} "
+  phrases.filter_map(phrase => spaced.find_bytes(" {words_in(phrase).join(" ")} ")).min()
+}
+
+// What the stories call other people who could be taken for a "he".
+const other_men: List<Text> = [
+  "father", "brother", "twin", "uncle", "son", "husband", "nephew", "boy", "men", "landlord",
+  "thief", "bully", "caterer", "driver", "gendarme", "foreman", "doctor", "cook",
+]
+
+test "wherever another man is mentioned before the fisherman, the fisherman is named" {
+  var unnamed = List<Person>(), named = 0
+  for Reading { person, story, .. } in read_everyone() {
+    men = (memories.companions(person) + [person]).filter(other => not names.is_female(other))
+    other_man = first_of(story, men.map(names.familiar) + other_men) else continue
+    fisherman =
+      first_of(story, ["Nii Okaija", "he", "him", "his", "a stranger", "a man", "an old man"])
+    if fisherman is not some(entrance) or entrance < other_man { continue }
+
+    // A male teller may have been called "he" by then.
+    is_tellers = first_of(story, [names.familiar(person)]) is some(teller) and teller < entrance
+    is_named = first_of(story, ["Nii Okaija"]) is some(name) and (name == entrance or is_tellers)
+    if is_named { named += 1 } else { unnamed.push(person) }
+  }
+
+  expect unnamed == [] and named > 52
+}
+
 // The years in which a story may use these words.
 const dated_words: List<(Text, Int, Int)> = [
   ("from Abidjan every month", 1966, 1970),
