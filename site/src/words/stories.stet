@@ -17,7 +17,8 @@ import ./voice { Voice, canoe }
 pub fn of(person: Person) -> Text {
   (memory, name, is_female) = (memories.of(person), names.familiar(person), names.is_female(person))
   companion = lots.companion(person) else return tell(memory, name, is_female)
-  tell_side(memory, Voice(name, is_female), names.of(companion))
+  speaker = Voice(name, is_female, has_male_companion: not names.is_female(companion))
+  tell_side(memory, speaker, names.of(companion))
 }
 
 // When it happened, as in "1963, aged 20".
@@ -34,7 +35,7 @@ pub fn obituary() -> Text {
 
 fn tell(memory: Memory, name: Str, is_female: Bool) -> Text {
   speaker = Voice(name, is_female)
-  Voice { who, whom, whose, they, them, .. } = speaker
+  Voice { who, whom, whose, they, them, him, his, .. } = speaker
   match memory.deed {
     :courtship => "He left a red snapper at her mother's door every morning, until she came out to complain. That is why the coffin is a snapper."
     :stolen_paddle => "He borrowed their father's paddle to take her round the lighthouse, and took the scolding for them both."
@@ -61,12 +62,12 @@ fn tell(memory: Memory, name: Str, is_female: Bool) -> Text {
     :paid_in_fish => band.story(memory.version, speaker)
     :rescue => storm.story(memory, speaker)
     :wave => "They never met, but a man in {canoe(memory)} always waved back. So that was him."
-    :directions => "They met just once, when {who} asked him the way. He walked {them} there."
+    :directions => "They met just once, when {who} asked {him} the way. He walked {them} there."
     :seat => "A stranger once gave {whom} his seat on the tro-tro when {they} was ill. Today {they} learned his name."
     :umbrella =>
       "A stranger shared his umbrella with {whom}, and got by far the wetter. So that was him."
     :tomatoes => "A stranger stopped the traffic to help gather {whose} spilled tomatoes. Now it stops for him."
-    :laugh => "They never spoke, but {who} could hear his laugh from two lanes away, and used to listen for it."
+    :laugh => "They never spoke, but {who} could hear {his} laugh from two lanes away, and used to listen for it."
     :football =>
       "An old man threw {whose} ball back over the wall eleven times in a day. So that was him."
     :best_fish => "They never met, but the best fish that {who} ever ate came off {canoe(memory)}."

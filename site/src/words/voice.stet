@@ -2,9 +2,10 @@
 import ../rules/life
 import ../rules/memories { Memory }
 
-// In a woman's story, "he" can only be the fisherman. In a man's, each of the two is named when
-// he's first mentioned, unless the fisherman comes first. So only `they`, `them` and `their` are
-// always pronouns. `teller` and `fisherman` start a sentence.
+// The fisherman is named when he comes into a story, if another man is there before him, and a male
+// teller is named when he's first mentioned. So only `they`, `them` and `their` are always
+// pronouns. `teller` and `fisherman` start a sentence. Where the companion is mentioned first, use
+// the forms that end in `after_other`, and after any other man, `life.short_name`.
 pub data Voice {
   teller: Text = "She",
   who: Text = "she",
@@ -17,11 +18,17 @@ pub data Voice {
   he: Text = "he",
   him: Text = "him",
   his: Text = "his",
+  fisherman_after_other: Text = "He",
+  he_after_other: Text = "he",
 }
 
-pub fn Voice.new(name: Str, is_female: Bool) -> Voice {
-  if is_female { return Voice {} }
+pub fn Voice.new(name: Str, is_female: Bool, has_male_companion: Bool = false) -> Voice {
+  if is_female and not has_male_companion { return Voice {} }
+  named_after_other =
+    Voice { fisherman_after_other: life.short_name, he_after_other: life.short_name }
+  if is_female { return named_after_other }
   Voice {
+    ..named_after_other,
     teller: name,
     who: name,
     whom: name,

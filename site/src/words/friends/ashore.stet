@@ -3,7 +3,7 @@ import ../../rules/memories { Memory }
 import ../voice { Particulars, Voice }
 
 pub fn particulars(memory: Memory, speaker: Voice) -> Particulars? {
-  Voice { teller, who, whom, whose, they, them, their, fisherman, he, him, his } = speaker
+  Voice { teller, who, whom, whose, they, them, their, fisherman, he, him, his, .. } = speaker
   match memory.deed {
     :net_mending => Particulars {
       openings: [

@@ -1,4 +1,5 @@
 // What his friends remember of the beach and the canoes.
+import ../../rules/life
 import ../../rules/memories { Memory }
 import ../voice { Particulars, Voice, canoe }
 
@@ -25,7 +26,7 @@ pub fn particulars(memory: Memory, speaker: Voice) -> Particulars? {
       openings: [
         "He lent {whom} the engine from {canoe(memory)} for a week, and said that he felt like paddling.",
         "When {whose} engine seized at the height of the herring, {he} carried his own across the beach.",
-        "A thief took {whose} engine. By dawn {he} had bolted his own on in its place.",
+        "A thief took {whose} engine. By dawn {life.short_name} had bolted his own on in its place.",
         "He lent {whom} his engine until {they} could buy one, and claimed that its noise annoyed him.",
         "{teller} dropped an engine in the harbour. {fisherman} lent {them} his, with a stronger rope.",
       ],
@@ -72,7 +73,7 @@ pub fn particulars(memory: Memory, speaker: Voice) -> Particulars? {
     :wedding_fish => Particulars {
       openings: [
         "He brought all the fish for {whose} wedding, in a line of basins that stopped the traffic.",
-        "The caterer ran off before {whose} wedding, so {he} fished all night and fried all morning.",
+        "The caterer ran off before {whose} wedding, so {life.short_name} fished all night and fried all morning.",
         "{teller} couldn't afford a wedding feast, until {he} reported catching too many lobsters by mistake.",
         "He came to {whose} wedding with a barracuda over his shoulder, tied with a ribbon.",
         "{teller} invited forty to the wedding, and two hundred came. {fisherman} slipped out and emptied his smokehouse.",

@@ -1,11 +1,12 @@
 // Shared occasions when he passed something from one person to another.
+import ../../rules/life
 import ../../rules/memories { Memory }
 import ../occasion { Sides, detail, other_detail, place_of }
 import ../voice { Voice }
 
 // `other` is the companion's name.
 pub fn sides(memory: Memory, speaker: Voice, other: Str) -> Sides? {
-  Voice { teller, whom, whose, they, them, their, fisherman, he, .. } = speaker
+  Voice { teller, whom, whose, they, them, their, fisherman, he, he_after_other, .. } = speaker
   match memory.deed {
     :oranges => {
       place = place_of(memory, [:makola, :station, :roundabout])
@@ -96,7 +97,7 @@ pub fn sides(memory: Memory, speaker: Voice, other: Str) -> Sides? {
       ])
       Sides {
         first: "Work was slack, until he had {whom} make a bench out of {timber}. They set it down {place}, just where old {other} always stopped to {habit}.",
-        second: "{teller} used to stop {place} to {habit}, on aching legs. One day a bench was there, made by {other} out of {timber}, and {he} was patting the seat.",
+        second: "{teller} used to stop {place} to {habit}, on aching legs. One day a bench was there, made by {other} out of {timber}, and {he_after_other} was patting the seat.",
       }
     }
     :letter => {
@@ -112,7 +113,7 @@ pub fn sides(memory: Memory, speaker: Voice, other: Str) -> Sides? {
       ])
       Sides {
         first: "He hired {whom} {place}, for {fee}, to write down {other}'s letter to {kin}. It was the first time that {their} handwriting had mattered.",
-        second: "{teller} couldn't write, and had {kin}. {fisherman} found a child {place}, {other}, who took it all down for {fee}. The answer came in a month.",
+        second: "{teller} couldn't write, and had {kin}. {life.short_name} found a child {place}, {other}, who took it all down for {fee}. The answer came in a month.",
       }
     }
     :tutor => {
