@@ -36,6 +36,15 @@ test "the fisherman gets the credit for his deed, and not the companion who is n
   expect of(22_692).contains("Nii Okaija asked")
 }
 
+test "a fish or a star's name is hers, or is Selorm's" {
+  for person in [108, 3_096, 6_084] {
+    expect of(person).ends_with("he said that it was one of hers.")
+  }
+
+  for person in [8_952, 18_648] { expect of(person).ends_with("so he gave it hers.") }
+  expect of(24_096).ends_with("one of Selorm's.") and of(11_940).ends_with("so he gave it Edem's.")
+}
+
 test "the family's names line up with their stories" {
   expect names.of(0) == "Naa Dedei" and date(0) == "1963, aged 20"
   expect names.of(10) == "Dr Ayele" and of(10).contains("her graduation")
