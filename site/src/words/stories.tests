@@ -58,6 +58,30 @@ test "everyone in town has a name and a story" {
   }
 }
 
+// Someone's memory, as another person would tell it.
+fn retold(person: Person, name: Str, is_female: Bool) -> Text {
+  if lots.companion(person) is none { return tell(memories.of(person), name, is_female) }
+  tell_side(memories.of(person), Voice(name, is_female), "Ama")
+}
+
+fn clauses_ending_in(story: Str, word: Str) -> Int {
+  [".", ",", ":"].sum(stop => story.split_text(" {word}{stop}").size - 1)
+}
+
+test "wherever a thing is simply a man's, it's hers in a woman's telling" {
+  var found = 0
+  for person in 0..people.population {
+    (his, hers) = (retold(person, "Oko", false), retold(person, "Esi", true))
+
+    // Any other "his" is the fisherman's, and is in both.
+    owned = clauses_ending_in(his, "Oko's") + clauses_ending_in(his, "his")
+    expect clauses_ending_in(hers, "hers") + clauses_ending_in(hers, "his") == owned
+    found += clauses_ending_in(hers, "hers")
+  }
+
+  expect found > 0
+}
+
 // ## What the words say
 // These read everyone's story as a viewer would, and don't look at which deed it came from.
 
