@@ -5,12 +5,14 @@ import ../rules/memories { Memory }
 // The fisherman is named when he comes into a story, if another man is there before him, and a male
 // teller is named when he's first mentioned. So only `they`, `them` and `their` are always
 // pronouns. `teller` and `fisherman` start a sentence. Where the companion is mentioned first, use
-// the forms that end in `after_other`, and after any other man, `life.short_name`.
+// the forms that end in `after_other`, and after any other man, `life.short_name`. `whose`
+// needs a noun after it, and `whose_own` stands alone.
 pub data Voice {
   teller: Text = "She",
   who: Text = "she",
   whom: Text = "her",
   whose: Text = "her",
+  whose_own: Text = "hers",
   they: Text = "she",
   them: Text = "her",
   their: Text = "her",
@@ -33,6 +35,7 @@ pub fn Voice.new(name: Str, is_female: Bool, has_male_companion: Bool = false) -
     who: name,
     whom: name,
     whose: "{name}'s",
+    whose_own: "{name}'s",
     they: "he",
     them: "him",
     their: "his",

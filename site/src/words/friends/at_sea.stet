@@ -4,7 +4,7 @@ import ../../rules/memories { Memory }
 import ../voice { Particulars, Voice, canoe }
 
 pub fn particulars(memory: Memory, speaker: Voice) -> Particulars? {
-  Voice { teller, who, whom, whose, they, them, their, fisherman, he, his, .. } = speaker
+  Voice { teller, who, whom, whose, whose_own, they, them, their, fisherman, he, his, .. } = speaker
   match memory.deed {
     :swimming => Particulars {
       openings: [
@@ -65,7 +65,7 @@ pub fn particulars(memory: Memory, speaker: Voice) -> Particulars? {
       endings: [
         "He had his own names for them, mostly after aunts.",
         "{teller} has never felt properly lost since.",
-        "One small one had no name, so he gave it {whose}.",
+        "One small one had no name, so he gave it {whose_own}.",
         "He said that they were the only things in Accra that came on time.",
         "{teller} will go outside tonight and look for them.",
       ],
@@ -210,7 +210,7 @@ pub fn particulars(memory: Memory, speaker: Voice) -> Particulars? {
         "He told each one to come back when it was married.",
         "He said that those were for {whose} grandchildren.",
         "{teller} was given the title of Minister for Small Fish.",
-        "Whenever he landed a big one afterward, he said that it was one of {whose}.",
+        "Whenever he landed a big one afterward, he said that it was one of {whose_own}.",
         "The other crews laughed, but some of them do it now.",
       ],
     }
