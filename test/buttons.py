@@ -1,6 +1,46 @@
 #!/usr/bin/env -S python3 -B
 """Every button can be pressed, with a mouse or a finger, at each font size that's supported."""
+import random
+
 from chromium import open_tab
+
+FIND_FAULTS = """(() => {
+  const all = selector => [...document.querySelectorAll(selector)];
+  const box = thing => thing.getBoundingClientRect();
+  const overlap = (a, b) =>
+    Math.min(a.right, b.right) - Math.max(a.left, b.left) > 0.1 &&
+    Math.min(a.bottom, b.bottom) - Math.max(a.top, b.top) > 0.1;
+  const holds = (outer, inner, margin = 0) =>
+    outer.left + margin <= inner.left && inner.right <= outer.right - margin &&
+    outer.top <= inner.top && inner.bottom <= outer.bottom;
+  const rem = parseFloat(getComputedStyle(document.documentElement).fontSize);
+
+  const buttons = all("nav button, .zoom button");
+  const things = [...buttons, ...all(".panel, .hint").filter(panel => panel.checkVisibility())];
+  const name = thing => thing.ariaLabel ?? thing.textContent.slice(0, 20);
+  const faults = buttons.length == 9 ? [] : [`there are ${buttons.length} buttons`];
+  for (const [k, thing] of things.entries()) {
+    if (!holds(new DOMRect(0, 0, innerWidth, innerHeight), box(thing)))
+      faults.push(`${name(thing)} is off the screen`);
+    for (const other of things.slice(0, k))
+      if (overlap(box(thing), box(other))) faults.push(`${name(thing)} overlaps ${name(other)}`);
+  }
+
+  for (const button of buttons) {
+    const { x, y, width, height } = box(button);
+    if (!button.contains(document.elementFromPoint(x + width / 2, y + height / 2)))
+      faults.push(`a press misses ${name(button)}`);
+    if (Math.min(width, height) < 24) faults.push(`${name(button)} is too small`);
+    if (!button.textContent) continue;
+    const contents = new Range();
+    contents.selectNodeContents(button);
+    if (!holds(box(button), box(contents), 1)) faults.push(`${name(button)} has no room`);
+    if (parseFloat(getComputedStyle(button).fontSize) < rem * 2 / 3)
+      faults.push(`${name(button)} is in small print`);
+  }
+
+  return { faults, rem, hasTouch: matchMedia("(pointer: coarse)").matches };
+})()"""
 
 
 def is_pressed(tab, label):
@@ -17,5 +57,45 @@ def check_that_band_starts_the_band(tab):
         assert is_pressed(tab, "Band") and is_pressed(tab, "Roundabout"), screen
 
 
+def supported_windows(draw):
+    """The smallest windows, the ticket's, and others that are mostly small."""
+    yield 320, 454, 16
+    for font_size in range(16, 25):
+        for width, height in [(360, 560), (667, 320), (561, 560)]:
+            yield width, height, font_size
+        for _ in range(8):
+            width, height = draw.choice([(360, 560), (667, 320)])
+            width, height = (side + int(draw.random() ** 2 * 1000) for side in (width, height))
+            yield width, height, font_size
+    yield from [(768, 1024, 16), (960, 950, 24), (800, 600, 24), (390, 664, 24)]
+
+
+def check_every_window(tab, draw):
+    for has_touch in [False, True]:
+        for width, height, font_size in supported_windows(draw):
+            tab.set_screen(width, height, font_size, has_touch)
+            found = tab.run(FIND_FAULTS)
+            wanted = {"faults": [], "rem": font_size, "hasTouch": has_touch}
+            assert found == wanted, f"at {width} by {height}: {found}"
+
+
+def check_with_each_panel(tab):
+    draw = random.Random(1)
+    tab.set_screen(1280, 800)
+    tab.open("#fisherman")
+
+    # The title is longest once everyone has come, which would take too long to wait for here.
+    tab.run("""document.querySelector("header").append(Object.assign(document.createElement("p"), {
+      className: "thread", textContent: "All who knew him are here. It’s his finest catch.",
+    }))""")
+    check_every_window(tab, draw)
+    for labels in [["Close"], ["His life"] + ["A memory"] * 8]:
+        tab.set_screen(1280, 800)
+        for label in labels:
+            tab.press(label)
+        check_every_window(tab, draw)
+
+
 with open_tab() as tab:
+    check_with_each_panel(tab)
     check_that_band_starts_the_band(tab)
