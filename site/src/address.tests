@@ -117,6 +117,16 @@ test "once everyone has come, links tell two namesakes apart, and add nobody" {
   expect visit.tab.texts(css(".tally")) == ["2,279 in the net, 0 on their way"]
 }
 
+test "on the smallest phone, once everyone has come, the title doesn't hide a link's person" {
+  set_time_limit(1200s)
+  var visit = open(320, 454, has_touch_screen: true)
+  visit.pass(640s)
+  expect visit.tab.has_text(css("header"), "All who knew him are here")
+  visit.paste("/#person=24000")
+  visit.watch(3s)
+  expect card(visit)[0] == "Senyo Kpodo" and visit.marks(24_000) and visit.is_in_view(24_000)
+}
+
 test "pasting the link of the open card goes back to following them" {
   set_time_limit(1200s)
   var visit = open(address: "/#fisherman")

@@ -87,16 +87,30 @@ pub fn Visit.measure_clearing(edit self) {
   })
 }
 
-// Whether someone's feet and knot are both in the window, and well clear of every panel.
-pub fn Visit.is_in_view(self, person: Person) -> Bool {
-  mourner = @world.funeral.mourner_with_thread(person) else return false
+// Whether these places are all in the window, and over 8 pixels from every panel.
+pub fn Visit.is_clear(self, places: [Vec2]) -> Bool {
   window = @tab.bounding_box(css("canvas"))
-  panels = @tab.bounding_boxes(css(".panel, nav, .zoom button"))
-  [mourner.pose(@world.funeral.procession).at, mourner.knot(@world.funeral.procession)].all(at => {
+  panels = @tab.bounding_boxes(css(".panel, .hint, nav, .zoom button"))
+  places.all(at => {
     corner = @world.camera.pixel_of(at) - 8
     box = BoundingBox { x: F64(corner.x), y: F64(corner.y), width: 16.0, height: 16.0 }
-    box.overlaps(window) and not panels.any(panel => panel.overlaps(box))
+    0.0 <= box.x <= window.width - box.width
+      and 0.0 <= box.y <= window.height - box.height
+      and not panels.any(panel => panel.overlaps(box))
   })
+}
+
+// Someone's feet, their knot, and the four sides of the ring round it when that's widest.
+pub fn marked_places(world: World, person: Person) -> List<Vec2>? {
+  mourner = try world.funeral.mourner_with_thread(person)
+  knot = mourner.knot(world.funeral.procession)
+  radius = (0.16 + world.camera.meters_per_pixel() * 1.6) * 7.1
+  ring = [vec2(radius, 0), vec2(-radius, 0), vec2(0, radius), vec2(0, -radius)].map(at => knot + at)
+  ring + [knot, mourner.pose(world.funeral.procession).at]
+}
+
+pub fn Visit.is_in_view(self, person: Person) -> Bool {
+  @is_clear(marked_places(@world, person) else return false)
 }
 
 // Whether the middle of the focused control is in the window, and not scrolled out of its panel.
