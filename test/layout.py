@@ -1,5 +1,5 @@
 #!/usr/bin/env -S python3 -B
-"""Every button can be pressed, with a mouse or a finger, at each font size that's supported."""
+"""In each supported window and font, every button can be pressed, and no panel is in the way."""
 import random
 
 from chromium import open_tab
@@ -13,6 +13,7 @@ FIND_FAULTS = """(() => {
   const holds = (outer, inner, margin = 0) =>
     outer.left + margin <= inner.left && inner.right <= outer.right - margin &&
     outer.top <= inner.top && inner.bottom <= outer.bottom;
+  const screen = new DOMRect(0, 0, innerWidth, innerHeight);
   const rem = parseFloat(getComputedStyle(document.documentElement).fontSize);
 
   const buttons = all("nav button, .zoom button");
@@ -20,10 +21,19 @@ FIND_FAULTS = """(() => {
   const name = thing => thing.ariaLabel ?? thing.textContent.slice(0, 20);
   const faults = buttons.length == 9 ? [] : [`there are ${buttons.length} buttons`];
   for (const [k, thing] of things.entries()) {
-    if (!holds(new DOMRect(0, 0, innerWidth, innerHeight), box(thing)))
+    if (!holds(screen, box(thing)))
       faults.push(`${name(thing)} is off the screen`);
     for (const other of things.slice(0, k))
       if (overlap(box(thing), box(other))) faults.push(`${name(thing)} overlaps ${name(other)}`);
+  }
+
+  // The picture keeps whoever it was sent to show in the clearing.
+  const clearing = box(document.querySelector(".clearing"));
+  if (rem == 16) {
+    if (Math.min(clearing.width, clearing.height) < 100) faults.push("the clearing is too small");
+    if (!holds(screen, clearing)) faults.push("the clearing is off the screen");
+    for (const thing of things)
+      if (overlap(box(thing), clearing)) faults.push(`${name(thing)} covers the clearing`);
   }
 
   for (const button of buttons) {
@@ -63,7 +73,7 @@ def supported_windows(draw):
     for font_size in range(16, 25):
         for width, height in [(360, 560), (667, 320), (561, 560)]:
             yield width, height, font_size
-        for _ in range(8):
+        for _ in range(40 if font_size == 16 else 8):
             width, height = draw.choice([(360, 560), (667, 320)])
             width, height = (side + int(draw.random() ** 2 * 1000) for side in (width, height))
             yield width, height, font_size
