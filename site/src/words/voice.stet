@@ -26,8 +26,11 @@ pub data Voice {
 
 pub fn Voice.new(name: Str, is_female: Bool, has_male_companion: Bool = false) -> Voice {
   if is_female and not has_male_companion { return Voice {} }
-  named_after_other =
-    Voice { fisherman_after_other: life.short_name, he_after_other: life.short_name }
+  named_after_other = Voice {
+    fisherman_after_other: life.short_name,
+    he_after_other: life.short_name,
+  }
+
   if is_female { return named_after_other }
   Voice {
     ..named_after_other,
