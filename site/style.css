@@ -7,10 +7,17 @@
   --ivory: #fff4dc;
   --panel: rgb(16 20 48 / 0.92);
   --panel-width: min(20rem, 50vw - 5.5rem);
+  --edge: 1rem;
   --kente: repeating-linear-gradient(90deg, #d9262c 0 18px, #ffc23c 0 30px, #11945a 0 48px, #ffc23c 0 60px);
 }
 
 html, body { margin: 0; height: 100%; overflow: hidden; background: #101430; }
+
+/* The panels, the buttons and the clearing each have a cell, so that none can cover another. */
+main {
+  position: fixed; inset: 0; display: grid; padding: var(--edge); gap: 0.5rem;
+  grid-template: "titles clearing card" minmax(0, 1fr) "controls controls controls" auto / var(--panel-width) minmax(0, 1fr) var(--panel-width);
+}
 
 canvas { position: fixed; inset: 0; width: 100%; height: 100%; touch-action: none; cursor: pointer; outline-offset: -3px; }
 
@@ -19,14 +26,19 @@ p, h1, h2 { margin: 0; }
 .panel { padding: 1.1rem 1.1rem 0.9rem; border-radius: 4px 4px 12px 12px; color: var(--ivory); background: var(--kente) top / 100% 5px no-repeat, var(--panel); box-shadow: 0 6px 24px rgb(10 4 24 / 0.4); }
 .panel p { font-size: 0.85rem; }
 
-.titles { position: fixed; left: 1rem; top: 1rem; display: flex; flex-direction: column; gap: 0.5rem; max-height: calc(100dvh - 5.5rem); pointer-events: none; }
-header { box-sizing: border-box; max-width: var(--panel-width); }
+.titles { grid-area: titles; position: relative; display: flex; flex-direction: column; align-items: start; gap: 0.5rem; pointer-events: none; }
+header { flex: none; box-sizing: border-box; max-width: 100%; max-height: 100%; overflow-y: auto; }
+
+/* A touch goes through the title to the picture, unless a large font has made the title scroll. */
+header { animation: take-touches; animation-timeline: scroll(self); }
+@keyframes take-touches { from, to { pointer-events: auto; } }
+
 h1, h2 { font: 600 1.4rem/1.25 var(--font-heading); color: var(--gold); }
 .dates, .who, .date { opacity: 0.75; }
 .tally { margin-top: 0.35rem; font-variant-numeric: tabular-nums; }
 
-aside { position: fixed; right: 1rem; top: 1rem; outline: none; }
-article { position: relative; box-sizing: border-box; width: var(--panel-width); max-height: calc(100dvh - 5.5rem); overflow-y: auto; }
+aside { grid-area: card; position: relative; display: flex; flex-direction: column; align-items: end; outline: none; pointer-events: none; }
+article { position: relative; box-sizing: border-box; width: 100%; overflow-y: auto; pointer-events: auto; }
 .close { position: absolute; right: 0.4rem; top: 0.7rem; }
 .panel .story { margin: 0.7rem 0 0.4rem; font: 1.15rem/1.45 var(--font-heading); }
 .dateline { display: flex; flex-wrap: wrap; justify-content: end; align-items: center; column-gap: 0.25rem; }
@@ -40,9 +52,8 @@ article { position: relative; box-sizing: border-box; width: var(--panel-width);
 .leads button { min-height: 2rem; height: auto; max-width: 100%; border-color: rgb(255 201 74 / 0.5); white-space: normal; color: var(--ivory); background: rgb(255 201 74 / 0.1); }
 .leads button:hover { background: rgb(255 201 74 / 0.25); }
 .hint { padding: 0.6rem 0.9rem; border-radius: 12px; font-size: 0.9rem; color: var(--ivory); background: var(--panel); }
-aside:has(.hint) { pointer-events: none; }
 
-.life { position: relative; display: flex; flex-direction: column; box-sizing: border-box; width: var(--panel-width); min-height: 0; outline: none; pointer-events: auto; }
+.life { position: relative; display: flex; flex-direction: column; box-sizing: border-box; width: 100%; min-height: 0; outline: none; pointer-events: auto; }
 .count { color: var(--gold); }
 .chapters { margin: 0.4rem -0.5rem 0; overflow-y: auto; }
 .chapters h3 { margin: 0.6rem 0.5rem 0.2rem; padding-bottom: 0.2rem; border-bottom: 1px solid rgb(255 201 74 / 0.4); font: italic 1rem var(--font-heading); color: var(--gold); }
@@ -53,8 +64,8 @@ aside:has(.hint) { pointer-events: none; }
 .chapters span { font: 0.92rem/1.35 var(--font-heading); }
 .begin { margin: 0.3rem 0.5rem; }
 
-/* No panel covers this, and it's where the picture keeps someone who is followed. */
-.clearing { position: fixed; inset: 1rem calc(var(--panel-width) + 1rem) 5rem; pointer-events: none; }
+/* The picture keeps whoever it was sent to show in here. */
+.clearing { grid-area: clearing; pointer-events: none; }
 
 /* While the picture has the keyboard, a ring marks its middle. */
 .sight { display: none; position: fixed; left: 50%; top: calc(50% + 1.5rem); translate: -50%; padding: 0.2rem 0.6rem; border-radius: 8px; font-size: 0.75rem; white-space: nowrap; color: var(--ivory); background: var(--panel); pointer-events: none; }
@@ -62,43 +73,53 @@ aside:has(.hint) { pointer-events: none; }
 canvas:focus-visible + .sight { display: block; }
 main:has(article) .sight { color: transparent; background: none; }
 
-nav { position: fixed; left: 1rem; bottom: 1rem; display: flex; gap: 2px; padding: 4px; border-radius: 12px; background: var(--panel); }
-nav button { border: 0; background: none; box-shadow: none; color: var(--ivory); }
+.controls { grid-area: controls; display: flex; justify-content: space-between; align-items: end; gap: 0.5rem; }
+nav { position: relative; display: grid; grid-template-columns: repeat(6, auto); gap: 2px; padding: 4px; border-radius: 12px; background: var(--panel); }
+nav button { height: auto; white-space: normal; border: 0; background: none; box-shadow: none; color: var(--ivory); }
 nav button:hover { background: rgb(255 255 255 / 0.1); }
 nav button:is([aria-pressed="true"], [aria-expanded="true"]) { background: rgb(255 201 74 / 0.16); color: var(--gold); }
 
-.zoom { position: fixed; right: 0.5rem; bottom: 0.5rem; }
+.zoomable-buttons { position: relative; inset: 0; }
 .zoom button { color: var(--ivory); background: var(--panel); }
-.no-gpu { position: fixed; inset: 45% 1rem auto; z-index: 1; width: fit-content; margin: auto; text-align: center; }
+.no-gpu { grid-area: clearing; place-self: center; position: relative; text-align: center; }
+.no-gpu[role="alert"] { grid-column: 1 / -1; }
 
-@media (max-width: 760px), (max-height: 500px) {
-  :root { --panel-width: min(20rem, 50vw - 4.5rem); }
-  .titles { left: 0.5rem; top: 0.5rem; }
+/* These sizes are in ems, so that a larger font counts as a smaller window. */
+@media (max-width: 54em), (max-height: 31.25em) {
+  nav { flex: auto; }
+  nav button { flex-direction: column; justify-content: start; gap: 2px; padding: 6px 2px; font-size: 0.68rem; }
+}
+
+@media (max-width: 47.5em), (max-height: 31.25em) {
+  :root { --panel-width: min(20rem, 50vw - 4.5rem); --edge: 0.5rem; }
   main:has(.life) header { display: none; }
   .panel { padding: 0.8rem 0.9rem 0.6rem; }
   h1, h2 { font-size: 1.15rem; }
   .tally { margin: 0; }
-  aside { right: 0.5rem; top: 0.5rem; }
-  article, .titles { max-height: calc(100dvh - 5rem); }
   .panel .story { margin: 0.35rem 0 0.15rem; font-size: 1rem; line-height: 1.35; }
   .thread { margin-top: 0.35rem; padding-top: 0.3rem; }
   .leads { gap: 0.25rem; margin-top: 0.25rem; font-size: 0.75rem; }
   .leads button { padding: 0 0.5rem; font-size: 0.75rem; }
   .hint { font-size: 0.72rem; }
-  nav { inset: auto 8rem 0.5rem 0.5rem; }
-  nav button { flex: auto; flex-direction: column; gap: 2px; height: auto; padding: 6px 0; font-size: 0.68rem; }
-  .zoom { right: 0; }
+}
+
+/* Six buttons won't go in one row here, so a card takes the title's place. */
+@media (width < 20em) {
+  main:has(article) header { display: none; }
+  nav { grid-template-columns: repeat(3, auto); }
+  nav button { flex-direction: row; justify-content: center; gap: 0.25rem; min-height: 40px; padding: 0 2px; }
 }
 
 /* On a phone that's held upright, the card is below the middle, and his life is above it. */
-@media (max-width: 760px) and (orientation: portrait) {
-  header { max-width: calc(100vw - 8rem); }
-  aside { inset: auto auto 4.5rem 0.5rem; }
-  article { width: calc(100vw - 1rem); max-height: calc(50dvh - 5.5rem); }
-  .clearing { inset: min(12rem, 50dvh - 6rem) calc(50vw - 4rem) calc(50dvh - 0.75rem); }
-  nav { right: 0.5rem; }
-  .zoom { top: 3rem; bottom: auto; }
-  .life { width: calc(100vw - 1rem); max-height: calc(50dvh - 6.5rem); }
-  main:has(.life) .clearing { top: calc(50dvh - 6rem); }
-  main:has(.life) .zoom { top: calc(50dvh - 2.5rem); }
+@media (max-width: 47.5em) and (orientation: portrait), (max-width: 32em) and (min-height: 500px) {
+  main { grid-template: "titles titles" auto "clearing zoom" 1fr "card card" minmax(0, auto) "nav nav" auto / minmax(0, 1fr) auto; }
+  header { max-height: calc(50dvh - 80px); }
+  .life { max-height: calc(50dvh - 104px); }
+  aside { align-items: start; }
+  article { max-height: calc(50dvh - 88px); }
+  .controls { display: contents; }
+  nav { grid-area: nav; }
+  .zoom { grid-area: zoom; }
+  .zoomable-buttons { flex-direction: column; gap: 4px; }
+  .zoom button { width: 32px; height: 32px; }
 }

@@ -82,7 +82,6 @@ test "on a phone, a finger and the keyboard reach a card's buttons and 90 entrie
   (width, height) = each((390, 800), (800, 390))
   visit.resize(width, height)
   visit.tab.tap("His life")
-  visit.measure_clearing()
   visit.tab.tap(css("li b", text: "Naa Okaitso (1988)"))
   visit.world.handle(:follow(5))
   visit.pass(2s)

@@ -40,14 +40,21 @@ pub fn Visit.paste(edit self, address: Str) {
 
 fn Visit.follow_link(edit self, address: Str) {
   subject = links.subject_of(address[(address.find('#') else return)..]) else return
-  @measure_clearing()
   @world.handle(:open_link(subject))
 }
 
 // Lets time pass, without drawing unless that has been turned on.
 pub fn Visit.pass(edit self, time: Duration) {
-  wait(time)
-  for _ in 0..time.ms() / 250 { @world.advance(0.25) }
+  // A card comes or goes on the first frame, and the second sees the clearing that it leaves.
+  measured = min(time.ms() / 250, 2)
+  for _ in 0..measured {
+    @measure_clearing()
+    wait(250ms)
+    @world.advance(0.25)
+  }
+
+  wait(time - 250ms * measured)
+  for _ in measured..time.ms() / 250 { @world.advance(0.25) }
 }
 
 // Lets time pass, and draws the last two frames of it.
@@ -70,16 +77,14 @@ pub fn Visit.touch(edit self, place: Vec2) {
 pub fn Visit.press(edit self, label: Str, request: Request) {
   @tab.click(label)
   @world.handle(request)
-  @measure_clearing()
 }
 
 pub fn Visit.resize(edit self, width: Int, height: Int) {
   @tab.resize(width, height)
   @world.resize(vec2(F32(width), F32(height)))
-  @measure_clearing()
 }
 
-pub fn Visit.measure_clearing(edit self) {
+fn Visit.measure_clearing(edit self) {
   box = @tab.bounding_box(css(".clearing"))
   @world.set_clearing(Clearing {
     top_left: vec2(F32(box.x), F32(box.y)),
