@@ -2,7 +2,7 @@ import shading { vec2 }
 import test_tabs { css, open_tab, wait }
 import ./captions
 import ./links
-import ./looking { Visit, open }
+import ./looking { Visit, fish_places, open }
 
 with test_tabs
 
@@ -77,6 +77,31 @@ test "a link to the fisherman opens his obituary, and follows the fish" {
   expect visit.tab.attribute("Fish", "aria-pressed") == "true"
   expect visit.shows(:red, visit.world.funeral.procession.coffin().at - vec2(2, 10), 1)
   expect entries(visit) == [] and visit.tab.address() == "/#fisherman"
+}
+
+test "on a phone, no panel hides the fish or its bearers for a lap, or for another with his life" {
+  set_time_limit(1200s)
+  (width, height) = each((800, 390), (667, 320), (390, 664))
+  var visit = open(width, height, has_touch_screen: true, address: "/#fisherman")
+  visit.pass(3s)
+  for has_list in [false, true] {
+    if has_list {
+      visit.tab.tap("His life")
+      visit.pass(1s)
+    }
+
+    var ways = Set<Bool>()
+    for _ in 0..22 {
+      expect visit.is_clear(fish_places(visit.world))
+      ways.add(visit.world.funeral.procession.coffin().heading.x > 0)
+      visit.pass(5s)
+    }
+
+    expect ways.size == 2
+  }
+
+  visit.watch(500ms)
+  expect visit.shows(:red, visit.world.funeral.procession.coffin().at - vec2(0, 16), 0.5)
 }
 
 test "a link to someone far away who hasn't heard tells them, and marks them" {

@@ -4,6 +4,7 @@ import shading { Vec2, vec2 }
 import test_tabs { BoundingBox, BrowserTab, TestColor, css, open_blank_tab, wait }
 import ./camera { Clearing }
 import ./links
+import ./picture/coffin
 import ./rules/people { Person }
 import ./world { Request, World }
 
@@ -116,6 +117,12 @@ pub fn marked_places(world: World, person: Person) -> List<Vec2>? {
 
 pub fn Visit.is_in_view(self, person: Person) -> Bool {
   @is_clear(marked_places(@world, person) else return false)
+}
+
+// Places all over the fish, its bier and its bearers.
+pub fn fish_places(world: World) -> List<Vec2> {
+  bier = coffin.pose(world.funeral.procession)
+  coffin.painted_points(bier, world.funeral.traffic.road.now, world.view())
 }
 
 // Whether the middle of the focused control is in the window, and not scrolled out of its panel.
