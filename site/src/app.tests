@@ -10,6 +10,7 @@ import ./picture/palette
 import ./picture/plots { Land }
 import ./picture/props
 import ./picture/thread { Thread }
+import ./picture/throng
 import ./picture/vehicles
 import ./town/crowd
 import ./town/procession { Mesh, Procession }
@@ -274,6 +275,31 @@ test "a street that has just been told waves white handkerchiefs" {
   }
 
   expect visit.mostly_shows(:white, handkerchiefs)
+}
+
+test "on a phone, whoever is told in a far street is seen, with the street waving round them" {
+  set_time_limit(1200s)
+  var visit = open(390, 664, has_touch_screen: true)
+  for _ in 0..5 {
+    visit.tab.tap("Tell a far street")
+    visit.world.handle(:tell_far_street)
+    visit.pass(2500ms)
+  }
+
+  visit.watch(500ms)
+  expect visit.tab.texts(css("h2, .who")) == ["Bright Ocansey", "46, from Sea Breeze Lane"]
+  some(:person(told)) = visit.world.subject else panic("his card is open")
+  expect visit.is_in_view(told) and visit.marks(told)
+
+  funeral = visit.world.funeral
+  street = streets.all[streets.street_of(told)]
+  waving = List
+    .filled_by(street.end_person - street.first_person, k => street.first_person + k)
+    .map(person => throng.figure_of(funeral, person, visit.world.view()))
+    .filter(figure => figure.wave == 1 and (figure.at - funeral.spot_of(told)).length() < 12)
+  handkerchiefs = waving.map(figure => figure.hand() - vec2(0, 0.26))
+  expect handkerchiefs.size > 20 and visit.is_clear(handkerchiefs)
+  expect handkerchiefs.count(place => visit.shows(:white, place, 0.25)) * 2 > handkerchiefs.size
 }
 
 test "the band is silent until it's asked, and then plays without an error" {
