@@ -1,4 +1,5 @@
 import shading { vec2 }
+import ./looking
 import ./rules/lots
 import ./rules/memories
 import ./town/harm
@@ -68,14 +69,55 @@ fn on_a_phone() -> World {
   world
 }
 
-fn is_in_clearing(world: World, person: Person) -> Bool {
-  mourner = world.funeral.mourner_with_thread(person) else return false
+fn are_in_clearing(world: World, places: [Vec2], margin: F32 = 0) -> Bool {
   Clearing { top_left, size } = world.camera.clearing
-  [mourner.pose(world.funeral.procession).at, mourner.knot(world.funeral.procession)].all(at => {
+  places.all(at => {
     margins =
       (world.camera.pixel_of(at) - top_left).min(top_left + size - world.camera.pixel_of(at))
-    margins.x > 8 and margins.y > 8
+    margins.x > margin and margins.y > margin
   })
+}
+
+fn is_in_clearing(world: World, person: Person) -> Bool {
+  mourner = world.funeral.mourner_with_thread(person) else return false
+  ends = [mourner.pose(world.funeral.procession).at, mourner.knot(world.funeral.procession)]
+  ring = looking.marked_places(world, person) else return false
+  are_in_clearing(world, ends, margin: 8) and are_in_clearing(world, ring)
+}
+
+// Draws a window, and a clearing anywhere in it. That's often the smallest that the page leaves.
+fn lay_out_at_random(edit world: World, seed: Int) {
+  draws = List.filled_by(3, k => vec2(random(seed * 6 + k), random(seed * 6 + k + 3)))
+  window = vec2(320, 320) + draws[0] * draws[0] * vec2(2200, 1200)
+  size = vec2(100, 100).max(window * (draws[1] * 2 - 1))
+  world.resize(window)
+  world.set_clearing(Clearing { top_left: (window - size) * draws[2], size })
+}
+
+test "whatever the picture is sent to show is in the clearing in 3 seconds, wherever that is" {
+  set_time_limit(600s)
+  var world = opened()
+  for round in 0..streets.all.count(street => street.kind is :market | :lane | :pavement) {
+    lay_out_at_random(edit world, round)
+    world.handle(:tell_far_street)
+    some(:person(told)) = world.subject else panic("someone was told")
+    spot = world.funeral.spot_of(told)
+    run_for(edit world, 3)
+    expect is_in_clearing(world, told) and are_in_clearing(world, [spot - 10, spot + 10])
+
+    world.handle(if round % 2 == 0 { Request.frame(:fish) } else { :open_link(:fisherman) })
+    run_for(edit world, 3)
+    expect are_in_clearing(world, looking.fish_places(world))
+
+    // Whoever's knot flies highest needs the most room.
+    procession = world.funeral.procession
+    highest = world.funeral.mourners.max_by(
+      mourner => mourner.pose(procession).at.y - mourner.knot(procession).y
+    )?.person else panic("there are mourners")
+    world.handle(:follow(highest))
+    run_for(edit world, 3)
+    expect is_in_clearing(world, highest)
+  }
 }
 
 test "someone who is followed stays in the clearing, from their street to a lap in the net" {
