@@ -3,21 +3,24 @@ import shading { Camera2d, Vec2, exp, mix, smoothstep, vec2 }
 import ./rules/people { Person }
 import ./town/procession { Procession }
 
-// The window shows nothing beyond these corners, except to follow someone at the edge of town.
+// The window shows nothing beyond these corners, except to show someone at the edge of town.
 pub const town_top_left = vec2(-400, -320)
 pub const town_bottom_right = vec2(360, 320)
 pub const closest_span: F32 = 22
-const close_up_span: F32 = 54
 
-// A person and their knot fit in this many meters.
-const room_to_follow: F32 = 18
+// A target is kept this many pixels inside the clearing, which leaves room for a ring of light.
+const margin: F32 = 12
 
 // A tour comes down to meet the fish, and rises again as the net grows. A free camera stays where
 // the viewer puts it.
-pub type Shot = tour | fish | follow(Person) | visit(center: Vec2, span: F32) | free
+pub type Shot = tour | fish | follow(Person) | street(Vec2) | visit(center: Vec2, span: F32) | free
 
 // The part of the window that no panel covers, in pixels.
 pub data Clearing { top_left: Vec2 = Vec2.zero(), size: Vec2 = vec2(1, 1) }
+
+// What the picture was sent to show. It fits in `room`, in meters, and is shown at `span` unless
+// the picture has to pull back.
+pub data Target { at: Vec2, room: Vec2, span: F32 }
 
 // `span` is how many meters the window's shorter side shows, and `window` is its size in pixels.
 // `overhang` is how many meters beyond the town the window may show for now.
@@ -80,6 +83,7 @@ fn Camera.zoomed_span(self, scale: F32) -> F32 {
   min(max(@span / max(scale, 0.001), closest_span), @widest_span())
 }
 
+// Moves the picture while it has no target.
 pub fn Camera.glide(edit self, procession: Procession, seconds: F32) {
   coffin = procession.coffin()
   (center, span) = match @shot {
@@ -87,9 +91,8 @@ pub fn Camera.glide(edit self, procession: Procession, seconds: F32) {
       risen = smoothstep(14, 85, procession.time)
       ((coffin.at - coffin.heading * 16) * (1 - risen), mix(85, 178, risen))
     }
-    :fish => (coffin.at - coffin.heading * 4 - vec2(0, 8), close_up_span)
     :visit(wanted_center, wanted_span) => (wanted_center, wanted_span)
-    :free | :follow(_) => (@center, @span)
+    :free | :fish | :follow(_) | :street(_) => (@center, @span)
   }
 
   eagerness: F32 = if @shot == :tour { smoothstep(2, 16, procession.time) * 1.2 } else { 2 }
@@ -98,14 +101,22 @@ pub fn Camera.glide(edit self, procession: Procession, seconds: F32) {
   @stay_in_town()
 }
 
-// Keeps pace with something that has just moved, while bringing it to the middle of the clearing.
-pub fn Camera.track(edit self, from: Vec2, to: Vec2, seconds: F32) {
-  room = max(min(@clearing.size.x, @clearing.size.y), 1)
+// Keeps pace with a target that has just moved, while bringing all of it into the clearing, as near
+// to the middle of the window as it will go.
+pub fn Camera.track(edit self, from: Vec2, target: Target, seconds: F32) {
   shorter_side = min(@window.x, @window.y)
-  span = min(max(close_up_span, room_to_follow * shorter_side / room), @widest_span())
-  off_center = (@clearing.top_left + (@clearing.size - @window) / 2) * (span / shorter_side)
-  @center += to - from
-  @approach(to - off_center, span, 1 - exp(-seconds * 3))
+  clear = (@clearing.size - 2 * margin).max(vec2(1, 1))
+  needed = target.room / clear * shorter_side
+  span = min(max(target.span, max(needed.x, needed.y)), @widest_span())
+
+  // These are in meters, from the middle of the window.
+  scale = span / shorter_side
+  middle = (@clearing.top_left + (@clearing.size - @window) / 2) * scale
+  leeway = ((clear * scale - target.room) / 2).max(Vec2.zero())
+  off_center = Vec2.zero().max(middle - leeway).min(middle + leeway)
+
+  @center += target.at - from
+  @approach(target.at - off_center, span, 1 - exp(-seconds * 3))
 
   Camera2d { top_left, size } = @rectangle()
   beyond = (town_top_left - top_left).max(top_left + size - town_bottom_right)

@@ -2,6 +2,7 @@ import shading { vec2 }
 import ./looking
 import ./rules/lots
 import ./rules/memories
+import ./town/crowd
 import ./town/harm
 import ./town/streets
 

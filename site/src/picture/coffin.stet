@@ -18,6 +18,9 @@ const fish_scale: F32 = 1.25
 pub const fish_height: F32 = pole_height + 4.9
 pub const pole_spacing: F32 = 1.1
 
+// The fish and its bearers fit in a box of this size, whichever way they face.
+pub const extent = vec2(F32(29), 20.5)
+
 // The bearers keep the coffin's painted side toward us, and step sideways to go north or south.
 // `swing` is 1 while it faces east and -1 while it faces west, and passes between in under a
 // second.
@@ -35,6 +38,9 @@ fn Bier.facing(self) -> F32 {
 // This is negative when it faces west. The fish narrows as it's swung round, but skips the part of
 // the turn where it would be seen end on.
 fn Bier.breadth(self) -> F32 { @facing() * mix(0.78, 1, @swing.abs()) }
+
+// The middle of the coffin's `extent`, in the picture.
+pub fn middle(coffin: Bier) -> Vec2 { coffin.at - vec2(0, 8.4) }
 
 // Where the net is tied on. As the fish is swung round, this passes behind its body.
 pub fn tail(coffin: Bier) -> Vec2 {

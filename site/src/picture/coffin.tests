@@ -22,6 +22,18 @@ test "all six bearers have their hands on a pole, however the coffin is turned" 
   }
 }
 
+test "nothing of the fish or its bearers is painted beyond its extent" (tick: u16) {
+  procession = Procession { time: F32(tick) / 60 }
+  bier = pose(procession)
+  view = View { camera: Camera().rectangle(), pixel: 0.03, time: procession.time }
+  for step in -100..=100 {
+    along = F32(step) / 100
+    for edge in [vec2(along, -1), vec2(along, 1), vec2(-1, along), vec2(1, along)] {
+      expect not is_painted_at(bier, middle(bier) + edge * extent / 2, tick, view)
+    }
+  }
+}
+
 // Where the pupil of the fish's eye is in the picture.
 pub fn eye(bier: Bier) -> Vec2 { bier.at + vec2(6.6 * bier.breadth(), -fish_height - 0.2) }
 
