@@ -19,6 +19,14 @@ main {
   grid-template: "titles clearing card" minmax(0, 1fr) "controls controls controls" auto / var(--panel-width) minmax(0, 1fr) var(--panel-width);
 }
 
+/* Where there's little room between the panels, the clearing takes in what's under a short one. */
+@media (max-width: 72em) and (min-height: 20em) {
+  main:where(:not(:has(.life)), :has(.hint)) { grid-template-rows: minmax(0, auto) minmax(100px, 1fr) auto; }
+  main:where(:not(:has(.life))) { grid-template-areas: "titles . card" "clearing clearing card" "controls controls controls"; }
+  main:where(:has(.hint)) { grid-template-areas: "titles . card" "titles clearing clearing" "controls controls controls"; }
+  main:where(:has(.hint):not(:has(.life))) { grid-template-areas: "titles . card" "clearing clearing clearing" "controls controls controls"; }
+}
+
 canvas { position: fixed; inset: 0; width: 100%; height: 100%; touch-action: none; cursor: pointer; outline-offset: -3px; }
 
 p, h1, h2 { margin: 0; }
@@ -27,10 +35,11 @@ p, h1, h2 { margin: 0; }
 .panel p { font-size: 0.85rem; }
 
 .titles { grid-area: titles; position: relative; display: flex; flex-direction: column; align-items: start; gap: 0.5rem; pointer-events: none; }
-header { flex: none; box-sizing: border-box; max-width: 100%; max-height: 100%; overflow-y: auto; }
+header { flex: none; box-sizing: border-box; max-width: 100%; max-height: 100%; }
 
-/* A touch goes through the title to the picture, unless a large font has made the title scroll. */
-header { animation: take-touches; animation-timeline: scroll(self); }
+/* A large font can make the title scroll, and only then does it keep touches from the picture. It
+   has no scroll bar, which would wrap its lines, and so keep it scrolling after there's room. */
+header { overflow-y: auto; scrollbar-width: none; animation: take-touches; animation-timeline: scroll(self); }
 @keyframes take-touches { from, to { pointer-events: auto; } }
 
 h1, h2 { font: 600 1.4rem/1.25 var(--font-heading); color: var(--gold); }
@@ -51,7 +60,7 @@ article { position: relative; box-sizing: border-box; width: 100%; overflow-y: a
 .leads span { opacity: 0.75; }
 .leads button { min-height: 2rem; height: auto; max-width: 100%; border-color: rgb(255 201 74 / 0.5); white-space: normal; color: var(--ivory); background: rgb(255 201 74 / 0.1); }
 .leads button:hover { background: rgb(255 201 74 / 0.25); }
-.hint { padding: 0.6rem 0.9rem; border-radius: 12px; font-size: 0.9rem; color: var(--ivory); background: var(--panel); }
+.hint { overflow: hidden; padding: 0.6rem 0.9rem; border-radius: 12px; font-size: 0.9rem; color: var(--ivory); background: var(--panel); }
 
 .life { position: relative; display: flex; flex-direction: column; box-sizing: border-box; width: 100%; min-height: 0; outline: none; pointer-events: auto; }
 .count { color: var(--gold); }
@@ -106,8 +115,8 @@ nav button:is([aria-pressed="true"], [aria-expanded="true"]) { background: rgb(2
 /* Six buttons won't go in one row here, so a card takes the title's place. */
 @media (width < 20em) {
   main:has(article) header { display: none; }
-  nav { grid-template-columns: repeat(3, auto); }
-  nav button { flex-direction: row; justify-content: center; gap: 0.25rem; min-height: 40px; padding: 0 2px; }
+  nav { display: flex; flex-wrap: wrap; }
+  nav button { flex: 1 0 26%; flex-direction: row; justify-content: center; gap: 0.25rem; min-width: max-content; min-height: 40px; padding: 0 0.2rem; }
 }
 
 /* On a phone that's held upright, the card is below the middle, and his life is above it. */

@@ -36,6 +36,9 @@ FIND_FAULTS = """(() => {
       if (overlap(box(thing), clearing)) faults.push(`${name(thing)} covers the clearing`);
   }
 
+  const title = document.querySelector("header");
+  if (rem == 16 && title.scrollHeight > title.clientHeight) faults.push("the title is cut off");
+
   for (const button of buttons) {
     const { x, y, width, height } = box(button);
     if (!button.contains(document.elementFromPoint(x + width / 2, y + height / 2)))
@@ -99,7 +102,7 @@ def check_with_each_panel(tab):
       className: "thread", textContent: "All who knew him are here. It’s his finest catch.",
     }))""")
     check_every_window(tab, draw)
-    for labels in [["Close"], ["His life"] + ["A memory"] * 8]:
+    for labels in [["Close"], ["His life"] + ["A memory"] * 8, ["Close"]]:
         tab.set_screen(1280, 800)
         for label in labels:
             tab.press(label)
