@@ -1,0 +1,58 @@
+#!/usr/bin/env -S python3 -B
+"""With forced colors, every button can be read, and a chosen one stands out."""
+from chromium import open_tab
+
+# Gives each button's colors. What lies behind a panel could be any color, so that's taken as gray.
+READ_BUTTONS = """(() => {
+  document.getAnimations().filter(one => one instanceof CSSTransition).forEach(one => one.finish());
+  const pen = new OffscreenCanvas(1, 1).getContext("2d", { willReadFrequently: true });
+  const lay = color => {
+    pen.fillStyle = color;
+    pen.fillRect(0, 0, 1, 1);
+    return [...pen.getImageData(0, 0, 1, 1).data].slice(0, 3);
+  };
+  const ground = element => {
+    if (element.matches("main")) return lay("gray");
+    ground(element.parentElement);
+    return lay(getComputedStyle(element).backgroundColor);
+  };
+  return [...document.querySelectorAll("button")].map(button => ({
+    words: button.ariaLabel ?? button.textContent,
+    isEntry: button.matches("li *"),
+    isChosen: [button.ariaCurrent, button.ariaPressed, button.ariaExpanded].includes("true"),
+    panel: ground(button.parentElement),
+    ground: ground(button),
+    ink: lay(getComputedStyle(button).color),
+  }));
+})()"""
+
+
+def contrast(one, other):
+    """The ratio that WCAG defines, from 1 to 21."""
+    def luminance(color):
+        linear = [c / 3294.6 if c <= 10 else ((c / 255 + 0.055) / 1.055) ** 2.4 for c in color]
+        return 0.2126 * linear[0] + 0.7152 * linear[1] + 0.0722 * linear[2]
+
+    darker, lighter = sorted([luminance(one), luminance(other)])
+    return (lighter + 0.05) / (darker + 0.05)
+
+
+def check_his_life(tab, theme):
+    chosen, other = [button for button in tab.run(READ_BUTTONS) if button["isEntry"]]
+    assert chosen["words"].startswith("Naa Dedei") and chosen["isChosen"] and not other["isChosen"]
+    for entry in [chosen, other]:
+        assert contrast(entry["ink"], entry["ground"]) >= 7, (theme, entry)
+    assert contrast(chosen["ground"], other["ground"]) >= 3, (theme, chosen, other)
+
+
+with open_tab() as tab:
+    tab.set_screen(1280, 800)
+    for theme in ["light", "dark"]:
+        tab.send("Emulation.setEmulatedMedia", features=[
+            {"name": "forced-colors", "value": "active"},
+            {"name": "prefers-color-scheme", "value": theme},
+        ])
+        tab.open("#person=5")
+        tab.press("Naa Dedei")
+        tab.press("His life")
+        check_his_life(tab, theme)
