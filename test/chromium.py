@@ -22,6 +22,10 @@ HOLD_FRAMES = """
 """
 
 
+def middle_of(box):
+    return {"x": box["x"] + box["width"] / 2, "y": box["y"] + box["height"] / 2}
+
+
 class Files(http.server.SimpleHTTPRequestHandler):
     def log_message(self, *_):
         pass
@@ -88,8 +92,7 @@ class Tab:
 
     def press(self, label):
         """Taps or clicks where a button's middle is, whatever may lie over it."""
-        box = self.run(f"{self.button(label)}.getBoundingClientRect().toJSON()")
-        at = {"x": box["x"] + box["width"] / 2, "y": box["y"] + box["height"] / 2}
+        at = middle_of(self.run(f"{self.button(label)}.getBoundingClientRect().toJSON()"))
         if self.has_touch:
             self.send("Input.dispatchTouchEvent", type="touchStart", touchPoints=[at])
             self.send("Input.dispatchTouchEvent", type="touchEnd", touchPoints=[])

@@ -1,6 +1,6 @@
 #!/usr/bin/env -S python3 -B
 """With forced colors, every button can be read, and a chosen one stands out."""
-from chromium import open_tab
+from chromium import middle_of, open_tab
 
 # Gives each button's colors. What lies behind a panel could be any color, so that's taken as gray.
 READ_BUTTONS = """(() => {
@@ -19,6 +19,7 @@ READ_BUTTONS = """(() => {
   return [...document.querySelectorAll("button")].map(button => ({
     words: button.ariaLabel ?? button.textContent,
     isEntry: button.matches("li *"),
+    isZoom: button.matches(".zoom *"),
     isChosen: [button.ariaCurrent, button.ariaPressed, button.ariaExpanded].includes("true"),
     panel: ground(button.parentElement),
     ground: ground(button),
@@ -45,6 +46,17 @@ def check_his_life(tab, theme):
     assert contrast(chosen["ground"], other["ground"]) >= 3, (theme, chosen, other)
 
 
+def check_every_button(tab, theme):
+    """The pointer rests on each button in turn, since that changes its colors."""
+    for box in tab.run("""[...document.querySelectorAll("button")]
+          .map(button => button.getBoundingClientRect().toJSON())"""):
+        tab.send("Input.dispatchMouseEvent", type="mouseMoved", **middle_of(box))
+        for button in tab.run(READ_BUTTONS):
+            assert contrast(button["ink"], button["ground"]) >= 7, (theme, button)
+            is_marked = contrast(button["ground"], button["panel"]) >= 3
+            assert is_marked == button["isChosen"] or button["isZoom"], (theme, button)
+
+
 with open_tab() as tab:
     tab.set_screen(1280, 800)
     for theme in ["light", "dark"]:
@@ -55,4 +67,7 @@ with open_tab() as tab:
         tab.open("#person=5")
         tab.press("Naa Dedei")
         tab.press("His life")
+        tab.press("Band")
+        tab.press("Fish")
+        check_every_button(tab, theme)
         check_his_life(tab, theme)
