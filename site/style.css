@@ -132,3 +132,10 @@ nav button:is([aria-pressed="true"], [aria-expanded="true"]) { background: rgb(2
   .zoomable-buttons { flex-direction: column; gap: 4px; }
   .zoom button { width: 32px; height: 32px; }
 }
+
+/* In high contrast, whatever is chosen has the viewer's own colors for that. */
+@media (forced-colors: active) {
+  :is(nav, .chapters) button:is([aria-current="true"], [aria-pressed="true"], [aria-expanded="true"]) {
+    forced-color-adjust: none; background: Highlight; color: HighlightText; outline-color: HighlightText; outline-offset: -4px;
+  }
+}
