@@ -18,6 +18,14 @@ HOLD_FRAMES = """
     for (const callback of waiting.splice(0)) callback(now);
     await new Promise(done => setTimeout(done));
   };
+  window.passFramesUntil = async isDone => {
+    for (let tries = 0; !isDone(); tries++) {
+      if (tries == 1000) throw Error(`gave up waiting for ${isDone}`);
+      await new Promise(done => setTimeout(done, 50));
+      await nextFrame();
+    }
+  };
+  addEventListener("click", () => window.hasClicked = true, true);
   GPURenderPassEncoder.prototype.draw = () => {};
 """
 
@@ -75,14 +83,9 @@ class Tab:
         """Loads the page afresh, and waits for the link's card."""
         self.send("Page.navigate", url="about:blank")
         self.send("Page.navigate", url=f"{self.origin}/{link}")
-        self.run("""(async () => {
-          while (!document.querySelector("article")) {
-            await new Promise(done => setTimeout(done, 50));
-            await window.nextFrame?.();
-          }
-        })()""")
+        self.run('passFramesUntil(() => document.querySelector("article"))')
 
-    def pass_frames(self, count=1):
+    def pass_frames(self, count):
         self.run(f"(async () => {{ for (let k = 0; k < {count}; k++) await nextFrame() }})()")
 
     def button(self, label):
@@ -93,12 +96,14 @@ class Tab:
     def press(self, label):
         """Taps or clicks where a button's middle is, whatever may lie over it."""
         at = middle_of(self.run(f"{self.button(label)}.getBoundingClientRect().toJSON()"))
+        self.run("hasClicked = false")
         if self.has_touch:
             self.send("Input.dispatchTouchEvent", type="touchStart", touchPoints=[at])
             self.send("Input.dispatchTouchEvent", type="touchEnd", touchPoints=[])
         else:
             for kind in ["mousePressed", "mouseReleased"]:
                 self.send("Input.dispatchMouseEvent", type=kind, button="left", clickCount=1, **at)
+        self.run("passFramesUntil(() => hasClicked)")
         self.pass_frames(2)
 
 
