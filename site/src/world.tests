@@ -161,6 +161,18 @@ test "following ends when the picture is moved or the card goes" {
   expect world.camera.shot is not :follow(_)
 }
 
+test "moving or zooming the picture frees it from the fish, or from a far street" {
+  var world = on_a_phone()
+  world.handle(each(Request.frame(:fish), Request.tell_far_street))
+  run_for(edit world, 3)
+  world.handle(each(Request.drag(vec2(0, 0), vec2(0, 90), 1), Request.zoom(2)))
+  run_for(edit world, 8)
+  left_at = world.camera.place_under(vec2(195, 400))
+  world.set_clearing(Clearing { top_left: vec2(8, 8), size: vec2(100, 100) })
+  run_for(edit world, 2)
+  expect (world.camera.place_under(vec2(195, 400)) - left_at).length() < 0.1
+}
+
 test "after following someone at the edge of town, the picture eases back inside it" {
   var world = on_a_phone()
   world.handle(:tell(5, 6_505))
