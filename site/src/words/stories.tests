@@ -1,3 +1,5 @@
+import codec
+import sha256
 import ../rules/deeds { Deed, Side }
 import ../rules/people
 import ../town/streets
@@ -50,6 +52,18 @@ test "the family's names line up with their stories" {
   expect names.of(10) == "Dr Ayele" and of(10).contains("her graduation")
   expect names.relation(15) == "his great-grandson" and of(15).contains("one knot")
   expect names.relation(16) is none
+}
+
+// Links have been sent, so this digest mustn't change. It leaves out the wording, which may.
+test "everyone keeps their number, name, date, deed and companions" {
+  var register = ""
+  for person in 0..people.population {
+    companions = memories.companions(person).map(other => "{other}").join(",")
+    register.add("{names.of(person)}|{date(person)}|{memories.of(person).deed.name}|{companions}\n")
+  }
+
+  expect codec.hex(sha256.sha256(register))
+    == "0afb3d1b1a8aef2dd87733816be28dbc62ec9f8ba1e018a78e5a8977eb5ec46f"
 }
 
 test "everyone in town has a name and a story" {
