@@ -4,7 +4,7 @@ A world in the browser, drawn by WebGPU. Six dancing bearers carry Ataa Nii Okai
 
     stet run     # serves it at http://127.0.0.1:8080
     stet prove   # proves the claims
-    stet test    # runs the tests, some of them in Chromium
+    stet test    # runs the tests, some of them in Chromium. With --scripts, it runs test/ too
 
 - **Touch a knot** for that person's memory. Their thread lights up, all the way back to his widow.
 - **Touch a bystander** to pass on the news. The nearest person who knows calls it across, the street waves white handkerchiefs, and his friends there set out. Even a stranger turns out to have a memory, and joins.
@@ -13,11 +13,19 @@ A world in the browser, drawn by WebGPU. Six dancing bearers carry Ataa Nii Okai
 - **Touch the fish** for his obituary.
 - **Press "Copy link"** on any card, to send it to a friend.
 - **Drag, pinch or scroll** to look around, or use the arrow keys, +, - and 0. Enter or Space touches the middle of the picture. The fleet is in the bay, to the west.
-- The buttons follow the fish, pick a memory, tell a far street, and start the band's highlife. "A memory" picks an unread knot, with an unread deed if there is one. A far street is one beyond the plaza, where fewest have heard.
+- The buttons follow the fish, pick a memory, tell a far street, and start the band's highlife. "A memory" picks an unread knot, with an unread deed if there is one. A far street is one beyond the plaza, where fewest have heard. The picture goes to it, and stays there when they set out.
 
 The tally counts someone as in the net once they've reached their place. Namesakes of the same age and street are told apart by an initial. While the tab is hidden or the browser has taken its GPU away, the procession waits.
 
-Everyone who knew him has a story of their own, of at most 45 words. His friends tell of more than 90 deeds, and no deed is told by more than 30 of them. Over a third share their occasion with one other friend, and the storm is one occasion for six.
+Everyone who knew him has a story of their own, of at most 45 words. His friends tell of more than 90 deeds, and no deed is told by more than 30 of them. Over a third share their occasion with one other friend, and the storm is one occasion for six. Wherever another man is mentioned before the fisherman, a story names him when he comes into it.
+
+## Windows and fonts
+
+The page supports a mouse or a touch screen, with a default font size of 16 to 24, in any window of at least 360 by 560 or 667 by 320. At the usual size of 16, it also supports 320 by 454.
+
+- **All nine buttons,** counting zoom, are wholly on screen and uncovered. The panels have the room that's left, and scroll if they need more. In a small window, "His life" takes the title's place, and so does a card if the font is too large for one row of buttons.
+- **No panel hides what the picture was sent to show,** at the usual font size, with "His life" open or closed. That's the fish and its bearers, a followed person and their ring, or whoever is told in a far street and the neighbors round them. The picture gets there within 3 seconds, and pulls back or looks past the edge of town if it has to. Moving or zooming it frees it.
+- **In high contrast,** the chosen entry of "His life" and any pressed button have the viewer's own highlight colors.
 
 ## Links
 
@@ -34,6 +42,7 @@ While a person's card is open, the address ends in `#person=` and their number, 
 
 - **The page is for one sitting.** Its clock is a 32-bit float, which is good for about 8 hours on screen. By then the coffin's steps vary by a centimeter, after 2 days it misses some ticks, and after a month it moves in jumps of up to 2 meters. A reload starts the afternoon again.
 - The fish is always painted side on. Where it turns from east to west or back, it narrows a little and flips, as the people do.
+- The picture never pulls back further than the whole town, so in a window that's about 20 times as long as it's broad, what it shows may not fit between the panels.
 - The black star stays clear of everyone who knew him. Enough strangers will wind the net's tail over it.
 - People make way for the coffin, but may pass through one another.
 - The net is paid out at its own pace, however many have come. If the whole town is told at once, some stand waiting for over two minutes.
@@ -60,14 +69,14 @@ The town moves in *ticks*, 60 to a second. A *deed* is a kind of thing that he d
 - Proved: people who share an occasion agree on who was there and on the year, and nobody is at two occasions. A pair remember the two sides of the same event, at ages that suit their parts. The storm's six are Naa Okaitso and the five he saved. A card leads to the teller and to everyone else at the occasion.
 - Proved: everyone who knew him is dealt a different memory, and at most 30 of them tell of any one deed. That different memories read differently is only tested, as are the numbers of deeds and of people who share an occasion.
 - Proved: his relatives' ages make one family. His children were born after the courtship, when their mother was 18 to 45, and the eldest daughter and youngest son are so. Each grandchild, great-grandchild and nephew has a relative of an age to be their parent, and each in-law had a grown child of his to marry.
-- Only tested: the words. Tests read all 27,000 stories for each number that's in figures, for the teller's sex, and for a list of phrases that date a story, such as "engine", "storm" and the canoes' names. They read all 2,279 without their names, pronouns and figures to see that no two match, and count their words. Each of a pair has to name the other, give the same place, and have more words in common with the other's story than with any other of that deed. They read the obituary and the family's cards too, and check that no two cards have the same name, age and street. The grammar and all other words were only checked by reading, so a new story that names a time or a thing of his needs a line in rules/agreement.stet and in words/stories.tests.
+- Only tested: the words. Tests read all 27,000 stories for each number that's in figures, for the teller's sex, and for a list of phrases that date a story, such as "engine", "storm" and the canoes' names. They read all 2,279 without their names, pronouns and figures to see that no two match, and count their words. Each of a pair has to name the other, give the same place, and have more words in common with the other's story than with any other of that deed. They check that the fisherman is named after a male teller or companion, or any of a list of words such as "brother" and "thief", and that a woman's story has "hers" where a man's ends a clause with "Oko's". They read the obituary and the family's cards too, and check that no two cards have the same name, age and street. The grammar and all other words were only checked by reading, so a new story that names a time or a thing of his needs a line in rules/agreement.stet and in words/stories.tests.
 
 **His life has just what the viewer has read** (rules/album.stet, world.stet).
 - Proved: the person whose card is open is in the list. Nobody is in it twice, and adding a memory drops no other. It goes by year, and then by first opening, and counts those who remember being saved.
 - Proved: "A memory" is offered only knots whose deed you haven't read. If there are none, it's offered only unread knots, and if there are none of those, all the knots.
-- Only tested: that the button picks one of those, that nothing is listed without having been opened, the headings, and that the picture keeps a followed person clear of the panels. It doesn't keep the fish clear of them.
+- Only tested: that the button picks one of those, that nothing is listed without having been opened, and the headings.
 
-**A link always leads to the same person, and no address can stop or break the afternoon** (links.stet, world.stet). Links that have been sent rely on people keeping their numbers and memories, so a change mustn't deal those out afresh.
+**A link always leads to the same person, and no address can stop or break the afternoon** (links.stet, world.stet). Links that have been sent rely on people keeping their numbers and memories, so a change mustn't deal those out afresh. A test holds a digest of everyone's name, date, deed and companions.
 - Proved: each card has just one ending for its address, which leads back to it, and no other ending leads anywhere. That they're spelled `#person=5` and `#fisherman` is only tested.
 - Proved: opening a link always chooses that person or the fisherman, and sets the picture to follow them. A person is then in "His life", and the fisherman adds nothing to it. The clock stays where it was, no entry is lost, and nobody's teller or place changes. A link to the fisherman, or to someone who has heard, changes nothing in the town.
 - Only tested: that the page reads and writes its address, adds no step for Back, copies the link, and has the card open and the person in view within 3 seconds.
@@ -84,7 +93,11 @@ The town moves in *ticks*, 60 to a second. A *deed* is a kind of thing that he d
 - Proved: on every tick all six bearers hold it at the same height, within their reach. For the first 56 seconds, no vehicle is on the stretch of the ring that's kept for it to cross. The procession's clock never waits for people or vehicles.
 - Only tested: that the procession keeps to that stretch and is across by then, and that on every tick of an afternoon the coffin moves on at a walk, with people and vehicles clear of it. Other tests see that it's drawn on the bearers' hands, and shows its eye, fin and tail on every tick of a lap.
 
-Nothing about the shaders is proved. Tests look in the picture for the ground, the crowd, the vehicles, the scenery, the fish, its bearers, the threads and the knots, read the page's words, and measure its panels in nine shapes of window. They measure those with a mouse only, though a touch screen makes the buttons larger. Others measure that the full net's knots keep apart, and off the black star. The music's notes are tested, but nobody has listened to it, and the page has only been run on a software GPU.
+**Every button can be pressed, and no panel hides whoever the picture was sent to show** (site/style.css, camera.stet, world.stet). The style sheet leaves a *clearing* between the panels, and the camera keeps its target inside that.
+- Only tested: the buttons and the clearing. test/layout.py measures them in the smallest windows and in others that are drawn at random, at every font size from 16 to 24, with a mouse and with touch. test/high_contrast.py measures every button's contrast in a light theme and a dark one. They're scripts, since a test's tab has no font size or forced colors to set.
+- Only tested: that the target is in the clearing within 3 seconds. The tests send the picture to every far street, the fish and the highest knot, with windows and clearings that are drawn at random, and follow the fish for two laps on three phones.
+
+Nothing about the shaders is proved. Tests look in the picture for the ground, the crowd, the vehicles, the scenery, the fish, its bearers, the threads and the knots, read the page's words, and measure its panels in nine shapes of window. Others measure that the full net's knots keep apart, and off the black star. The music's notes are tested, but nobody has listened to it, and the page has only been run on a software GPU.
 
 ## The code
 
