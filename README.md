@@ -47,6 +47,8 @@ While a person's card is open, the address ends in `#person=` and their number, 
 - People make way for the coffin, but may pass through one another.
 - The net is paid out at its own pace, however many have come. If the whole town is told at once, some stand waiting for over two minutes.
 - The band has the bearers' tempo, but may start off their beat.
+- With a user name and password in the address, the address doesn't follow the card, though "Copy link" is right.
+- If a right click's release never arrives, the picture follows the mouse until the next click. That has only been seen with simulated events.
 
 ## Its rules
 
