@@ -60,6 +60,20 @@ test "those who are still waiting on the island for their places aren't counted 
   expect world.status().knots == mourners.count(mourner => mourner.stage is :in_net(_, _))
 }
 
+test "left alone, the afternoon keeps its course, and the last one is in after 630 seconds" {
+  set_time_limit(300s)
+  var world = opened(), seconds = 0
+  tallies = [(60, 346, 360), (120, 846, 428), (300, 1_901, 97), (629, 2_278, 1), (630, 2_279, 0)]
+  for (time, in_net, on_their_way) in tallies {
+    run_for(edit world, time - replace(edit seconds, time))
+    expect world.funeral.traffic.road.now == time * clock.ticks_per_second
+    expect (world.status().knots, world.status().on_their_way) == (in_net, on_their_way)
+  }
+
+  world.handle(:follow(24_000))
+  expect world.card()?.thread == "Told by Adoley Tagoe, 7 threads from his widow."
+}
+
 // ## Following
 
 // A phone that's held upright, with a panel above the clearing and another below.

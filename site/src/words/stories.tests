@@ -66,6 +66,15 @@ test "everyone keeps their number, name, date, deed and companions" {
     == "0afb3d1b1a8aef2dd87733816be28dbc62ec9f8ba1e018a78e5a8977eb5ec46f"
 }
 
+// This catches a slip in a change that isn't meant to touch the words. A change that rewords a
+// story on purpose puts the new digest here.
+test "every story keeps its words" {
+  var all = ""
+  for person in 0..people.population { all.add("{of(person)}\n") }
+  expect codec.hex(sha256.sha256(all))
+    == "bb67759cc0bb155cb66f8605f52da9894fce98b90059a93fe5e2e96ab80239c8"
+}
+
 test "everyone in town has a name and a story" {
   for person in 0..people.population {
     expect of(person).ends_with(".") and not names.of(person).is_blank()
