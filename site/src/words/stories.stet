@@ -16,9 +16,9 @@ import ./voice { Voice, canoe }
 
 pub fn of(person: Person) -> Text {
   (memory, name, is_female) = (memories.of(person), names.familiar(person), names.is_female(person))
-  companion = lots.companion(person) else return tell(memory, name, is_female)
+  companion = lots.companion(person) else return own_story(memory, name, is_female)
   speaker = Voice(name, is_female, has_male_companion: not names.is_female(companion))
-  tell_side(memory, speaker, names.of(companion))
+  shared_story(memory, speaker, names.of(companion))
 }
 
 // When it happened, as in "1963, aged 20".
@@ -33,7 +33,7 @@ pub fn obituary() -> Text {
     + "people home alive, and called the next one Still Grateful. At 74 he came ashore to mend nets."
 }
 
-fn tell(memory: Memory, name: Str, is_female: Bool) -> Text {
+fn own_story(memory: Memory, name: Str, is_female: Bool) -> Text {
   speaker = Voice(name, is_female)
   Voice { who, whom, whose, they, them, him, his, .. } = speaker
   match memory.deed {
@@ -83,7 +83,7 @@ fn friends_story(memory: Memory, speaker: Voice) -> Text? {
   (try particulars).story(memory.version)
 }
 
-fn tell_side(memory: Memory, speaker: Voice, other: Str) -> Text {
+fn shared_story(memory: Memory, speaker: Voice, other: Str) -> Text {
   sides = gifts.sides(memory, speaker, other)
     else peace.sides(memory, speaker, other)
     else panic("every deed has its words")

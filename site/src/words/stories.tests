@@ -7,9 +7,9 @@ import ./occasion { Place }
 import ./street_names
 
 test "a story has a man's name or a woman's pronoun, and the canoe of its year" {
-  expect tell(Memory { deed: :engine, year: 1988, age: 30 }, "Oko", false)
+  expect own_story(Memory { deed: :engine, year: 1988, age: 30 }, "Oko", false)
     .starts_with("He lent Oko the engine from Sea Never Dry")
-  expect tell(Memory { deed: :engine, year: 1989, age: 30 }, "Esi", true)
+  expect own_story(Memory { deed: :engine, year: 1989, age: 30 }, "Esi", true)
     .starts_with("He lent her the engine from Still Grateful")
 }
 
@@ -83,8 +83,8 @@ test "everyone in town has a name and a story" {
 
 // Someone's memory, as another person would tell it.
 fn retold(person: Person, name: Str, is_female: Bool) -> Text {
-  if lots.companion(person) is none { return tell(memories.of(person), name, is_female) }
-  tell_side(memories.of(person), Voice(name, is_female), "Ama")
+  if lots.companion(person) is none { return own_story(memories.of(person), name, is_female) }
+  shared_story(memories.of(person), Voice(name, is_female), "Ama")
 }
 
 fn clauses_ending_in(story: Str, word: Str) -> Int {
@@ -144,9 +144,10 @@ test "wherever another man is mentioned before the fisherman, the fisherman is n
       first_of(story, ["Nii Okaija", "he", "him", "his", "a stranger", "a man", "an old man"])
     if fisherman is not some(entrance) or entrance < other_man { continue }
 
-    // A male teller may have been called "he" by then.
-    is_tellers = first_of(story, [names.familiar(person)]) is some(teller) and teller < entrance
-    is_named = first_of(story, ["Nii Okaija"]) is some(name) and (name == entrance or is_tellers)
+    // If the memory is a man's, he may have been called "he" himself by then.
+    is_own_pronoun = first_of(story, [names.familiar(person)]) is some(own) and own < entrance
+    is_named =
+      first_of(story, ["Nii Okaija"]) is some(name) and (name == entrance or is_own_pronoun)
     if is_named { named += 1 } else { unnamed.push(person) }
   }
 
@@ -193,7 +194,7 @@ test "each number in a story is his age that year, or how many remember being sa
   expect of(13).contains("in goal at 76") and date(13) == "2014, aged 9"
 }
 
-test "a story suits its teller's sex and age, and whether they knew him" {
+test "a story suits its person's sex and age, and whether they knew him" {
   for reading in read_everyone() {
     (story, words) = (reading.story, words_in(reading.story))
     if names.is_female(reading.person) {
@@ -253,17 +254,17 @@ fn bare_words(story: Str) -> List<Text> {
 }
 
 test "each story of an occasion has more in common with its companion's than with any other's" {
-  var tellers = Map<(Deed, Side), List<(Person, Set<Text>)>>()
+  var by_side = Map<(Deed, Side), List<(Person, Set<Text>)>>()
   for person in 0..people.population {
     if lots.companion(person) is none { continue }
     memory = memories.of(person)
     words = Set.of(bare_words(of(person)))
-    tellers.get_or_insert((memory.deed, memory.side), []).push((person, words))
+    by_side.get_or_insert((memory.deed, memory.side), []).push((person, words))
   }
 
-  expect tellers.size == 56
-  for (deed, side), listed in tellers {
-    others = tellers.get((deed, if side == :first { Side.second } else { :first })) else []
+  expect by_side.size == 56
+  for (deed, side), listed in by_side {
+    others = by_side.get((deed, if side == :first { Side.second } else { :first })) else []
     for (person, words) in listed {
       likest =
         others.max_by(((_, theirs)) => theirs.count(word => words.has(word)) * 2 - theirs.size)
@@ -308,10 +309,10 @@ test "no two who knew him have the same story, whatever the names, and none is o
 }
 
 test "his friends tell of at least 90 deeds, and at most 30 tell of any one" {
-  var tellers = Map<Deed, Int>()
+  var counts = Map<Deed, Int>()
   for person in 0..people.population {
-    if people.role(person) == :friend { tellers.get_or_insert(memories.of(person).deed, 0) += 1 }
+    if people.role(person) == :friend { counts.get_or_insert(memories.of(person).deed, 0) += 1 }
   }
 
-  expect tellers.size >= 90 and tellers.all((_, count) => count <= 30)
+  expect counts.size >= 90 and counts.all((_, count) => count <= 30)
 }

@@ -3,12 +3,12 @@ import ../rules/life
 import ../rules/memories { Memory }
 
 // The fisherman is named when he comes into a story, if another man is there before him, and a male
-// teller is named when he's first mentioned. So only `they`, `them` and `their` are always
-// pronouns. `teller` and `fisherman` start a sentence. Where the companion is mentioned first, use
+// mourner is named when he's first mentioned. So only `they`, `them` and `their` are always
+// pronouns. `mourner` and `fisherman` start a sentence. Where the companion is mentioned first, use
 // the forms that end in `after_other`, and after any other man, `life.short_name`. `whose`
 // needs a noun after it, and `whose_own` stands alone.
 pub data Voice {
-  teller: Text = "She",
+  mourner: Text = "She",
   who: Text = "she",
   whom: Text = "her",
   whose: Text = "her",
@@ -34,7 +34,7 @@ pub fn Voice.new(name: Str, is_female: Bool, has_male_companion: Bool = false) -
   if is_female { return named_after_other }
   Voice {
     ..named_after_other,
-    teller: name,
+    mourner: name,
     who: name,
     whom: name,
     whose: "{name}'s",

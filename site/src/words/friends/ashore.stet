@@ -3,7 +3,7 @@ import ../../rules/memories { Memory }
 import ../voice { Particulars, Voice }
 
 pub fn particulars(memory: Memory, speaker: Voice) -> Particulars? {
-  Voice { teller, who, whom, whose, they, them, their, fisherman, he, him, his, .. } = speaker
+  Voice { mourner, who, whom, whose, they, them, their, fisherman, he, him, his, .. } = speaker
   match memory.deed {
     :net_mending => Particulars {
       openings: [
@@ -11,14 +11,14 @@ pub fn particulars(memory: Memory, speaker: Voice) -> Particulars? {
         "He whittled {whom} a netting needle from a toothbrush, and showed {them} how to mend.",
         "He tore a good net on purpose, so that {who} would have something easy to mend.",
         "In a first lesson at mending, {who} netted {their} own foot. {fisherman} admired the knot.",
-        "{teller} is left-handed, so {he} learned to mend nets backward, in order to teach {them}.",
+        "{mourner} is left-handed, so {he} learned to mend nets backward, in order to teach {them}.",
       ],
       endings: [
         "He said that a net is mostly holes, and the art is in choosing which.",
-        "{teller} can do it in the dark now.",
+        "{mourner} can do it in the dark now.",
         "He showed {whose} first good patch to everyone who passed.",
         "They got through whole afternoons on a dozen words.",
-        "{teller} has one of his twine knives, and keeps it sharp.",
+        "{mourner} has one of his twine knives, and keeps it sharp.",
       ],
     }
     :draughts => Particulars {
@@ -32,9 +32,9 @@ pub fn particulars(memory: Memory, speaker: Voice) -> Particulars? {
       endings: [
         "He blamed every defeat on the wind.",
         "He kept the score on a wall, in his own favor.",
-        "{teller} suspects now that he could have won whenever he liked.",
+        "{mourner} suspects now that he could have won whenever he liked.",
         "He slapped each piece down as if it owed him money.",
-        "{teller} has left the board just as it was.",
+        "{mourner} has left the board just as it was.",
       ],
     }
     :toy_canoe => Particulars {
@@ -65,8 +65,8 @@ pub fn particulars(memory: Memory, speaker: Voice) -> Particulars? {
         "It was longer every time, and {who} never minded.",
         "For proof he showed a scar, though not always the same one.",
         "If he left a word out, {who} made him start again.",
-        "{teller} wrote it down for class, and was marked wrong.",
-        "{teller} has decided to go on believing it.",
+        "{mourner} wrote it down for class, and was marked wrong.",
+        "{mourner} has decided to go on believing it.",
       ],
     }
     :rain => Particulars {
@@ -78,7 +78,7 @@ pub fn particulars(memory: Memory, speaker: Voice) -> Particulars? {
         "He had {whom} move ten bags of cement indoors, on the word of his left knee.",
       ],
       endings: [
-        "{teller} never bothered with the forecast again.",
+        "{mourner} never bothered with the forecast again.",
         "He tried hard not to look pleased.",
         "He said that the ants had been talking of nothing else.",
         "They watched it come down together, from his doorway.",
@@ -90,15 +90,15 @@ pub fn particulars(memory: Memory, speaker: Voice) -> Particulars? {
         "He had {whom} read him the newspaper every day, until the stammer went.",
         "He kept losing his glasses, so that {who}, who hated reading, had to read him the football.",
         "He paid {whom} a toffee a page to read him a book about pirates.",
-        "{teller} was bottom of the class in reading, so {he} needed help with every signboard in Jamestown.",
+        "{mourner} was bottom of the class in reading, so {he} needed help with every signboard in Jamestown.",
         "He had {whom} read him the tide tables aloud, with feeling.",
       ],
       endings: [
         "His eyes were perfect.",
         "He never once finished a word for {whom}.",
-        "{teller} read the lesson in church that Easter, straight through.",
+        "{mourner} read the lesson in church that Easter, straight through.",
         "At the hard words, he said that he had often wondered about that one.",
-        "{teller} now goes nowhere without a book.",
+        "{mourner} now goes nowhere without a book.",
       ],
     }
     :kite => Particulars {
@@ -107,29 +107,29 @@ pub fn particulars(memory: Memory, speaker: Voice) -> Particulars? {
         "He flew {whose} kite on his longest fishing line, until it was only a dot.",
         "He got {whose} kite down from the mast of a canoe, with one cast of a hand line.",
         "He made {whom} a kite in the shape of a ray, with a tail of old neckties.",
-        "{teller} had a kite that wouldn't fly, until {he} took one look and moved the knot.",
+        "{mourner} had a kite that wouldn't fly, until {he} took one look and moved the knot.",
       ],
       endings: [
         "He said that he was fishing for clouds.",
         "He had to be asked twice to give {whom} a turn.",
         "They sent a message up the string, for whoever was there.",
         "It stayed up until the lighthouse came on.",
-        "{teller} looked round, and he was running too.",
+        "{mourner} looked round, and he was running too.",
       ],
     }
     :phone => Particulars {
       openings: [
-        "{teller} taught {him} to use a phone, and received forty pictures of his ear.",
+        "{mourner} taught {him} to use a phone, and received forty pictures of his ear.",
         "He asked {whom} how to make a video call, and then held the phone up to the sea.",
-        "{teller} showed {him} his own roof on a phone's map, and he went outside to wave.",
+        "{mourner} showed {him} his own roof on a phone's map, and he went outside to wave.",
         "He had {whom} teach him to send a message. It said Fish, and took an hour.",
-        "{teller} put {their} number in {his} phone, and he rang from across the yard to say thank you.",
+        "{mourner} put {their} number in {his} phone, and he rang from across the yard to say thank you.",
       ],
       endings: [
         "He introduced {whom} to everyone as his professor.",
         "He insisted on paying for the lesson, in smoked herring.",
         "He said that it was a fine thing, but you couldn't bail with it.",
-        "{teller} will never delete his number.",
+        "{mourner} will never delete his number.",
         "After that he rang every Sunday, to check that it still worked.",
       ],
     }
@@ -139,12 +139,12 @@ pub fn particulars(memory: Memory, speaker: Voice) -> Particulars? {
         "He found {whom} doing sums under a streetlight, and carried out a table and chair.",
         "All through the power cuts, he held a torch over {whose} exercise book.",
         "He rigged a bulb to a boat battery, so that {who} could study through the blackouts.",
-        "{teller} was studying by a candle stub, until {he} left a solar lamp on the step.",
+        "{mourner} was studying by a candle stub, until {he} left a solar lamp on the step.",
       ],
       endings: [
         "He said that he knew what one light could do.",
         "He sat by, and dealt with the mosquitoes.",
-        "{teller} is an electrician now.",
+        "{mourner} is an electrician now.",
         "He sat in the dark himself, and said that he knew where everything was.",
         "He asked to be told one new thing each night, as rent.",
       ],
@@ -162,7 +162,7 @@ pub fn particulars(memory: Memory, speaker: Voice) -> Particulars? {
         "It's higher than the wall now.",
         "He said that at his age one should only start long jobs.",
         "He carried a can of water to it, all through the dry season.",
-        "{teller} tied a red ribbon on it this morning.",
+        "{mourner} tied a red ribbon on it this morning.",
       ],
     }
     :minding => Particulars {
@@ -184,7 +184,7 @@ pub fn particulars(memory: Memory, speaker: Voice) -> Particulars? {
     :walks => Particulars {
       openings: [
         "After {whose} stroke {he} walked with {them} every morning, one lamp post farther each week.",
-        "{teller} wouldn't be seen with a walking stick, so {he} took to using one too.",
+        "{mourner} wouldn't be seen with a walking stick, so {he} took to using one too.",
         "He strung a rope from {whose} bed to the gate, so that {they} could walk it hand over hand.",
         "When {whose} hip was mending, {he} challenged {them} to a race to the corner.",
         "He cut down a paddle to make {whom} a crutch, and came daily to see it used.",
@@ -193,16 +193,16 @@ pub fn particulars(memory: Memory, speaker: Voice) -> Particulars? {
         "By Christmas they had reached the sea.",
         "He was always the one who needed a rest, just in time.",
         "They were overtaken by hens, and he shouted at them for speeding.",
-        "{teller} is walking the whole way today.",
+        "{mourner} is walking the whole way today.",
         "He called it their deep-sea voyage, and packed a lunch.",
       ],
     }
     :tooth => Particulars {
       openings: [
         "He drew {whose} loose tooth with a thread of fishing line, while asking about something else.",
-        "{teller} was ashamed of a missing tooth, so {he} grinned and showed {them} five gaps of his own.",
+        "{mourner} was ashamed of a missing tooth, so {he} grinned and showed {them} five gaps of his own.",
         "He traded {whom} a shark's tooth for a milk tooth, and said that he had the better bargain.",
-        "{teller} lost a milk tooth in the sand, and {he} sieved half the beach for it.",
+        "{mourner} lost a milk tooth in the sand, and {he} sieved half the beach for it.",
         "He lifted {whom} up to throw a milk tooth onto the roof, for luck.",
       ],
       endings: [
@@ -215,7 +215,7 @@ pub fn particulars(memory: Memory, speaker: Voice) -> Particulars? {
     }
     :lullaby => Particulars {
       openings: [
-        "{teller} had a baby who wouldn't sleep, until {he} rocked it like a canoe at anchor.",
+        "{mourner} had a baby who wouldn't sleep, until {he} rocked it like a canoe at anchor.",
         "He walked {whose} colicky baby up and down the lane at two in the morning.",
         "He slung a scrap of net from {whose} rafters, and the baby slept in it at once.",
         "He quieted {whose} screaming baby by reciting the names of fish.",
@@ -223,7 +223,7 @@ pub fn particulars(memory: Memory, speaker: Voice) -> Particulars? {
       ],
       endings: [
         "He said that it was only a matter of finding the right swell.",
-        "{teller} slept four hours together, and could have kissed him.",
+        "{mourner} slept four hours together, and could have kissed him.",
         "The child's first word was Ataa.",
         "When {who} next looked, they were both snoring.",
         "He told {whom} that {they} was doing well, which nobody else had.",
@@ -231,26 +231,26 @@ pub fn particulars(memory: Memory, speaker: Voice) -> Particulars? {
     }
     :advice => Particulars {
       openings: [
-        "{teller} asked {him} whether to go abroad. He handed {them} a tangled line, and let {them} talk.",
-        "{teller} came to {him} with a broken heart, and he took {them} to watch the tide come back.",
-        "{teller} brought {him} an angry letter to approve. He used it to wrap a fish.",
-        "{teller} asked {him} whether to marry. He asked who it was that {they} wanted to tell about the day.",
-        "{teller} had two job offers, so {he} tossed a shell, and asked which way {they} had hoped it would fall.",
+        "{mourner} asked {him} whether to go abroad. He handed {them} a tangled line, and let {them} talk.",
+        "{mourner} came to {him} with a broken heart, and he took {them} to watch the tide come back.",
+        "{mourner} brought {him} an angry letter to approve. He used it to wrap a fish.",
+        "{mourner} asked {him} whether to marry. He asked who it was that {they} wanted to tell about the day.",
+        "{mourner} had two job offers, so {he} tossed a shell, and asked which way {they} had hoped it would fall.",
       ],
       endings: [
         "By sunset {who} knew what to do.",
         "He always said that he never gave advice.",
-        "{teller} has not regretted it for a day.",
+        "{mourner} has not regretted it for a day.",
         "Then he said that thinking was hungry work, and bought the kelewele.",
-        "{teller} still asks him things, and can usually guess the answer.",
+        "{mourner} still asks him things, and can usually guess the answer.",
       ],
     }
     :portrait => Particulars {
       openings: [
         "He sat for {whose} first portrait, and held a fish up for three hours.",
-        "{teller} had a camera and no customers, so {he} posed in each of his hats.",
+        "{mourner} had a camera and no customers, so {he} posed in each of his hats.",
         "He let {whom} draw his hands, and told {them} where each scar came from.",
-        "{teller} asked to photograph {him} at his nets. He went home and came back in kente.",
+        "{mourner} asked to photograph {him} at his nets. He went home and came back in kente.",
         "He kept laughing while {who} tried to paint him, so that is how {they} painted him.",
       ],
       endings: [
@@ -258,7 +258,7 @@ pub fn particulars(memory: Memory, speaker: Voice) -> Particulars? {
         "The picture won a prize, and he took half the credit.",
         "He hung the picture in his shed, and wished it good morning.",
         "It was the first work that {who} was ever paid for.",
-        "{teller} has brought a copy for the family.",
+        "{mourner} has brought a copy for the family.",
       ],
     }
     else => none

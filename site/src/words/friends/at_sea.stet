@@ -4,21 +4,21 @@ import ../../rules/memories { Memory }
 import ../voice { Particulars, Voice, canoe }
 
 pub fn particulars(memory: Memory, speaker: Voice) -> Particulars? {
-  Voice { teller, who, whom, whose, whose_own, they, them, their, fisherman, he, his, .. } = speaker
+  Voice { mourner, who, whom, whose, whose_own, they, them, their, fisherman, he, his, .. } = speaker
   match memory.deed {
     :swimming => Particulars {
       openings: [
         "He taught {whom} to swim behind the breakwater, with one hand under {their} back.",
         "He taught {whom} to swim in the lagoon, with an empty gallon tied under each arm.",
         "He taught {whom} to swim by walking backward through the shallows, holding out a toffee.",
-        "{teller} was afraid of the surf, so {he} spent a month of evenings teaching {them} to float.",
+        "{mourner} was afraid of the surf, so {he} spent a month of evenings teaching {them} to float.",
         "He taught {whom} to swim on the end of a net rope, paying it out a foot each day.",
       ],
       endings: [
         "He never said when he had let go.",
         "At the first ten strokes he cheered so loudly that the gulls went up.",
         "He said that the water would carry anyone who was polite to it.",
-        "{teller} still hears him counting, whenever the water is deep.",
+        "{mourner} still hears him counting, whenever the water is deep.",
         "Afterward there was hot corn, and his own cloth for a towel.",
       ],
     }
@@ -28,21 +28,21 @@ pub fn particulars(memory: Memory, speaker: Voice) -> Particulars? {
         "When {whose} engine seized at the height of the herring, {he} carried his own across the beach.",
         "A thief took {whose} engine. By dawn {life.short_name} had bolted his own on in its place.",
         "He lent {whom} his engine until {they} could buy one, and claimed that its noise annoyed him.",
-        "{teller} dropped an engine in the harbour. {fisherman} lent {them} his, with a stronger rope.",
+        "{mourner} dropped an engine in the harbour. {fisherman} lent {them} his, with a stronger rope.",
       ],
       endings: [
         "He would take nothing for it but one small fish.",
         "The tank was full, which he swore was an oversight.",
         "It only started if you sang to it, so he taught {whom} the song.",
         "Nobody on the beach heard of it from him.",
-        "{teller} came home that first day loaded to the rim, and he was there to help haul.",
+        "{mourner} came home that first day loaded to the rim, and he was there to help haul.",
       ],
     }
     :hungry_year => Particulars {
       openings: [
         "In the hungry year he sold nothing from {canoe(memory)}. There was a fish at {whose} door each week.",
         "In the hungry year he kept hanging herring on {whose} gate, and blaming the cat.",
-        "{teller} fainted in a bread queue in the hungry year. From then on {he} sent soup.",
+        "{mourner} fainted in a bread queue in the hungry year. From then on {he} sent soup.",
         "In the hungry year he asked {whom} to taste his fish every evening, in case it was off.",
         "In the hungry year he paid {whom} a mackerel a day to guard a paddle.",
       ],
@@ -51,7 +51,7 @@ pub fn particulars(memory: Memory, speaker: Voice) -> Particulars? {
         "Nobody in that house was lost.",
         "He always said that he had just eaten.",
         "When the rains came back, he wouldn't hear a word about it.",
-        "{teller} has never since left food on a plate.",
+        "{mourner} has never since left food on a plate.",
       ],
     }
     :stars => Particulars {
@@ -64,19 +64,19 @@ pub fn particulars(memory: Memory, speaker: Voice) -> Particulars? {
       ],
       endings: [
         "He had his own names for them, mostly after aunts.",
-        "{teller} has never felt properly lost since.",
+        "{mourner} has never felt properly lost since.",
         "One small one had no name, so he gave it {whose_own}.",
         "He said that they were the only things in Accra that came on time.",
-        "{teller} will go outside tonight and look for them.",
+        "{mourner} will go outside tonight and look for them.",
       ],
     }
     :wedding_fish => Particulars {
       openings: [
         "He brought all the fish for {whose} wedding, in a line of basins that stopped the traffic.",
         "The caterer ran off before {whose} wedding, so {life.short_name} fished all night and fried all morning.",
-        "{teller} couldn't afford a wedding feast, until {he} reported catching too many lobsters by mistake.",
+        "{mourner} couldn't afford a wedding feast, until {he} reported catching too many lobsters by mistake.",
         "He came to {whose} wedding with a barracuda over his shoulder, tied with a ribbon.",
-        "{teller} invited forty to the wedding, and two hundred came. {fisherman} slipped out and emptied his smokehouse.",
+        "{mourner} invited forty to the wedding, and two hundred came. {fisherman} slipped out and emptied his smokehouse.",
       ],
       endings: [
         "He was the last to stop dancing.",
@@ -89,15 +89,15 @@ pub fn particulars(memory: Memory, speaker: Voice) -> Particulars? {
     :first_basin => Particulars {
       openings: [
         "He gave {whom} a first basin of fish on credit, when nobody else would.",
-        "{teller} came to the beach with an empty basin and no money. {fisherman} filled it, and said to pay on a good day.",
+        "{mourner} came to the beach with an empty basin and no money. {fisherman} filled it, and said to pay on a good day.",
         "He started {whom} in trade with a tray of herring, and lessons in shouting.",
         "The big traders kept elbowing {whom} aside, so {he} took to selling to {them} first.",
-        "{teller} let {their} first basin of fish spoil in the sun. {fisherman} gave {them} another, and some ice.",
+        "{mourner} let {their} first basin of fish spoil in the sun. {fisherman} gave {them} another, and some ice.",
       ],
       endings: [
         "Now {who} has a cold store.",
         "He kept the account in the sand, below the tide line.",
-        "{teller} now does the same for one beginner every season.",
+        "{mourner} now does the same for one beginner every season.",
         "That fish has since built a house, with a room that he was always welcome to.",
         "When {who} came to settle up, he couldn't remember any of it.",
       ],
@@ -107,14 +107,14 @@ pub fn particulars(memory: Memory, speaker: Voice) -> Particulars? {
         "He put {whom} on the rope to haul in {canoe(memory)}, and let {them} lead the song.",
         "He heard {whom} humming at the back of the hauling line, and hushed forty men to listen.",
         "He made up a verse about {whom} for the hauling song, and the whole rope sang it.",
-        "{teller} was too slight to pull, so {he} gave {them} the bell that keeps the haulers in time.",
-        "{teller} forgot the words of the hauling song, so {he} roared out some worse ones.",
+        "{mourner} was too slight to pull, so {he} gave {them} the bell that keeps the haulers in time.",
+        "{mourner} forgot the words of the hauling song, so {he} roared out some worse ones.",
       ],
       endings: [
         "He swore that the load had never felt lighter.",
-        "{teller} was paid a full share, like anyone else.",
+        "{mourner} was paid a full share, like anyone else.",
         "They still sing it that way on the beach.",
-        "{teller} was hoarse for two days, and happy for a week.",
+        "{mourner} was hoarse for two days, and happy for a week.",
         "From then on he called {whom} the bandmaster.",
       ],
     }
@@ -131,12 +131,12 @@ pub fn particulars(memory: Memory, speaker: Voice) -> Particulars? {
         "He said that turtles had once helped his people, and he was only paying it back.",
         "Afterward he stood in the shallows, waving.",
         "He claimed for years that turtles nodded to him.",
-        "{teller} has never let anyone harm one since.",
+        "{mourner} has never let anyone harm one since.",
       ],
     }
     :first_trip => Particulars {
       openings: [
-        "{teller} was sick over {his} feet on {their} first trip in {canoe(memory)}.",
+        "{mourner} was sick over {his} feet on {their} first trip in {canoe(memory)}.",
         "On a first morning in his crew, {who} threw the anchor over with no rope on it.",
         "He took {whom} out to sea for the first time, and it cost him a paddle, a bucket and the whole crew's lunch.",
         "He trusted {whom} with a first night's watch, and woke to find the net halfway to Tema.",
@@ -153,7 +153,7 @@ pub fn particulars(memory: Memory, speaker: Voice) -> Particulars? {
     :tow => Particulars {
       openings: [
         "He left a fine shoal to tow {whose} canoe home, with a split plank.",
-        "{teller} ran out of fuel beyond sight of land. {fisherman} had noticed who wasn't back, and came looking.",
+        "{mourner} ran out of fuel beyond sight of land. {fisherman} had noticed who wasn't back, and came looking.",
         "He found {whose} canoe circling in the harmattan haze, and led it in by banging a pot.",
         "When {whose} rudder oar snapped, {he} lashed the two canoes together and brought both in.",
         "He spent a whole tide dragging {whose} canoe off a sandbar.",
@@ -168,9 +168,9 @@ pub fn particulars(memory: Memory, speaker: Voice) -> Particulars? {
     }
     :kept_share => Particulars {
       openings: [
-        "{teller} broke a leg and missed a whole season in {his} crew. A share still came every evening.",
+        "{mourner} broke a leg and missed a whole season in {his} crew. A share still came every evening.",
         "While {who} lay ill with fever, {he} went on counting {them} in the crew.",
-        "{teller} left the crew for three months to nurse {their} mother, and {he} sent {their} share by lorry.",
+        "{mourner} left the crew for three months to nurse {their} mother, and {he} sent {their} share by lorry.",
         "A hook laid open {whose} hand, so {he} paid {them} to sit on the beach and criticize.",
         "When {whose} back gave out, {he} made {them} keeper of the crew's lunch, on full pay.",
       ],
@@ -187,13 +187,13 @@ pub fn particulars(memory: Memory, speaker: Voice) -> Particulars? {
         "He took {whom} out in {canoe(memory)} to see the dolphins, and introduced them one by one.",
         "He showed {whom} how to call dolphins, by drumming on the hull.",
         "He held {whom} over the bow by the belt, so that a dolphin could have a look.",
-        "{teller} didn't believe in dolphins, so {he} paddled {them} out to argue with one.",
+        "{mourner} didn't believe in dolphins, so {he} paddled {them} out to argue with one.",
         "He stopped hauling when the dolphins came, and lifted {whom} up to count them.",
       ],
       endings: [
         "They caught nothing that day, and he called it a good trip.",
         "One blew spray in his face, and he thanked it.",
-        "{teller} drew nothing else for a year.",
+        "{mourner} drew nothing else for a year.",
         "He said that they were fishermen too, but better dressed.",
         "Nobody at home believed it, so he came round to testify.",
       ],
@@ -209,7 +209,7 @@ pub fn particulars(memory: Memory, speaker: Voice) -> Particulars? {
       endings: [
         "He told each one to come back when it was married.",
         "He said that those were for {whose} grandchildren.",
-        "{teller} was given the title of Minister for Small Fish.",
+        "{mourner} was given the title of Minister for Small Fish.",
         "Whenever he landed a big one afterward, he said that it was one of {whose_own}.",
         "The other crews laughed, but some of them do it now.",
       ],
@@ -225,7 +225,7 @@ pub fn particulars(memory: Memory, speaker: Voice) -> Particulars? {
       endings: [
         "Within a month the whole beach wanted the same.",
         "He paid in advance, and called {whom} Master.",
-        "{teller} has lived by the brush ever since.",
+        "{mourner} has lived by the brush ever since.",
         "He swore that it doubled his catch.",
         "He made everyone who passed stop and admire the brushwork.",
       ],
@@ -250,7 +250,7 @@ pub fn particulars(memory: Memory, speaker: Voice) -> Particulars? {
       openings: [
         "When the rains melted {whose} smoking oven, {he} trod the clay for a new one himself.",
         "He saw the smoke reddening {whose} eyes, and built {them} an oven with a proper draught.",
-        "{teller} had fish to smoke and no firewood, until {he} came up the lane dragging half a tree.",
+        "{mourner} had fish to smoke and no firewood, until {he} came up the lane dragging half a tree.",
         "He turned {whose} smoking racks all night, so that {they} could sleep for once.",
         "He rewired every one of {whose} smoking trays, between one tide and the next.",
       ],
@@ -258,17 +258,17 @@ pub fn particulars(memory: Memory, speaker: Voice) -> Particulars? {
         "He said that he couldn't have good herring insulted.",
         "The next batch came out like gold.",
         "He went home black to the elbows, and very pleased.",
-        "{teller} kept the best fish of each batch for him, ever after.",
+        "{mourner} kept the best fish of each batch for him, ever after.",
         "The smell of smoke still brings him to mind.",
       ],
     }
     :outdooring => Particulars {
       openings: [
         "He came straight from his canoe to the naming of {whose} first child, at dawn and dripping.",
-        "{teller} had no elder in town to name {their} baby, so {he} put on his cloth and stood in.",
+        "{mourner} had no elder in town to name {their} baby, so {he} put on his cloth and stood in.",
         "For the naming of {whose} twins, {he} brought two snappers of exactly the same size.",
         "When {whose} baby was named, {he} brought a little hammock that he had knotted at sea.",
-        "{teller} had nothing to serve at {their} baby's naming, until {he} arrived with a sack of crabs.",
+        "{mourner} had nothing to serve at {their} baby's naming, until {he} arrived with a sack of crabs.",
       ],
       endings: [
         "He wept more than anyone in a cradle.",
@@ -289,7 +289,7 @@ pub fn particulars(memory: Memory, speaker: Voice) -> Particulars? {
       endings: [
         "He never raised his voice, except to say well done.",
         "When {who} at last got it right, he took off his hat.",
-        "{teller} has since taught a dozen others, in the very same words.",
+        "{mourner} has since taught a dozen others, in the very same words.",
         "He said that his uncle had shown him, and that it was only on loan.",
         "Years later he would ask {whose} opinion, and take it.",
       ],

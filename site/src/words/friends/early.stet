@@ -4,7 +4,7 @@ import ../../rules/memories { Memory }
 import ../voice { Particulars, Voice }
 
 pub fn particulars(memory: Memory, speaker: Voice) -> Particulars? {
-  Voice { teller, who, whom, whose, them, their, fisherman, he, .. } = speaker
+  Voice { mourner, who, whom, whose, them, their, fisherman, he, .. } = speaker
   match memory.deed {
     :crabs => Particulars {
       openings: [
@@ -33,7 +33,7 @@ pub fn particulars(memory: Memory, speaker: Voice) -> Particulars? {
       endings: [
         "He was all knees and ears, and afraid of nobody.",
         "By Christmas he had made friends of the other lot too.",
-        "{teller} followed him about for a year, and he never seemed to mind.",
+        "{mourner} followed him about for a year, and he never seemed to mind.",
         "He went on calling {whom} Small Boss for seventy years.",
         "His own shirt got torn in the business, and he never said how.",
       ],
@@ -44,13 +44,13 @@ pub fn particulars(memory: Memory, speaker: Voice) -> Particulars? {
         "They couldn't afford the dance hall, so he taught {whom} the steps outside, under its window.",
         "He found {whom} hiding behind a pillar at the dance, and wouldn't hear of it.",
         "He taught {whom} to dance on wet sand, so that they could go back and check the footprints.",
-        "{teller} fell flat in the middle of the dance floor, so {he} fell too, and called it the new step.",
+        "{mourner} fell flat in the middle of the dance floor, so {he} fell too, and called it the new step.",
       ],
       endings: [
         "He smelled of herring and his uncle's hair oil.",
         "They kept on after the band had packed up.",
         "He went straight from there to the canoe, still humming.",
-        "{teller} means to do those steps today, stick or no stick.",
+        "{mourner} means to do those steps today, stick or no stick.",
         "He counted out loud, and always got to five.",
       ],
     }
@@ -66,13 +66,13 @@ pub fn particulars(memory: Memory, speaker: Voice) -> Particulars? {
         "He owned two shirts at the time.",
         "He said that money only got wet if he kept it.",
         "His uncle called him a fool, and then gave him extra.",
-        "{teller} has had finer presents since, and forgotten them all.",
+        "{mourner} has had finer presents since, and forgotten them all.",
         "He ran off before {who} could say anything.",
       ],
     }
     :cinema => Particulars {
       openings: [
-        "{teller} had no sixpence for the cinema, so {he} came out and acted the whole film.",
+        "{mourner} had no sixpence for the cinema, so {he} came out and acted the whole film.",
         "He stood an hour with {whom} on his shoulders, to see a film over the cinema wall.",
         "He took {whom} to a first film, and explained that the train couldn't get out.",
         "He paid for {whose} seat at the cinema with a string of fish.",
@@ -81,7 +81,7 @@ pub fn particulars(memory: Memory, speaker: Voice) -> Particulars? {
       endings: [
         "He did the horses all the way home.",
         "In his opinion the hero should have bought a canoe.",
-        "{teller} saw that film again years later, and it wasn't as good.",
+        "{mourner} saw that film again years later, and it wasn't as good.",
         "For weeks they greeted each other as cowboys.",
         "He cried at the ending, and blamed the dust.",
       ],
@@ -96,7 +96,7 @@ pub fn particulars(memory: Memory, speaker: Voice) -> Particulars? {
       ],
       endings: [
         "He was homesick himself, but that came out only later.",
-        "{teller} unpacked the next day, and stayed six years.",
+        "{mourner} unpacked the next day, and stayed six years.",
         "They made it a custom, on the last Sunday of the month.",
         "It ended in hymns, and a neighbor banging on the wall.",
         "Back in Accra, he always greeted {whom} with a grand bonjour.",
@@ -114,15 +114,15 @@ pub fn particulars(memory: Memory, speaker: Voice) -> Particulars? {
         "The man laughed so much that he did all they asked.",
         "He believed to the end that he was fluent.",
         "It took two hours, and they were asked to stay for lunch.",
-        "{teller} learned the language properly later, and never told him what he had said.",
+        "{mourner} learned the language properly later, and never told him what he had said.",
         "He had put on a tie for it, over his singlet.",
       ],
     }
     :fare_home => Particulars {
       openings: [
         "Word reached {whom} in Abidjan that {their} mother was ill. {fisherman} opened his savings tin for the fare home.",
-        "{teller} was robbed of everything in Abidjan. {fisherman} put {them} on the Accra lorry, with the fare and a loaf.",
-        "{teller} was stranded in Abidjan, and too proud to say so. {fisherman} hid a ticket home in {their} shoe.",
+        "{mourner} was robbed of everything in Abidjan. {fisherman} put {them} on the Accra lorry, with the fare and a loaf.",
+        "{mourner} was stranded in Abidjan, and too proud to say so. {fisherman} hid a ticket home in {their} shoe.",
         "He paid {whose} way home for a sister's wedding, while he stayed in Abidjan and worked.",
         "When {whose} trade failed in Abidjan, {he} paid for the journey home, and for presents to arrive with.",
       ],
@@ -130,7 +130,7 @@ pub fn particulars(memory: Memory, speaker: Voice) -> Particulars? {
         "That money was meant for his canoe.",
         "It set him back a season, and he never mentioned it.",
         "He asked only that {who} greet the lighthouse for him.",
-        "{teller} tried for fifty years to pay it back.",
+        "{mourner} tried for fifty years to pay it back.",
         "He ran beside the lorry as far as the bridge.",
       ],
     }

@@ -6,7 +6,7 @@ import ../voice { Voice }
 
 // `other` is the companion's name.
 pub fn sides(memory: Memory, speaker: Voice, other: Str) -> Sides? {
-  Voice { teller, whom, whose, they, them, their, fisherman, he, he_after_other, .. } = speaker
+  Voice { mourner, whom, whose, they, them, their, fisherman, he, he_after_other, .. } = speaker
   match memory.deed {
     :oranges => {
       place = place_of(memory, [:makola, :station, :roundabout])
@@ -24,7 +24,7 @@ pub fn sides(memory: Memory, speaker: Voice, other: Str) -> Sides? {
       ])
       Sides {
         first: "He paid double for {whose} oranges {place}, saying that {excuse}. Then he tipped them all into {holder}, for a barefoot child called {other}.",
-        second: "{teller} was barefoot and hungry {place} when {he} overpaid {other} for oranges, saying that {excuse}. They were all for {whom}, and went home in {holder}.",
+        second: "{mourner} was barefoot and hungry {place} when {he} overpaid {other} for oranges, saying that {excuse}. They were all for {whom}, and went home in {holder}.",
       }
     }
     :bread => {
@@ -32,8 +32,8 @@ pub fn sides(memory: Memory, speaker: Voice, other: Str) -> Sides? {
       fault = detail(memory, ["burnt", "flat", "salted twice", "shaped like feet"])
       filling = other_detail(memory, ["sardines", "fried eggs", "hot pepper", "ripe avocado"])
       Sides {
-        first: "{teller} was in tears {place}, over a batch of loaves that came out {fault}. {fisherman} bought every one, and fed {other} and the other porters, with {filling}.",
-        second: "{teller} was a porter {place}, two days without a meal, when {he} came with {other}'s loaves, all {fault}, and {filling}. No bread has been as good since.",
+        first: "{mourner} was in tears {place}, over a batch of loaves that came out {fault}. {fisherman} bought every one, and fed {other} and the other porters, with {filling}.",
+        second: "{mourner} was a porter {place}, two days without a meal, when {he} came with {other}'s loaves, all {fault}, and {filling}. No bread has been as good since.",
       }
     }
     :ice => {
@@ -48,7 +48,7 @@ pub fn sides(memory: Memory, speaker: Voice, other: Str) -> Sides? {
       ])
       Sides {
         first: "Thanks to {trouble}, {whose} ice cream was melting {place}. {fisherman} bought it all for {other}'s team, who had just lost {score}, and called it the trophy.",
-        second: "{teller} and {their} team had just lost {score}, {place}. {fisherman} presented them with all of {other}'s ice cream, which was melting thanks to {trouble}. They did a lap of honor.",
+        second: "{mourner} and {their} team had just lost {score}, {place}. {fisherman} presented them with all of {other}'s ice cream, which was melting thanks to {trouble}. They did a lap of honor.",
       }
     }
     :spectacles => {
@@ -62,7 +62,7 @@ pub fn sides(memory: Memory, speaker: Voice, other: Str) -> Sides? {
       ])
       Sides {
         first: "He talked {whom} out of {their} spare {frames} glasses {place}, and set them on a squinting child, {other}. All three of them stood and admired {sight}.",
-        second: "{teller} thought that the world was meant to be blurred, until {he} borrowed {other}'s {frames} glasses for {them} {place}. The first thing that {they} saw was {sight}.",
+        second: "{mourner} thought that the world was meant to be blurred, until {he} borrowed {other}'s {frames} glasses for {them} {place}. The first thing that {they} saw was {sight}.",
       }
     }
     :puppy => {
@@ -76,7 +76,7 @@ pub fn sides(memory: Memory, speaker: Voice, other: Str) -> Sides? {
       ])
       Sides {
         first: "Nobody wanted the last of {whose} puppies, the {dog} one. {fisherman} took it to {other}, newly widowed {place}, to be held just {errand}. He never went back for it.",
-        second: "{teller} was newly widowed {place} when {he} brought {other}'s {dog} puppy, to be held just {errand}. It stayed for fourteen years, as he had intended.",
+        second: "{mourner} was newly widowed {place} when {he} brought {other}'s {dog} puppy, to be held just {errand}. It stayed for fourteen years, as he had intended.",
       }
     }
     :cloth => {
@@ -85,8 +85,8 @@ pub fn sides(memory: Memory, speaker: Voice, other: Str) -> Sides? {
       feast =
         other_detail(memory, ["the end of term", "a cousin's wedding", "a prize day", "a birthday"])
       Sides {
-        first: "{teller} couldn't sell a cloth printed with {print}, {place}. {fisherman} bought it, and had {them} sew it up for little {other}, who had nothing to wear for {feast}.",
-        second: "{teller} had nothing to wear for {feast}, until {he} marched {them} to {other}'s stall {place}. {teller} came away dressed in {print}, and wouldn't take it off to sleep.",
+        first: "{mourner} couldn't sell a cloth printed with {print}, {place}. {fisherman} bought it, and had {them} sew it up for little {other}, who had nothing to wear for {feast}.",
+        second: "{mourner} had nothing to wear for {feast}, until {he} marched {them} to {other}'s stall {place}. {mourner} came away dressed in {print}, and wouldn't take it off to sleep.",
       }
     }
     :bench => {
@@ -97,7 +97,7 @@ pub fn sides(memory: Memory, speaker: Voice, other: Str) -> Sides? {
       ])
       Sides {
         first: "Work was slack, until he had {whom} make a bench out of {timber}. They set it down {place}, just where old {other} always stopped to {habit}.",
-        second: "{teller} used to stop {place} to {habit}, on aching legs. One day a bench was there, made by {other} out of {timber}, and {he_after_other} was patting the seat.",
+        second: "{mourner} used to stop {place} to {habit}, on aching legs. One day a bench was there, made by {other} out of {timber}, and {he_after_other} was patting the seat.",
       }
     }
     :letter => {
@@ -113,7 +113,7 @@ pub fn sides(memory: Memory, speaker: Voice, other: Str) -> Sides? {
       ])
       Sides {
         first: "He hired {whom} {place}, for {fee}, to write down {other}'s letter to {kin}. It was the first time that {their} handwriting had mattered.",
-        second: "{teller} couldn't write, and had {kin}. {life.short_name} found a child {place}, {other}, who took it all down for {fee}. The answer came in a month.",
+        second: "{mourner} couldn't write, and had {kin}. {life.short_name} found a child {place}, {other}, who took it all down for {fee}. The answer came in a month.",
       }
     }
     :tutor => {
@@ -122,8 +122,8 @@ pub fn sides(memory: Memory, speaker: Voice, other: Str) -> Sides? {
       desk =
         other_detail(memory, ["an upturned canoe", "an oil drum", "a fish crate", "a kerosene tin"])
       Sides {
-        first: "{teller} was a penniless student, so {he} paid {them} to teach {other} {subject}, at {desk} {place}. He told each that it was a favor to the other.",
-        second: "{teller} was hopeless at {subject}, until {he} sat {them} at {desk} {place} with a student, {other}. He said that the student needed the practice.",
+        first: "{mourner} was a penniless student, so {he} paid {them} to teach {other} {subject}, at {desk} {place}. He told each that it was a favor to the other.",
+        second: "{mourner} was hopeless at {subject}, until {he} sat {them} at {desk} {place} with a student, {other}. He said that the student needed the practice.",
       }
     }
     :apprentice => {
@@ -136,8 +136,8 @@ pub fn sides(memory: Memory, speaker: Voice, other: Str) -> Sides? {
         "his own wristwatch",
       ])
       Sides {
-        first: "{teller} wanted no apprentice, until {he} turned up {place} with {other} and {price}. The youngster took to {trade} at once, and runs the workshop now.",
-        second: "{teller} was idling into trouble, so {he} walked {them} to {other}'s workshop {place}, and paid {price} to have {them} taught {trade}. It has fed {them} ever since.",
+        first: "{mourner} wanted no apprentice, until {he} turned up {place} with {other} and {price}. The youngster took to {trade} at once, and runs the workshop now.",
+        second: "{mourner} was idling into trouble, so {he} walked {them} to {other}'s workshop {place}, and paid {price} to have {them} taught {trade}. It has fed {them} ever since.",
       }
     }
     :recipe => {
@@ -147,7 +147,7 @@ pub fn sides(memory: Memory, speaker: Voice, other: Str) -> Sides? {
         "one burnt onion", "a crab's claw", "a pinch of cloves", "an extra hour",
       ])
       Sides {
-        first: "{teller} had nobody to leave {their} {dish} to, so {he} brought {other} to {their} kitchen {place}. He stopped his ears for the secret, which is {secret}.",
+        first: "{mourner} had nobody to leave {their} {dish} to, so {he} brought {other} to {their} kitchen {place}. He stopped his ears for the secret, which is {secret}.",
         second: "He took {whom} to old {other}, {place}, to learn {dish} before the recipe was lost. The secret is {secret}. He stayed on, in case anything needed tasting.",
       }
     }
@@ -162,7 +162,7 @@ pub fn sides(memory: Memory, speaker: Voice, other: Str) -> Sides? {
       ])
       Sides {
         first: "He charmed {whom} into lending {their} {outfit} to {other}, {place}, for {event}. He left his paddle as security. The two have been friends ever since.",
-        second: "{teller} had nothing fit for {event}, so {he} borrowed {other}'s {outfit}, {place}, against his own paddle. He walked behind {them} the whole way, watching for puddles.",
+        second: "{mourner} had nothing fit for {event}, so {he} borrowed {other}'s {outfit}, {place}, against his own paddle. He walked behind {them} the whole way, watching for puddles.",
       }
     }
     :lodging => {
@@ -170,8 +170,8 @@ pub fn sides(memory: Memory, speaker: Voice, other: Str) -> Sides? {
       bed = detail(memory, ["half a mat", "two chairs", "a heap of nets", "the top of a trunk"])
       luggage = other_detail(memory, ["a guitar", "one yam", "a cooking pot", "a wrong address"])
       Sides {
-        first: "He knocked at {whose} room {place} at midnight, with {other}, who had landed in Abidjan with nothing but {luggage}. {teller} offered {bed}, and gained a friend for life.",
-        second: "{teller} landed in Abidjan with nothing but {luggage}. {fisherman} knocked on doors {place} until {other} offered {bed}, and came back next morning with breakfast for three.",
+        first: "He knocked at {whose} room {place} at midnight, with {other}, who had landed in Abidjan with nothing but {luggage}. {mourner} offered {bed}, and gained a friend for life.",
+        second: "{mourner} landed in Abidjan with nothing but {luggage}. {fisherman} knocked on doors {place} until {other} offered {bed}, and came back next morning with breakfast for three.",
       }
     }
     :crossing => {
@@ -181,8 +181,8 @@ pub fn sides(memory: Memory, speaker: Voice, other: Str) -> Sides? {
         "a hurricane lamp", "a bicycle lamp", "a candle in a jar", "a palm torch",
       ])
       Sides {
-        first: "{teller} was a nurse, and the road was under water, so {he} lit {light} and paddled {them} to a house {place}. Little {other} had {illness}, and they were just in time.",
-        second: "{teller} lay with {illness} in a house {place}, cut off by floods. Then {light} came over the water: {he} had fetched the nurse, {other}, by canoe.",
+        first: "{mourner} was a nurse, and the road was under water, so {he} lit {light} and paddled {them} to a house {place}. Little {other} had {illness}, and they were just in time.",
+        second: "{mourner} lay with {illness} in a house {place}, cut off by floods. Then {light} came over the water: {he} had fetched the nurse, {other}, by canoe.",
       }
     }
     else => none

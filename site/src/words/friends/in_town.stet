@@ -4,22 +4,22 @@ import ../../rules/memories { Memory }
 import ../voice { Particulars, Voice }
 
 pub fn particulars(memory: Memory, speaker: Voice) -> Particulars? {
-  Voice { teller, who, whom, whose, they, them, their, fisherman, he, him, his, .. } = speaker
+  Voice { mourner, who, whom, whose, they, them, their, fisherman, he, him, his, .. } = speaker
   match memory.deed {
     :school_fees => Particulars {
       openings: [
         "He paid {whose} school fees in secret, but the envelope smelled of smoked fish.",
-        "{teller} was sent home from school for want of fees. {fisherman} walked {them} back, with the money in his hat.",
-        "{teller} won a Fishermen's Scholarship, which turned out to be just {him}.",
+        "{mourner} was sent home from school for want of fees. {fisherman} walked {them} back, with the money in his hat.",
+        "{mourner} won a Fishermen's Scholarship, which turned out to be just {him}.",
         "He found {whom} selling water in school hours, bought the lot, and paid the term's fees.",
         "He paid {whose} examination fees as A Friend, but left a fish scale on the receipt.",
       ],
       endings: [
         "He denied it to the end of his life.",
         "He asked only to see each report, and read it twice.",
-        "{teller} came top that year, out of sheer gratitude.",
+        "{mourner} came top that year, out of sheer gratitude.",
         "On prize day he stood at the back, in a clean shirt.",
-        "{teller} has paid for three other children since.",
+        "{mourner} has paid for three other children since.",
       ],
     }
     :fare => Particulars {
@@ -27,13 +27,13 @@ pub fn particulars(memory: Memory, speaker: Voice) -> Particulars? {
         "He paid {whose} fare to the interview, and was waiting at the station when {they} got back.",
         "The night before {whose} interview, {he} played the manager, from behind an upturned basin.",
         "He lent {whom} his own good shoes for an interview, and went about barefoot all day.",
-        "{teller} needed a reference for a job, and {he} dictated four pages.",
-        "{teller} lost {their} nerve outside an interview, so {he} took {them} in by the elbow.",
+        "{mourner} needed a reference for a job, and {he} dictated four pages.",
+        "{mourner} lost {their} nerve outside an interview, so {he} took {them} in by the elbow.",
       ],
       endings: [
         "When the job came through, he told the whole market.",
         "That job went to someone else, so he did it all again the next week.",
-        "{teller} is in charge of the place now.",
+        "{mourner} is in charge of the place now.",
         "He refused the first pay packet, but accepted a cold drink.",
         "His only advice was to stand as if the floor were moving.",
       ],
@@ -41,15 +41,15 @@ pub fn particulars(memory: Memory, speaker: Voice) -> Particulars? {
     :lost_child => Particulars {
       openings: [
         "He found {whom} lost at Makola, and held {them} up high until {their} mother saw.",
-        "{teller} followed a brass band and got lost. {fisherman} tried every lane until one looked like home.",
+        "{mourner} followed a brass band and got lost. {fisherman} tried every lane until one looked like home.",
         "He found {whom} asleep under a stall at closing time, and went calling through the market.",
-        "{teller} got on the wrong tro-tro, all alone. {fisherman} rode with {them} to the end of the line and back.",
+        "{mourner} got on the wrong tro-tro, all alone. {fisherman} rode with {them} to the end of the line and back.",
         "He found {whom} lost in the festival crowd, and had the drummers beat out {their} name.",
       ],
       endings: [
         "He said that it was the grown-ups who had wandered off.",
         "By then {who} was wearing his hat, and didn't want to leave.",
-        "{teller} remembers mostly the doughnut.",
+        "{mourner} remembers mostly the doughnut.",
         "He said that it was the smallest catch he had ever handed back.",
         "Whenever they met afterward, he asked if {who} knew the way.",
       ],
@@ -60,14 +60,14 @@ pub fn particulars(memory: Memory, speaker: Voice) -> Particulars? {
         "The wind took {whose} roof off. {fisherman} fetched it back from the next lane, and nailed it down.",
         "He counted the buckets on {whose} floor, said nothing, and came back with a pot of tar.",
         "He stretched an old sail over {whose} leaking room, at midnight, in a downpour.",
-        "{teller} woke to footsteps on the roof. It was {him}, with a mouthful of nails.",
+        "{mourner} woke to footsteps on the roof. It was {him}, with a mouthful of nails.",
       ],
       endings: [
         "It hasn't let in a drop since.",
         "He said that a house is only a canoe upside down.",
         "He wouldn't come in for tea, being too wet for the chairs.",
         "While he was up there, he threw down four lost footballs.",
-        "{teller} thinks of him whenever it rains.",
+        "{mourner} thinks of him whenever it rains.",
       ],
     }
     :clinic => Particulars {
@@ -76,7 +76,7 @@ pub fn particulars(memory: Memory, speaker: Voice) -> Particulars? {
         "When {who} trod on a broken bottle, {he} bound the foot in his shirt and ran for the clinic.",
         "No taxi would stop when {who} couldn't breathe, so {he} stood in the road until one took them to the doctor.",
         "He wheeled {whom} to the hospital in a fish barrow, with a broken arm, making ambulance noises.",
-        "{teller} was scalded by a cooking pot, and {he} carried {them} through the rain to the nurse.",
+        "{mourner} was scalded by a cooking pot, and {he} carried {them} through the rain to the nurse.",
       ],
       endings: [
         "He was still on the bench outside in the morning.",
@@ -88,11 +88,11 @@ pub fn particulars(memory: Memory, speaker: Voice) -> Particulars? {
     }
     :radio => Particulars {
       openings: [
-        "{teller} slept through the cup final with malaria, so {he} came round and acted out every penalty.",
-        "{teller} was upcountry for the cup final, far from any radio. {fisherman} had learned the commentary by heart for {them}.",
-        "{teller} missed the cup final to fetch a midwife, so {he} replayed it for {them} next day, with bottle tops.",
+        "{mourner} slept through the cup final with malaria, so {he} came round and acted out every penalty.",
+        "{mourner} was upcountry for the cup final, far from any radio. {fisherman} had learned the commentary by heart for {them}.",
+        "{mourner} missed the cup final to fetch a midwife, so {he} replayed it for {them} next day, with bottle tops.",
         "The batteries died in {whose} radio during the cup final. That Sunday {he} staged it again in {their} yard.",
-        "{teller} had been too nervous to listen to the cup final, so {he} told it to {them} afterward, kick by kick.",
+        "{mourner} had been too nervous to listen to the cup final, so {he} told it to {them} afterward, kick by kick.",
       ],
       endings: [
         "He was both goalkeepers, and the crowd.",
@@ -105,17 +105,17 @@ pub fn particulars(memory: Memory, speaker: Voice) -> Particulars? {
     :greeting => Particulars {
       openings: [
         "He greeted {whom} by name in {their} first week in Accra, when nobody else knew it.",
-        "{teller} came from the north knowing nobody. {fisherman} learned good morning in {their} language, and used it daily.",
+        "{mourner} came from the north knowing nobody. {fisherman} learned good morning in {their} language, and used it daily.",
         "When {who} moved into the lane, {he} took {them} to every door and made the introductions.",
         "He found {whom} at the lorry park with one bag and a wrong address, and took {them} home to supper.",
-        "{teller} was new in town and ate alone, until {he} brought his bowl over and sat down.",
+        "{mourner} was new in town and ate alone, until {he} brought his bowl over and sat down.",
       ],
       endings: [
-        "{teller} had been meaning to go home that Friday, and never went.",
+        "{mourner} had been meaning to go home that Friday, and never went.",
         "By the month's end he was calling {whom} an old Accra hand.",
         "He said that everybody here had washed up from somewhere.",
         "He taught {whom} three words of Ga, one of them unsuitable.",
-        "{teller} now looks out for newcomers in the same way.",
+        "{mourner} now looks out for newcomers in the same way.",
       ],
     }
     :pushed_taxi => Particulars {
@@ -124,13 +124,13 @@ pub fn particulars(memory: Memory, speaker: Voice) -> Particulars? {
         "When {whose} taxi sank to the axles, {he} fetched his crew and hauled it out like a canoe.",
         "He replaced the fan belt of {whose} taxi with a length of net rope.",
         "He held up {whose} taxi with a paddle and a rock, while {they} changed the wheel.",
-        "{teller} locked the keys in {their} taxi, and {he} fished them out with a hook and line.",
+        "{mourner} locked the keys in {their} taxi, and {he} fished them out with a hook and line.",
       ],
       endings: [
         "He sang the whole time.",
         "Then he refused a lift, because he was in a hurry.",
         "He was on his way to church, and in white.",
-        "{teller} never let him pay a fare again, though he hid coins in the seat.",
+        "{mourner} never let him pay a fare again, though he hid coins in the seat.",
         "He said that it was a fine vessel, but no good on land.",
       ],
     }
@@ -138,13 +138,13 @@ pub fn particulars(memory: Memory, speaker: Voice) -> Particulars? {
       openings: [
         "He was {whose} first customer, and wore the shirt proudly, though one sleeve was longer.",
         "The first trousers that {who} ever sewed had the pockets upside down. {fisherman} bought them.",
-        "{teller} was learning to sew, and made {him} a cap two sizes too small. He wore it to a wedding.",
+        "{mourner} was learning to sew, and made {him} a cap two sizes too small. He wore it to a wedding.",
         "Nobody would trust {whom} with good cloth, so {he} brought six yards and said to be bold.",
-        "{teller} sewed {his} new smock shut at the neck. He cut it open, and ordered two more.",
+        "{mourner} sewed {his} new smock shut at the neck. He cut it open, and ordered two more.",
       ],
       endings: [
         "He told everyone that it was the fashion in Paris.",
-        "{teller} has a shop now, with five apprentices.",
+        "{mourner} has a shop now, with five apprentices.",
         "He paid the full price, and something for the thread.",
         "He came back for something new every Christmas.",
         "Years later {who} begged to have it back, and he wouldn't sell.",
@@ -163,7 +163,7 @@ pub fn particulars(memory: Memory, speaker: Voice) -> Particulars? {
         "He had brought a net to mend, so that there was no need to talk.",
         "He was the first to make {whom} laugh again.",
         "A year later, to the day, he knocked again.",
-        "{teller} has come today to return the favor.",
+        "{mourner} has come today to return the favor.",
       ],
     }
     :coconut => Particulars {
@@ -171,13 +171,13 @@ pub fn particulars(memory: Memory, speaker: Voice) -> Particulars? {
         "He caught {whom} stealing his coconuts, and pointed out the riper ones.",
         "He caught {whom} with a shirt full of his mangoes, and fetched {them} a bag.",
         "He found {whom} under his smoking rack with both cheeks full, and asked if it needed salt.",
-        "{teller} was up {his} guava tree, so he stood underneath and remarked loudly on the size of the birds.",
+        "{mourner} was up {his} guava tree, so he stood underneath and remarked loudly on the size of the birds.",
         "He met {whom} leaving his yard with a sugar cane, and held the gate.",
       ],
       endings: [
         "Not a word of it ever reached {whose} mother.",
         "The next day he appointed {whom} watchman.",
-        "{teller} never stole anything again. There seemed no point.",
+        "{mourner} never stole anything again. There seemed no point.",
         "After that, there was always a little something left on his wall.",
         "He brought it up whenever they met, with a wink.",
       ],
@@ -188,10 +188,10 @@ pub fn particulars(memory: Memory, speaker: Voice) -> Particulars? {
         "Nobody came to {whose} new chop bar, so {he} sat in the doorway and ate with loud delight.",
         "He joined the queue for {whose} waakye three times in a morning, so that there would be a queue.",
         "He wept at {whose} pepper sauce, in the open street, and called for more.",
-        "{teller} was about to give up frying plantain, when {he} ordered enough for the whole beach.",
+        "{mourner} was about to give up frying plantain, when {he} ordered enough for the whole beach.",
       ],
       endings: [
-        "{teller} has sold out by noon ever since.",
+        "{mourner} has sold out by noon ever since.",
         "There is a stool there that nobody else sits on.",
         "He never once accepted a free plate.",
         "His portrait is on the signboard now.",
@@ -210,13 +210,13 @@ pub fn particulars(memory: Memory, speaker: Voice) -> Particulars? {
         "He had never learned to ride one himself.",
         "He forgot to mention the brakes.",
         "All his directions were to do with the wind.",
-        "{teller} looked back, and he was far away, with both arms in the air.",
+        "{mourner} looked back, and he was far away, with both arms in the air.",
         "The bell was his present, and {who} has it still.",
       ],
     }
     :boxing => Particulars {
       openings: [
-        "{teller} lost a first boxing match in one round. {fisherman} carried {them} home on his shoulders anyway.",
+        "{mourner} lost a first boxing match in one round. {fisherman} carried {them} home on his shoulders anyway.",
         "He sewed {whom} a punching bag out of sailcloth, and filled it with half the beach.",
         "When {who} was training to box, {he} ran alongside every dawn, in his rubber sandals.",
         "He was the only one who came to see {whom} box, so he cheered from several places.",
@@ -225,7 +225,7 @@ pub fn particulars(memory: Memory, speaker: Voice) -> Particulars? {
       endings: [
         "He called {whom} Champion for the rest of his life.",
         "He couldn't bear to watch the punches, and had to be told about them.",
-        "{teller} coaches the little ones in Bukom now.",
+        "{mourner} coaches the little ones in Bukom now.",
         "He prescribed fish soup for everything, and brought it.",
         "He said that getting up was the only part that counted.",
       ],
@@ -249,9 +249,9 @@ pub fn particulars(memory: Memory, speaker: Voice) -> Particulars? {
     :haircut => Particulars {
       openings: [
         "He let {whom} practice barbering on him, when no other head would volunteer.",
-        "{teller} was a new barber, and nervous, and took off one of {his} eyebrows.",
+        "{mourner} was a new barber, and nervous, and took off one of {his} eyebrows.",
         "He fell asleep during {whose} very first haircut, to show his confidence.",
-        "{teller} had clippers but no shop, so {he} set a stool under his own tree and sat down first.",
+        "{mourner} had clippers but no shop, so {he} set a stool under his own tree and sat down first.",
         "The power failed halfway through {whose} first haircut, and {he} went about like that until Monday.",
       ],
       endings: [
@@ -259,31 +259,31 @@ pub fn particulars(memory: Memory, speaker: Voice) -> Particulars? {
         "He sent his nephews and neighbors along, one by one.",
         "He came back every fortnight, long after there was anything to cut.",
         "He tipped as if it had gone well.",
-        "{teller} has shaved ministers since, and none sat so well.",
+        "{mourner} has shaved ministers since, and none sat so well.",
       ],
     }
     :rent => Particulars {
       openings: [
         "He found {whose} bed put out in the street, and had a long talk with the landlord.",
         "When {who} fell behind with the rent, {he} kept the landlord quiet with fish.",
-        "{teller} couldn't raise two years' rent in advance. {fisherman} went round the beach with a bailing tin.",
+        "{mourner} couldn't raise two years' rent in advance. {fisherman} went round the beach with a bailing tin.",
         "When {who} had nowhere to live, {he} cleared out his net shed and whitewashed it.",
         "No landlord would take {whom} without a guarantor, so {life.short_name} put his thumb to the paper.",
       ],
       endings: [
-        "{teller} slept indoors that night, and has ever since.",
+        "{mourner} slept indoors that night, and has ever since.",
         "He turned up afterward with a curtain and a pot.",
         "He said that even a crab gets a hole.",
-        "{teller} has a house now, and never hurries a tenant.",
+        "{mourner} has a house now, and never hurries a tenant.",
         "When they next met, he talked only about the weather.",
       ],
     }
     :homowo => Particulars {
       openings: [
-        "{teller} had no family house to go to at Homowo, so {he} announced that {they} had one now.",
+        "{mourner} had no family house to go to at Homowo, so {he} announced that {they} had one now.",
         "At Homowo he carried a bowl of palm nut soup across town, because {who} was on night duty.",
-        "{teller} was ill in bed at Homowo, so {he} brought the drummers to {their} window.",
-        "{teller} had quarreled with everyone by Homowo. {fisherman} came with the festival food and two spoons.",
+        "{mourner} was ill in bed at Homowo, so {he} brought the drummers to {their} window.",
+        "{mourner} had quarreled with everyone by Homowo. {fisherman} came with the festival food and two spoons.",
         "At Homowo he gave {whom} the fish head from his own bowl, in front of all the elders.",
       ],
       endings: [
@@ -291,14 +291,14 @@ pub fn particulars(memory: Memory, speaker: Voice) -> Particulars? {
         "He did the same the next year, and every year.",
         "It was the first time that {who} had felt at home in Accra.",
         "He watched until the last mouthful was gone.",
-        "{teller} will set a bowl out for him this August.",
+        "{mourner} will set a bowl out for him this August.",
       ],
     }
     :visits => Particulars {
       openings: [
-        "{teller} was three months in hospital, and {he} came every Sunday with a flask of light soup.",
+        "{mourner} was three months in hospital, and {he} came every Sunday with a flask of light soup.",
         "He told the ward sister that he was {whose} uncle, and on other days {their} pastor.",
-        "{teller} couldn't see the sea from the hospital bed, so {he} brought some in a bottle.",
+        "{mourner} couldn't see the sea from the hospital bed, so {he} brought some in a bottle.",
         "The morning of {whose} operation, {he} was at the hospital gate before the surgeon.",
         "When {who} needed blood, {he} was first at the hospital, with his sleeve already rolled.",
       ],
@@ -312,15 +312,15 @@ pub fn particulars(memory: Memory, speaker: Voice) -> Particulars? {
     }
     :results => Particulars {
       openings: [
-        "{teller} failed every paper, and hid on the beach. {fisherman} sat down beside {them} and listed his own failures.",
-        "{teller} didn't dare read the examination results, so {he} went and looked, and came back dancing.",
+        "{mourner} failed every paper, and hid on the beach. {fisherman} sat down beside {them} and listed his own failures.",
+        "{mourner} didn't dare read the examination results, so {he} went and looked, and came back dancing.",
         "He knocked on {whose} shutter at four every morning, so that {they} could study.",
-        "{teller} meant to give up after failing mathematics. {fisherman} asked who gives up after one empty net.",
+        "{mourner} meant to give up after failing mathematics. {fisherman} asked who gives up after one empty net.",
         "He heard {whom} recite chemistry for a month, understanding none of it, and saying amen.",
       ],
       endings: [
         "He kept a copy of the certificate, when it came, in his Bible.",
-        "{teller} is a teacher now, and patient with the slow ones.",
+        "{mourner} is a teacher now, and patient with the slow ones.",
         "He called {whom} Professor from that day on.",
         "He gave {whom} a pen, still in its box.",
         "When {who} left for college, he carried the trunk.",
@@ -328,7 +328,7 @@ pub fn particulars(memory: Memory, speaker: Voice) -> Particulars? {
     }
     :water => Particulars {
       openings: [
-        "{teller} spilled a whole bucket at {their} own gate. {fisherman} went back to the standpipe and queued for {them}.",
+        "{mourner} spilled a whole bucket at {their} own gate. {fisherman} went back to the standpipe and queued for {them}.",
         "He used to take the bucket off {whose} head at the foot of the hill, and put it back at the top.",
         "He soldered the hole in {whose} bucket, which had been arriving half empty all year.",
         "He made {whom} a little cart for the water cans, with net floats for wheels.",
@@ -339,20 +339,20 @@ pub fn particulars(memory: Memory, speaker: Voice) -> Particulars? {
         "That left time for an hour's play, which he said was the point.",
         "At home they never found out.",
         "He asked {whose} views on the government, and listened.",
-        "{teller} still can't pass a child with a bucket.",
+        "{mourner} still can't pass a child with a bucket.",
       ],
     }
     :choir => Particulars {
       openings: [
-        "{teller} was too shy to sing in church, so {he} sang beside {them}, so badly that it seemed safe.",
-        "{teller} dried up in a first solo, and {he} gave {them} the line from the back pew.",
+        "{mourner} was too shy to sing in church, so {he} sang beside {them}, so badly that it seemed safe.",
+        "{mourner} dried up in a first solo, and {he} gave {them} the line from the back pew.",
         "He overheard {whom} singing over the washing, and went straight to the choirmaster.",
         "He let {whom} practice hymns in his net shed, after the neighbors complained.",
-        "{teller} couldn't afford a choir robe, so {he} sent one, in a parcel tied with fishing line.",
+        "{mourner} couldn't afford a choir robe, so {he} sent one, in a parcel tied with fishing line.",
       ],
       endings: [
         "He never missed a Sunday when {who} was singing.",
-        "{teller} leads the choir now.",
+        "{mourner} leads the choir now.",
         "He clapped after the anthem, which isn't done.",
         "He asked {whom} to sing at his funeral, but not soon.",
         "He said that a voice like that would bring fish to the surface.",

@@ -5,7 +5,7 @@ import ../voice { Voice }
 
 // `other` is the companion's name.
 pub fn sides(memory: Memory, speaker: Voice, other: Str) -> Sides? {
-  Voice { teller, whom, whose, they, them, their, fisherman, he, .. } = speaker
+  Voice { mourner, whom, whose, they, them, their, fisherman, he, .. } = speaker
   Voice { fisherman_after_other, he_after_other, .. } = speaker
   match memory.deed {
     :quarrel => {
@@ -15,8 +15,8 @@ pub fn sides(memory: Memory, speaker: Voice, other: Str) -> Sides? {
       ])
       supper = other_detail(memory, ["crab soup", "fried yam", "grilled tilapia", "banku"])
       Sides {
-        first: "{teller} hadn't spoken to {other} for years, over {cause}. {fisherman_after_other} invited both to {supper} {place}, telling neither, and sat in front of the door.",
-        second: "{teller} came for {supper} {place}, found {other} at the table, and would have left, but {he_after_other} was blocking the door. By midnight, {cause} had become funny.",
+        first: "{mourner} hadn't spoken to {other} for years, over {cause}. {fisherman_after_other} invited both to {supper} {place}, telling neither, and sat in front of the door.",
+        second: "{mourner} came for {supper} {place}, found {other} at the table, and would have left, but {he_after_other} was blocking the door. By midnight, {cause} had become funny.",
       }
     }
     :window => {
@@ -30,7 +30,7 @@ pub fn sides(memory: Memory, speaker: Voice, other: Str) -> Sides? {
         "fetch the newspaper",
       ])
       Sides {
-        first: "{teller} put {missile} through {other}'s window {place}. {fisherman_after_other} held {their} hand to go and own up, and got the sentence down to having to {penance}.",
+        first: "{mourner} put {missile} through {other}'s window {place}. {fisherman_after_other} held {their} hand to go and own up, and got the sentence down to having to {penance}.",
         second: "He came to {whose} broken window {place} with a pane of glass, {missile} and a trembling child. {other} was to {penance} for a week, and kept coming for years.",
       }
     }
@@ -45,7 +45,7 @@ pub fn sides(memory: Memory, speaker: Voice, other: Str) -> Sides? {
       ])
       Sides {
         first: "There was uproar {place} when {whose} goat ate {other}'s {goods}. {fisherman_after_other} held a trial on the spot, spoke movingly for the goat, and fixed the damages at {ruling}.",
-        second: "{teller} lost a morning's {goods} to {other}'s goat, {place}, and was ready for war. {fisherman_after_other} had {them} laughing so hard that {they} settled for {ruling}.",
+        second: "{mourner} lost a morning's {goods} to {other}'s goat, {place}, and was ready for war. {fisherman_after_other} had {them} laughing so hard that {they} settled for {ruling}.",
       }
     }
     :purse => {
@@ -56,8 +56,8 @@ pub fn sides(memory: Memory, speaker: Voice, other: Str) -> Sides? {
         "a bus ticket", "a hymn number", "a tailor's receipt", "a smell of camphor",
       ])
       Sides {
-        first: "{teller} found a purse {place}, with {contents} in it. {fisherman} walked with {them} all day, going by {clue}, and let {them} be the one to hand it to {other}.",
-        second: "{teller} lost a purse {place}, and {contents} with it. At dusk {he} brought a child, {other}, who had traced {them} by {clue}. He stood well back from the thanks.",
+        first: "{mourner} found a purse {place}, with {contents} in it. {fisherman} walked with {them} all day, going by {clue}, and let {them} be the one to hand it to {other}.",
+        second: "{mourner} lost a purse {place}, and {contents} with it. At dusk {he} brought a child, {other}, who had traced {them} by {clue}. He stood well back from the thanks.",
       }
     }
     :debt => {
@@ -67,8 +67,8 @@ pub fn sides(memory: Memory, speaker: Voice, other: Str) -> Sides? {
         "a knot in a cord", "a chalk mark", "a cowrie in a jar", "a notch on a post",
       ])
       Sides {
-        first: "{teller} owed {other} for {loan}, and was crossing streets to hide. {fisherman_after_other} brought them together {place}, and had them agree on a little each week, with {token} for every payment.",
-        second: "{teller} had given up on the money that {other} owed for {loan}. {fisherman_after_other} arranged it {place}: a little weekly, and {token} each time. {teller} got back every pesewa, and a friend.",
+        first: "{mourner} owed {other} for {loan}, and was crossing streets to hide. {fisherman_after_other} brought them together {place}, and had them agree on a little each week, with {token} for every payment.",
+        second: "{mourner} had given up on the money that {other} owed for {loan}. {fisherman_after_other} arranged it {place}: a little weekly, and {token} each time. {mourner} got back every pesewa, and a friend.",
       }
     }
     :race => {
@@ -81,8 +81,8 @@ pub fn sides(memory: Memory, speaker: Voice, other: Str) -> Sides? {
         "a bar of chocolate",
       ])
       Sides {
-        first: "{teller} is certain that {they} beat {other} in the {contest} {place}. {fisherman_after_other} was the judge, and declared a dead heat, and cut {prize} exactly in two.",
-        second: "{teller} fell at the end of the {contest} {place}, a yard behind {other}. {fisherman_after_other} had somehow blinked, so it was a dead heat, with half {prize} each.",
+        first: "{mourner} is certain that {they} beat {other} in the {contest} {place}. {fisherman_after_other} was the judge, and declared a dead heat, and cut {prize} exactly in two.",
+        second: "{mourner} fell at the end of the {contest} {place}, a yard behind {other}. {fisherman_after_other} had somehow blinked, so it was a dead heat, with half {prize} each.",
       }
     }
     :breakdown => {
@@ -96,7 +96,7 @@ pub fn sides(memory: Memory, speaker: Voice, other: Str) -> Sides? {
       ])
       Sides {
         first: "The {part} came off {whose} tro-tro {place}, with {other} aboard and late for {event}. {fisherman_after_other} stopped the shouting, and had it lashed back on in five minutes.",
-        second: "{teller} was late for {event} when the {part} fell off {other}'s tro-tro, {place}. {fisherman_after_other} got down, tied it on with net twine, and told the driver to fly.",
+        second: "{mourner} was late for {event} when the {part} fell off {other}'s tro-tro, {place}. {fisherman_after_other} got down, tied it on with net twine, and told the driver to fly.",
       }
     }
     :fire => {
@@ -119,8 +119,8 @@ pub fn sides(memory: Memory, speaker: Voice, other: Str) -> Sides? {
         "thatching a bar",
       ])
       Sides {
-        first: "{teller} was stuck up a {tree} tree {place}. {fisherman} climbed up to keep {them} company, and stuck too, until {other} left off {work} and brought a ladder.",
-        second: "{teller} was {work} {place} when a {tree} tree called for {their} ladder. {fisherman} was up there with little {other}, so that the child shouldn't be stuck alone.",
+        first: "{mourner} was stuck up a {tree} tree {place}. {fisherman} climbed up to keep {them} company, and stuck too, until {other} left off {work} and brought a ladder.",
+        second: "{mourner} was {work} {place} when a {tree} tree called for {their} ladder. {fisherman} was up there with little {other}, so that the child shouldn't be stuck alone.",
       }
     }
     :serenade => {
@@ -130,7 +130,7 @@ pub fn sides(memory: Memory, speaker: Voice, other: Str) -> Sides? {
         other_detail(memory, ["an old highlife", "a wedding hymn", "a lullaby", "a sailors' waltz"])
       Sides {
         first: "Nobody could stand {whose} {instrument} practice, so {he} moved it under a window {place}. Old {other} was bedridden there, and asked every day for {tune}.",
-        second: "{teller} was bedridden {place}, and the days were long. {fisherman} stationed young {other} under the window, to practice {tune} on the {instrument}. They got better together.",
+        second: "{mourner} was bedridden {place}, and the days were long. {fisherman} stationed young {other} under the window, to practice {tune} on the {instrument}. They got better together.",
       }
     }
     :tangle => {
@@ -144,8 +144,8 @@ pub fn sides(memory: Memory, speaker: Voice, other: Str) -> Sides? {
         "the lamps were lit",
       ])
       Sides {
-        first: "{teller} fouled nets with {other} {place}, and they were coming to blows over {haul}. {fisherman_after_other} gave each an end to hold, and unpicked it until {wait}.",
-        second: "{teller} was about to cut {other}'s net off {their} own, {place}, for the sake of {haul}. {fisherman_after_other} asked to borrow the knife, and kept it until {wait}. They fish together now.",
+        first: "{mourner} fouled nets with {other} {place}, and they were coming to blows over {haul}. {fisherman_after_other} gave each an end to hold, and unpicked it until {wait}.",
+        second: "{mourner} was about to cut {other}'s net off {their} own, {place}, for the sake of {haul}. {fisherman_after_other} asked to borrow the knife, and kept it until {wait}. They fish together now.",
       }
     }
     :drummer => {
@@ -154,8 +154,8 @@ pub fn sides(memory: Memory, speaker: Voice, other: Str) -> Sides? {
         detail(memory, ["a talking drum", "a biscuit tin", "a cracked conga", "a pair of bells"])
       dance = other_detail(memory, ["kpanlogo", "adowa", "agbadza", "gome"])
       Sides {
-        first: "{teller} was playing {drum} to nobody, {place}. {fisherman} coaxed a shy youngster, {other}, into dancing the {dance}, and then took his hat round the crowd that came.",
-        second: "{teller} had only ever danced the {dance} in secret. {fisherman} began it so badly, {place}, to {other} on {drum}, that {they} had to step out and show him.",
+        first: "{mourner} was playing {drum} to nobody, {place}. {fisherman} coaxed a shy youngster, {other}, into dancing the {dance}, and then took his hat round the crowd that came.",
+        second: "{mourner} had only ever danced the {dance} in secret. {fisherman} began it so badly, {place}, to {other} on {drum}, that {they} had to step out and show him.",
       }
     }
     :parcel => {
@@ -168,8 +168,8 @@ pub fn sides(memory: Memory, speaker: Voice, other: Str) -> Sides? {
       ])
       found = other_detail(memory, ["live snails", "spark plugs", "dried shrimps", "rubber stamps"])
       Sides {
-        first: "{teller} opened {their} bag {place}, and found {found} instead of {lost}. {fisherman} tracked down {other}, who had the opposite trouble, and conducted the exchange like a treaty.",
-        second: "{teller} had picked up the wrong bag {place}, and was staring at {lost}, when {he} arrived with {other} and {their} own {found}. He made them shake hands twice.",
+        first: "{mourner} opened {their} bag {place}, and found {found} instead of {lost}. {fisherman} tracked down {other}, who had the opposite trouble, and conducted the exchange like a treaty.",
+        second: "{mourner} had picked up the wrong bag {place}, and was staring at {lost}, when {he} arrived with {other} and {their} own {found}. He made them shake hands twice.",
       }
     }
     :shelter => {
@@ -178,7 +178,7 @@ pub fn sides(memory: Memory, speaker: Voice, other: Str) -> Sides? {
       snack = other_detail(memory, ["roast corn", "groundnuts", "fried plantain", "coconut toffee"])
       Sides {
         first: "In a cloudburst {place}, he pulled {whom} under {roof} beside {other}, and gave them one paper of {snack} to share. They have talked every day since.",
-        second: "{teller} hadn't a friend in Accra, until it poured {place}. {fisherman} was holding up {roof}, with {other} under it and some {snack}, and called that there was room.",
+        second: "{mourner} hadn't a friend in Accra, until it poured {place}. {fisherman} was holding up {roof}, with {other} under it and some {snack}, and called that there was room.",
       }
     }
     else => none
