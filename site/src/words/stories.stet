@@ -12,13 +12,14 @@ import ./friends/in_town
 import ./friends/peace
 import ./friends/storm
 import ./names
-import ./voice { Voice, canoe }
+import ./voice { Character, Voice, canoe }
 
 pub fn of(person: Person) -> Text {
-  (memory, name, is_female) = (memories.of(person), names.familiar(person), names.is_female(person))
-  companion = lots.companion(person) else return own_story(memory, name, is_female)
-  speaker = Voice(name, is_female, has_male_companion: not names.is_female(companion))
-  shared_story(memory, speaker, names.of(companion))
+  memory = memories.of(person)
+  speaker = Voice(Character { name: names.familiar(person), is_female: names.is_female(person) })
+  companion = lots.companion(person) else return own_story(memory, speaker)
+  other = Character { name: names.of(companion), is_female: names.is_female(companion) }
+  shared_story(memory, speaker, other)
 }
 
 // When it happened, as in "1963, aged 20".
@@ -33,8 +34,7 @@ pub fn obituary() -> Text {
     + "people home alive, and called the next one Still Grateful. At 74 he came ashore to mend nets."
 }
 
-fn own_story(memory: Memory, name: Str, is_female: Bool) -> Text {
-  speaker = Voice(name, is_female)
+fn own_story(memory: Memory, speaker: Voice) -> Text {
   Voice { who, whom, whose, they, them, him, his, .. } = speaker
   match memory.deed {
     :courtship => "He left a red snapper at her mother's door every morning, until she came out to complain. That is why the coffin is a snapper."
@@ -83,7 +83,7 @@ fn friends_story(memory: Memory, speaker: Voice) -> Text? {
   (try particulars).story(memory.version)
 }
 
-fn shared_story(memory: Memory, speaker: Voice, other: Str) -> Text {
+fn shared_story(memory: Memory, speaker: Voice, other: Character) -> Text {
   sides = gifts.sides(memory, speaker, other)
     else peace.sides(memory, speaker, other)
     else panic("every deed has its words")

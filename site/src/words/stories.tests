@@ -6,20 +6,14 @@ import ../town/streets
 import ./occasion { Place }
 import ./street_names
 
-test "a story has a man's name or a woman's pronoun, and the canoe of its year" {
-  expect own_story(Memory { deed: :engine, year: 1988, age: 30 }, "Oko", false)
-    .starts_with("He lent Oko the engine from Sea Never Dry")
-  expect own_story(Memory { deed: :engine, year: 1989, age: 30 }, "Esi", true)
-    .starts_with("He lent her the engine from Still Grateful")
-}
+const oko = Character { name: "Oko", is_female: false }
+const esi = Character { name: "Esi", is_female: true }
 
-test "a friend's story says who the fisherman is, if it starts with another man" {
-  for reading in read_everyone() {
-    if people.role(reading.person) == :stranger { continue }
-    if reading.story.starts_with(names.familiar(reading.person)) {
-      expect reading.story.contains("Nii Okaija")
-    }
-  }
+test "a story has a man's name or a woman's pronoun, and the canoe of its year" {
+  expect own_story(Memory { deed: :engine, year: 1988, age: 30 }, Voice(oko))
+    .starts_with("He lent Oko the engine from Sea Never Dry")
+  expect own_story(Memory { deed: :engine, year: 1989, age: 30 }, Voice(esi))
+    .starts_with("He lent her the engine from Still Grateful")
 }
 
 test "the fisherman gets the credit for his deed, and not the companion who is named before him" {
@@ -82,9 +76,9 @@ test "everyone in town has a name and a story" {
 }
 
 // Someone's memory, as another person would tell it.
-fn retold(person: Person, name: Str, is_female: Bool) -> Text {
-  if lots.companion(person) is none { return own_story(memories.of(person), name, is_female) }
-  shared_story(memories.of(person), Voice(name, is_female), "Ama")
+fn retold(person: Person, mourner: Character) -> Text {
+  if lots.companion(person) is none { return own_story(memories.of(person), Voice(mourner)) }
+  shared_story(memories.of(person), Voice(mourner), Character { name: "Ama", is_female: true })
 }
 
 fn clauses_ending_in(story: Str, word: Str) -> Int {
@@ -94,7 +88,7 @@ fn clauses_ending_in(story: Str, word: Str) -> Int {
 test "wherever a thing is simply a man's, it's hers in a woman's telling" {
   var found = 0
   for person in 0..people.population {
-    (his, hers) = (retold(person, "Oko", false), retold(person, "Esi", true))
+    (his, hers) = (retold(person, oko), retold(person, esi))
 
     // Any other "his" is the fisherman's, and is in both.
     owned = clauses_ending_in(his, "Oko's") + clauses_ending_in(his, "his")
@@ -152,6 +146,17 @@ test "wherever another man is mentioned before the fisherman, the fisherman is n
   }
 
   expect unnamed == [] and named > 52
+}
+
+// The test above passes over a story that has none of its words for the fisherman. This one
+// doesn't.
+test "a friend's story says who the fisherman is, if it starts with another man" {
+  for reading in read_everyone() {
+    if people.role(reading.person) == :stranger { continue }
+    if reading.story.starts_with(names.familiar(reading.person)) {
+      expect reading.story.contains("Nii Okaija")
+    }
+  }
 }
 
 // The years in which a story may use these words.

@@ -1,51 +1,76 @@
-// How a story refers to the person whose memory it is.
+// How a story refers to the people in it.
 import ../rules/life
 import ../rules/memories { Memory }
 
-// The fisherman is named when he comes into a story, if another man is there before him, and a male
-// mourner is named when he's first mentioned. So only `they`, `them` and `their` are always
-// pronouns. `mourner` and `fisherman` start a sentence. Where the companion is mentioned first, use
-// the forms that end in `after_other`, and after any other man, `life.short_name`. `whose`
-// needs a noun after it, and `whose_own` stands alone.
-pub data Voice {
-  mourner: Text = "She",
-  who: Text = "she",
-  whom: Text = "her",
-  whose: Text = "her",
-  whose_own: Text = "hers",
-  they: Text = "she",
-  them: Text = "her",
-  their: Text = "her",
-  fisherman: Text = "He",
-  he: Text = "he",
-  him: Text = "him",
-  his: Text = "his",
-  fisherman_after_other: Text = "He",
-  he_after_other: Text = "he",
+// Someone other than the fisherman. They print as their name.
+pub data Character { name: Text, is_female: Bool }
+
+pub Character is Shown {
+  fn text(self) -> Text { @name }
 }
 
-pub fn Voice.new(name: Str, is_female: Bool, has_male_companion: Bool = false) -> Voice {
-  if is_female and not has_male_companion { return Voice {} }
-  named_after_other = Voice {
-    fisherman_after_other: life.short_name,
-    he_after_other: life.short_name,
-  }
+// This stands for any man whom a story brings in without a name, such as a thief or a landlord.
+pub const a_man = Character { name: "a man", is_female: false }
 
-  if is_female { return named_after_other }
+table Form | pronoun: Str | named: Str {
+  opening  | "He"         | life.short_name
+  subject  | "he"         | life.short_name
+  object   | "him"        | life.short_name
+  owner    | "his"        | "{life.short_name}'s"
+}
+
+// The place where the fisherman comes into a story that began with someone else. It prints as a
+// pronoun, unless that could be taken for a man who came before him.
+pub type Mention { form: Form, follows_a_man: Bool = false }
+
+pub Mention is Shown {
+  fn text(self) -> Text {
+    if @follows_a_man { @form.named } else { @form.pronoun }
+  }
+}
+
+// A Voice has already allowed for its mourner. If a story mentions anyone else before the
+// fisherman, it says who, as in `{he.after(other)}` or `{he.after(a_man)}`.
+pub fn Mention.after(self, earlier: Character) -> Mention {
+  Mention { ..self, follows_a_man: @follows_a_man or not earlier.is_female }
+}
+
+// The words for the two who are in every story: the mourner whose memory it is, and the fisherman.
+pub data Voice {
+  // These are for the mourner's first mention, where a man is named. `mourner` starts a sentence,
+  // `whose` needs a noun after it, and `whose_own` stands alone.
+  mourner: Text,
+  who: Text,
+  whom: Text,
+  whose: Text,
+  whose_own: Text,
+  // These are for the mourner from then on.
+  they: Text,
+  them: Text,
+  their: Text,
+  // These are for the fisherman's first mention, and `fisherman` starts a sentence. From then on,
+  // or if the story begins with him, he's plain "he".
+  fisherman: Mention,
+  he: Mention,
+  him: Mention,
+  his: Mention,
+}
+
+pub fn Voice.new(mourner: Character) -> Voice {
+  Character { name, is_female } = mourner
   Voice {
-    ..named_after_other,
-    mourner: name,
-    who: name,
-    whom: name,
-    whose: "{name}'s",
-    whose_own: "{name}'s",
-    they: "he",
-    them: "him",
-    their: "his",
-    fisherman: life.short_name,
-    he: life.short_name,
-    him: life.short_name,
-    his: "{life.short_name}'s",
+    mourner: if is_female { "She" } else { name },
+    who: if is_female { "she" } else { name },
+    whom: if is_female { "her" } else { name },
+    whose: if is_female { "her" } else { "{name}'s" },
+    whose_own: if is_female { "hers" } else { "{name}'s" },
+    they: if is_female { "she" } else { "he" },
+    them: if is_female { "her" } else { "him" },
+    their: if is_female { "her" } else { "his" },
+    fisherman: Mention { form: :opening }.after(mourner),
+    he: Mention { form: :subject }.after(mourner),
+    him: Mention { form: :object }.after(mourner),
+    his: Mention { form: :owner }.after(mourner),
   }
 }
 

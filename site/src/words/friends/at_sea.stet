@@ -1,7 +1,6 @@
 // What his friends remember of the beach and the canoes.
-import ../../rules/life
 import ../../rules/memories { Memory }
-import ../voice { Particulars, Voice, canoe }
+import ../voice { Particulars, Voice, a_man, canoe }
 
 pub fn particulars(memory: Memory, speaker: Voice) -> Particulars? {
   Voice { mourner, who, whom, whose, whose_own, they, them, their, fisherman, he, his, .. } = speaker
@@ -26,7 +25,7 @@ pub fn particulars(memory: Memory, speaker: Voice) -> Particulars? {
       openings: [
         "He lent {whom} the engine from {canoe(memory)} for a week, and said that he felt like paddling.",
         "When {whose} engine seized at the height of the herring, {he} carried his own across the beach.",
-        "A thief took {whose} engine. By dawn {life.short_name} had bolted his own on in its place.",
+        "A thief took {whose} engine. By dawn {he.after(a_man)} had bolted his own on in its place.",
         "He lent {whom} his engine until {they} could buy one, and claimed that its noise annoyed him.",
         "{mourner} dropped an engine in the harbour. {fisherman} lent {them} his, with a stronger rope.",
       ],
@@ -73,7 +72,7 @@ pub fn particulars(memory: Memory, speaker: Voice) -> Particulars? {
     :wedding_fish => Particulars {
       openings: [
         "He brought all the fish for {whose} wedding, in a line of basins that stopped the traffic.",
-        "The caterer ran off before {whose} wedding, so {life.short_name} fished all night and fried all morning.",
+        "The caterer ran off before {whose} wedding, so {he.after(a_man)} fished all night and fried all morning.",
         "{mourner} couldn't afford a wedding feast, until {he} reported catching too many lobsters by mistake.",
         "He came to {whose} wedding with a barracuda over his shoulder, tied with a ribbon.",
         "{mourner} invited forty to the wedding, and two hundred came. {fisherman} slipped out and emptied his smokehouse.",

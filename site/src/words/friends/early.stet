@@ -1,7 +1,6 @@
 // What his oldest friends remember, from before he had a canoe.
-import ../../rules/life
 import ../../rules/memories { Memory }
-import ../voice { Particulars, Voice }
+import ../voice { Particulars, Voice, a_man }
 
 pub fn particulars(memory: Memory, speaker: Voice) -> Particulars? {
   Voice { mourner, who, whom, whose, them, their, fisherman, he, .. } = speaker
@@ -24,7 +23,7 @@ pub fn particulars(memory: Memory, speaker: Voice) -> Particulars? {
     }
     :bully => Particulars {
       openings: [
-        "A bully took {whose} marbles, so {life.short_name} won them back, one at a time.",
+        "A bully took {whose} marbles, so {he.after(a_man)} won them back, one at a time.",
         "He walked {whom} past the bullies' corner every day, pretending that it was on his way.",
         "When the others mocked {whose} limp, {he} picked {them} first for his side.",
         "He told the whole lane that {who} was his cousin, and the teasing stopped.",
@@ -107,7 +106,7 @@ pub fn particulars(memory: Memory, speaker: Voice) -> Particulars? {
         "He talked {whom} past a gendarme in Abidjan, with eleven words of French.",
         "He went with {whom} to a doctor in Abidjan, and mimed the symptoms.",
         "He got {whom} a job in Abidjan, by praising {them} to a foreman in dreadful French.",
-        "When a landlord in Abidjan kept {whose} deposit, {life.short_name} went along to interpret.",
+        "When a landlord in Abidjan kept {whose} deposit, {he.after(a_man)} went along to interpret.",
         "He bargained for {whose} sewing machine in Abidjan, using only the French for fish and friend.",
       ],
       endings: [

@@ -1,12 +1,11 @@
 // Shared occasions when he passed something from one person to another.
-import ../../rules/life
 import ../../rules/memories { Memory }
 import ../occasion { Sides, detail, other_detail, place_of }
-import ../voice { Voice }
+import ../voice { Character, Voice, a_man }
 
-// `other` is the companion's name.
-pub fn sides(memory: Memory, speaker: Voice, other: Str) -> Sides? {
-  Voice { mourner, whom, whose, they, them, their, fisherman, he, he_after_other, .. } = speaker
+// `other` is the companion.
+pub fn sides(memory: Memory, speaker: Voice, other: Character) -> Sides? {
+  Voice { mourner, whom, whose, they, them, their, fisherman, he, .. } = speaker
   match memory.deed {
     :oranges => {
       place = place_of(memory, [:makola, :station, :roundabout])
@@ -97,7 +96,7 @@ pub fn sides(memory: Memory, speaker: Voice, other: Str) -> Sides? {
       ])
       Sides {
         first: "Work was slack, until he had {whom} make a bench out of {timber}. They set it down {place}, just where old {other} always stopped to {habit}.",
-        second: "{mourner} used to stop {place} to {habit}, on aching legs. One day a bench was there, made by {other} out of {timber}, and {he_after_other} was patting the seat.",
+        second: "{mourner} used to stop {place} to {habit}, on aching legs. One day a bench was there, made by {other} out of {timber}, and {he.after(other)} was patting the seat.",
       }
     }
     :letter => {
@@ -113,7 +112,7 @@ pub fn sides(memory: Memory, speaker: Voice, other: Str) -> Sides? {
       ])
       Sides {
         first: "He hired {whom} {place}, for {fee}, to write down {other}'s letter to {kin}. It was the first time that {their} handwriting had mattered.",
-        second: "{mourner} couldn't write, and had {kin}. {life.short_name} found a child {place}, {other}, who took it all down for {fee}. The answer came in a month.",
+        second: "{mourner} couldn't write, and had {kin}. {fisherman.after(a_man)} found a child {place}, {other}, who took it all down for {fee}. The answer came in a month.",
       }
     }
     :tutor => {

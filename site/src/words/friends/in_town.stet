@@ -1,7 +1,6 @@
 // What his friends remember of him in the lanes and the markets.
-import ../../rules/life
 import ../../rules/memories { Memory }
-import ../voice { Particulars, Voice }
+import ../voice { Particulars, Voice, a_man }
 
 pub fn particulars(memory: Memory, speaker: Voice) -> Particulars? {
   Voice { mourner, who, whom, whose, they, them, their, fisherman, he, him, his, .. } = speaker
@@ -154,8 +153,8 @@ pub fn particulars(memory: Memory, speaker: Voice) -> Particulars? {
       openings: [
         "He sat up with {whom} the night {their} father died, and knew not to say anything.",
         "After {whose} mother's funeral, when everyone else had gone, {he} stayed to stack the chairs.",
-        "For forty days after {whose} brother died, {life.short_name} came by each evening and sat on the step.",
-        "When {who} couldn't face clearing {their} late father's room, {life.short_name} came and held the boxes.",
+        "For forty days after {whose} brother died, {he.after(a_man)} came by each evening and sat on the step.",
+        "When {who} couldn't face clearing {their} late father's room, {he.after(a_man)} came and held the boxes.",
         "He walked {whom} up and down the beach all night, the week {their} sister died.",
       ],
       endings: [
@@ -268,7 +267,7 @@ pub fn particulars(memory: Memory, speaker: Voice) -> Particulars? {
         "When {who} fell behind with the rent, {he} kept the landlord quiet with fish.",
         "{mourner} couldn't raise two years' rent in advance. {fisherman} went round the beach with a bailing tin.",
         "When {who} had nowhere to live, {he} cleared out his net shed and whitewashed it.",
-        "No landlord would take {whom} without a guarantor, so {life.short_name} put his thumb to the paper.",
+        "No landlord would take {whom} without a guarantor, so {he.after(a_man)} put his thumb to the paper.",
       ],
       endings: [
         "{mourner} slept indoors that night, and has ever since.",
@@ -332,7 +331,7 @@ pub fn particulars(memory: Memory, speaker: Voice) -> Particulars? {
         "He used to take the bucket off {whose} head at the foot of the hill, and put it back at the top.",
         "He soldered the hole in {whose} bucket, which had been arriving half empty all year.",
         "He made {whom} a little cart for the water cans, with net floats for wheels.",
-        "When grown men pushed ahead of {whom} at the standpipe, {life.short_name} cleared his throat until they stopped.",
+        "When grown men pushed ahead of {whom} at the standpipe, {he.after(a_man)} cleared his throat until they stopped.",
       ],
       endings: [
         "He said that he was used to water.",

@@ -1,12 +1,11 @@
 // Shared occasions when he put something right between two people.
 import ../../rules/memories { Memory }
 import ../occasion { Sides, detail, other_detail, place_of }
-import ../voice { Voice }
+import ../voice { Character, Voice }
 
-// `other` is the companion's name.
-pub fn sides(memory: Memory, speaker: Voice, other: Str) -> Sides? {
+// `other` is the companion.
+pub fn sides(memory: Memory, speaker: Voice, other: Character) -> Sides? {
   Voice { mourner, whom, whose, they, them, their, fisherman, he, .. } = speaker
-  Voice { fisherman_after_other, he_after_other, .. } = speaker
   match memory.deed {
     :quarrel => {
       place = place_of(memory, [:chorkor, :mamprobi, :osu])
@@ -15,8 +14,8 @@ pub fn sides(memory: Memory, speaker: Voice, other: Str) -> Sides? {
       ])
       supper = other_detail(memory, ["crab soup", "fried yam", "grilled tilapia", "banku"])
       Sides {
-        first: "{mourner} hadn't spoken to {other} for years, over {cause}. {fisherman_after_other} invited both to {supper} {place}, telling neither, and sat in front of the door.",
-        second: "{mourner} came for {supper} {place}, found {other} at the table, and would have left, but {he_after_other} was blocking the door. By midnight, {cause} had become funny.",
+        first: "{mourner} hadn't spoken to {other} for years, over {cause}. {fisherman.after(other)} invited both to {supper} {place}, telling neither, and sat in front of the door.",
+        second: "{mourner} came for {supper} {place}, found {other} at the table, and would have left, but {he.after(other)} was blocking the door. By midnight, {cause} had become funny.",
       }
     }
     :window => {
@@ -30,7 +29,7 @@ pub fn sides(memory: Memory, speaker: Voice, other: Str) -> Sides? {
         "fetch the newspaper",
       ])
       Sides {
-        first: "{mourner} put {missile} through {other}'s window {place}. {fisherman_after_other} held {their} hand to go and own up, and got the sentence down to having to {penance}.",
+        first: "{mourner} put {missile} through {other}'s window {place}. {fisherman.after(other)} held {their} hand to go and own up, and got the sentence down to having to {penance}.",
         second: "He came to {whose} broken window {place} with a pane of glass, {missile} and a trembling child. {other} was to {penance} for a week, and kept coming for years.",
       }
     }
@@ -44,8 +43,8 @@ pub fn sides(memory: Memory, speaker: Voice, other: Str) -> Sides? {
         "a public apology",
       ])
       Sides {
-        first: "There was uproar {place} when {whose} goat ate {other}'s {goods}. {fisherman_after_other} held a trial on the spot, spoke movingly for the goat, and fixed the damages at {ruling}.",
-        second: "{mourner} lost a morning's {goods} to {other}'s goat, {place}, and was ready for war. {fisherman_after_other} had {them} laughing so hard that {they} settled for {ruling}.",
+        first: "There was uproar {place} when {whose} goat ate {other}'s {goods}. {fisherman.after(other)} held a trial on the spot, spoke movingly for the goat, and fixed the damages at {ruling}.",
+        second: "{mourner} lost a morning's {goods} to {other}'s goat, {place}, and was ready for war. {fisherman.after(other)} had {them} laughing so hard that {they} settled for {ruling}.",
       }
     }
     :purse => {
@@ -67,8 +66,8 @@ pub fn sides(memory: Memory, speaker: Voice, other: Str) -> Sides? {
         "a knot in a cord", "a chalk mark", "a cowrie in a jar", "a notch on a post",
       ])
       Sides {
-        first: "{mourner} owed {other} for {loan}, and was crossing streets to hide. {fisherman_after_other} brought them together {place}, and had them agree on a little each week, with {token} for every payment.",
-        second: "{mourner} had given up on the money that {other} owed for {loan}. {fisherman_after_other} arranged it {place}: a little weekly, and {token} each time. {mourner} got back every pesewa, and a friend.",
+        first: "{mourner} owed {other} for {loan}, and was crossing streets to hide. {fisherman.after(other)} brought them together {place}, and had them agree on a little each week, with {token} for every payment.",
+        second: "{mourner} had given up on the money that {other} owed for {loan}. {fisherman.after(other)} arranged it {place}: a little weekly, and {token} each time. {mourner} got back every pesewa, and a friend.",
       }
     }
     :race => {
@@ -81,8 +80,8 @@ pub fn sides(memory: Memory, speaker: Voice, other: Str) -> Sides? {
         "a bar of chocolate",
       ])
       Sides {
-        first: "{mourner} is certain that {they} beat {other} in the {contest} {place}. {fisherman_after_other} was the judge, and declared a dead heat, and cut {prize} exactly in two.",
-        second: "{mourner} fell at the end of the {contest} {place}, a yard behind {other}. {fisherman_after_other} had somehow blinked, so it was a dead heat, with half {prize} each.",
+        first: "{mourner} is certain that {they} beat {other} in the {contest} {place}. {fisherman.after(other)} was the judge, and declared a dead heat, and cut {prize} exactly in two.",
+        second: "{mourner} fell at the end of the {contest} {place}, a yard behind {other}. {fisherman.after(other)} had somehow blinked, so it was a dead heat, with half {prize} each.",
       }
     }
     :breakdown => {
@@ -95,8 +94,8 @@ pub fn sides(memory: Memory, speaker: Voice, other: Str) -> Sides? {
         "a sister's wedding",
       ])
       Sides {
-        first: "The {part} came off {whose} tro-tro {place}, with {other} aboard and late for {event}. {fisherman_after_other} stopped the shouting, and had it lashed back on in five minutes.",
-        second: "{mourner} was late for {event} when the {part} fell off {other}'s tro-tro, {place}. {fisherman_after_other} got down, tied it on with net twine, and told the driver to fly.",
+        first: "The {part} came off {whose} tro-tro {place}, with {other} aboard and late for {event}. {fisherman.after(other)} stopped the shouting, and had it lashed back on in five minutes.",
+        second: "{mourner} was late for {event} when the {part} fell off {other}'s tro-tro, {place}. {fisherman.after(other)} got down, tied it on with net twine, and told the driver to fly.",
       }
     }
     :fire => {
@@ -106,7 +105,7 @@ pub fn sides(memory: Memory, speaker: Voice, other: Str) -> Sides? {
         other_detail(memory, ["a chalk line", "a length of rope", "a row of tins", "a paddle"])
       Sides {
         first: "The morning after {whose} stall burned {place}, {he} talked {their} rival, {other}, into sharing a table. They sold {goods} on either side of {divider}, and are partners now.",
-        second: "When fire took {other}'s stall {place}, {he_after_other} asked {whom} how much table one person needs. He laid {divider} between their {goods}, and within a month they had taken it away.",
+        second: "When fire took {other}'s stall {place}, {he.after(other)} asked {whom} how much table one person needs. He laid {divider} between their {goods}, and within a month they had taken it away.",
       }
     }
     :ladder => {
@@ -144,8 +143,8 @@ pub fn sides(memory: Memory, speaker: Voice, other: Str) -> Sides? {
         "the lamps were lit",
       ])
       Sides {
-        first: "{mourner} fouled nets with {other} {place}, and they were coming to blows over {haul}. {fisherman_after_other} gave each an end to hold, and unpicked it until {wait}.",
-        second: "{mourner} was about to cut {other}'s net off {their} own, {place}, for the sake of {haul}. {fisherman_after_other} asked to borrow the knife, and kept it until {wait}. They fish together now.",
+        first: "{mourner} fouled nets with {other} {place}, and they were coming to blows over {haul}. {fisherman.after(other)} gave each an end to hold, and unpicked it until {wait}.",
+        second: "{mourner} was about to cut {other}'s net off {their} own, {place}, for the sake of {haul}. {fisherman.after(other)} asked to borrow the knife, and kept it until {wait}. They fish together now.",
       }
     }
     :drummer => {
