@@ -23,7 +23,7 @@ pub table Kin         | title: Str                | is_female: Bool {
 
 pub type Relative = Int where 0 <= it < family_size
 
-// These are in the same order as the family's deeds.
+// These go by a relative's number, as the family's deeds do.
 pub const kin: [Kin; family_size] = [
   :widow, :sister, :brother, :eldest_daughter, :son, :second_daughter, :youngest_son, :son_in_law,
   :daughter_in_law, :nephew, :granddaughter, :grandson, :granddaughter, :grandson,

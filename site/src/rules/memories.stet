@@ -1,6 +1,6 @@
 // Each person's one memory of him. Nothing is stored: a memory follows from the person's number, so
 // it can't change, whenever or however they hear.
-import ./deeds { Deed, Side }
+import ./deeds { Deed, Side, Slot }
 import ./life
 import ./lots { rescued }
 import ./people { Person, choose }
@@ -72,50 +72,56 @@ pub fn companions(person: Person) -> List<Person> {
   ([lamp_holder] + rescued[..]).filter(other => other != person)
 }
 
+// How many deeds a friend has alone, and how many are shared. `belongs_to` has its own figures, and
+// doesn't count the decks, so its proof fails if either gains or loses a deed.
+const friend_deed_count = 64
+const pair_deed_count = 28
+
 // This works back from a part to whoever has it, which shows that nobody else does.
 pub spec fn belongs_to(person: Person, deed: Deed, version: Int, side: Side) -> Bool {
-  (row, own, shared) = (Int(deed), Int(Deed.crabs), Int(Deed.oranges))
-  if row < people.family_size { return person == row and version == 0 and side == :first }
-  if deed == :paid_in_fish {
-    return person == people.family_size + version < 32 and side == :first
+  match deed.slot {
+    :relative(number) => person == number < people.family_size and version == 0 and side == :first
+    :band => person == people.family_size + version < 32 and side == :first
+    :saved => rescued.get(version) == person and side == :first
+    :stranger(_) => people.role(person) == :stranger and version == 0 and side == :first
+    :friend(number) =>
+      lots.of(person) == lots.paired + version * friend_deed_count + number and side == :first
+    :pair(number) => {
+      pair = version * pair_deed_count + number
+      version < 15 and lots.of(person) == if side == :first { pair } else { lots.paired - 1 - pair }
+    }
   }
+}
 
-  if deed == :rescue { return rescued.get(version) == person and side == :first }
-  if row >= Int(Deed.wave) {
-    return people.role(person) == :stranger and version == 0 and side == :first
-  }
+const relatives_deck = deck_of(number => :relative(number))
+const friends_deck = deck_of(number => :friend(number))
+const pairs_deck = deck_of(number => :pair(number))
+const strangers_deck = deck_of(number => :stranger(number))
 
-  lot = lots.of(person) else return false
-  if row < shared {
-    return lot == lots.paired + version * 64 + row - own and side == :first
-  }
-
-  pair = version * 28 + row - shared
-  version < 15 and lot == if side == :first { pair } else { lots.paired - 1 - pair }
+// The deeds that have one kind of slot, in the order of their numbers.
+fn deck_of(slot: fn(Int) -> Slot) -> List<Deed> {
+  var deck = List<Deed>()
+  while Deed.all.first_where(deed => deed.slot == slot(deck.size)) is some(next) { deck.push(next) }
+  deck
 }
 
 fn part_of(person: Person) -> (Deed, Size, Side) {
   claim belongs_to(person, result.0, result.1, result.2)
 
   match lots.of(person) {
-    some(lot) if lot >= lots.paired => deal(lot - lots.paired, :crabs, :portrait, :first)
-    some(lot) if lot < lots.paired / 2 => deal(lot, :oranges, :shelter, :first)
-    some(lot) => deal(lots.paired - 1 - lot, :oranges, :shelter, :second)
+    some(lot) if lot >= lots.paired => deal(friends_deck, lot - lots.paired, :first)
+    some(lot) if lot < lots.paired / 2 => deal(pairs_deck, lot, :first)
+    some(lot) => deal(pairs_deck, lots.paired - 1 - lot, :second)
     none => match people.role(person) {
-      :family => (Deed.all[person], 0, :first)
+      :family => (relatives_deck[person], 0, :first)
       :band => (:paid_in_fish, person - people.family_size, :first)
       :friend => (:rescue, rescued.count(saved => saved < person), :first)
-      :stranger => (choose_between(person, :wave, :best_fish), 0, :first)
+      :stranger => (strangers_deck[choose(person, :deed, strangers_deck.size)], 0, :first)
     }
   }
 }
 
-// Deals out a run of deeds as cards are dealt, with a new version on each round.
-fn deal(number: Size, first: Deed, last: Deed, side: Side) -> (Deed, Size, Side) {
-  count = Int(last) - Int(first) + 1
-  (Deed.all[Int(first) + number % count], number / count, side)
-}
-
-fn choose_between(person: Person, first: Deed, last: Deed) -> Deed {
-  Deed.all[Int(first) + choose(person, :deed, Int(last) - Int(first) + 1)]
+// Goes round and round a deck, with a new version of each deed on each round.
+fn deal(deck: [Deed], number: Size, side: Side) -> (Deed, Size, Side) {
+  (deck[number % deck.size], number / deck.size, side)
 }
