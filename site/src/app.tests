@@ -13,7 +13,6 @@ import ./picture/thread { Thread }
 import ./picture/throng
 import ./picture/vehicles
 import ./town/crowd
-import ./town/procession { Mesh, Procession }
 import ./town/streets
 import ./words/names
 import ./words/stories
@@ -148,14 +147,10 @@ test "after a minute and a half, a golden net trails behind the fish" {
   strands = funeral.weave.strands.filter(strand => strand.front.row == 30)
   expect strands.size > 10
   for strand in strands {
-    middle = (aloft(funeral.procession, strand.front) + aloft(funeral.procession, strand.back)) / 2
-    tinted = visit.color_at(middle)
+    ends = [strand.front, strand.back].map(mesh => funeral.procession.resting_knot(mesh))
+    tinted = visit.color_at((ends[0] + ends[1]) / 2)
     expect tinted.r > 95 and tinted.g > 75
   }
-}
-
-fn aloft(procession: Procession, mesh: Mesh) -> Vec2 {
-  procession.place(mesh).at + procession.billow(mesh)
 }
 
 test "houses, trees and umbrellas stand on their plots" {

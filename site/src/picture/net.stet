@@ -27,8 +27,7 @@ fn lattice_points(funeral: Funeral, knots: [Vec2]) -> List<Vec2> {
   }
 
   List.filled_by(taken.size, place => {
-    mesh = mesh_of(place)
-    taken[place] else (funeral.procession.place(mesh).at + funeral.procession.billow(mesh))
+    taken[place] else funeral.procession.resting_knot(mesh_of(place))
   })
 }
 

@@ -25,3 +25,10 @@ test "each strand is drawn between the knots of the two people whom it joins" {
     expect drawn[k].paid_out == 1
   }
 }
+
+test "an empty place's knot is just where its person's will rest" {
+  funeral = Funeral()
+  for place, knot in funeral.knots() {
+    expect (funeral.procession.resting_knot(mesh_of(place)) - knot).length() < 0.001
+  }
+}

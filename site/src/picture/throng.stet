@@ -17,7 +17,7 @@ import ./standing
 pub type Throng {
   bystanders: gpu.Buffer<Bystander>,
   figures: gpu.Buffer<Figure>,
-  has_heard: List<u32>,
+  has_thread: List<u32>,
   pub readonly mourners: List<Figure> = [],
 }
 
@@ -31,14 +31,14 @@ pub fn Throng.new() -> Throng {
   Throng {
     bystanders: gpu.Buffer.of(bystanders),
     figures: gpu.Buffer.of(figures),
-    has_heard: List.filled(population, 0),
+    has_thread: List.filled(population, 0),
   }
 }
 
 pub fn Throng.follow(edit self, funeral: Funeral, view: View) {
   for mourner in funeral.mourners[@mourners.size..] {
     if not mourner.has_thread(view.time) { break }
-    @has_heard[mourner.person] = 1
+    @has_thread[mourner.person] = 1
     @mourners.push(Figure { look: looks.in_procession(mourner.person), at: Vec2.zero() })
   }
 
@@ -46,15 +46,15 @@ pub fn Throng.follow(edit self, funeral: Funeral, view: View) {
     pose_mourner(edit @mourners[turn], funeral.mourners[turn], funeral, view)
   }
 
-  (has_heard, stirs) = (gpu.Buffer.of(@has_heard), gpu.Buffer.of(funeral.stirs))
+  (has_thread, stirs) = (gpu.Buffer.of(@has_thread), gpu.Buffer.of(funeral.stirs))
   coffin = funeral.procession.coffin().at
   @figures.each((person, edit figure) => {
     bystander = @bystanders.items()[person]
     pose_bystander(edit figure, bystander, view)
     salute(edit figure, bystander, stirs.items()[bystander.street], coffin, view)
 
-    // Someone who has heard is drawn as a mourner from then on.
-    if has_heard.items()[person] == 1 { figure.look.size = 0 }
+    // Someone whose thread has landed is drawn as a mourner from then on.
+    if has_thread.items()[person] == 1 { figure.look.size = 0 }
   })
 }
 

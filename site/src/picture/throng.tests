@@ -23,7 +23,7 @@ test "a bystander isn't in mourning while the thread is still flying to them" {
   for _ in 0..15 { funeral.step() }
   throng.follow(funeral, view_of(funeral))
   expect net.loose_threads(funeral, funeral.knots())[0].paid_out < 0.5
-  expect throng.mourners.size == retinue_size and throng.has_heard[9_001] == 0
+  expect throng.mourners.size == retinue_size and throng.has_thread[9_001] == 0
 }
 
 test "nobody mourns, has a knot, sets out or tells another until their thread has landed" (
@@ -46,7 +46,7 @@ test "nobody mourns, has a knot, sets out or tells another until their thread ha
       expect has_landed[hearing.teller_turn]
       expect has_landed[turn] or funeral.mourners[turn].stage is :taking_it_in
       expect has_landed[turn] == (turn < throng.mourners.size)
-      expect has_landed[turn] == (throng.has_heard[hearing.person] == 1)
+      expect has_landed[turn] == (throng.has_thread[hearing.person] == 1)
       expect has_landed[turn] == glints.any(glint => glint.at == knots[turn])
     }
   }

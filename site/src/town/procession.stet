@@ -11,6 +11,17 @@ const coffin_radius: F32 = 50.5
 const pace: F32 = 3.6
 const turn_half_length: F32 = 14
 
+// The coffin starts this many meters before its turn round the island.
+const distance_to_turn: F32 = 72
+
+// Between these distances behind the coffin, the net slants in from its outer coil to its inner
+// one, so that it doesn't catch up with its own head.
+const outer_coil_end: F32 = 235
+const inner_coil_start: F32 = 288
+
+// Partway along that slant, the rows begin to be spread round more of the circle.
+const tightening: F32 = 268
+
 // Everyone who knew him fits in two coils, which end this far behind the coffin and leave the black
 // star clear. Any strangers make the net longer, and it then winds into the middle.
 const last_friend: F32 = 460
@@ -80,8 +91,11 @@ pub fn Procession.billow(self, mesh: Mesh) -> Vec2 {
   sideways * fan + vec2((behind * 0.1 - @time * 0.9).cos() * belly * 1.2, -lift)
 }
 
+// Where a place's knot is in the picture, once it has risen from its person's hand.
+pub fn Procession.resting_knot(self, mesh: Mesh) -> Vec2 { @place(mesh).at + @billow(mesh) }
+
 // The inner coil is sheltered, or its closer rows would fold over each other.
-fn breeze(behind: F32) -> F32 { mix(1, 0.35, smoothstep(235, 300, behind)) }
+fn breeze(behind: F32) -> F32 { mix(1, 0.35, smoothstep(outer_coil_end, 300, behind)) }
 
 // The family and the band have the first four rows, and more room.
 fn distance_behind(mesh: Mesh) -> F32 { 24 + F32(mesh.row) * 1.5 + F32(min(mesh.row, 4)) * 2.2 }
@@ -89,24 +103,33 @@ fn distance_behind(mesh: Mesh) -> F32 { 24 + F32(mesh.row) * 1.5 + F32(min(mesh.
 // This goes from -1 at one edge of the net to 1 at the other.
 fn share_across(mesh: Mesh) -> F32 { F32(mesh.column) * 2 / F32(column_count - 1) - 1 }
 
+fn Procession.coffin_past_turn(self) -> F32 { @time * pace - distance_to_turn }
+
 // How far a part of the procession has gone since it turned to circle the island.
 fn Procession.past_turn(self, behind: F32) -> F32 {
   // A tighter coil has to sweep through more of the circle to be as long.
-  swept = behind + ramp(behind - 268, 30) * 0.5 + ramp(behind - last_friend - 33, 25) * 3.5
-  @time * pace - 72 - swept
+  swept = behind + ramp(behind - tightening, 30) * 0.5 + ramp(behind - last_friend - 33, 25) * 3.5
+  @coffin_past_turn() - swept
 }
 
-// Whether a place is ready for its person. The net is paid out at the coffin's pace, and more
-// slowly as its coils tighten, so a place has always come round the turn by then.
+// Whether a place is ready for its person.
 pub fn Procession.is_paid_out(self, mesh: Mesh) -> Bool {
-  behind = distance_behind(mesh)
-  @time * pace - 72 - (behind + ramp(behind - 268, 30) + ramp(behind - 428, 25) * 3)
-    >= turn_half_length
+  @coffin_past_turn() - distance_to_pay_out(distance_behind(mesh)) >= turn_half_length
+}
+
+// How far the coffin has to go to pay out this much of the net. This sets when people join, and its
+// figures aren't meant to match `past_turn`'s: they're those of an earlier shape of the net, kept
+// so that the afternoon has the same course. All that the shape needs is that a place has come
+// round the turn by the time it's paid out, which a test checks.
+fn distance_to_pay_out(length: F32) -> F32 {
+  // The net comes out at the coffin's pace, then at half of that, and then at a fifth.
+  (half_pace_from, fifth_pace_from) = (F32(268), F32(428))
+  length + ramp(length - half_pace_from, 30) + ramp(length - fifth_pace_from, 25) * 3
 }
 
 fn Procession.pose(self, behind: F32, aside: F32) -> Pose {
   coil = coffin_radius
-    - smoothstep(235, 288, behind) * 24
+    - smoothstep(outer_coil_end, inner_coil_start, behind) * 24
     - smoothstep(last_friend, last_friend + 50, behind) * 18.5
 
   // Before the turn, a step goes toward the island. After it, a step goes round.

@@ -20,16 +20,12 @@ test "a net of any length stays on the people's ground, and clear of the coffin"
   }
 }
 
-fn knot_at(procession: Procession, place: Int) -> Vec2 {
-  procession.place(mesh_of(place)).at + procession.billow(mesh_of(place))
-}
-
 test "with everyone who knew him in it, the net leaves the star clear and its tail's meshes open" {
   set_time_limit(120s)
 
   // The net goes round in 88 seconds.
   procession = Procession { time: 630 + F32(each(0..30)) * 3.1, radius: full_radius }
-  knots = List.filled_by(2_279, place => knot_at(procession, place))
+  knots = List.filled_by(2_279, place => procession.resting_knot(mesh_of(place)))
   for place, knot in knots {
     // The star's disc has a radius of 8 meters, and a knot's halo is about half a meter across.
     expect knot.length() > 9

@@ -3,7 +3,8 @@ import ../../rules/memories { Memory }
 import ../voice { Particulars, Voice, a_man, canoe }
 
 pub fn particulars(memory: Memory, speaker: Voice) -> Particulars? {
-  Voice { mourner, who, whom, whose, whose_own, they, them, their, fisherman, he, his, .. } = speaker
+  Voice { mourner, who, whom, whose, whose_own, they, them, their, fisherman, he, his, .. } =
+    speaker
   match memory.deed {
     :swimming => Particulars {
       openings: [
