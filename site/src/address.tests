@@ -1,8 +1,9 @@
 import shading { vec2 }
 import test_tabs { css, open_tab, wait }
-import ./captions
 import ./links
-import ./looking { Visit, fish_places, open }
+import ./helpers/landmarks { fish_places, fish_side }
+import ./helpers/looking { Visit, open }
+import ./helpers/senyo { tell_senyo }
 
 with test_tabs
 
@@ -75,7 +76,7 @@ test "a link to the fisherman opens his obituary, and follows the fish" {
   visit.watch(3s)
   expect card(visit) == ["Ataa Nii Okaija", "fisherman, of Jamestown", "1938 to 2026"]
   expect visit.tab.attribute("Fish", "aria-pressed") == "true"
-  expect visit.shows(:red, visit.world.funeral.procession.coffin().at - vec2(2, 10), 1)
+  expect visit.shows(:red, fish_side(visit.world) - vec2(2, 0), 1)
   expect entries(visit) == [] and visit.tab.address() == "/#fisherman"
 }
 
@@ -101,7 +102,7 @@ test "on a phone, no panel hides the fish or its bearers for a lap, or for anoth
   }
 
   visit.watch(500ms)
-  expect visit.shows(:red, visit.world.funeral.procession.coffin().at - vec2(0, 16), 0.5)
+  expect visit.shows(:red, fish_side(visit.world) - vec2(0, 6), 0.5)
 }
 
 test "a link to someone far away who hasn't heard tells them, and marks them" {
@@ -115,7 +116,7 @@ test "a link to someone far away who hasn't heard tells them, and marks them" {
 test "a pasted link keeps the afternoon, the teller and his life" {
   set_time_limit(1200s)
   var visit = open(960, 600)
-  captions.tell_senyo(edit visit)
+  tell_senyo(edit visit)
   expect visit.tab.address() == "/#person=24000"
   visit.press("Close", :look_away)
   visit.pass(30s)

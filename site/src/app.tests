@@ -1,6 +1,7 @@
 import shading { Vec2, vec2 }
 import test_tabs { BoundingBox, css, open_tab, wait }
-import ./looking { open }
+import ./helpers/landmarks { chest_of, fish_side, island, up_to_chest }
+import ./helpers/looking { open }
 import ./picture/coffin
 import ./picture/figure { Figure }
 import ./picture/houses
@@ -39,8 +40,8 @@ test "the first screen has the island, the ring road, an avenue and the plaza" {
 
   // Neither Harbour Street nor the island looks like water, and both are dark enough for gold.
   street = List.filled_by(12, k => vec2(-152 + F32(k) * 1.3, F32(k) - 5.5))
-  island = List.filled_by(12, k => shading.direction(F32(k)) * (30 + F32(k) * 1.5))
-  for place in street + island {
+  lawn = List.filled_by(12, k => shading.direction(F32(k)) * (30 + F32(k) * 1.5))
+  for place in street + lawn {
     ground = visit.color_at(place)
     expect ground.b < ground.g < 130 and ground.r < 150
   }
@@ -55,12 +56,11 @@ test "bystanders and the family are drawn where they stand" {
   funeral = visit.world.funeral
 
   // Those in red show best against the island's lawn.
-  island = streets.all[streets.all.size - 1]
   var seen = 0
   for person in island.first_person..island.end_person {
     look = looks.of(person)
     if look.cloth.ground != palette.red or funeral.news.has_reached(person) { continue }
-    chest = visit.color_at(crowd.whereabouts(person, funeral.time()) - vec2(0, 1.2 * look.size))
+    chest = visit.color_at(crowd.whereabouts(person, funeral.time()) + up_to_chest * look.size)
     expect chest.r > 150
     seen += 1
   }
@@ -200,7 +200,7 @@ test "touching the widow's knot, and then the fish, tells their stories" {
     "Every thread leads back to her.",
   ]
 
-  visit.touch(visit.world.funeral.procession.coffin().at - vec2(0, 10))
+  visit.touch(fish_side(visit.world))
   visit.pass(250ms)
   expect visit.tab.texts(css("h2, .date")) == ["Ataa Nii Okaija", "1938 to 2026"]
   visit.tab.click("Close")
@@ -211,8 +211,8 @@ test "touching the widow's knot, and then the fish, tells their stories" {
 test "touching a bystander flies a thread to them, and marks them with a light" {
   set_time_limit(1200s)
   var visit = open(960, 720)
-  person = streets.all[streets.all.size - 1].first_person + 3
-  visit.touch(crowd.whereabouts(person, 0) - vec2(0, 1.2))
+  person = island.first_person + 3
+  visit.touch(chest_of(visit.world, person))
   visit.watch(1500ms)
   expect visit.tab.texts(css("h2, .story")) == [names.of(person), stories.of(person)]
   expect visit.tab.has_text(css(".who"), "from the island")
@@ -258,8 +258,7 @@ test "the afternoon goes on from where it was when a lost GPU comes back" {
 test "a street that has just been told waves white handkerchiefs" {
   set_time_limit(1200s)
   var visit = open(1280, 960)
-  island = streets.all[streets.all.size - 1]
-  visit.touch(crowd.whereabouts(island.first_person + 3, 0) - vec2(0, 1.2))
+  visit.touch(chest_of(visit.world, island.first_person + 3))
   visit.watch(4s)
   funeral = visit.world.funeral
   var handkerchiefs = List<Vec2>()
@@ -324,9 +323,9 @@ test "once every street has been told and has come, the page says so" {
 test "someone who sets out leaves no double behind, and trails a loose thread" {
   set_time_limit(1200s)
   var visit = open(1280, 720)
-  var person = streets.all[streets.all.size - 1].first_person
+  var person = island.first_person
   while looks.of(person).cloth.ground != palette.red { person += 1 }
-  visit.touch(crowd.whereabouts(person, 0) - vec2(0, 1.2))
+  visit.touch(chest_of(visit.world, person))
   visit.pass(250ms)
   visit.tab.click("Close")
   visit.watch(3s)
@@ -426,7 +425,7 @@ test "in windows of every shape, the panels fit, and cover neither each other no
     visit.pass(250ms)
     visit.tab.click(css("li b", text: "Naa Okaitso (1988)"))
   } else {
-    visit.touch(visit.world.funeral.procession.coffin().at - vec2(0, 10))
+    visit.touch(fish_side(visit.world))
   }
 
   visit.pass(250ms)

@@ -1,31 +1,12 @@
-import shading { vec2 }
 import test_tabs { css }
-import ./looking { Visit, open }
-import ./town/crowd
+import ./helpers/landmarks { a_pair, chest_of }
+import ./helpers/looking { Visit, open }
+import ./helpers/senyo { tell_senyo }
 import ./words/names
-import ./world
 
 with test_tabs
 
 fn leads(visit: Visit) -> List<Text> { visit.tab.texts(css(".leads button")) }
-
-// Opens Naa Okaitso's card, and has her tell Senyo Kpodo.
-pub fn tell_senyo(edit visit: Visit) {
-  visit.touch(visit.world.funeral.knots()[5])
-  visit.pass(250ms)
-  expect visit.tab.texts(css("article h2, .story, .date")) == [
-    "Naa Okaitso",
-    "She held a lamp on the beach all through the storm. He always said that he had steered by it.",
-    "1988, aged 13",
-  ]
-  expect leads(visit) == [
-    "Naa Dedei", "Tell Prosper Kotei", "Tell Lamptey Ablorh", "Tell Godfred Aryee",
-    "Tell Odarkor Ashong", "Tell Senyo Kpodo",
-  ]
-
-  visit.press("Tell Senyo Kpodo", :tell(5, 24_000))
-  visit.pass(250ms)
-}
 
 test "Naa Okaitso tells Senyo, and his tellers lead back to the widow" {
   set_time_limit(1200s)
@@ -65,8 +46,8 @@ test "Naa Okaitso tells Senyo, and his tellers lead back to the widow" {
 test "pressed twice while a friend's thread is flying, Tell waits for it to land" {
   set_time_limit(1200s)
   var visit = open(960, 720)
-  (friend, companion) = world.a_pair()
-  visit.touch(crowd.whereabouts(friend, 0) - vec2(0, 1.2))
+  (friend, companion) = a_pair()
+  visit.touch(chest_of(visit.world, friend))
   visit.pass(250ms)
   for _ in 0..2 {
     visit.press("Tell {names.of(companion)}", :tell(friend, companion))

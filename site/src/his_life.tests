@@ -1,7 +1,8 @@
 import shading { vec2 }
 import test_tabs { css, wait }
-import ./captions
-import ./looking { open }
+import ./helpers/landmarks { fish_side }
+import ./helpers/looking { open }
+import ./helpers/senyo { tell_senyo }
 import ./rules/lots
 import ./words/names
 
@@ -10,7 +11,7 @@ with test_tabs
 test "his life lists the memories that were opened, by year, until the page is reloaded" {
   set_time_limit(1200s)
   var visit = open(960, 600)
-  captions.tell_senyo(edit visit)
+  tell_senyo(edit visit)
   senyos_card = visit.tab.texts(css("article h2, article p, .leads button"))
   for (name, person) in [("Naa Okaitso", 5), ("Naa Dedei", 0)] {
     visit.press(name, :follow(person))
@@ -32,7 +33,7 @@ test "his life lists the memories that were opened, by year, until the page is r
   // The afternoon goes on, and the fish has no memory to add.
   tally = visit.tab.texts(css(".tally"))
   visit.pass(2s)
-  visit.touch(visit.world.funeral.procession.coffin().at - vec2(7, 11))
+  visit.touch(fish_side(visit.world) - vec2(7, 1))
   visit.pass(250ms)
   expect visit.tab.texts(css("article h2")) == ["Ataa Nii Okaija"]
   expect visit.tab.texts(css(".count, .begin, .life h3, .life b")) == listed

@@ -1,8 +1,6 @@
 import shading { vec2 }
-import ./looking
-import ./rules/lots
+import ./helpers/landmarks { a_pair, chest_of, fish_places, fish_side, marked_places }
 import ./rules/memories
-import ./town/crowd
 import ./town/harm
 import ./town/streets
 
@@ -22,7 +20,7 @@ fn touch_at(edit world: World, place: Vec2) { world.handle(:touch(world.camera.p
 test "touching a bystander tells them, and they keep their memory once they're a knot" {
   var world = opened()
   person = 9_001
-  touch_at(edit world, crowd.whereabouts(person, 0) - vec2(0, 1.2))
+  touch_at(edit world, chest_of(world, person))
   expect world.subject == :person(person) and world.status().on_their_way == 1
   first_told = world.status().card
 
@@ -96,7 +94,7 @@ fn are_in_clearing(world: World, places: [Vec2], margin: F32 = 0) -> Bool {
 fn is_in_clearing(world: World, person: Person) -> Bool {
   mourner = world.funeral.mourner_with_thread(person) else return false
   ends = [mourner.pose(world.funeral.procession).at, mourner.knot(world.funeral.procession)]
-  ring = looking.marked_places(world, person) else return false
+  ring = marked_places(world, person) else return false
   are_in_clearing(world, ends, margin: 8) and are_in_clearing(world, ring)
 }
 
@@ -122,7 +120,7 @@ test "whatever the picture is sent to show is in the clearing in 3 seconds, wher
 
     world.handle(if round % 2 == 0 { Request.frame(:fish) } else { :open_link(:fisherman) })
     run_for(edit world, 3)
-    expect are_in_clearing(world, looking.fish_places(world))
+    expect are_in_clearing(world, fish_places(world))
 
     // Whoever's knot flies highest needs the most room.
     procession = world.funeral.procession
@@ -160,7 +158,7 @@ test "following ends when the picture is moved or the card goes" {
   touch_at(edit world, world.funeral.knots()[5])
   expect world.camera.shot == :follow(5)
 
-  fish = world.camera.pixel_of(world.funeral.procession.coffin().at - vec2(0, 10))
+  fish = world.camera.pixel_of(fish_side(world))
   world.handle(
     each(
       Request.drag(vec2(0, 0), vec2(9, 0), 1),
@@ -199,17 +197,10 @@ test "after following someone at the edge of town, the picture eases back inside
   expect world.camera.place_under(vec2(0, 800)).y < camera.town_bottom_right.y + 0.01
 }
 
-// A friend on the island, and their companion.
-pub fn a_pair() -> (Person, Person) {
-  var friend = streets.all[streets.all.size - 1].first_person
-  while lots.companion(friend) is none { friend += 1 }
-  (friend, lots.companion(friend) else panic("they have one"))
-}
-
 test "a companion's card doesn't open if the viewer has moved on by the time they're told" {
   var world = opened()
   (friend, companion) = a_pair()
-  touch_at(edit world, crowd.whereabouts(friend, 0) - vec2(0, 1.2))
+  touch_at(edit world, chest_of(world, friend))
   expect world.subject == :person(friend)
   world.handle(:tell(friend, companion))
   world.handle(each(Request.look_away, Request.follow(0), Request.hear_memory))
@@ -244,7 +235,7 @@ test "a link to the fisherman leaves whoever was followed, for the fish" {
   world.handle(:open_link(:fisherman))
   expect world.card()?.name == "Ataa Nii Okaija" and world.album.opened == [6_505]
   run_for(edit world, 3)
-  fish = world.camera.pixel_of(world.funeral.procession.coffin().at - vec2(0, 10))
+  fish = world.camera.pixel_of(fish_side(world))
   expect (fish - vec2(600, 400)).length() < 100
 }
 

@@ -2,11 +2,11 @@
 // page's, to know where in the picture a thing should be.
 import shading { Vec2, vec2 }
 import test_tabs { BoundingBox, BrowserTab, TestColor, css, open_blank_tab, wait }
-import ./camera { Clearing }
-import ./links
-import ./picture/coffin
-import ./rules/people { Person }
-import ./world { Request, World }
+import ../camera { Clearing }
+import ../links
+import ../rules/people { Person }
+import ../world { Request, World }
+import ./landmarks { marked_places }
 
 pub data Visit { tab: BrowserTab, world: World }
 
@@ -106,23 +106,8 @@ pub fn Visit.is_clear(self, places: [Vec2]) -> Bool {
   })
 }
 
-// Someone's feet, their knot, and the four sides of the ring round it when that's widest.
-pub fn marked_places(world: World, person: Person) -> List<Vec2>? {
-  mourner = try world.funeral.mourner_with_thread(person)
-  knot = mourner.knot(world.funeral.procession)
-  radius = (0.16 + world.camera.meters_per_pixel() * 1.6) * 7.1
-  ring = [vec2(radius, 0), vec2(-radius, 0), vec2(0, radius), vec2(0, -radius)].map(at => knot + at)
-  ring + [knot, mourner.pose(world.funeral.procession).at]
-}
-
 pub fn Visit.is_in_view(self, person: Person) -> Bool {
   @is_clear(marked_places(@world, person) else return false)
-}
-
-// Places all over the fish, its bier and its bearers.
-pub fn fish_places(world: World) -> List<Vec2> {
-  bier = coffin.pose(world.funeral.procession)
-  coffin.painted_points(bier, world.funeral.traffic.road.now, world.view())
 }
 
 // Whether the middle of the focused control is in the window, and not scrolled out of its panel.
