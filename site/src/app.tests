@@ -1,7 +1,8 @@
 import shading { Vec2, vec2 }
 import test_tabs { BoundingBox, css, open_tab, wait }
+import ./helpers/browsing { next_frame, open_page }
 import ./helpers/landmarks { chest_of, fish_side, island, up_to_chest }
-import ./helpers/looking { open }
+import ./helpers/looking { entry, open }
 import ./picture/coffin
 import ./picture/figure { Figure }
 import ./picture/houses
@@ -53,7 +54,7 @@ test "bystanders and the family are drawn where they stand" {
   set_time_limit(1200s)
   var visit = open(1280, 640)
   visit.watch(18s)
-  funeral = visit.world.funeral
+  funeral = visit.twin.funeral
 
   // Those in red show best against the island's lawn.
   var seen = 0
@@ -74,7 +75,7 @@ test "taxis and minibuses are drawn where they drive, in their own colors" {
   set_time_limit(1200s)
   var visit = open(960, 720)
   visit.watch(3s)
-  cars = visit.world.funeral.traffic.vehicles.map(vehicles.car)
+  cars = visit.twin.funeral.traffic.vehicles.map(vehicles.car)
     .filter(car => car.pose.at.length() < 74 and car.color == palette.green)
   expect cars.any(car => car.is_taxi) and cars.any(car => not car.is_taxi)
   for car in cars {
@@ -92,7 +93,7 @@ test "the red fish rides level on a golden pole, above six bearers in white" {
   set_time_limit(1200s)
   var visit = open(960, 720)
   visit.watch(12s)
-  bier = coffin.pose(visit.world.funeral.procession)
+  bier = coffin.pose(visit.twin.funeral.procession)
   fish = bier.at - vec2(0, coffin.fish_height)
   expect visit.shows(:red, fish - vec2(2, 1), 0.3) and visit.shows(:white, fish + vec2(0, 3.6), 0.2)
   for along in [F32(-7), 7] {
@@ -108,10 +109,10 @@ test "the red fish rides level on a golden pole, above six bearers in white" {
 test "heading north, and then south, it's still a fish on six bearers, who walk on the ground" {
   set_time_limit(1200s)
   var visit = open()
-  visit.press("Fish", :frame(:fish))
+  visit.click("Fish")
   for (time, heading) in [(64s, F32(-1)), (44s, F32(1))] {
     visit.watch(time)
-    procession = visit.world.funeral.procession
+    procession = visit.twin.funeral.procession
     expect procession.coffin().heading.y.is_near(heading, 0.001)
     bier = coffin.pose(procession)
     fish = bier.at - vec2(0, coffin.fish_height)
@@ -131,7 +132,7 @@ test "after a minute and a half, a golden net trails behind the fish" {
   set_time_limit(1200s)
   var visit = open(1000, 1000)
   visit.watch(90s)
-  funeral = visit.world.funeral
+  funeral = visit.twin.funeral
   knot_at = funeral.knots()
   var seen = 0
   for turn, mourner in funeral.mourners {
@@ -175,11 +176,7 @@ test "houses, trees and umbrellas stand on their plots" {
 test "dragging west comes to the bay and its canoes" {
   set_time_limit(1200s)
   var visit = open(960, 720)
-  visit.tab.point_at(css("canvas"), 20.0, 400.0)
-  visit.tab.pointer_down()
-  visit.tab.point_at(css("canvas"), 900.0, 400.0)
-  visit.tab.pointer_up()
-  visit.world.handle(:drag(vec2(20, 400), vec2(900, 400), 1))
+  visit.drag(vec2(20, 400), vec2(900, 400))
   visit.watch(500ms)
   expect visit.hue_at(vec2(-397, 0)) == :blue and visit.hue_at(vec2(-340, 0)) == :sandy
   canoes = props.arrange([]).filter(prop => prop.kind == :canoe and visit.can_see(prop.at))
@@ -190,8 +187,8 @@ test "touching the widow's knot, and then the fish, tells their stories" {
   set_time_limit(1200s)
   var visit = open(960, 720)
   expect visit.tab.texts(css(".tally")) == ["32 in the net, 0 on their way"]
-  visit.touch(visit.world.funeral.knots()[0])
-  visit.pass(250ms)
+  visit.touch(visit.twin.funeral.knots()[0])
+  visit.next_frame()
   expect visit.tab.texts(css("article h2, article p")) == [
     "Naa Dedei",
     "84, his widow",
@@ -200,11 +197,11 @@ test "touching the widow's knot, and then the fish, tells their stories" {
     "Every thread leads back to her.",
   ]
 
-  visit.touch(fish_side(visit.world))
-  visit.pass(250ms)
+  visit.touch(fish_side(visit.twin))
+  visit.next_frame()
   expect visit.tab.texts(css("h2, .date")) == ["Ataa Nii Okaija", "1938 to 2026"]
-  visit.tab.click("Close")
-  visit.pass(250ms)
+  visit.click("Close")
+  visit.next_frame()
   expect visit.tab.count(css("article")) == 0 and visit.tab.count(css(".hint")) == 1
 }
 
@@ -212,12 +209,12 @@ test "touching a bystander flies a thread to them, and marks them with a light" 
   set_time_limit(1200s)
   var visit = open(960, 720)
   person = island.first_person + 3
-  visit.touch(chest_of(visit.world, person))
+  visit.touch(chest_of(visit.twin, person))
   visit.watch(1500ms)
   expect visit.tab.texts(css("h2, .story")) == [names.of(person), stories.of(person)]
   expect visit.tab.has_text(css(".who"), "from the island")
 
-  funeral = visit.world.funeral
+  funeral = visit.twin.funeral
   (knots, teller_turn) = (funeral.knots(), funeral.news.hearings[32].teller_turn)
   expect visit.tab.has_text(
     css(".thread"),
@@ -230,27 +227,30 @@ test "touching a bystander flies a thread to them, and marks them with a light" 
 
 test "the buttons give a memory, tell a far street and follow the fish" {
   set_time_limit(1200s)
-  var visit = open()
-  visit.tab.click("Tell a far street")
-  visit.pass(250ms)
-  expect visit.tab.texts(css(".tally")) == ["32 in the net, 1 on their way"]
-  expect visit.tab.has_text(css(".who"), "Lane")
-  visit.tab.click("A memory")
-  visit.tab.click("Fish")
-  visit.pass(250ms)
-  expect visit.tab.has_text(css(".who"), ", his ") or visit.tab.has_text(css(".who"), "Brass Band")
-  expect visit.tab.attribute("Fish", "aria-pressed") == "true"
+  tab = open_page()
+  tab.click("Tell a far street")
+  next_frame()
+  expect tab.texts(css(".tally")) == ["32 in the net, 1 on their way"]
+  expect tab.has_text(css(".who"), "Lane")
+  tab.click("A memory")
+  tab.click("Fish")
+  next_frame()
+  expect tab.has_text(css(".who"), ", his ") or tab.has_text(css(".who"), "Brass Band")
+  expect tab.attribute("Fish", "aria-pressed") == "true"
 }
 
 test "the afternoon goes on from where it was when a lost GPU comes back" {
   set_time_limit(1200s)
   var visit = open()
   visit.pass(10s)
-  (tally, knots_before) = (visit.tab.texts(css(".tally")), visit.world.status().knots)
+  (tally, knots_before) = (visit.tab.texts(css(".tally")), visit.twin.status().knots)
+
+  // The page looks for a GPU again after 2 seconds, and the twin sits those out too.
   visit.tab.lose_gpu(1s)
   wait(1500ms)
   expect visit.tab.texts(css(".tally")) == tally
-  visit.watch(1500ms)
+  wait(500ms)
+  visit.watch(1s)
   expect visit.tab.texts(css(".tally b"))[0].to_int() is some(knots) and knots > knots_before > 32
   expect visit.shows(:green, vec2(-36, -12), 1)
 }
@@ -258,9 +258,9 @@ test "the afternoon goes on from where it was when a lost GPU comes back" {
 test "a street that has just been told waves white handkerchiefs" {
   set_time_limit(1200s)
   var visit = open(1280, 960)
-  visit.touch(chest_of(visit.world, island.first_person + 3))
+  visit.touch(chest_of(visit.twin, island.first_person + 3))
   visit.watch(4s)
-  funeral = visit.world.funeral
+  funeral = visit.twin.funeral
   var handkerchiefs = List<Vec2>()
   for person in island.first_person..island.end_person {
     pose = crowd.bystander(person).pose(funeral.time())
@@ -275,21 +275,20 @@ test "on a phone, whoever is told in a far street is seen, with the street wavin
   set_time_limit(1200s)
   var visit = open(390, 664, has_touch_screen: true)
   for _ in 0..5 {
-    visit.tab.tap("Tell a far street")
-    visit.world.handle(:tell_far_street)
+    visit.tap("Tell a far street")
     visit.pass(2500ms)
   }
 
   visit.watch(500ms)
   expect visit.tab.texts(css("h2, .who")) == ["Bright Ocansey", "46, from Sea Breeze Lane"]
-  some(:person(told)) = visit.world.subject else panic("his card is open")
+  some(:person(told)) = visit.twin.subject else panic("his card is open")
   expect visit.is_in_view(told) and visit.marks(told)
 
-  funeral = visit.world.funeral
+  funeral = visit.twin.funeral
   street = streets.all[streets.street_of(told)]
   waving = List
     .filled_by(street.end_person - street.first_person, k => street.first_person + k)
-    .map(person => throng.figure_of(funeral, person, visit.world.view()))
+    .map(person => throng.figure_of(funeral, person, visit.twin.view()))
     .filter(figure => figure.wave == 1 and (figure.at - funeral.spot_of(told)).length() < 12)
   handkerchiefs = waving.map(figure => figure.hand() - vec2(0, 0.26))
   expect handkerchiefs.size > 20 and visit.is_clear(handkerchiefs)
@@ -298,26 +297,25 @@ test "on a phone, whoever is told in a far street is seen, with the street wavin
 
 test "the band is silent until it's asked, and then plays without an error" {
   set_time_limit(1200s)
-  var visit = open()
-  expect visit.tab.attribute("Band", "aria-pressed") == "false"
-  visit.tab.click("Band")
-  visit.pass(5s)
-  expect visit.tab.attribute("Band", "aria-pressed") == "true"
-  expect visit.tab.browser_messages() == []
+  tab = open_page()
+  expect tab.attribute("Band", "aria-pressed") == "false"
+  tab.click("Band")
+  wait(5s)
+  expect tab.attribute("Band", "aria-pressed") == "true"
+  expect tab.browser_messages() == []
 }
 
 test "once every street has been told and has come, the page says so" {
   set_time_limit(1200s)
-  var visit = open(390, 800)
-  for _ in streets.all { visit.tab.click("Tell a far street") }
+  tab = open_page(390, 800)
+  for _ in streets.all { tab.click("Tell a far street") }
 
   // By now they're all across the ring, but many are waiting for their places to come round.
   wait(140s)
-  expect visit.tab.count(css("header .thread")) == 0
+  expect tab.count(css("header .thread")) == 0
   wait(134s)
-  expect visit.tab.texts(css("header .thread"))
-    == ["All who knew him are here. It’s his finest catch."]
-  expect not visit.tab.overflows_horizontally(css("nav"))
+  expect tab.texts(css("header .thread")) == ["All who knew him are here. It’s his finest catch."]
+  expect not tab.overflows_horizontally(css("nav"))
 }
 
 test "someone who sets out leaves no double behind, and trails a loose thread" {
@@ -325,50 +323,46 @@ test "someone who sets out leaves no double behind, and trails a loose thread" {
   var visit = open(1280, 720)
   var person = island.first_person
   while looks.of(person).cloth.ground != palette.red { person += 1 }
-  visit.touch(chest_of(visit.world, person))
-  visit.pass(250ms)
-  visit.tab.click("Close")
+  visit.touch(chest_of(visit.twin, person))
+  visit.next_frame()
+  visit.click("Close")
   visit.watch(3s)
 
-  funeral = visit.world.funeral
+  funeral = visit.twin.funeral
   expect visit.color_at(crowd.whereabouts(person, funeral.time()) - vec2(0, 1.1)).r < 100
   thread = net.loose_threads(funeral, funeral.knots())[0]
   expect visit.color_at(thread.point(0.7, funeral.time())).r > 150
 }
 
-test "his life can be read with the keyboard alone" {
+test "his obituary can be opened with the keyboard alone" {
   set_time_limit(1200s)
-  var visit = open()
-  visit.tab.press_in("Fish", "enter")
-  visit.pass(3s)
-  expect not visit.tab.is_visible(css(".sight"))
-  visit.tab.press("shift+tab")
-  expect visit.tab.is_focused(css("canvas")) and visit.tab.is_visible(css(".sight"))
-  visit.tab.press("enter")
-  visit.pass(250ms)
-  expect visit.tab.texts(css("h2")) == ["Ataa Nii Okaija"]
+  tab = open_page()
+  tab.press_in("Fish", "enter")
+  wait(3s)
+  expect not tab.is_visible(css(".sight"))
+  tab.press("shift+tab")
+  expect tab.is_focused(css("canvas")) and tab.is_visible(css(".sight"))
+  tab.press("enter")
+  next_frame()
+  expect tab.texts(css("h2")) == ["Ataa Nii Okaija"]
 }
 
 test "wherever the arrows lead, Enter or Space does what a touch in the middle would" {
   set_time_limit(1200s)
   var visit = open(), found = Set<Text>()
-  visit.tab.focus(css("canvas"))
-  left = ("left", vec2(F32(64), 0))
-  up = ("up", vec2(F32(0), 48))
+  visit.focus(css("canvas"))
 
   // The way leads over the road, the bearers and the band's knots, and into the crowd.
-  for k, (arrow, shift) in [left, left, left, left, up, up, up, up] {
-    visit.tab.press(arrow)
-    visit.tab.press(if k % 2 == 0 { "enter" } else { "space" })
-    visit.world.handle(:drag(Vec2.zero(), shift, 1))
-    visit.world.handle(:touch(vec2(320, 240)))
-    visit.pass(250ms)
-    name = visit.world.status().card?.name else ""
+  for k, arrow in ["left", "left", "left", "left", "up", "up", "up", "up"] {
+    visit.press(arrow)
+    visit.press(if k % 2 == 0 { "enter" } else { "space" })
+    visit.next_frame()
+    name = visit.twin.status().card?.name else ""
     expect visit.tab.texts(css("h2")).join("") == name
-    found.add(match visit.world.subject {
+    found.add(match visit.twin.subject {
       none => "nothing"
       some(:fisherman) => "the fish"
-      some(:person(person)) => if visit.world.funeral.is_in_net(person) {
+      some(:person(person)) => if visit.twin.funeral.is_in_net(person) {
         "a knot"
       } else {
         "a bystander"
@@ -381,7 +375,7 @@ test "wherever the arrows lead, Enter or Space does what a touch in the middle w
 
 test "the band can be stopped while the GPU is away" {
   set_time_limit(1200s)
-  tab = open().tab
+  tab = open_page()
   tab.click("Band")
   tab.lose_gpu(20s)
   wait(5s)
@@ -391,26 +385,26 @@ test "the band can be stopped while the GPU is away" {
 
 test "however long the GPU is away, the page keeps all its words and buttons" {
   set_time_limit(1200s)
-  var visit = open()
-  visit.tab.click("A memory")
-  visit.pass(250ms)
-  before = visit.tab.texts(css("header, article, button"))
+  tab = open_page()
+  tab.click("A memory")
+  next_frame()
+  before = tab.texts(css("header, article, button"))
   seconds = each(1, 3, 30)
-  visit.tab.lose_gpu(1s * seconds)
+  tab.lose_gpu(1s * seconds)
   for _ in 0..seconds {
     wait(1s)
-    expect visit.tab.texts(css("header, article, button")) == before
-    expect not visit.tab.is_visible("This page needs a browser with WebGPU.")
+    expect tab.texts(css("header, article, button")) == before
+    expect not tab.is_visible("This page needs a browser with WebGPU.")
   }
 }
 
 test "on a phone that's held sideways, a card leaves the middle of the picture in view" {
   set_time_limit(1200s)
-  var visit = open(667, 320)
-  visit.tab.click("A memory")
-  visit.pass(250ms)
+  tab = open_page(667, 320)
+  tab.click("A memory")
+  next_frame()
   middle = BoundingBox { x: 313.0, y: 140.0, width: 40.0, height: 40.0 }
-  expect not visit.tab.bounding_box(css("article")).overlaps(middle)
+  expect not tab.bounding_box(css("article")).overlaps(middle)
 }
 
 test "in windows of every shape, the panels fit, and cover neither each other nor the middle" {
@@ -420,21 +414,21 @@ test "in windows of every shape, the panels fit, and cover neither each other no
   // His own card has the most words, and Naa Okaitso's the most buttons.
   has_list = each(false, true)
   if has_list {
-    visit.tab.click("His life")
-    for _ in 0..32 { visit.tab.click("A memory") }
-    visit.pass(250ms)
-    visit.tab.click(css("li b", text: "Naa Okaitso (1988)"))
+    visit.click("His life")
+    for _ in 0..32 { visit.click("A memory") }
+    visit.next_frame()
+    visit.click(entry("Naa Okaitso (1988)"))
   } else {
-    visit.touch(fish_side(visit.world))
+    visit.touch(fish_side(visit.twin))
   }
 
-  visit.pass(250ms)
+  visit.next_frame()
   windows = [
     (360, 640), (390, 800), (768, 1024), (568, 300), (667, 320), (844, 340), (700, 520), (800, 600),
     (1280, 720),
   ]
   for (width, height) in windows {
-    visit.tab.resize(width, height)
+    visit.resize(width, height)
     panels = visit.tab.bounding_boxes(css("header, .life, article, nav, .zoom button"))
     clear = visit.tab.bounding_box(css(".clearing"))
     expect clear.width >= 100.0 and clear.height >= 100.0

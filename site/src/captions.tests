@@ -1,4 +1,5 @@
-import test_tabs { css }
+import test_tabs { BrowserTab, css }
+import ./helpers/browsing { next_frame, open_page }
 import ./helpers/landmarks { a_pair, chest_of }
 import ./helpers/looking { Visit, open }
 import ./helpers/senyo { tell_senyo }
@@ -29,17 +30,17 @@ test "Naa Okaitso tells Senyo, and his tellers lead back to the widow" {
   visit.watch(3s)
   expect visit.is_in_view(24_000) and visit.marks(24_000)
 
-  visit.tab.click("Naa Okaitso")
-  visit.pass(250ms)
+  visit.click("Naa Okaitso")
+  visit.next_frame()
   expect leads(visit).last() == "Senyo Kpodo"
-  visit.tab.click("Senyo Kpodo")
-  visit.pass(250ms)
+  visit.click("Senyo Kpodo")
+  visit.next_frame()
   expect visit.tab.texts(css(".thread")) == ["Told by Naa Okaitso, 2 threads from his widow."]
-  visit.tab.click("Naa Okaitso")
-  visit.pass(250ms)
+  visit.click("Naa Okaitso")
+  visit.next_frame()
   expect visit.tab.texts(css(".thread")) == ["Told by Naa Dedei herself."]
-  visit.tab.click("Naa Dedei")
-  visit.pass(250ms)
+  visit.click("Naa Dedei")
+  visit.next_frame()
   expect visit.tab.texts(css("article h2")) == ["Naa Dedei"] and leads(visit).is_empty()
 }
 
@@ -47,19 +48,17 @@ test "pressed twice while a friend's thread is flying, Tell waits for it to land
   set_time_limit(1200s)
   var visit = open(960, 720)
   (friend, companion) = a_pair()
-  visit.touch(chest_of(visit.world, friend))
-  visit.pass(250ms)
-  for _ in 0..2 {
-    visit.press("Tell {names.of(companion)}", :tell(friend, companion))
-  }
+  visit.touch(chest_of(visit.twin, friend))
+  visit.next_frame()
+  for _ in 0..2 { visit.click("Tell {names.of(companion)}") }
 
-  visit.pass(250ms)
+  visit.next_frame()
   expect visit.tab.texts(css("article h2")) == [names.of(friend)]
-  expect not visit.world.funeral.news.has_reached(companion)
-  visit.tab.click("His life")
+  expect not visit.twin.funeral.news.has_reached(companion)
+  visit.click("His life")
   expect visit.tab.count(css(".life li")) == 1
 
-  visit.pass(250ms)
+  visit.next_frame()
   expect visit.tab.texts(css("article h2")) == [names.of(companion)]
   expect visit.tab.has_text(css(".thread"), "Told by {names.of(friend)},")
   expect leads(visit) == [names.of(friend)] and visit.tab.count(css(".life li")) == 2
@@ -73,43 +72,44 @@ test "the keyboard goes on from one card into the next" {
   var visit = open()
   tell_senyo(edit visit)
   for teller in ["Naa Okaitso", "Naa Dedei"] {
-    visit.tab.press("tab")
+    visit.press("tab")
     expect visit.tab.is_focused("Close")
-    visit.tab.press("tab")
+    visit.press("tab")
     expect visit.tab.is_focused("Copy link")
-    visit.tab.press("tab")
-    visit.tab.press("enter")
-    visit.pass(250ms)
+    visit.press("tab")
+    visit.press("enter")
+    visit.next_frame()
     expect visit.tab.texts(css("article h2")) == [teller]
   }
 }
 
 // ## Copy link
 
-fn notice(visit: Visit) -> Text { visit.tab.texts(css("article [role=status]")).join("") }
+fn notice(tab: BrowserTab) -> Text { tab.texts(css("article [role=status]")).join("") }
 
 test "Copy link copies the whole address, and only that card says so" {
   set_time_limit(1200s)
   var visit = open(960, 720, address: "/?from=home")
-  visit.touch(visit.world.funeral.knots()[5])
-  visit.pass(250ms)
-  expect notice(visit) == "" and visit.tab.copied() is none
-  visit.tab.click("Copy link")
+  visit.touch(visit.twin.funeral.knots()[5])
+  visit.next_frame()
+  expect notice(visit.tab) == "" and visit.tab.copied() is none
+  visit.click("Copy link")
   expect visit.tab.copied() == "https://page.test/?from=home#person=5"
-  expect notice(visit) == "Link copied"
+  expect notice(visit.tab) == "Link copied"
 
-  visit.tab.click("Naa Dedei")
-  visit.pass(250ms)
-  expect visit.tab.texts(css("article h2")) == ["Naa Dedei"] and notice(visit) == ""
-  visit.tab.click("Copy link")
+  visit.click("Naa Dedei")
+  visit.next_frame()
+  expect visit.tab.texts(css("article h2")) == ["Naa Dedei"] and notice(visit.tab) == ""
+  visit.click("Copy link")
   expect visit.tab.copied() == "https://page.test/?from=home#person=0"
 
   visit.paste("/?from=home#fisherman")
-  visit.pass(250ms)
-  expect notice(visit) == ""
-  visit.tab.press_in("Copy link", "space")
+  visit.next_frame()
+  expect notice(visit.tab) == ""
+  visit.focus("Copy link")
+  visit.press("space")
   expect visit.tab.copied() == "https://page.test/?from=home#fisherman"
-  expect notice(visit) == "Link copied"
+  expect notice(visit.tab) == "Link copied"
 }
 
 type RefusingCopier {}
@@ -121,11 +121,11 @@ RefusingCopier is Copier {
 test "if the browser won't copy, the card says to use the address bar"
     with Copier = RefusingCopier {} {
   set_time_limit(1200s)
-  var visit = open(address: "/#person=5")
-  visit.pass(250ms)
-  visit.tab.click("Copy link")
-  expect notice(visit) == "Copy the address bar instead." and visit.tab.copied() is none
-  expect visit.tab.address() == "/#person=5"
+  tab = open_page(address: "/#person=5")
+  next_frame()
+  tab.click("Copy link")
+  expect notice(tab) == "Copy the address bar instead." and tab.copied() is none
+  expect tab.address() == "/#person=5"
 }
 
 test "on a phone, a link's card hides nobody, and a finger and the keyboard reach its buttons" {
@@ -138,33 +138,32 @@ test "on a phone, a link's card hides nobody, and a finger and the keyboard reac
   // The button shows without scrolling.
   (card, button) = (visit.tab.bounding_box(css("article")), visit.tab.bounding_box("Copy link"))
   expect button.y + button.height < card.y + card.height and button.height >= 32.0
-  visit.tab.tap("Copy link")
+  visit.tap("Copy link")
   visit.pass(750ms)
-  expect visit.tab.copied() == "https://page.test/#person=5" and notice(visit) == "Link copied"
+  expect visit.tab.copied() == "https://page.test/#person=5" and notice(visit.tab) == "Link copied"
   expect visit.is_in_view(5) and not visit.tab.overflows_horizontally(css("article"))
 
   visit.tab.set_clipboard("")
-  visit.tab.focus(css("canvas"))
+  visit.focus(css("canvas"))
   others = leads(visit)
   expect others.size == 6
   for label in ["Close", "Copy link"].map(label => "{label}") + others {
-    visit.tab.press("tab")
+    visit.press("tab")
     expect visit.tab.is_focused(label) and visit.is_focus_showing()
-    if label == "Copy link" { visit.tab.press("enter") }
+    if label == "Copy link" { visit.press("enter") }
   }
 
   expect visit.tab.copied() == "https://page.test/#person=5"
 
-  // A tap fails if anything covers its target, and is taken for a double tap if it comes too soon.
   for label in others {
-    visit.tab.tap(label)
+    visit.tap(label)
     visit.pass(750ms)
     expect visit.tab.texts(css("article h2")) == [label.replace("Tell ", "")]
     visit.paste("/#person=5")
-    visit.pass(250ms)
+    visit.next_frame()
   }
 
-  visit.tab.tap("Close")
-  visit.pass(250ms)
+  visit.tap("Close")
+  visit.next_frame()
   expect visit.tab.count(css("article")) == 0
 }

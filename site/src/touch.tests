@@ -24,7 +24,7 @@ test "touching someone's face tells them, and not the person behind" {
   expect found_at(zoomed_in(0), face) == :person(9_003)
 }
 
-test "any painted part of the fish or its bearers gives his life, whichever way it faces" {
+test "any painted part of the fish or its bearers gives his obituary, whichever way it faces" {
   set_time_limit(120s)
   viewed = zoomed_in(each(0, 21, 60, 80))
   funeral = viewed.funeral

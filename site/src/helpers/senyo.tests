@@ -4,8 +4,8 @@ import ./looking { Visit }
 
 // Opens Naa Okaitso's card, and has her tell Senyo Kpodo.
 pub fn tell_senyo(edit visit: Visit) {
-  visit.touch(visit.world.funeral.knots()[5])
-  visit.pass(250ms)
+  visit.touch(visit.twin.funeral.knots()[5])
+  visit.next_frame()
   expect visit.tab.texts(css("article h2, .story, .date")) == [
     "Naa Okaitso",
     "She held a lamp on the beach all through the storm. He always said that he had steered by it.",
@@ -16,6 +16,6 @@ pub fn tell_senyo(edit visit: Visit) {
     "Tell Odarkor Ashong", "Tell Senyo Kpodo",
   ]
 
-  visit.press("Tell Senyo Kpodo", :tell(5, 24_000))
-  visit.pass(250ms)
+  visit.click("Tell Senyo Kpodo")
+  visit.next_frame()
 }
