@@ -22,7 +22,7 @@ fn people_told(tab: BrowserTab) -> Int {
 }
 
 test "the address follows the card, and adds no step for Back" {
-  set_time_limit(1200s)
+  set_time_limit(3m)
   var visit = open(960, 720, address: "/?before")
   visit.load("/?from=a%20friend")
   visit.touch(visit.twin.funeral.knots()[5])
@@ -39,7 +39,7 @@ test "the address follows the card, and adds no step for Back" {
 }
 
 test "a link opens Naa Okaitso's card and follows her, and a reload keeps only the open card" {
-  set_time_limit(1200s)
+  set_time_limit(10m)
   var visit = open(960, 600, address: "/#person=5")
   visit.watch(3s)
   expect visit.tab.texts(css("article h2, .story, .date, article .thread")) == [
@@ -69,7 +69,7 @@ test "a link opens Naa Okaitso's card and follows her, and a reload keeps only t
 }
 
 test "a link to the fisherman opens his obituary, and follows the fish" {
-  set_time_limit(1200s)
+  set_time_limit(10m)
   var visit = open(960, 600, address: "/#fisherman")
   visit.watch(3s)
   expect card(visit.tab) == ["Ataa Nii Okaija", "fisherman, of Jamestown", "1938 to 2026"]
@@ -79,7 +79,7 @@ test "a link to the fisherman opens his obituary, and follows the fish" {
 }
 
 test "on a phone, no panel hides the fish or its bearers for a lap, or for another with his life" {
-  set_time_limit(1200s)
+  set_time_limit(10m)
   (width, height) = each((800, 390), (667, 320), (390, 664))
   var visit = open(width, height, has_touch_screen: true, address: "/#fisherman")
   visit.pass(3s)
@@ -104,7 +104,7 @@ test "on a phone, no panel hides the fish or its bearers for a lap, or for anoth
 }
 
 test "a link to someone far away who hasn't heard tells them, and marks them" {
-  set_time_limit(1200s)
+  set_time_limit(10m)
   var visit = open(960, 600, address: "/#person=24000")
   visit.watch(3s)
   expect card(visit.tab) == ["Senyo Kpodo", "70, from Carpenters' Lane", "1988, aged 31"]
@@ -112,7 +112,7 @@ test "a link to someone far away who hasn't heard tells them, and marks them" {
 }
 
 test "a pasted link keeps the afternoon, the teller and his life" {
-  set_time_limit(1200s)
+  set_time_limit(3m)
   var visit = open(960, 600)
   tell_senyo(edit visit)
   expect visit.tab.address() == "/#person=24000"
@@ -128,7 +128,7 @@ test "a pasted link keeps the afternoon, the teller and his life" {
 }
 
 test "once everyone has come, links tell two namesakes apart, and add nobody" {
-  set_time_limit(1200s)
+  set_time_limit(10m)
   tab = open_page()
   wait(640s)
   expect tab.texts(css(".tally")) == ["2,279 in the net, 0 on their way"]
@@ -142,7 +142,7 @@ test "once everyone has come, links tell two namesakes apart, and add nobody" {
 }
 
 test "on the smallest phone, once everyone has come, the title doesn't hide a link's person" {
-  set_time_limit(1200s)
+  set_time_limit(10m)
   var visit = open(320, 454, has_touch_screen: true)
   visit.pass(640s)
   expect visit.tab.has_text(css("header"), "All who knew him are here")
@@ -152,7 +152,6 @@ test "on the smallest phone, once everyone has come, the title doesn't hide a li
 }
 
 test "pasting the link of the open card goes back to following them" {
-  set_time_limit(1200s)
   tab = open_page(address: "/#fisherman")
   next_frame()
   tab.click("Roundabout")
@@ -164,7 +163,7 @@ test "pasting the link of the open card goes back to following them" {
 }
 
 test "a new page ignores any other ending" {
-  set_time_limit(1200s)
+  set_time_limit(3m)
   for ending in links.bad_endings {
     var visit = open(address: "/{ending}")
     visit.pass(1s)
@@ -177,7 +176,6 @@ test "a new page ignores any other ending" {
 }
 
 test "a running page ignores any other ending, and its address goes back to match" {
-  set_time_limit(1200s)
   tab = open_page(address: "/#person=5")
   next_frame()
   tab.click("Roundabout")
@@ -192,7 +190,6 @@ test "a running page ignores any other ending, and its address goes back to matc
 }
 
 test "a link waits in the address while the GPU is away" {
-  set_time_limit(1200s)
   tab = open_page(address: "/#person=5")
   next_frame()
   tab.lose_gpu(3s)

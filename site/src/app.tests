@@ -11,7 +11,6 @@ import ./words/stories
 with test_tabs
 
 test "touching the widow's knot, and then the fish, tells their stories" {
-  set_time_limit(1200s)
   var visit = open(960, 720)
   expect visit.tab.texts(css(".tally")) == ["32 in the net, 0 on their way"]
   visit.touch(visit.twin.funeral.knots()[0])
@@ -33,7 +32,7 @@ test "touching the widow's knot, and then the fish, tells their stories" {
 }
 
 test "touching a bystander flies a thread to them, and marks them with a light" {
-  set_time_limit(1200s)
+  set_time_limit(10m)
   var visit = open(960, 720)
   person = island.first_person + 3
   visit.touch(chest_of(visit.twin, person))
@@ -53,7 +52,7 @@ test "touching a bystander flies a thread to them, and marks them with a light" 
 }
 
 test "once every street has been told and has come, the page says so" {
-  set_time_limit(1200s)
+  set_time_limit(10m)
   tab = open_page(390, 800)
   for _ in streets.all { tab.click("Tell a far street") }
 

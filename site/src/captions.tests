@@ -10,7 +10,7 @@ with test_tabs
 fn leads(visit: Visit) -> List<Text> { visit.tab.texts(css(".leads button")) }
 
 test "Naa Okaitso tells Senyo, and his tellers lead back to the widow" {
-  set_time_limit(1200s)
+  set_time_limit(10m)
   var visit = open(960, 600)
   tell_senyo(edit visit)
   expect visit.tab.texts(css("article h2, article p")) == [
@@ -45,7 +45,7 @@ test "Naa Okaitso tells Senyo, and his tellers lead back to the widow" {
 }
 
 test "pressed twice while a friend's thread is flying, Tell waits for it to land" {
-  set_time_limit(1200s)
+  set_time_limit(3m)
   var visit = open(960, 720)
   (friend, companion) = a_pair()
   visit.touch(chest_of(visit.twin, friend))
@@ -68,7 +68,7 @@ test "pressed twice while a friend's thread is flying, Tell waits for it to land
 }
 
 test "the keyboard goes on from one card into the next" {
-  set_time_limit(1200s)
+  set_time_limit(3m)
   var visit = open()
   tell_senyo(edit visit)
   for teller in ["Naa Okaitso", "Naa Dedei"] {
@@ -88,7 +88,7 @@ test "the keyboard goes on from one card into the next" {
 fn notice(tab: BrowserTab) -> Text { tab.texts(css("article [role=status]")).join("") }
 
 test "Copy link copies the whole address, and only that card says so" {
-  set_time_limit(1200s)
+  set_time_limit(3m)
   var visit = open(960, 720, address: "/?from=home")
   visit.touch(visit.twin.funeral.knots()[5])
   visit.next_frame()
@@ -120,7 +120,6 @@ RefusingCopier is Copier {
 
 test "if the browser won't copy, the card says to use the address bar"
     with Copier = RefusingCopier {} {
-  set_time_limit(1200s)
   tab = open_page(address: "/#person=5")
   next_frame()
   tab.click("Copy link")
@@ -129,7 +128,7 @@ test "if the browser won't copy, the card says to use the address bar"
 }
 
 test "on a phone, a link's card hides nobody, and a finger and the keyboard reach its buttons" {
-  set_time_limit(1200s)
+  set_time_limit(3m)
   (width, height) = each((390, 800), (800, 390))
   var visit = open(width, height, has_touch_screen: true, address: "/#person=5")
   visit.pass(3s)

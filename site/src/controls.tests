@@ -8,7 +8,6 @@ import ./town/streets
 with test_tabs
 
 test "the buttons give a memory, tell a far street and follow the fish" {
-  set_time_limit(1200s)
   tab = open_page()
   tab.click("Tell a far street")
   next_frame()
@@ -22,7 +21,7 @@ test "the buttons give a memory, tell a far street and follow the fish" {
 }
 
 test "on a phone, whoever is told in a far street is seen, with the street waving round them" {
-  set_time_limit(1200s)
+  set_time_limit(10m)
   var visit = open(390, 664, has_touch_screen: true)
   for _ in 0..5 {
     visit.tap("Tell a far street")
@@ -46,7 +45,6 @@ test "on a phone, whoever is told in a far street is seen, with the street wavin
 }
 
 test "the band is silent until it's asked, and then plays without an error" {
-  set_time_limit(1200s)
   tab = open_page()
   expect tab.attribute("Band", "aria-pressed") == "false"
   tab.click("Band")

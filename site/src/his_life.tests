@@ -10,7 +10,7 @@ import ./words/names
 with test_tabs
 
 test "his life lists the memories that were opened, by year, until the page is reloaded" {
-  set_time_limit(1200s)
+  set_time_limit(10m)
   var visit = open(960, 600)
   tell_senyo(edit visit)
   senyos_card = visit.tab.texts(css("article h2, article p, .leads button"))
@@ -64,7 +64,6 @@ test "his life lists the memories that were opened, by year, until the page is r
 }
 
 test "his life takes the keyboard when it opens, and gives it back on Escape" {
-  set_time_limit(1200s)
   tab = open_page()
   tab.press_in("His life", "enter")
   expect tab.is_focused(css(".life")) and tab.attribute("His life", "aria-expanded") == "true"
@@ -73,7 +72,8 @@ test "his life takes the keyboard when it opens, and gives it back on Escape" {
 }
 
 test "on a phone, a finger and the keyboard reach a card's buttons and 90 entries" {
-  set_time_limit(1200s)
+  // Its hundreds of taps and keys make this the slowest test.
+  set_time_limit(20m)
   var visit = open(960, 600, has_touch_screen: true)
   visit.touch(visit.twin.funeral.knots()[5])
   visit.pass(30s)

@@ -6,7 +6,7 @@ import ./helpers/looking { open }
 with test_tabs
 
 test "his obituary can be opened with the keyboard alone" {
-  set_time_limit(1200s)
+  set_time_limit(3m)
   tab = open_page()
   tab.press_in("Fish", "enter")
   wait(3s)
@@ -19,7 +19,7 @@ test "his obituary can be opened with the keyboard alone" {
 }
 
 test "wherever the arrows lead, Enter or Space does what a touch in the middle would" {
-  set_time_limit(1200s)
+  set_time_limit(3m)
   var visit = open(), found = Set<Text>()
   visit.focus(css("canvas"))
 

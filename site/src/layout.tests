@@ -7,7 +7,6 @@ import ./helpers/looking { entry, open }
 with test_tabs
 
 test "on a phone that's held sideways, a card leaves the middle of the picture in view" {
-  set_time_limit(1200s)
   tab = open_page(667, 320)
   tab.click("A memory")
   next_frame()
@@ -16,7 +15,7 @@ test "on a phone that's held sideways, a card leaves the middle of the picture i
 }
 
 test "in windows of every shape, the panels fit, and cover neither each other nor the middle" {
-  set_time_limit(1200s)
+  set_time_limit(3m)
   var visit = open()
 
   // His own card has the most words, and Naa Okaitso's the most buttons.

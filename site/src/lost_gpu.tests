@@ -13,7 +13,7 @@ test "a browser without WebGPU is told so" {
 }
 
 test "the afternoon goes on from where it was when a lost GPU comes back" {
-  set_time_limit(1200s)
+  set_time_limit(10m)
   var visit = open()
   visit.pass(10s)
   (tally, knots_before) = (visit.tab.texts(css(".tally")), visit.twin.status().knots)
@@ -29,7 +29,6 @@ test "the afternoon goes on from where it was when a lost GPU comes back" {
 }
 
 test "the band can be stopped while the GPU is away" {
-  set_time_limit(1200s)
   tab = open_page()
   tab.click("Band")
   tab.lose_gpu(20s)
@@ -39,7 +38,7 @@ test "the band can be stopped while the GPU is away" {
 }
 
 test "however long the GPU is away, the page keeps all its words and buttons" {
-  set_time_limit(1200s)
+  set_time_limit(3m)
   tab = open_page()
   tab.click("A memory")
   next_frame()

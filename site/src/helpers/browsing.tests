@@ -1,5 +1,9 @@
 // Opens the page in Chromium. This is all that a test needs if it only reads the page's words and
 // presses its buttons. To find something in the picture, use looking.tests.
+//
+// Stet only takes a time limit from a test's own block, so no helper can set one. A test of a
+// few steps needs none. Give 3 minutes to one of many steps, and 10 to one that draws or waits out
+// much of the afternoon. That's about five times what the slowest take.
 import test_tabs { BrowserTab, open_blank_tab, wait }
 
 // The GPU is software, and slow, so a test's page gets few frames. With any fewer than these, the

@@ -11,7 +11,7 @@ import ./palette
 with test_tabs
 
 test "the first screen has the island, the ring road, an avenue and the plaza" {
-  set_time_limit(1200s)
+  set_time_limit(10m)
   var visit = open()
   visit.watch(500ms)
   expect visit.hue_at(vec2(0, 0)) == :dark and visit.hue_at(vec2(0, 4.5)) == :gold
@@ -34,7 +34,7 @@ test "the first screen has the island, the ring road, an avenue and the plaza" {
 }
 
 test "bystanders and the family are drawn where they stand" {
-  set_time_limit(1200s)
+  set_time_limit(10m)
   var visit = open(1280, 640)
   visit.watch(18s)
   funeral = visit.twin.funeral
@@ -55,7 +55,7 @@ test "bystanders and the family are drawn where they stand" {
 }
 
 test "taxis and minibuses are drawn where they drive, in their own colors" {
-  set_time_limit(1200s)
+  set_time_limit(10m)
   var visit = open(960, 720)
   visit.watch(3s)
   cars = visit.twin.funeral.traffic.vehicles.map(vehicles.car)
@@ -73,7 +73,7 @@ test "taxis and minibuses are drawn where they drive, in their own colors" {
 }
 
 test "the red fish rides level on a golden pole, above six bearers in white" {
-  set_time_limit(1200s)
+  set_time_limit(10m)
   var visit = open(960, 720)
   visit.watch(12s)
   bier = coffin.pose(visit.twin.funeral.procession)
@@ -90,7 +90,7 @@ test "the red fish rides level on a golden pole, above six bearers in white" {
 }
 
 test "heading north, and then south, it's still a fish on six bearers, who walk on the ground" {
-  set_time_limit(1200s)
+  set_time_limit(10m)
   var visit = open()
   visit.click("Fish")
   for (time, heading) in [(64s, F32(-1)), (44s, F32(1))] {
@@ -112,7 +112,7 @@ test "heading north, and then south, it's still a fish on six bearers, who walk 
 }
 
 test "after a minute and a half, a golden net trails behind the fish" {
-  set_time_limit(1200s)
+  set_time_limit(10m)
   var visit = open(1000, 1000)
   visit.watch(90s)
   funeral = visit.twin.funeral
@@ -138,7 +138,7 @@ test "after a minute and a half, a golden net trails behind the fish" {
 }
 
 test "houses, trees and umbrellas stand on their plots" {
-  set_time_limit(1200s)
+  set_time_limit(10m)
   var visit = open(960, 720)
   visit.watch(500ms)
   land = Land()
@@ -157,7 +157,7 @@ test "houses, trees and umbrellas stand on their plots" {
 }
 
 test "dragging west comes to the bay and its canoes" {
-  set_time_limit(1200s)
+  set_time_limit(10m)
   var visit = open(960, 720)
   visit.drag(vec2(20, 400), vec2(900, 400))
   visit.watch(500ms)
@@ -167,7 +167,7 @@ test "dragging west comes to the bay and its canoes" {
 }
 
 test "a street that has just been told waves white handkerchiefs" {
-  set_time_limit(1200s)
+  set_time_limit(10m)
   var visit = open(1280, 960)
   visit.touch(chest_of(visit.twin, island.first_person + 3))
   visit.watch(4s)
@@ -183,7 +183,7 @@ test "a street that has just been told waves white handkerchiefs" {
 }
 
 test "someone who sets out leaves no double behind, and trails a loose thread" {
-  set_time_limit(1200s)
+  set_time_limit(10m)
   var visit = open(1280, 720)
   var person = island.first_person
   while looks.of(person).cloth.ground != palette.red { person += 1 }
