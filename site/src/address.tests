@@ -162,6 +162,23 @@ test "pasting the link of the open card goes back to following them" {
   expect tab.attribute("Fish", "aria-pressed") == "true"
 }
 
+test "Back and Forward go between a person's card and his obituary" {
+  tab = open_page(address: "/#person=5")
+  next_frame()
+  tab.visit("/#fisherman")
+  next_frame()
+
+  tab.back()
+  next_frame()
+  expect card(tab)[0] == "Naa Okaitso" and tab.address() == "/#person=5"
+  expect tab.attribute("Fish", "aria-pressed") == "false"
+
+  tab.forward()
+  next_frame()
+  expect card(tab)[0] == "Ataa Nii Okaija" and tab.address() == "/#fisherman"
+  expect tab.attribute("Fish", "aria-pressed") == "true"
+}
+
 test "a new page ignores any other ending" {
   set_time_limit(3m)
   for ending in links.bad_endings {

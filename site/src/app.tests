@@ -1,6 +1,6 @@
 // A touch on the picture, and the afternoon as the page tells of it.
 import test_tabs { css, wait }
-import ./helpers/browsing { open_page }
+import ./helpers/browsing { next_frame, open_page }
 import ./helpers/landmarks { chest_of, fish_side, island }
 import ./helpers/looking { open }
 import ./picture/thread { Thread }
@@ -62,4 +62,16 @@ test "once every street has been told and has come, the page says so" {
   wait(134s)
   expect tab.texts(css("header .thread")) == ["All who knew him are here. It’s his finest catch."]
   expect not tab.overflows_horizontally(css("nav"))
+}
+
+test "the afternoon waits while the tab is hidden" {
+  set_time_limit(3m)
+  tab = open_page()
+  wait(10s)
+  expect tab.texts(css(".tally")) == ["40 in the net, 56 on their way"]
+  tab.hide()
+  wait(1m)
+  tab.show()
+  next_frame()
+  expect tab.texts(css(".tally b"))[0].to_int() is some(knots) and 40 <= knots <= 42
 }

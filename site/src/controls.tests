@@ -52,3 +52,20 @@ test "the band is silent until it's asked, and then plays without an error" {
   expect tab.attribute("Band", "aria-pressed") == "true"
   expect tab.browser_messages() == []
 }
+
+test "a zoom button is disabled just when the picture can go no further that way" {
+  set_time_limit(3m)
+  tab = open_page(960, 600)
+  tab.click("Show all")
+  wait(5s)
+  expect tab.is_disabled("Zoom out") and tab.is_disabled("Show all") and tab.is_enabled("Zoom in")
+  expect tab.attribute("Roundabout", "aria-pressed") == "false"
+
+  for _ in 0..20 { tab.scroll_by(css("canvas"), 0.0, -500.0) }
+  next_frame()
+  expect tab.is_disabled("Zoom in") and tab.is_enabled("Zoom out")
+
+  tab.press_in(css("canvas"), "0")
+  wait(5s)
+  expect tab.is_disabled("Zoom out") and tab.is_enabled("Zoom in")
+}

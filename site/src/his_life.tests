@@ -63,6 +63,51 @@ test "his life lists the memories that were opened, by year, until the page is r
   ]
 }
 
+test "a stranger's memory is listed too, and seven links fill all six chapters" {
+  set_time_limit(3m)
+  tab = open_page(960, 600, address: "/#person=44")
+  next_frame()
+  expect tab.texts(css("article h2, .who, .story, .date")) == [
+    "Issah Seidu",
+    "34, from Harbour Street",
+    "They never spoke, but Issah could hear Nii Okaija's laugh from two lanes away, and used to listen for it.",
+    "2014, aged 21",
+  ]
+  tab.click("His life")
+  expect tab.texts(css(".count")) == ["1 memory, and 0 of the 5 he saved"]
+
+  for person in [13, 16, 5, 2, 0, 1] {
+    tab.visit("/#person={person}")
+    next_frame()
+    if person != 16 { continue }
+    expect tab.texts(css("article h2, .who"))
+      == ["Prosper Osei", "40, of the Sea Breeze Brass Band"]
+  }
+
+  expect tab.texts(css(".count, .life h3, .life b")) == [
+    "7 memories, and 0 of the 5 he saved",
+    "A Jamestown boyhood",
+    "Auntie Okaikor (1950)",
+    "In his uncle's crew",
+    "Naa Dedei (1963)",
+    "Five years in Abidjan",
+    "Ataa Okai (1968)",
+    "Sea Never Dry",
+    "Naa Okaitso (1988)",
+    "Still Grateful",
+    "Prosper Osei (2009)",
+    "Ashore, mending nets",
+    "Issah Seidu (2014)",
+    "Paa Kwesi (2014)",
+  ]
+
+  // Just the open card's entry is marked, and his obituary has none.
+  expect tab.texts(css(".life [aria-current=true] b")) == ["Auntie Okaikor (1950)"]
+  tab.visit("/#fisherman")
+  next_frame()
+  expect tab.texts(css(".life [aria-current=true] b")) == []
+}
+
 test "his life takes the keyboard when it opens, and gives it back on Escape" {
   tab = open_page()
   tab.press_in("His life", "enter")

@@ -51,3 +51,16 @@ test "however long the GPU is away, the page keeps all its words and buttons" {
     expect not tab.is_visible("This page needs a browser with WebGPU.")
   }
 }
+
+test "the page says that it's waiting for the picture, until that comes back" {
+  set_time_limit(3m)
+  tab = open_page()
+  wait(1s)
+  tally = tab.texts(css(".tally"))
+  tab.lose_gpu(3s)
+  wait(1s)
+  expect tab.is_visible("Waiting for the picture to come back.")
+  wait(6s)
+  expect not tab.is_visible("Waiting for the picture to come back.")
+  expect tab.texts(css(".tally")) != tally
+}
