@@ -73,14 +73,14 @@ fn measure(element: HTMLElement) -> Clearing {
   Clearing { top_left: vec2(F32(box.x), F32(box.y)), size: vec2(F32(box.width), F32(box.height)) }
 }
 
-fn follow(motion: Motion) {
+fn send_drag(motion: Motion) {
   to = vec2(F32(motion.x), F32(motion.y))
   send(:drag(to - vec2(F32(motion.dx), F32(motion.dy)), to, F32(motion.scale)))
 }
 
 fn press_key(event: KeyEvent) {
   canvas = @screen else return
-  follow(gestures.key(event, F64(canvas.client_width), F64(canvas.client_height)) else return)
+  send_drag(gestures.key(event, F64(canvas.client_width), F64(canvas.client_height)) else return)
   event.prevent_default()
 }
 
@@ -101,10 +101,10 @@ view Page() {
       on.keydown.enter={touch_middle()}
       on.keydown.space={touch_middle()}
       on.pointerdown={@pointers.press(event)}
-      on.pointermove={if @pointers.move(event) is some(motion) { follow(motion) }}
+      on.pointermove={if @pointers.move(event) is some(motion) { send_drag(motion) }}
       on.pointerup={if @pointers.lift(event) { send(:touch(vec2(F32(event.x), F32(event.y)))) }}
       on.pointercancel={@pointers.cancel(event)}
-      on.wheel.prevent={follow(gestures.wheel(event, always_zooms: true))}
+      on.wheel.prevent={send_drag(gestures.wheel(event, always_zooms: true))}
     ></canvas>
     <p id="sight" class="sight">"Aim with the arrows, and touch with Enter."</p>
     <div class="clearing" on.mount={@clearing = element}></div>

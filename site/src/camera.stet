@@ -1,7 +1,8 @@
 // Which part of the town the window shows.
 import shading { Camera2d, Vec2, exp, mix, smoothstep, vec2 }
+import ./picture/coffin
 import ./rules/people { Person }
-import ./town/procession { Procession }
+import ./town/funeral { Funeral }
 
 // The window shows nothing beyond these corners, except to show someone at the edge of town.
 pub const town_top_left = vec2(-400, -320)
@@ -11,16 +12,41 @@ pub const closest_span: F32 = 22
 // A target is kept this many pixels inside the clearing, which leaves room for a ring of light.
 const margin: F32 = 12
 
-// A tour comes down to meet the fish, and rises again as the net grows. A free camera stays where
-// the viewer puts it.
-pub type Shot = tour | fish | follow(Person) | street(Vec2) | visit(center: Vec2, span: F32) | free
+const close_up_span: F32 = 54
+const street_span: F32 = 95
+
+// A person and their knot fit in this many meters.
+const room_to_follow = vec2(F32(18), 18)
+
+// This leaves room for the neighbors who wave, and for the first steps of whoever was told.
+const room_for_street = vec2(F32(26), 26)
+
+// What the picture is doing. `Camera.aim` works each one out.
+pub type Shot =
+  // It comes down to meet the fish, and rises over the roundabout as the net grows.
+  | tour
+  // It keeps the fish and its bearers in view.
+  | fish
+  // It keeps one person in view, wherever they go.
+  | follow(Person)
+  // It stays on the spot where someone was told, even once they set out.
+  | street(Vec2)
+  // It zooms smoothly to a span.
+  | zoom(center: Vec2, span: F32)
+  // It stays where the viewer put it.
+  | free
+
+// Where a shot wants the picture at one moment, and how it gets there.
+pub type Aim { at: Vec2, span: F32, manner: Manner }
+
+type Manner =
+  // It keeps a target of this size, in meters, in the clearing, and pulls back if it has to.
+  | track(room: Vec2)
+  // It eases over, whatever the panels cover.
+  | glide(eagerness: F32)
 
 // The part of the window that no panel covers, in pixels.
 pub data Clearing { top_left: Vec2 = Vec2.zero(), size: Vec2 = vec2(1, 1) }
-
-// What the picture was sent to show. It fits in `room`, in meters, and is shown at `span` unless
-// the picture has to pull back.
-pub data Target { at: Vec2, room: Vec2, span: F32 }
 
 // `span` is how many meters the window's shorter side shows, and `window` is its size in pixels.
 // `overhang` is how many meters beyond the town the window may show for now.
@@ -76,46 +102,70 @@ pub fn Camera.drag(edit self, from: Vec2, to: Vec2, scale: F32) {
 }
 
 // Zooms smoothly, about the middle of the window.
-pub fn Camera.zoom(edit self, scale: F32) { @shot = :visit(@center, @zoomed_span(scale)) }
+pub fn Camera.zoom(edit self, scale: F32) { @shot = :zoom(@center, @zoomed_span(scale)) }
 
 // A scale of 0 goes all the way out.
 fn Camera.zoomed_span(self, scale: F32) -> F32 {
   min(max(@span / max(scale, 0.001), closest_span), @widest_span())
 }
 
-// Moves the picture while it has no target.
-pub fn Camera.glide(edit self, procession: Procession, seconds: F32) {
-  coffin = procession.coffin()
-  (center, span) = match @shot {
+pub fn Camera.aim(self, funeral: Funeral) -> Aim {
+  match @shot {
     :tour => {
-      risen = smoothstep(14, 85, procession.time)
-      ((coffin.at - coffin.heading * 16) * (1 - risen), mix(85, 178, risen))
+      (bier, time) = (funeral.procession.coffin(), funeral.time())
+      risen = smoothstep(14, 85, time)
+      Aim {
+        at: (bier.at - bier.heading * 16) * (1 - risen),
+        span: mix(85, 178, risen),
+        manner: :glide(smoothstep(2, 16, time) * 1.2),
+      }
     }
-    :visit(wanted_center, wanted_span) => (wanted_center, wanted_span)
-    :free | :fish | :follow(_) | :street(_) => (@center, @span)
+    :fish => {
+      at = coffin.middle(coffin.pose(funeral.procession))
+      Aim { at, span: close_up_span, manner: :track(coffin.extent) }
+    }
+    :follow(person) => Aim {
+      at: funeral.spot_of(person),
+      span: close_up_span,
+      manner: :track(room_to_follow),
+    }
+    :street(at) => Aim { at, span: street_span, manner: :track(room_for_street) }
+    :zoom(at, span) => Aim { at, span, manner: :glide(2) }
+    :free => Aim { at: @center, span: @span, manner: :glide(2) }
   }
+}
 
-  eagerness: F32 = if @shot == :tour { smoothstep(2, 16, procession.time) * 1.2 } else { 2 }
-  @approach(center, span, 1 - exp(-seconds * eagerness))
+// `before` is what the aim was `seconds` ago.
+pub fn Camera.move(edit self, before: Aim, aim: Aim, seconds: F32) {
+  match aim.manner {
+    :track(room) => {
+      // It keeps pace with the target, as well as closing in on it.
+      @center += aim.at - before.at
+      @track(aim, room, seconds)
+    }
+    :glide(eagerness) => @glide(aim, eagerness, seconds)
+  }
+}
+
+fn Camera.glide(edit self, aim: Aim, eagerness: F32, seconds: F32) {
+  @approach(aim.at, aim.span, 1 - exp(-seconds * eagerness))
   @overhang *= exp(-seconds * 2)
   @stay_in_town()
 }
 
-// Keeps pace with a target that has just moved, while bringing all of it into the clearing, as near
-// to the middle of the window as it will go.
-pub fn Camera.track(edit self, from: Vec2, target: Target, seconds: F32) {
+// Brings all of a target into the clearing, as near to the middle of the window as it will go.
+fn Camera.track(edit self, target: Aim, room: Vec2, seconds: F32) {
   shorter_side = min(@window.x, @window.y)
   clear = (@clearing.size - 2 * margin).max(vec2(1, 1))
-  needed = target.room / clear * shorter_side
+  needed = room / clear * shorter_side
   span = min(max(target.span, max(needed.x, needed.y)), @widest_span())
 
   // These are in meters, from the middle of the window.
   scale = span / shorter_side
   middle = (@clearing.top_left + (@clearing.size - @window) / 2) * scale
-  leeway = ((clear * scale - target.room) / 2).max(Vec2.zero())
+  leeway = ((clear * scale - room) / 2).max(Vec2.zero())
   off_center = Vec2.zero().max(middle - leeway).min(middle + leeway)
 
-  @center += target.at - from
   @approach(target.at - off_center, span, 1 - exp(-seconds * 3))
 
   Camera2d { top_left, size } = @rectangle()

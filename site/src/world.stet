@@ -1,7 +1,6 @@
 // The funeral as one viewer sees it.
-import shading { Vec2, random, vec2 }
-import ./camera { Camera, Clearing, Shot, Target }
-import ./picture/coffin
+import shading { Vec2, random }
+import ./camera { Camera, Clearing, Shot }
 import ./picture/light { View }
 import ./rules/album { Album }
 import ./rules/news { only_adds }
@@ -14,15 +13,6 @@ import ./words/cards { Card }
 
 // A hidden tab gets no frames, and the afternoon waits for it.
 const longest_frame: F32 = 0.26
-
-const close_up_span: F32 = 54
-const street_span: F32 = 95
-
-// A person and their knot fit in this many meters.
-const room_to_follow = vec2(F32(18), 18)
-
-// This leaves room for the neighbors who wave, and for the first steps of whoever was told.
-const room_for_street = vec2(F32(26), 26)
 
 // Points are in the window's pixels.
 pub type Request =
@@ -77,31 +67,10 @@ pub fn World.advance(edit self, seconds: F32) {
 }
 
 fn World.step(edit self) {
-  before = @target()
+  before = @camera.aim(@funeral)
   @funeral.step()
-  if before is some(from) and @target() is some(target) {
-    @camera.track(from.at, target, tick_seconds)
-  } else {
-    @camera.glide(@funeral.procession, tick_seconds)
-  }
-
+  @camera.move(before, @camera.aim(@funeral), tick_seconds)
   @show_awaited()
-}
-
-fn World.target(self) -> Target? {
-  match @camera.shot {
-    :fish => {
-      at = coffin.middle(coffin.pose(@funeral.procession))
-      Target { at, room: coffin.extent, span: close_up_span }
-    }
-    :follow(person) => Target {
-      at: @funeral.spot_of(person),
-      room: room_to_follow,
-      span: close_up_span,
-    }
-    :street(at) => Target { at, room: room_for_street, span: street_span }
-    :tour | :visit(_, _) | :free => none
-  }
 }
 
 pub fn World.handle(edit self, request: Request) {

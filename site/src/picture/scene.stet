@@ -41,7 +41,7 @@ pub fn Scene.draw(
 ) {
   frame = Frame(canvas)
   view = View { camera, pixel: camera.size.y / F32(frame.height), time: funeral.time() }
-  @throng.follow(funeral, view)
+  @throng.update(funeral, view)
   frame.render_to_screen(black, (edit pass) => {
     pass.camera = camera
     @draw_town(edit pass, funeral, view)

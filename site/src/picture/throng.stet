@@ -35,7 +35,7 @@ pub fn Throng.new() -> Throng {
   }
 }
 
-pub fn Throng.follow(edit self, funeral: Funeral, view: View) {
+pub fn Throng.update(edit self, funeral: Funeral, view: View) {
   for mourner in funeral.mourners[@mourners.size..] {
     if not mourner.has_thread(view.time) { break }
     @has_thread[mourner.person] = 1

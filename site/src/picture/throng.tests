@@ -8,7 +8,7 @@ fn view_of(funeral: Funeral) -> View {
 // Everyone who is drawn, as the shaders are given them.
 pub fn everyone_drawn(funeral: Funeral, view: View) -> List<(Person, Figure)> {
   var throng = Throng(), drawn = List<(Person, Figure)>()
-  throng.follow(funeral, view)
+  throng.update(funeral, view)
   for person, figure in throng.figures.items() {
     if figure.look.size > 0 { drawn.push((person, figure)) }
   }
@@ -21,7 +21,7 @@ test "a bystander isn't in mourning while the thread is still flying to them" {
   var funeral = Funeral(), throng = Throng()
   funeral.send_word(9_001)
   for _ in 0..15 { funeral.step() }
-  throng.follow(funeral, view_of(funeral))
+  throng.update(funeral, view_of(funeral))
   expect net.loose_threads(funeral, funeral.knots())[0].paid_out < 0.5
   expect throng.mourners.size == retinue_size and throng.has_thread[9_001] == 0
 }
@@ -36,7 +36,7 @@ test "nobody mourns, has a knot, sets out or tells another until their thread ha
     funeral.send_word((Int(first) + nearby) % population)
     for _ in 0..ticks % 64 { funeral.step() }
     (knots, view) = (funeral.knots(), view_of(funeral))
-    throng.follow(funeral, view)
+    throng.update(funeral, view)
     glints = net.glints(funeral, knots, view)
 
     // It's too early for any thread but the retinue's to have been drawn into the weave.
