@@ -2,7 +2,7 @@
 import browser
 import ./links
 import ./requests { send }
-import ./touch { Subject }
+import ./rules/people { Subject }
 
 // Whose card is open, or will be when the next frame comes.
 var linked: Subject? = none

@@ -117,7 +117,7 @@ view Page() {
       <div class="titles">
         <Title status={@status}/>
         if his_life.is_open {
-          <HisLife album={@status.album} current={@status.card?.person}/>
+          <HisLife album={@status.album} current={@status.card?.subject}/>
         }
       </div>
       <Memory card={@status.card}/>

@@ -4,7 +4,7 @@ import ./address
 import ./copier { Copier }
 import ./requests { send }
 import ./rules/life
-import ./rules/people { Person }
+import ./rules/people { Person, Subject }
 import ./words/cards { Card, Lead }
 import ./world { Status }
 
@@ -28,7 +28,7 @@ pub view Title(status: Status) {
 pub view Memory(card: Card?) {
   <aside aria-live="polite" tabindex="-1">
     if card is some(shown) {
-      <article class="panel" key={shown.person}>
+      <article class="panel" key={shown.subject}>
         <button class="ghost icon small close" aria-label="Close" on.click={send(:look_away)}>
           <Icon name={icons.x}/>
         </button>
@@ -37,10 +37,10 @@ pub view Memory(card: Card?) {
         <p class="story">{shown.story}</p>
         <div class="dateline">
           <p class="date">{shown.date}</p>
-          <CopyLink card={shown}/>
+          <CopyLink subject={shown.subject}/>
         </div>
         <p class="thread">{shown.thread}</p>
-        if shown.person is some(person) { <Leads card={shown} person={person}/> }
+        if shown.subject is :person(person) { <Leads card={shown} person={person}/> }
       </article>
     } else {
       <p class="hint">
@@ -50,14 +50,13 @@ pub view Memory(card: Card?) {
   </aside>
 }
 
-view CopyLink(card: Card) {
+view CopyLink(subject: Subject) {
   var notice = ""
 
   action copy_link() {
     restart if running
 
-    link = address.link_to(if card.person is some(person) { :person(person) } else { :fisherman })
-    is_copied = await Copier.write(link) is :copied
+    is_copied = await Copier.write(address.link_to(subject)) is :copied
     @notice = if is_copied { "Link copied" } else { "Copy the address bar instead." }
   }
 

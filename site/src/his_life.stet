@@ -3,7 +3,7 @@ import icons { Icon }
 import ./requests { send }
 import ./rules/album { Album }
 import ./rules/life { Chapter }
-import ./rules/people { Person }
+import ./rules/people { Person, Subject }
 import ./words/names
 import ./words/stories
 
@@ -26,8 +26,8 @@ table heading(chapter: Chapter) -> Str {
   :not_living   => panic("every memory is from his lifetime")
 }
 
-// `current` is the person whose card is open.
-pub view HisLife(album: Album, current: Person?) {
+// `current` is whose card is open.
+pub view HisLife(album: Album, current: Subject?) {
   live entries = album.by_year()
 
   <section
@@ -57,7 +57,11 @@ pub view HisLife(album: Album, current: Person?) {
         <h3>{heading(chapter)}</h3>
         <ol>
           for entry in within {
-            <Row person={entry.person} year={entry.year} is_current={entry.person == current}/>
+            <Row
+              person={entry.person}
+              year={entry.year}
+              is_current={current == :person(entry.person)}
+            />
           }
         </ol>
       }

@@ -1,6 +1,5 @@
 // The ending of an address, from its "#" on, which says whose card it's a link to.
-import ./rules/people { Person }
-import ./touch { Subject }
+import ./rules/people { Person, Subject }
 
 pub fn ending(subject: Subject?) -> Text {
   match subject {

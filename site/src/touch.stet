@@ -3,11 +3,9 @@ import shading { Vec2, vec2 }
 import ./picture/coffin
 import ./picture/light { View }
 import ./picture/throng
-import ./rules/people { Person }
+import ./rules/people { Person, Subject }
 import ./town/crowd
 import ./town/funeral { Funeral }
-
-pub type Subject = fisherman | person(Person)
 
 const fingertip_pixels: F32 = 14
 const chest = vec2(F32(0), -1.2)

@@ -4,8 +4,8 @@ import ./camera { Camera, Clearing, Shot }
 import ./picture/light { View }
 import ./rules/album { Album }
 import ./rules/news { only_adds }
-import ./rules/people { Person }
-import ./touch { Subject }
+import ./rules/people { Person, Subject }
+import ./touch
 import ./town/clock { tick_seconds }
 import ./town/funeral { Funeral }
 import ./town/gossip

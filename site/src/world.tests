@@ -219,7 +219,7 @@ test "a link finds anyone within 3 seconds, wherever they live, and tells nobody
   person: Person = each(0, 26_999, 1_440, 6_505, 23_067)
   var world = on_a_phone()
   world.handle(:open_link(:person(person)))
-  expect world.card()?.person == person and world.album.opened == [person]
+  expect world.card()?.subject == :person(person) and world.album.opened == [person]
   expect world.status().on_their_way == (if person == 0 { 0 } else { 1 })
   run_for(edit world, 2)
   for _ in 0..10 {
@@ -321,7 +321,7 @@ test "whatever the viewer does, his life has just the cards that were shown" (ac
   for act in [Act.wait(0)] + acts {
     match act {
       :touch(x, y) => world.handle(:touch(vec2(F32(x % 1200), F32(y % 800))))
-      :lead(k) => if world.card() is some(card) and card.person is some(person) {
+      :lead(k) => if world.card() is some(card) and card.subject is :person(person) {
         if card.companions.get(k % 5) is some(lead) { world.handle(:tell(person, lead.person)) }
       }
       :entry(k) => world.handle(:follow(shown[k % shown.size]))
@@ -332,7 +332,10 @@ test "whatever the viewer does, his life has just the cards that were shown" (ac
       :wait(k) => world.advance(F32(k % 16) / 60)
     }
 
-    if world.card()?.person is some(person) and not shown.has(person) { shown.push(person) }
+    if world.card()?.subject is some(:person(person)) and not shown.has(person) {
+      shown.push(person)
+    }
+
     expect world.album.opened.map(person => Int(person)) == shown
 
     // Each thread left after the teller's own had landed.

@@ -147,7 +147,7 @@ fn Visit.note_button(edit self, button: Str) {
 }
 
 fn Visit.request_for_person(self, label: Str) -> Request? {
-  if @twin.status().card is some(card) and card.person is some(person) {
+  if @twin.status().card is some(card) and card.subject is :person(person) {
     if card.teller is some(teller) and label == teller.name { return :follow(teller.person) }
     for lead in card.companions {
       if label == lead.name { return :follow(lead.person) }

@@ -14,6 +14,9 @@ pub const friend_spacing = 12
 pub type Person = Int where 0 <= it < population
 pub type Role = family | band | friend | stranger
 
+// Whoever a card, a link or a touch is about.
+pub type Subject = fisherman | person(Person)
+
 pub const widow: Person = 0
 
 pub fn role(person: Person) -> Role {

@@ -2,7 +2,7 @@
 import ../rules/life
 import ../rules/memories
 import ../rules/news { News }
-import ../rules/people { Person }
+import ../rules/people { Person, Subject }
 import ../town/streets
 import ./names
 import ./stories
@@ -11,10 +11,9 @@ import ./street_names
 // Someone whom a card has a button for.
 pub data Lead { key person: Person, name: Text, has_heard: Bool }
 
-// A teller who was also at the occasion isn't repeated among the `companions`. The fisherman's own
-// card has no `person`.
+// A teller who was also at the occasion isn't repeated among the `companions`.
 pub data Card {
-  person: Person? = none,
+  subject: Subject,
   name: Text,
   who: Text,
   story: Text,
@@ -26,6 +25,7 @@ pub data Card {
 
 pub fn of_fisherman() -> Card {
   Card {
+    subject: :fisherman,
     name: life.name,
     who: "fisherman, of Jamestown",
     story: stories.obituary(),
@@ -47,7 +47,7 @@ pub fn of_person(news: News, person: Person) -> Card? {
 
   // It leads to their teller, and to everyone else who was at their occasion.
   claim if result is some(card) {
-    card.person == person
+    card.subject == :person(person)
       and card.teller?.person == news.teller_of(person)
       and card.companions.map(lead => lead.person)
         == memories.companions(person).filter(other => other != news.teller_of(person))
@@ -57,7 +57,7 @@ pub fn of_person(news: News, person: Person) -> Card? {
   teller = news.teller_of(person)
   companions = memories.companions(person).filter(other => other != teller)
   Card {
-    person,
+    subject: :person(person),
     name: names.of(person),
     who: "{memories.of(person).age_today()}, {introduction(person)}",
     story: stories.of(person),
