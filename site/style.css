@@ -13,19 +13,7 @@
 
 html, body { margin: 0; height: 100%; overflow: hidden; background: #101430; }
 
-/* The panels, the buttons and the clearing each have a cell, so that none can cover another. */
-main {
-  position: fixed; inset: 0; display: grid; padding: var(--edge); gap: 0.5rem;
-  grid-template: "titles clearing card" minmax(0, 1fr) "controls controls controls" auto / var(--panel-width) minmax(0, 1fr) var(--panel-width);
-}
-
-/* Where there's little room between the panels, the clearing takes in what's under a short one. */
-@media (max-width: 72em) and (min-height: 20em) {
-  main:where(:not(:has(.life)), :has(.hint)) { grid-template-rows: minmax(0, auto) minmax(100px, 1fr) auto; }
-  main:where(:not(:has(.life))) { grid-template-areas: "titles . card" "clearing clearing card" "controls controls controls"; }
-  main:where(:has(.hint)) { grid-template-areas: "titles . card" "titles clearing clearing" "controls controls controls"; }
-  main:where(:has(.hint):not(:has(.life))) { grid-template-areas: "titles . card" "clearing clearing clearing" "controls controls controls"; }
-}
+main { position: fixed; inset: 0; display: grid; padding: var(--edge); gap: 0.5rem; }
 
 canvas { position: fixed; inset: 0; width: 100%; height: 100%; touch-action: none; cursor: pointer; outline-offset: -3px; }
 
@@ -93,12 +81,97 @@ nav button:is([aria-pressed="true"], [aria-expanded="true"]) { background: rgb(2
 .no-gpu { grid-area: clearing; place-self: center; position: relative; text-align: center; }
 .no-gpu[role="alert"] { grid-column: 1 / -1; }
 
-/* These sizes are in ems, so that a larger font counts as a smaller window. */
-@media (max-width: 54em), (max-height: 31.25em) {
-  nav { flex: auto; }
-  nav button { flex-direction: column; justify-content: start; gap: 2px; padding: 6px 2px; font-size: 0.68rem; }
+/* In high contrast, whatever is chosen has the viewer's own colors for that. */
+@media (forced-colors: active) {
+  :is(nav, .chapters) button:is([aria-current="true"], [aria-pressed="true"], [aria-expanded="true"]) {
+    forced-color-adjust: none; background: Highlight; color: HighlightText; outline-color: HighlightText; outline-offset: -4px;
+  }
 }
 
+/* ## Which window gets which layout
+
+   Everything that depends on the window's size is from here on. It settles three things, each by
+   itself: where the panels go, how roomy they are, and how the six buttons fit. Sizes are in ems,
+   so that a larger font counts as a smaller window, except where a comment says why not.
+
+   Window                Font   Places    Panels    Buttons
+   1280 by 720           16     wide      roomy     icon beside word
+   960 by 600            16     narrow    roomy     icon beside word
+   768 by 1024           16     narrow    roomy     icon above word
+   667 by 320            16     narrow    compact   icon above word
+   667 by 320            24     wide      compact   icon above word
+   390 by 800            16     stacked   compact   icon above word
+   390 by 800            24     stacked   compact   two rows
+*/
+
+/* ### Where the panels go
+   The panels, the buttons and the clearing each have a cell, so that none can cover another. */
+
+/* Wide: the clearing is between the panels. This is also for a window too short for the next. */
+main {
+  --rows: "titles clearing card" minmax(0, 1fr);
+  grid-template: var(--rows) "controls controls controls" auto / var(--panel-width) minmax(0, 1fr) var(--panel-width);
+}
+
+/* Narrow: there's little room between the panels, so the clearing takes in what's under a short
+   one. The title and the hint are short, and his life and a card are tall. If both of those are
+   open, the rows stay as in a wide window. */
+@media (max-width: 72em) and (min-height: 20em) {
+  /* Neither is open. */
+  main:not(:has(.life, article)) {
+    --rows:
+      "titles   .        card" minmax(0, auto)
+      "clearing clearing clearing" minmax(100px, 1fr);
+  }
+
+  /* Only a card is open. */
+  main:has(article):not(:has(.life)) {
+    --rows:
+      "titles   .        card" minmax(0, auto)
+      "clearing clearing card" minmax(100px, 1fr);
+  }
+
+  /* Only his life is open. */
+  main:has(.life):not(:has(article)) {
+    --rows:
+      "titles   .        card" minmax(0, auto)
+      "titles   clearing clearing" minmax(100px, 1fr);
+  }
+}
+
+/* Stacked, in place of either of those: the card is below the middle, and the title or his life is
+   above it. This is for an upright phone, and for any other window that's too narrow for panels
+   side by side and tall enough to stack them. Its heights are in pixels, the 500 included, since
+   the clearing and the zoom buttons need the same room at any font size. */
+@media (max-width: 47.5em) and (orientation: portrait), (max-width: 32em) and (min-height: 500px) {
+  main {
+    grid-template:
+      "titles   titles" auto
+      "clearing zoom" 1fr
+      "card     card" minmax(0, auto)
+      "nav      nav" auto / minmax(0, 1fr) auto;
+  }
+
+  .controls { display: contents; }
+  nav { grid-area: nav; }
+  .zoom { grid-area: zoom; }
+  .zoomable-buttons { flex-direction: column; gap: 4px; }
+  .zoom button { width: 32px; height: 32px; }
+
+  /* His life gives up the height of the three zoom buttons, which the clearing is beside. */
+  .life { max-height: calc(50dvh - 104px); }
+
+  /* The title gives up less, so that all of it shows at the usual font size in 320 by 454. */
+  header { max-height: calc(50dvh - 80px); }
+
+  /* The card gives up 68 pixels to the row of buttons and its margins, and 20 to the middle. */
+  article { max-height: calc(50dvh - 88px); }
+  aside { align-items: start; }
+}
+
+/* ### How roomy the panels are */
+
+/* Compact: the print and the margins are smaller, and his life takes the title's place. */
 @media (max-width: 47.5em), (max-height: 31.25em) {
   :root { --panel-width: min(20rem, 50vw - 4.5rem); --edge: 0.5rem; }
   main:has(.life) header { display: none; }
@@ -112,30 +185,17 @@ nav button:is([aria-pressed="true"], [aria-expanded="true"]) { background: rgb(2
   .hint { font-size: 0.72rem; }
 }
 
-/* Six buttons won't go in one row here, so a card takes the title's place. */
+/* ### How the six buttons fit */
+
+/* Each has its icon above its word. */
+@media (max-width: 54em), (max-height: 31.25em) {
+  nav { flex: auto; }
+  nav button { flex-direction: column; justify-content: start; gap: 2px; padding: 6px 2px; font-size: 0.68rem; }
+}
+
+/* Even so they won't go in one row. They take two, so a card takes the title's place. */
 @media (width < 20em) {
   main:has(article) header { display: none; }
   nav { display: flex; flex-wrap: wrap; }
   nav button { flex: 1 0 26%; flex-direction: row; justify-content: center; gap: 0.25rem; min-width: max-content; min-height: 40px; padding: 0 0.2rem; }
-}
-
-/* On a phone that's held upright, the card is below the middle, and his life is above it. */
-@media (max-width: 47.5em) and (orientation: portrait), (max-width: 32em) and (min-height: 500px) {
-  main { grid-template: "titles titles" auto "clearing zoom" 1fr "card card" minmax(0, auto) "nav nav" auto / minmax(0, 1fr) auto; }
-  header { max-height: calc(50dvh - 80px); }
-  .life { max-height: calc(50dvh - 104px); }
-  aside { align-items: start; }
-  article { max-height: calc(50dvh - 88px); }
-  .controls { display: contents; }
-  nav { grid-area: nav; }
-  .zoom { grid-area: zoom; }
-  .zoomable-buttons { flex-direction: column; gap: 4px; }
-  .zoom button { width: 32px; height: 32px; }
-}
-
-/* In high contrast, whatever is chosen has the viewer's own colors for that. */
-@media (forced-colors: active) {
-  :is(nav, .chapters) button:is([aria-current="true"], [aria-pressed="true"], [aria-expanded="true"]) {
-    forced-color-adjust: none; background: Highlight; color: HighlightText; outline-color: HighlightText; outline-offset: -4px;
-  }
 }
