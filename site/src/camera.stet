@@ -36,14 +36,9 @@ pub type Shot =
   // It stays where the viewer put it.
   | free
 
-// Where a shot wants the picture at one moment, and how it gets there.
-pub type Aim { at: Vec2, span: F32, manner: Manner }
-
-type Manner =
-  // It keeps a target of this size, in meters, in the clearing, and pulls back if it has to.
-  | track(room: Vec2)
-  // It eases over, whatever the panels cover.
-  | glide(eagerness: F32)
+// Where a shot wants the picture at one moment. The higher its `eagerness`, the sooner the picture
+// gets there. If it has a `target`, something of that size in meters is kept in the clearing.
+pub type Aim { at: Vec2, span: F32, eagerness: F32 = 2, target: Vec2? = none }
 
 // The part of the window that no panel covers, in pixels.
 pub data Clearing { top_left: Vec2 = Vec2.zero(), size: Vec2 = vec2(1, 1) }
@@ -117,48 +112,46 @@ pub fn Camera.aim(self, funeral: Funeral) -> Aim {
       Aim {
         at: (bier.at - bier.heading * 16) * (1 - risen),
         span: mix(85, 178, risen),
-        manner: :glide(smoothstep(2, 16, time) * 1.2),
+        eagerness: smoothstep(2, 16, time) * 1.2,
       }
     }
     :fish => {
       at = coffin.middle(coffin.pose(funeral.procession))
-      Aim { at, span: close_up_span, manner: :track(coffin.extent) }
+      Aim { at, span: close_up_span, eagerness: 3, target: coffin.extent }
     }
     :follow(person) => Aim {
       at: funeral.spot_of(person),
       span: close_up_span,
-      manner: :track(room_to_follow),
+      eagerness: 3,
+      target: room_to_follow,
     }
-    :street(at) => Aim { at, span: street_span, manner: :track(room_for_street) }
-    :zoom(at, span) => Aim { at, span, manner: :glide(2) }
-    :free => Aim { at: @center, span: @span, manner: :glide(2) }
+    :street(at) => Aim { at, span: street_span, eagerness: 3, target: room_for_street }
+    :zoom(at, span) => Aim { at, span }
+    :free => Aim { at: @center, span: @span }
   }
 }
 
 // `before` is what the aim was `seconds` ago.
 pub fn Camera.move(edit self, before: Aim, aim: Aim, seconds: F32) {
-  match aim.manner {
-    :track(room) => {
-      // It keeps pace with the target, as well as closing in on it.
-      @center += aim.at - before.at
-      @track(aim, room, seconds)
-    }
-    :glide(eagerness) => @glide(aim, eagerness, seconds)
+  share = 1 - exp(-seconds * aim.eagerness)
+  if aim.target is some(room) {
+    // It keeps pace with the target, as well as closing in on it.
+    @center += aim.at - before.at
+    @track(aim, room, share)
+  } else {
+    @approach(aim.at, aim.span, share)
+    @overhang *= exp(-seconds * 2)
+    @stay_in_town()
   }
 }
 
-fn Camera.glide(edit self, aim: Aim, eagerness: F32, seconds: F32) {
-  @approach(aim.at, aim.span, 1 - exp(-seconds * eagerness))
-  @overhang *= exp(-seconds * 2)
-  @stay_in_town()
-}
-
-// Brings all of a target into the clearing, as near to the middle of the window as it will go.
-fn Camera.track(edit self, target: Aim, room: Vec2, seconds: F32) {
+// Brings all of a target into the clearing, as near to the middle of the window as it will go. The
+// picture pulls back if it has to.
+fn Camera.track(edit self, aim: Aim, room: Vec2, share: F32) {
   shorter_side = min(@window.x, @window.y)
   clear = (@clearing.size - 2 * margin).max(vec2(1, 1))
   needed = room / clear * shorter_side
-  span = min(max(target.span, max(needed.x, needed.y)), @widest_span())
+  span = min(max(aim.span, max(needed.x, needed.y)), @widest_span())
 
   // These are in meters, from the middle of the window.
   scale = span / shorter_side
@@ -166,7 +159,7 @@ fn Camera.track(edit self, target: Aim, room: Vec2, seconds: F32) {
   leeway = ((clear * scale - room) / 2).max(Vec2.zero())
   off_center = Vec2.zero().max(middle - leeway).min(middle + leeway)
 
-  @approach(target.at - off_center, span, 1 - exp(-seconds * 3))
+  @approach(aim.at - off_center, span, share)
 
   Camera2d { top_left, size } = @rectangle()
   beyond = (town_top_left - top_left).max(top_left + size - town_bottom_right)

@@ -11,8 +11,11 @@ import ./life { Need }
 // years and ages settle its people's dates too. words/stories.tests holds a digest of all that.
 pub type Slot = relative(Int) | band | saved | friend(Int) | pair(Int) | stranger(Int)
 
+// The bound spares the page a check for overflow in each sum of ages.
+pub type Age = Int where 0 <= it < 100
+
 // The youngest and the oldest that someone could have been.
-pub type Ages = (Int, Int)
+pub type Ages = (Age, Age)
 
 pub table Deed | slot: Slot | need: Need | from: Int | to: Int | first_ages: Ages
     | second_ages: Ages? {

@@ -36,41 +36,44 @@ pub fn Mention.after(self, earlier: Character) -> Mention {
 }
 
 // The words for the two who are in every story: the mourner whose memory it is, and the fisherman.
+// The defaults are for a woman's memory.
 pub data Voice {
   // These are for the mourner's first mention, where a man is named. `mourner` starts a sentence,
   // `whose` needs a noun after it, and `whose_own` stands alone.
-  mourner: Text,
-  who: Text,
-  whom: Text,
-  whose: Text,
-  whose_own: Text,
+  mourner: Text = "She",
+  who: Text = "she",
+  whom: Text = "her",
+  whose: Text = "her",
+  whose_own: Text = "hers",
   // These are for the mourner from then on.
-  they: Text,
-  them: Text,
-  their: Text,
+  they: Text = "she",
+  them: Text = "her",
+  their: Text = "her",
   // These are for the fisherman's first mention, and `fisherman` starts a sentence. From then on,
   // or if the story begins with him, he's plain "he".
-  fisherman: Mention,
-  he: Mention,
-  him: Mention,
-  his: Mention,
+  fisherman: Mention = Mention { form: :opening },
+  he: Mention = Mention { form: :subject },
+  him: Mention = Mention { form: :object },
+  his: Mention = Mention { form: :owner },
 }
 
+const of_a_woman = Voice {}
+
 pub fn Voice.new(mourner: Character) -> Voice {
-  Character { name, is_female } = mourner
+  if mourner.is_female { return of_a_woman }
   Voice {
-    mourner: if is_female { "She" } else { name },
-    who: if is_female { "she" } else { name },
-    whom: if is_female { "her" } else { name },
-    whose: if is_female { "her" } else { "{name}'s" },
-    whose_own: if is_female { "hers" } else { "{name}'s" },
-    they: if is_female { "she" } else { "he" },
-    them: if is_female { "her" } else { "him" },
-    their: if is_female { "her" } else { "his" },
-    fisherman: Mention { form: :opening }.after(mourner),
-    he: Mention { form: :subject }.after(mourner),
-    him: Mention { form: :object }.after(mourner),
-    his: Mention { form: :owner }.after(mourner),
+    mourner: mourner.name,
+    who: mourner.name,
+    whom: mourner.name,
+    whose: "{mourner}'s",
+    whose_own: "{mourner}'s",
+    they: "he",
+    them: "him",
+    their: "his",
+    fisherman: of_a_woman.fisherman.after(mourner),
+    he: of_a_woman.he.after(mourner),
+    him: of_a_woman.him.after(mourner),
+    his: of_a_woman.his.after(mourner),
   }
 }
 
